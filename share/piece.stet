@@ -1,0 +1,31 @@
+// A piece is a number of days at one tier, which a reader bought or was given.
+import json { Json }
+import ./days { Day }
+
+pub table Tier | label: Str {
+  basic        | "Basic"
+  premium      | "Premium"
+}
+
+pub table Source | label: Str {
+  purchase       | "Purchase"
+  gift           | "Gift"
+  goodwill       | "Goodwill"
+}
+
+pub type Length = Int where 1 <= it <= 3_660, "Enter from 1 to 3,660 days."
+pub type Note = Text where it.char_count() <= 200, "Keep the note to 200 characters."
+
+// What the reader is told about a piece. It makes no difference to their time.
+pub data Label { source: Source, note: Note }
+
+pub data Piece {
+  tier: Tier,
+  days: Length,
+  starts: Day,               // It may have to wait its turn after this.
+  canceled_on: Day? = none,  // It pays for no day from this one on.
+  label: Label,
+}
+
+// A reader is shown all of a piece, so keep nothing in one that's only for the blogger.
+pub Piece is Json

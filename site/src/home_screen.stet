@@ -1,0 +1,11 @@
+// The first screen, where a reader sees their own membership.
+import ./layout { Shell }
+import ../../src/memberships
+
+view HomeScreen() at "/" in Shell {
+  live membership = await Server.memberships.mine()
+
+  <title>"Your membership"</title>
+  <h1>"Your membership"</h1>
+  if @membership.pieces.is_empty() { <p class="empty">"No membership yet"</p> }
+}
