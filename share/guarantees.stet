@@ -1,0 +1,104 @@
+// What a reader can count on, worded from their side. These follow from clock_rules.stet, and so
+// they check those rules as well as the code.
+import ./breaks { Break }
+import ./clock_rules { days_left, is_ahead, is_break, is_ready, pays }
+import ./days { Day }
+import ./piece { Piece }
+import ./timeline { Timeline }
+
+// I'm never charged twice for one day, or at all for a day in a break.
+pub proof fn a_day_costs_one_at_most(pieces: [Piece], breaks: [Break], day: Int, i: Size, j: Size) {
+  require i < pieces.size and j < pieces.size and i != j
+  claim not (is_charged(pieces, breaks, i, day) and is_charged(pieces, breaks, j, day))
+  claim if is_break(breaks, day) { not is_charged(pieces, breaks, i, day) }
+}
+
+// While I have premium time that has started, each day is a premium one or is in a break.
+pub proof fn premium_never_waits_for_basic(timeline: Timeline, day: Int, i: Size) {
+  require i < timeline.pieces.size and timeline.pieces[i].tier is :premium
+  require is_ready(timeline.pieces, timeline.breaks, i, day)
+  claim every stretch in timeline.stretches {
+    if stretch.from <= day < stretch.until {
+      match stretch.use {
+        :paid_by(payer) => timeline.pieces[payer].tier is :premium
+        :paused => is_break(timeline.breaks, day)
+        :lapsed => false
+      }
+    }
+  }
+}
+
+// Canceling piece `k` today cancels just its waiting days. Every other piece has used as many as
+// before, has at least as many waiting, and gets none of them later than it would have.
+pub proof fn canceling_spares_the_others(before: Timeline, after: Timeline, k: Size, today: Day) {
+  require is_cancellation(before.pieces, after.pieces, k, today) and after.breaks == before.breaks
+  claim after.tally(k, today).canceled == before.tally(k, today).waiting
+  claim after.tally(k, today).waiting == 0
+  claim every i in 0..before.pieces.size {
+    after.tally(i, today).used == before.tally(i, today).used
+      and (i == k or after.tally(i, today).waiting >= before.tally(i, today).waiting)
+  }
+
+  claim every i in 0..before.pieces.size {
+    every day: Int {
+      i == k
+        or days_left(after.pieces, after.breaks, i, day)
+          <= days_left(before.pieces, before.breaks, i, day)
+    }
+  }
+
+  prove every day: Int {
+    is_no_worse(before.pieces, after.pieces, before.breaks, k, today, day)
+  } by {
+    cancellation_by_day(before.pieces, after.pieces, before.breaks, k, today, day)
+  }
+}
+
+spec fn is_charged(pieces: [Piece], breaks: [Break], i: Int, day: Int) -> Bool {
+  require 0 <= i < pieces.size
+
+  days_left(pieces, breaks, i, day + 1) < days_left(pieces, breaks, i, day)
+}
+
+spec fn is_cancellation(before: [Piece], after: [Piece], k: Int, today: Day) -> Bool {
+  0 <= k < before.size
+    and before[k].canceled_on is none
+    and after == before.with_item_at(k, Piece { ..before[k], canceled_on: today })
+}
+
+// The past is the same, and from today the other pieces can only move up.
+spec fn is_no_worse(
+  before: [Piece],
+  after: [Piece],
+  breaks: [Break],
+  k: Int,
+  today: Int,
+  day: Int,
+) -> Bool {
+  require after.size == before.size
+
+  every i in 0..before.size {
+    if day <= today {
+      days_left(after, breaks, i, day) == days_left(before, breaks, i, day)
+    } else {
+      i == k or days_left(after, breaks, i, day) <= days_left(before, breaks, i, day)
+    }
+  }
+}
+
+proof fn cancellation_by_day(
+  before: [Piece],
+  after: [Piece],
+  breaks: [Break],
+  k: Int,
+  today: Day,
+  day: Int,
+) {
+  require is_cancellation(before, after, k, today)
+  claim is_no_worse(before, after, breaks, k, today, day)
+  decreases max(0, day - clock_rules.first_start(before))
+
+  if day > clock_rules.first_start(before) {
+    cancellation_by_day(before, after, breaks, k, today, day - 1)
+  }
+}
