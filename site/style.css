@@ -14,3 +14,8 @@
 .sign-in-again > .row { order: -1 }
 .sign-in-again::backdrop { background: var(--background) }
 fieldset[name=code] { display: contents }
+
+.porch { padding-top: min(12vh, 6rem) }
+.welcome { display: grid; justify-items: center; gap: 0.75rem; text-align: center }
+.welcome h1 { font-size: 2.25rem }
+.welcome svg { width: 2.5rem; height: 2.5rem; color: var(--primary-text) }

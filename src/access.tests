@@ -11,6 +11,7 @@ test "each route keeps users apart" with scenarios {
   set_time_limit(5m)
   access_test.run(play, set_up_users, [
     :shared("/_calls/account/join"),
+    :shared("/_calls/blog/name"),
     :shared("/_calls/reset/*"),
   ])
 }
@@ -32,7 +33,7 @@ test "only the blogger can tell what a reader's email address is" with scenarios
 
 const needs_an_account = """
   /_calls/* except /_calls/account/join /_calls/account/sign_in /_calls/reset/* /_calls/session
-  /_calls/sign_out
+  /_calls/sign_out /_calls/blog/name
   """
 
 // This is called for each of two users, on one server. If the test can't make an export work, it
@@ -46,7 +47,9 @@ fn set_up_users(name: Str) -> Customer {
   Customer {
     people: [user],
     staff: [copy admin],  // They may see every user's data.
-    staff_only: ["/_calls/people/*"],
+    staff_only: [
+      "/_calls/people/*", "/_calls/blog/settings", "/_calls/blog/zones", "/_calls/blog/change",
+    ],
     refused: [(signed_out, "/_calls/account/my_name"), (leaver, needs_an_account)],
   }
 }

@@ -1,9 +1,11 @@
 // What the server saves, and the rules that it follows. Rows are held in memory, and each change is
 // synced to a log on disk before the reply is sent.
+import tzdata
 import server/members
 import server/private_rows { Private }
 import server/saved_state
 import server/store
+import ../share/days { Day }
 import ../share/piece { Piece }
 import ./roles { Role }
 
@@ -11,7 +13,13 @@ import ./roles { Role }
 pub type UserName = Text
   where not it.is_blank() and it.char_count() <= 100, "Enter a name of up to 100 characters."
 
+pub type BlogName = Text
+  where not it.is_blank() and it.char_count() <= 60, "Enter a name of up to 60 characters."
+
+pub data Blog { name: BlogName = "Subscriber Time", zone: Text = "UTC" }
+
 pub type State {
+  pub blog: Blog = Blog {},
   pub names: store.Table<Text, UserName> = store.Table(),  // by account id
 
   // The key is the reader's id and the piece's position among theirs, from 0. A number that all the
@@ -20,6 +28,11 @@ pub type State {
 }
 
 pub State is store.Tables
+
+pub fn State.today(self, now: Moment) -> Day {
+  zone = tzdata.load(@blog.zone) else panic("a rule keeps the zone a real one")
+  zone.to_local(now).date.day_number()
+}
 
 pub const database = saved_state.Database<State>.new()
 
@@ -40,11 +53,19 @@ pub State is saved_state.Stored {
   // This runs after every change, and nothing is saved if a rule is broken. Each `proved require`
   // has `stet prove` show that no mutation can break that rule.
   fn rules(before: State, after: State, edit tx: saved_state.Tx) {
-    State { names, pieces } = after
+    State { blog, names, pieces } = after
     is_blogger = tx.role >= Role.blogger.rank()
 
     only_own_name = names.all_changes(before.names, (member_id, _, _) => member_id == tx.user_id)
     tx.guard_rule("only the blogger sets someone else's name", only_own_name or is_blogger)
+
+    kept_blog =
+      tx.keeps_rule("only the blogger changes the settings", is_blogger or blog == before.blog)
+    proved require kept_blog
+    tx.guard_rule(
+      "the time zone is a real one",
+      blog.zone == before.blog.zone or tzdata.load(blog.zone) is not none,
+    )
 
     by_blogger = pieces.all_changes(before.pieces, (_, _, _) => is_blogger)
     kept_by_blogger = tx.keeps_rule("only the blogger changes the pieces", by_blogger)

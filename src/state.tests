@@ -40,3 +40,14 @@ test "a piece stays with its reader, and isn't erased" {
   expect not blogger_may(db => db.pieces.put(("ann", each(0, 1)), Private("bo", month)))
   expect not blogger_may(db => db.pieces.remove(("ann", 0)))
 }
+
+test "only the blogger changes the settings, and the time zone is a real one" {
+  expect blogger_may(db => db.blog.zone = "Asia/Tokyo")
+  expect not ann_may(db => db.blog.zone = "Asia/Tokyo")
+  expect not blogger_may(db => db.blog.zone = "Mars/Olympus")
+}
+
+test "a day begins at midnight in the blog's time zone" {
+  (db, midnight_in_tokyo) = (State { blog: Blog { zone: "Asia/Tokyo" } }, Moment.epoch() + 15h)
+  expect db.today(midnight_in_tokyo - 1s) == 0 and db.today(midnight_in_tokyo) == 1
+}

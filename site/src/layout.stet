@@ -4,6 +4,7 @@ import icons { Icon }
 import router
 import widgets/dialog
 import widgets/toasts
+import ../../src/blog
 import ./sign_in { SignInAgain }
 import ../../src/account
 
@@ -20,26 +21,24 @@ pub view Layout(children: view()) {
 }
 
 // Goes around the screens that a visitor can see.
-pub view Porch(children: view()) in Layout { <main class="flow narrow">children()</main> }
+pub view Porch(children: view()) in Layout { <main class="flow narrow porch">children()</main> }
 
 // Goes around the screens that need an account.
 pub view Shell(children: view()) in Layout {
   live name = await Server.account.my_name()
+  live blog_name = await Server.blog.name()
   live is_blogger = await Server.account.is_blogger()
-  live section = Text(router.segments().first() else "")
 
   // This also moves the timelines on at midnight.
   task live { await Server.follow_changes() }
 
   <div class="shell">
     <header>
-      <a class="brand" href="/"><Icon name={icons.hourglass}/>"Subscriber Time"</a>
+      <a class="brand" href="/"><Icon name={icons.hourglass}/><span>{@blog_name}</span></a>
       <nav>
         if @is_blogger {
-          <a href="/people" aria-current={if @section == "people" { "page" }}>
-            <Icon name={icons.key_round}/>
-            "Accounts"
-          </a>
+          <NavLink section="people"><Icon name={icons.key_round}/>"Accounts"</NavLink>
+          <NavLink section="settings"><Icon name={icons.settings}/>"Settings"</NavLink>
         }
       </nav>
       <div class="row">
@@ -54,6 +53,14 @@ pub view Shell(children: view()) in Layout {
   </div>
   <dialog.ConfirmDialog/>
   <toasts.ToastList/>
+}
+
+view NavLink(section: Str, children: view()) {
+  live is_current = (router.segments().first() else "") == section
+
+  <a href="/{section}" aria-current={if @is_current { "page" }}>
+    children()
+  </a>
 }
 
 // An input and its label. If what's typed is refused, Stet puts the reason after the label, inside
