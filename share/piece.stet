@@ -29,3 +29,6 @@ pub data Piece {
 
 // A reader is shown all of a piece, so keep nothing in one that's only for the blogger.
 pub Piece is Json
+
+// Restoring a piece any later would rewrite days that have passed.
+pub fn Piece.can_restore(self, today: Day) -> Bool { @canceled_on is some(day) and day >= today }

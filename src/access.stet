@@ -20,3 +20,13 @@ pub fn pieces_of(db: State, user: User, reader_id: Str) -> List<Piece> {
   stored = db.pieces.all().under(reader_id).values()
   stored.map(row => copy (row.read(reader) else panic("a piece is kept under its owner's id")))
 }
+
+// One piece, for the blogger to change.
+pub fn piece(db: State, user: User, reader_id: Str, position: Size) -> Piece {
+  claim if succeeds { user.role >= Role.blogger.rank() }
+
+  if not is_blogger(user) { fail calls.forbidden("Only the blogger can change a piece.") }
+  row = db.pieces.get((reader_id, position)) else fail calls.not_found("There's no such piece.")
+  copy (row.read(private_rows.read_as(reader_id))
+    else panic("a piece is kept under its owner's id"))
+}

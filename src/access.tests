@@ -3,7 +3,9 @@ import server/scenarios { anonymous }
 import server/two_worlds
 import ./account { joined, signed_in }
 import ./main { play }
-import ./people { invited }
+import ./people { id_of, invited }
+import ./pieces { canceling, give, grant_of }
+import ./memberships
 
 // This fails if a user can see or change what's another's, or use what's only for staff. It finds
 // each export by itself, and what's meant for everyone is listed here.
@@ -31,6 +33,17 @@ test "only the blogger can tell what a reader's email address is" with scenarios
   })
 }
 
+test "a reader can't tell what another has been given" with scenarios {
+  set_time_limit(5m)
+  two_worlds.run(play, worlds => {
+    (admin, (_, ann_id), (bo, bo_id)) = (signed_in("admin"), invited("ann"), invited("bo"))
+    year = Server.pieces.grant([ann_id], grant_of(:premium, 365, "2027-02-01", note: "Secret"))
+    _ = worlds.secretly(owner: admin, outsiders: [bo, anonymous()], () => admin.post_call(year))
+    give(bo_id, :basic, 30, "2027-03-01")
+    expect bo.send(Server.memberships.of_reader(ann_id)) fails e and e.kind is :not_found
+  })
+}
+
 const needs_an_account = """
   /_calls/* except /_calls/account/join /_calls/account/sign_in /_calls/reset/* /_calls/session
   /_calls/sign_out /_calls/blog/name
@@ -44,11 +57,15 @@ fn set_up_users(name: Str) -> Customer {
   (leaver, leaver_id) = invited("left-{name}", :blogger)
   admin.send(Server.people.set_disabled(leaver_id, true))
   admin.send(Server.people.invite("Newcomer", "new-{name}@example.com"))
+  give(id_of(admin, name), :basic, 30, "2027-03-01", note: "A plan for {name}")
+  give(id_of(admin, name), :premium, 7, "2027-03-01")
+  admin.send(canceling(id_of(admin, name), 1, 7))
   Customer {
     people: [user],
     staff: [copy admin],  // They may see every user's data.
     staff_only: [
-      "/_calls/people/*", "/_calls/blog/settings", "/_calls/blog/zones", "/_calls/blog/change",
+      "/_calls/people/*", "/_calls/pieces/*", "/_calls/blog/settings", "/_calls/blog/zones",
+      "/_calls/blog/change",
     ],
     refused: [(signed_out, "/_calls/account/my_name"), (leaver, needs_an_account)],
   }

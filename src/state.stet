@@ -74,5 +74,39 @@ pub State is saved_state.Stored {
     with_owner = pieces.all_changes(before.pieces, (key, _, row) => row?.owner == key.0)
     kept_with_owner = tx.keeps_rule("a piece stays with its reader, and isn't erased", with_owner)
     proved require kept_with_owner
+
+    in_order = pieces.all_changes(before.pieces, ((reader_id, position), _, _) => {
+      position == 0 or pieces.has((reader_id, position - 1))
+    })
+
+    tx.guard_rule("a reader's pieces are numbered from 0, with none skipped", in_order)
+
+    today = before.today(tx.now)
+    keeps_terms = pieces.all_changes(before.pieces, (_, old_row, new_row) => {
+      (some(was), some(now)) = (opened(old_row), opened(new_row)) else return true
+      (now.tier, now.days, now.starts) == (was.tier, was.days, was.starts)
+    })
+
+    kept_terms = tx.keeps_rule("a piece's tier, length and start never change", keeps_terms)
+    proved require kept_terms
+
+    not_backdated = pieces.all_changes(before.pieces, (_, old_row, new_row) => {
+      now = opened(new_row) else return true
+      was = opened(old_row) else return now.canceled_on is none
+      match (was.canceled_on, now.canceled_on) {
+        (none, some(day)) => day == today
+        (some(day), none) => day >= today
+        else => was.canceled_on == now.canceled_on
+      }
+    })
+
+    kept_not_backdated =
+      tx.keeps_rule("canceling and restoring never reach into the past", not_backdated)
+    proved require kept_not_backdated
   }
+}
+
+fn opened(row: Private<Piece>?) -> Piece? {
+  stored = try row
+  copy try stored.read(private_rows.read_as(stored.owner))
 }

@@ -11,10 +11,12 @@ const month = Piece {
   label: Label { source: :gift, note: "" },
 }
 
-// Whether the rules let someone make this edit, starting from a State in which Ann has one piece.
+// Whether the rules let someone make this edit, starting from a State in which Ann has one piece,
+// and Cy has one that was canceled yesterday.
 fn is_allowed(user_id: Str, role: Role, make_edit: fn(edit State)) -> Bool {
   var before = State {}
   before.pieces.insert(("ann", 0), Private("ann", month))
+  before.pieces.insert(("cy", 0), Private("cy", Piece { ..month, canceled_on: today - 1 }))
   var after = copy before
   var tx = saved_state.fake_tx(user_id, Moment.epoch() + 24h * today, role.rank())
   make_edit(edit after)
@@ -50,4 +52,31 @@ test "only the blogger changes the settings, and the time zone is a real one" {
 test "a day begins at midnight in the blog's time zone" {
   (db, midnight_in_tokyo) = (State { blog: Blog { zone: "Asia/Tokyo" } }, Moment.epoch() + 15h)
   expect db.today(midnight_in_tokyo - 1s) == 0 and db.today(midnight_in_tokyo) == 1
+}
+
+test "a reader's pieces are numbered from 0, with none skipped" {
+  expect not blogger_may(db => db.pieces.put(("ann", each(-1, 2)), Private("ann", month)))
+}
+
+fn put_piece(edit db: State, position: Int, piece: Piece) {
+  db.pieces.put(("ann", position), Private("ann", piece))
+}
+
+test "a piece's tier, length and start never change" {
+  changed = each(
+    Piece { ..month, tier: :premium },
+    Piece { ..month, days: 29 },
+    Piece { ..month, starts: today },
+  )
+  expect not blogger_may(db => put_piece(edit db, 0, changed))
+}
+
+test "canceling and restoring never reach into the past" {
+  expect blogger_may(db => put_piece(edit db, 0, Piece { ..month, canceled_on: today }))
+  expect not blogger_may(db => put_piece(edit db, 0, Piece { ..month, canceled_on: today - 1 }))
+  expect not blogger_may(db => db.pieces.put(("cy", 0), Private("cy", month)))
+  expect not blogger_may(db => db.pieces.put(("cy", 0), Private("cy", Piece {
+    ..month,
+    canceled_on: today,
+  })))
 }

@@ -1,0 +1,147 @@
+// These call the server directly, as anyone could. A scene starts on March 1, 2027.
+import tasks
+import time
+import server/scenarios { TestClient, anonymous, kill, start, wait }
+import ../share/timeline { Tally }
+import ./account { signed_in }
+import ./main { play }
+import ./memberships
+import ./people { id_of, invited }
+
+with scenarios
+
+pub fn date(text: Str) -> time.Date { time.Date.parse(text) else panic("that isn't a date") }
+
+pub fn grant_of(tier: Tier, days: Length, starts: Str, note: Note = "") -> Grant {
+  Grant { tier, days, starts: date(starts), source: :purchase, note }
+}
+
+pub fn give(reader_id: Str, tier: Tier, days: Length, starts: Str, note: Note = "") {
+  signed_in("admin").send(Server.pieces.grant([reader_id], grant_of(tier, days, starts, note)))
+}
+
+pub fn canceling(reader_id: Str, position: Size, days: Int) -> calls.ExportCall<()> {
+  Server.pieces.cancel(Seen.of(Cancellation { reader_id, position, days }))
+}
+
+// Each of the reader's pieces, as (used, waiting, canceled).
+pub fn tallies(reader: TestClient) -> List<(Int, Int, Int)> {
+  mine = reader.send(Server.memberships.mine())
+  timeline = Timeline(mine.pieces, [])
+  List.filled_by(mine.pieces.size, position => {
+    Tally { used, waiting, canceled } = timeline.tally(position, mine.today)
+    (used, waiting, canceled)
+  })
+}
+
+test "canceling premium time keeps its used days, and leaves the basic time alone" {
+  play(() => {
+    ((ann, ann_id), blogger) = (invited("ann"), signed_in("admin"))
+    give(ann_id, :basic, 100, "2027-02-01")
+    give(ann_id, :premium, 30, "2027-02-21")
+    expect tallies(ann) == [(20, 80, 0), (8, 22, 0)]
+    blogger.send(canceling(ann_id, 1, 22))
+    expect tallies(ann) == [(20, 80, 0), (8, 0, 22)]
+    wait(48h)
+    expect tallies(ann) == [(22, 78, 0), (8, 0, 22)]
+  })
+}
+
+test "a cancellation is refused if it's out of date, repeated or pointless" {
+  play(() => {
+    ((_, ann_id), blogger) = (invited("ann"), signed_in("admin"))
+    give(ann_id, :basic, 10, "2027-03-01")
+    give(ann_id, :basic, 10, "2027-01-01")
+    wait(24h)
+    expect blogger.send(canceling(ann_id, 0, 10)) fails e and e.code == "changed_elsewhere"
+    blogger.send(canceling(ann_id, 0, 9))
+    expect blogger.send(canceling(ann_id, 0, 9)) fails e and e.message.contains("already been")
+    expect blogger.send(canceling(ann_id, 1, 0)) fails e and e.message.contains("used up")
+    expect blogger.send(canceling(ann_id, 2, 9)) fails e and e.message == "There's no such piece."
+  })
+}
+
+test "a cancellation can be undone that day, but not after midnight" {
+  play(() => {
+    ((ann, ann_id), blogger) = (invited("ann"), signed_in("admin"))
+    give(ann_id, :basic, 10, "2027-02-27")
+    restoring = Server.pieces.restore(ann_id, 0)
+    expect blogger.send(restoring) fails e and e.message == "That piece isn't canceled."
+    blogger.send(canceling(ann_id, 0, 8))
+    wait(14h)
+    blogger.send(restoring)
+    expect tallies(ann) == [(2, 8, 0)]
+    blogger.send(canceling(ann_id, 0, 8))
+    wait(1h)
+    expect blogger.send(restoring) fails e and e.message.contains("Add a new one instead.")
+  })
+}
+
+test "a grant to several readers reaches each of them once, or nobody" {
+  play(() => {
+    ((ann, ann_id), (bo, bo_id), blogger) = (invited("ann"), invited("bo"), signed_in("admin"))
+    week = grant_of(:basic, 7, "2027-03-01")
+    expect blogger.send(Server.pieces.grant([ann_id, "nobody"], week)) fails e
+      and e.kind is :invalid
+    expect blogger.send(Server.pieces.grant([], week)) fails e and e.kind is :invalid
+    blogger.send(Server.pieces.grant([ann_id, bo_id, ann_id], week))
+    expect tallies(ann) == [(0, 7, 0)] and tallies(bo) == [(0, 7, 0)]
+  })
+}
+
+test "neither a reader nor a visitor can change a piece" {
+  play(() => {
+    (ann, ann_id) = invited("ann")
+    give(ann_id, :basic, 10, "2027-03-01")
+    (caller, kind) =
+      each((copy ann, calls.CallErrorKind.forbidden), (anonymous(), calls.CallErrorKind.signed_out))
+    label = Edit.of(Label { source: :purchase, note: "" }, Label { source: :gift, note: "" })
+    year = grant_of(:premium, 365, "2027-03-01")
+    expect caller.send(Server.pieces.grant([ann_id], year)) fails e and e.kind == kind
+    expect caller.send(canceling(ann_id, 0, 10)) fails e and e.kind == kind
+    expect caller.send(Server.pieces.restore(ann_id, 0)) fails e and e.kind == kind
+    expect caller.send(Server.pieces.relabel(ann_id, 0, label)) fails e and e.kind == kind
+    expect tallies(ann) == [(0, 10, 0)]
+  })
+}
+
+test "an invitation can't be withdrawn once its reader has a piece" {
+  play(() => {
+    blogger = signed_in("admin")
+    blogger.send(Server.people.invite("Ann", "ann@example.com"))
+    give(id_of(blogger, "ann"), :basic, 10, "2027-03-01")
+    expect blogger.send(Server.people.withdraw(id_of(blogger, "ann"))) fails e
+      and e.message.contains("Disable the account instead.")
+  })
+}
+
+test "when two bloggers act at once, every grant counts and only one cancellation does" {
+  play(() => {
+    simulate(only: [], () => {
+      (ann, ann_id) = invited("ann")
+      bloggers = [signed_in("admin"), invited("bo", :blogger).0]
+      give(ann_id, :premium, 30, "2027-03-01")
+      week = Server.pieces.grant([ann_id], grant_of(:basic, 7, "2027-03-01"))
+      replies = tasks.map_index(4, i => {
+        bloggers[i % 2].post_call(if i < 2 { canceling(ann_id, 0, 30) } else { week })
+      })
+
+      expect replies.count(reply => reply.status() == 200) == 3
+      expect tallies(ann) == [(0, 0, 30), (0, 7, 0), (0, 7, 0)]
+    })
+  })
+}
+
+test "a piece is granted once, even if the server crashes or its disk fails" {
+  play(() => {
+    (ann, ann_id) = invited("ann")
+    same_call = signed_in("admin").with_header("idempotency-key", "annual-plan")
+    year = Server.pieces.grant([ann_id], grant_of(:basic, 365, "2027-03-01"))
+    _ = simulate(() => same_call.post_call(year))
+    same_call.send(year)
+    kill()
+    start([])
+    same_call.send(year)
+    expect tallies(ann) == [(0, 365, 0)]
+  })
+}
