@@ -1,6 +1,6 @@
 // How a reader's time runs, said a day at a time. None of this is ever run. timeline.stet is proved
 // to agree with it, and shares no code with it.
-import ./breaks { Break }
+import ./blog_break { Break }
 import ./piece { Piece }
 
 // How many of piece `i`'s days are unspent on the morning of `day`.

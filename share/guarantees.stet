@@ -1,6 +1,6 @@
 // What a reader can count on, worded from their side. These follow from clock_rules.stet, and so
 // they check those rules as well as the code.
-import ./breaks { Break }
+import ./blog_break { Break }
 import ./clock_rules { days_left, is_ahead, is_break, is_ready, pays }
 import ./days { Day }
 import ./piece { Piece }

@@ -1,6 +1,6 @@
 // Lays a reader's pieces end to end. A timeline is never saved. It's worked out afresh from the
 // pieces and the breaks, by the server for the blogger's list and by the page for its drawings.
-import ./breaks { Break }
+import ./blog_break { Break }
 import ./clock_rules { days_left, is_ahead, is_break, is_ready, pays }
 import ./days { Day }
 import ./piece { Piece }

@@ -1,5 +1,5 @@
 // The inductions that timeline.stet's proofs need.
-import ./breaks { Break }
+import ./blog_break { Break }
 import ./clock_rules { days_left, is_break, is_ready, pays }
 import ./piece { Piece }
 import ./timeline { Use }

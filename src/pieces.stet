@@ -48,7 +48,7 @@ export mutation cancel(staff: Staff, edit db: State, edit tx: Tx, seen: Seen<Can
   piece = access.piece(db, user, reader_id, position)
   if piece.canceled_on is not none { fail calls.invalid("That piece has already been canceled.") }
 
-  timeline = Timeline(access.pieces_of(db, user, reader_id), [])
+  timeline = Timeline(access.pieces_of(db, user, reader_id), db.all_breaks())
   days = timeline.tally(position, today).waiting
   if days == 0 {
     fail calls.invalid("That piece is used up, so there's nothing left to cancel.")

@@ -27,7 +27,7 @@ pub fn canceling(reader_id: Str, position: Size, days: Int) -> calls.ExportCall<
 // Each of the reader's pieces, as (used, waiting, canceled).
 pub fn tallies(reader: TestClient) -> List<(Int, Int, Int)> {
   mine = reader.send(Server.memberships.mine())
-  timeline = Timeline(mine.pieces, [])
+  timeline = Timeline(mine.pieces, mine.breaks)
   List.filled_by(mine.pieces.size, position => {
     Tally { used, waiting, canceled } = timeline.tally(position, mine.today)
     (used, waiting, canceled)

@@ -4,6 +4,7 @@ import server/http
 import ./account
 import ./account_mail
 import ./blog
+import ./breaks
 import ./memberships
 import ./people
 import ./pieces
@@ -21,6 +22,7 @@ pub fn config() -> http.Config {
 pub fn add(edit router: backend.Router) {
   account.add_routes(edit router)
   blog.add_routes(edit router)
+  breaks.add_routes(edit router)
   memberships.add_routes(edit router)
   people.add_routes(edit router)
   pieces.add_routes(edit router)

@@ -5,6 +5,7 @@ import server/members
 import server/private_rows { Private }
 import server/saved_state
 import server/store
+import ../share/blog_break { Break }
 import ../share/days { Day }
 import ../share/piece { Piece }
 import ./roles { Role }
@@ -25,6 +26,7 @@ pub type State {
   // The key is the reader's id and the piece's position among theirs, from 0. A number that all the
   // readers shared would tell each of them how much the others are given.
   pub pieces: store.Table<(Text, Int), Private<Piece>> = store.Table(),
+  pub breaks: store.Table<Int, Break> = store.Table(),  // by first day
 }
 
 pub State is store.Tables
@@ -33,6 +35,8 @@ pub fn State.today(self, now: Moment) -> Day {
   zone = tzdata.load(@blog.zone) else panic("a rule keeps the zone a real one")
   zone.to_local(now).date.day_number()
 }
+
+pub fn State.all_breaks(self) -> List<Break> { @breaks.all().values() }
 
 pub const database = saved_state.Database<State>.new()
 
@@ -53,7 +57,7 @@ pub State is saved_state.Stored {
   // This runs after every change, and nothing is saved if a rule is broken. Each `proved require`
   // has `stet prove` show that no mutation can break that rule.
   fn rules(before: State, after: State, edit tx: saved_state.Tx) {
-    State { blog, names, pieces } = after
+    State { blog, names, pieces, breaks } = after
     is_blogger = tx.role >= Role.blogger.rank()
 
     only_own_name = names.all_changes(before.names, (member_id, _, _) => member_id == tx.user_id)
@@ -81,32 +85,62 @@ pub State is saved_state.Stored {
 
     tx.guard_rule("a reader's pieces are numbered from 0, with none skipped", in_order)
 
-    today = before.today(tx.now)
-    keeps_terms = pieces.all_changes(before.pieces, (_, old_row, new_row) => {
-      (some(was), some(now)) = (opened(old_row), opened(new_row)) else return true
-      (now.tier, now.days, now.starts) == (was.tier, was.days, was.starts)
-    })
-
+    keeps_terms =
+      pieces.all_changes(before.pieces, (_, was, now) => has_same_terms(opened(was), opened(now)))
     kept_terms = tx.keeps_rule("a piece's tier, length and start never change", keeps_terms)
     proved require kept_terms
 
-    not_backdated = pieces.all_changes(before.pieces, (_, old_row, new_row) => {
-      now = opened(new_row) else return true
-      was = opened(old_row) else return now.canceled_on is none
-      match (was.canceled_on, now.canceled_on) {
-        (none, some(day)) => day == today
-        (some(day), none) => day >= today
-        else => was.canceled_on == now.canceled_on
-      }
-    })
-
+    today = before.today(tx.now)
+    not_backdated = pieces.all_changes(
+      before.pieces,
+      (_, was, now) => cancels_from_today(opened(was), opened(now), today),
+    )
     kept_not_backdated =
       tx.keeps_rule("canceling and restoring never reach into the past", not_backdated)
     proved require kept_not_backdated
+
+    breaks_by_blogger = breaks.all_changes(before.breaks, (_, _, _) => is_blogger)
+    kept_breaks = tx.keeps_rule("only the blogger changes the breaks", breaks_by_blogger)
+    proved require kept_breaks
+
+    stays_given =
+      breaks.all_changes(before.breaks, (_, was, now) => keeps_past_days(was, now, today))
+    kept_given = tx.keeps_rule("days that a break has given back stay given", stays_given)
+    proved require kept_given
+
+    are_apart = breaks.all_changes(before.breaks, (_, _, now) => {
+      pause = now else return true
+      after.all_breaks().count(other => other.from < pause.until and pause.from < other.until) == 1
+    })
+
+    tx.guard_rule("breaks don't overlap", are_apart)
   }
 }
 
 fn opened(row: Private<Piece>?) -> Piece? {
   stored = try row
   copy try stored.read(private_rows.read_as(stored.owner))
+}
+
+// In these, a row is none before it's added and after it's removed.
+
+fn has_same_terms(old_piece: Piece?, new_piece: Piece?) -> Bool {
+  (some(was), some(now)) = (old_piece, new_piece) else return true
+  (now.tier, now.days, now.starts) == (was.tier, was.days, was.starts)
+}
+
+fn cancels_from_today(old_piece: Piece?, new_piece: Piece?, today: Day) -> Bool {
+  now = new_piece else return true
+  was = old_piece else return now.canceled_on is none
+  match (was.canceled_on, now.canceled_on) {
+    (none, some(day)) => day == today
+    (some(day), none) => day >= today
+    else => was.canceled_on == now.canceled_on
+  }
+}
+
+fn keeps_past_days(old_break: Break?, new_break: Break?, today: Day) -> Bool {
+  was = old_break else return new_break is none or new_break?.entered_on == today
+  now = new_break else return was.from >= today or was.entered_on == today
+  now.from == was.from and now.until >= min(was.until, today) and now.entered_on == was.entered_on
 }

@@ -11,12 +11,15 @@ const month = Piece {
   label: Label { source: :gift, note: "" },
 }
 
+const away = Break { from: today - 5, until: today + 5, reason: "", entered_on: today - 9 }
+
 // Whether the rules let someone make this edit, starting from a State in which Ann has one piece,
-// and Cy has one that was canceled yesterday.
+// and Cy has one that was canceled yesterday. The blogger is in the middle of a break.
 fn is_allowed(user_id: Str, role: Role, make_edit: fn(edit State)) -> Bool {
   var before = State {}
   before.pieces.insert(("ann", 0), Private("ann", month))
   before.pieces.insert(("cy", 0), Private("cy", Piece { ..month, canceled_on: today - 1 }))
+  before.breaks.insert(away.from, away)
   var after = copy before
   var tx = saved_state.fake_tx(user_id, Moment.epoch() + 24h * today, role.rank())
   make_edit(edit after)
@@ -79,4 +82,19 @@ test "canceling and restoring never reach into the past" {
     ..month,
     canceled_on: today,
   })))
+}
+
+test "only the blogger changes the breaks, and they don't overlap" {
+  next = Break { from: today + 5, until: today + 6, reason: "", entered_on: today }
+  expect blogger_may(db => db.breaks.put(next.from, next))
+  expect not ann_may(db => db.breaks.put(next.from, next))
+  expect not blogger_may(db => db.breaks.put(today + 4, Break { ..next, from: today + 4 }))
+}
+
+test "days that a break has given back stay given" {
+  expect blogger_may(db => db.breaks.put(away.from, Break { ..away, until: today }))
+  expect not blogger_may(db => db.breaks.put(away.from, Break { ..away, until: today - 1 }))
+  expect not blogger_may(db => db.breaks.put(away.from, Break { ..away, from: today - 1 }))
+  expect not blogger_may(db => db.breaks.put(away.from, Break { ..away, entered_on: today }))
+  expect not blogger_may(db => db.breaks.remove(away.from))
 }

@@ -12,3 +12,12 @@ pub data Break { key from: Day, until: Day, reason: Note, entered_on: Day }
 pub Break is Json
 
 pub fn Break.covers(self, day: Day) -> Bool { @from <= day < @until }
+
+pub type CallOff = remove | end_yesterday
+
+// What calling this break off today would do, or none if it's too late. On the day that it's
+// entered it can be removed whole, even from the past, since its dates may have been a slip.
+pub fn Break.call_off(self, today: Day) -> CallOff? {
+  if @from >= today or @entered_on == today { return :remove }
+  if @until > today { :end_yesterday } else { none }
+}

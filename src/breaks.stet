@@ -1,0 +1,57 @@
+// The blogger's breaks. They never overlap, so each is named by its first day.
+import calls { Seen }
+import server/backend { Now, Staff, Tx }
+import ../share/blog_break { Break, CallOff, longest_break }
+import ../share/days { Day, EnteredDate, date_of }
+import ../share/piece { Note }
+import ./state { State }
+
+pub data Calendar { today: Day, breaks: List<Break> }
+
+export query calendar(_: Staff, db: State, now: Now) -> Calendar {
+  Calendar { today: db.today(now), breaks: db.all_breaks() }
+}
+
+export mutation add(
+  _: Staff,
+  edit db: State,
+  edit tx: Tx,
+  first_day: EnteredDate,
+  last_day: EnteredDate,
+  reason: Note,
+) {
+  (from, until) = (first_day.day_number(), last_day.day_number() + 1)
+  if until <= from {
+    fail calls.invalid("A break can't end before it begins.", field: "last_day")
+  }
+
+  if until - from > longest_break {
+    fail calls.invalid("A break can last up to {longest_break} days.", field: "last_day")
+  }
+
+  if db.all_breaks().first_where(it => it.from < until and from < it.until) is some(other) {
+    fail calls.invalid(
+      "That overlaps your break from {date_of(other.from)} to {date_of(other.until - 1)}."
+    )
+  }
+
+  db.breaks.insert(from, Break { from, until, reason, entered_on: db.today(tx.now) })
+}
+
+// What the blogger was told would happen to a break. That changes at midnight.
+pub data Decision { pause: Break, outcome: CallOff }
+
+// allow(mass-assignment): the break that is sent is only compared with the saved one.
+export mutation call_off(_: Staff, edit db: State, edit tx: Tx, seen: Seen<Decision>) {
+  from = seen.value.pause.from
+  pause = db.breaks.get(from) else fail calls.not_found("That break has already been removed.")
+  today = db.today(tx.now)
+  outcome = pause.call_off(today)
+    else fail calls.invalid("That break is over, and readers keep the days that it gave back.")
+
+  seen.check_unchanged(Decision { pause, outcome })
+  match outcome {
+    :remove => db.breaks.remove(from)
+    :end_yesterday => db.breaks.put(from, Break { ..pause, until: today })
+  }
+}
