@@ -75,3 +75,18 @@ pub fn total(timeline: Timeline, today: Day, tier: Tier? = none) -> Tally {
 
   sum
 }
+
+pub fn Standing.tier(self) -> Tier? {
+  match self {
+    :active(tier, _) | :paused(tier, _) => tier
+    else => none
+  }
+}
+
+pub fn Standing.last_day(self) -> Day? {
+  match self {
+    :active(_, day) | :paused(_, day) | :lapsed(day) => day
+    :upcoming(run) => run.last_day
+    :no_time => none
+  }
+}

@@ -4,6 +4,15 @@
 
 :root { --font-heading: "Iowan Old Style", Charter, Georgia, serif }
 
+/* Each tier has one color wherever it's drawn, and a shade of it for text. */
+.tier-premium { --tier: light-dark(#d9921a, #e9ae45); --tier-text: light-dark(#84520a, #f3c876) }
+.tier-basic { --tier: light-dark(#2f8f9d, #4fb3c1); --tier-text: light-dark(#17606b, #8bd5df) }
+.tier-none { --tier: var(--muted-foreground); --tier-text: var(--foreground) }
+.badge.tier { color: var(--tier-text); background: color-mix(in oklab, var(--tier) 18%, var(--card)) }
+
+.two-lines { display: grid; padding-block: 0.25rem; overflow-wrap: anywhere }
+.two-lines > :first-child { font-weight: 600 }
+.two-lines small { font-weight: 400; color: var(--muted-foreground) }
 .me { display: flex; align-items: center; gap: 0.5rem; color: inherit; text-decoration: none }
 .short-form { max-width: 30rem }
 

@@ -1,7 +1,78 @@
-import test_tabs { open_tab }
-import server/scenarios { anonymous }
-import ./account { join_by_form }
+// What a reader sees. The figures were worked out by hand, and a scene starts on March 1, 2027.
+import test_tabs { BrowserTab, css, open_tab }
+import time
+import server/scenarios { TestClient, anonymous, wait }
+import ./account { join_by_form, signed_in }
+import ./breaks { take_break }
 import ./main { play }
+import ./people { invited }
+import ./pieces { canceling, give }
+
+// Ann's basic plan pays for Jan 1 to Feb 9 (40 days), and her premium gift for Feb 10 to 14 and,
+// after a break, Feb 20 to Mar 16. The plan then has 60 days left, which run to May 15. A third
+// piece is canceled before its turn.
+pub fn tangled_reader() -> (TestClient, Text) {
+  (ann, ann_id) = invited("ann")
+  give(ann_id, :basic, 100, "2027-01-01", note: "Winter plan")
+  give(ann_id, :premium, 30, "2027-02-10", note: "From Jo")
+  give(ann_id, :basic, 7, "2027-02-25")
+  take_break("2027-02-15", "2027-02-19", reason: "Flu")
+  signed_in("admin").send(canceling(ann_id, 2, 7))
+  (ann, ann_id)
+}
+
+pub fn standing_on(tab: BrowserTab) -> List<Text> {
+  tab.texts(css(".standing h2, .outlook, .last-day strong"))
+}
+
+test "a reader sees their tier, their last day and where every day has gone"
+    with scenarios, test_tabs {
+  play(() => {
+    tab = tangled_reader().0.open_tab("/")
+    expect standing_on(tab) == ["Premium", "Basic takes its turn on Mar 17, 2027.", "May 15, 2027"]
+    expect tab.is_visible("Last day in 75 days") and tab.is_visible("137 days granted")
+    expect tab.texts(css(".ledger dd")) == ["54", "76", "7"]
+    expect tab.texts(css(".pieces tbody b")) == ["Purchase", "From Jo", "Winter plan"]
+    expect tab.texts(css(".pieces tbody td:nth-child(n + 2)")) == [
+      "Basic", "Canceled on Mar 1, 2027", "7", "0", "0", "7",
+      "Premium", "In use today", "30", "14", "16", "0",
+      "Basic", "Resumes Mar 17, 2027", "100", "40", "60", "0",
+    ]
+  })
+}
+
+test "a reader is told of a later start, a break, a gap and the end" with scenarios, test_tabs {
+  play(() => {
+    (ann, ann_id) = invited("ann")
+    give(ann_id, :basic, 2, "2027-03-02")
+    give(ann_id, :premium, 1, "2027-03-06")
+    take_break("2027-03-03", "2027-03-03")
+    stopped = "The clock is stopped for a break. It starts again on Mar 4, 2027."
+    gap = "After a gap, more time starts on Mar 6, 2027."
+    wait(24h * each(0, 1, 2, 3, 6))
+    tab = ann.open_tab("/")
+    expect standing_on(tab) == match time.date(Clock.now()).day {
+      1 => ["Starting later", "The first day is Mar 2, 2027. {gap}", "Mar 4, 2027"]
+      2 | 4 => ["Basic", "Basic all the way to the last day. {gap}", "Mar 4, 2027"]
+      3 => ["Basic, paused", "{stopped} {gap}", "Mar 4, 2027"]
+      else => ["Ended", "There are no days waiting.", "Mar 6, 2027"]
+    }
+  })
+}
+
+test "an open page moves on at midnight" with scenarios, test_tabs {
+  play(() => {
+    (ann, ann_id) = invited("ann")
+    give(ann_id, :premium, 1, "2027-03-01")
+    give(ann_id, :basic, 1, "2027-03-01")
+    wait(14h + 59m)
+    tab = ann.open_tab("/")
+    expect standing_on(tab)[0] == "Premium" and tab.is_visible("Begins Mar 2, 2027")
+    wait(70s)
+    expect standing_on(tab)[0] == "Basic" and tab.is_visible("Ended Mar 1, 2027")
+    expect tab.is_visible("Last day today") and tab.texts(css(".ledger dd")) == ["1", "1", "0"]
+  })
+}
 
 test "a new reader has no time, and a sign-out clears every tab" with scenarios, test_tabs {
   play(() => {

@@ -1,5 +1,6 @@
 // The first screen, where a reader sees their own membership.
 import ./layout { Shell }
+import ./membership { MembershipDetails }
 import ../../src/memberships
 
 view HomeScreen() at "/" in Shell {
@@ -7,5 +8,5 @@ view HomeScreen() at "/" in Shell {
 
   <title>"Your membership"</title>
   <h1>"Your membership"</h1>
-  if @membership.pieces.is_empty() { <p class="empty">"No membership yet"</p> }
+  <MembershipDetails membership={@membership}/>
 }

@@ -1,0 +1,75 @@
+// A reader's pieces, newest first, with what has become of each one's days.
+import fields
+import extra/data_table
+import ../../share/days { Day }
+import ../../share/piece { Tier }
+import ../../share/timeline { Timeline }
+import ./words { TierBadge, day_text, span_text, title_of }
+
+pub data PieceRow {
+  position: Int,
+  title: Text,
+  origin: Text,
+  tier: Tier,
+  progress: Text,
+  granted: Int,
+  used: Int,
+  waiting: Int,
+  canceled: Int,
+}
+
+pub PieceRow is fields.Fields
+
+pub view PieceTable(timeline: Timeline, today: Day) {
+  live rows = List.filled_by(timeline.pieces.size, i => row_for(timeline, i, today)).reversed()
+  live columns = [
+    data_table.column("title", "Piece", cell_class: "wrap"),
+    data_table.column("tier", "Tier"),
+    data_table.column("progress", "Status", sortable: false),
+    data_table.column("granted", "Granted"),
+    data_table.column("used", "Used"),
+    data_table.column("waiting", "Waiting"),
+    data_table.column("canceled", "Canceled"),
+  ]
+  live table = data_table.table(@rows, row => "{row.position}", @columns)
+
+  <data_table.Table table={@table} label="Pieces" class="pieces">
+    view cell(row, field) {
+      match field {
+        "title" => <div class="two-lines"><b>{row.title}</b><small>{row.origin}</small></div>
+        "tier" => <TierBadge tier={row.tier}/>
+        else => "{@table.cell_text(row, field)}"
+      }
+    }
+  </data_table.Table>
+  if @rows.size > 10 { <data_table.Footer table={@table}/> }
+}
+
+fn row_for(timeline: Timeline, position: Size, today: Day) -> PieceRow {
+  (piece, tally) = (timeline.pieces[position], timeline.tally(position, today))
+  PieceRow {
+    position,
+    title: title_of(piece),
+    origin: "#{position + 1} · {piece.label.source.label}, from {day_text(piece.starts)}",
+    tier: piece.tier,
+    progress: progress_of(timeline, position, today),
+    granted: piece.days,
+    used: tally.used,
+    waiting: tally.waiting,
+    canceled: tally.canceled,
+  }
+}
+
+fn progress_of(timeline: Timeline, position: Size, today: Day) -> Text {
+  if timeline.pieces[position].canceled_on is some(day) { return "Canceled on {day_text(day)}" }
+
+  paid = timeline.stretches.filter(stretch => stretch.use == :paid_by(position))
+  last_day = (paid.last() else panic("a piece that isn't canceled is laid out")).until - 1
+  next = paid.first_where(stretch => stretch.until > today) else return "Ended {day_text(last_day)}"
+  if next.from <= today { return "In use today" }
+  if next.from == paid[0].from {
+    "Begins {day_text(next.from)}"
+  } else {
+    "Resumes {day_text(next.from)}"
+  }
+}
