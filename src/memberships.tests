@@ -41,6 +41,57 @@ test "a reader sees their tier, their last day and where every day has gone"
   })
 }
 
+// Where each match begins and ends, in whole percents of `frame`'s width.
+pub fn places(tab: BrowserTab, selector: Str, frame: Str = ".backdrop") -> List<(Int, Int)> {
+  whole = tab.bounding_box(css(frame))
+  tab.bounding_boxes(css(selector)).map(box => {
+    (left, right) = (box.x - whole.x, box.x + box.width - whole.x)
+    (percent(left / whole.width), percent(right / whole.width))
+  })
+}
+
+fn percent(share: F64) -> Int {
+  (share * 100.0).round().to_int() else panic("the frame is empty")
+}
+
+test "the drawing puts each stretch on its days" with scenarios, test_tabs {
+  play(() => {
+    tab = tangled_reader().0.open_tab("/")
+    expect tab.texts(css(".tick")) == ["2027", "Feb", "Mar", "Apr", "May"]
+    expect tab.texts(css(".lane .name")) == ["Membership", "#1 Winter plan", "#2 From Jo"]
+
+    // This range is the 100 days from Feb 19, so each day is 1% wide.
+    tab.click("3 months")
+    expect tab.texts(css(".tick")) == ["Mar", "Apr", "May"]
+    expect places(tab, ".tick").map(place => place.0) == [10, 41, 71]
+    expect places(tab, ".today") == [(10, 10)] and places(tab, ".backdrop .pause") == [(0, 1)]
+    expect places(tab, ".whole .past") == [(1, 10)]
+    expect places(tab, ".whole .tier-premium") == [(1, 10), (10, 26)]
+    expect places(tab, ".whole .tier-basic") == [(26, 86)]
+    expect places(tab, ".piece-track .bar") == [(26, 86), (1, 10), (10, 26)]
+    expect places(tab, ".piece-track .queue") == [(0, 86), (0, 26)]
+    expect places(tab, ".shares > *", frame: ".shares") == [(0, 39), (39, 95), (95, 100)]
+  })
+}
+
+test "the schedule lists what's ahead and what's past" with scenarios, test_tabs {
+  play(() => {
+    tab = tangled_reader().0.open_tab("/")
+    cells = css(".schedule .dates, .schedule .what > *, .schedule .length")
+    expect tab.texts(cells) == [
+      "Mar 1, 2027 – Mar 16, 2027", "Premium", "From Jo", "16 days",
+      "Mar 17, 2027 – May 15, 2027", "Basic", "Winter plan", "60 days",
+    ]
+    tab.click("So far")
+    expect tab.texts(cells) == [
+      "Feb 20, 2027 – Feb 28, 2027", "Premium", "From Jo", "9 days",
+      "Feb 15, 2027 – Feb 19, 2027", "Break", "Flu", "5 days",
+      "Feb 10, 2027 – Feb 14, 2027", "Premium", "From Jo", "5 days",
+      "Jan 1, 2027 – Feb 9, 2027", "Basic", "Winter plan", "40 days",
+    ]
+  })
+}
+
 test "a reader is told of a later start, a break, a gap and the end" with scenarios, test_tabs {
   play(() => {
     (ann, ann_id) = invited("ann")

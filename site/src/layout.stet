@@ -4,6 +4,7 @@ import icons { Icon }
 import router
 import widgets/dialog
 import widgets/toasts
+import widgets/tooltips
 import ../../src/blog
 import ./sign_in { SignInAgain }
 import ../../src/account
@@ -35,12 +36,12 @@ pub view Shell(children: view()) in Layout {
   <div class="shell">
     <header>
       <a class="brand" href="/"><Icon name={icons.hourglass}/><span>{@blog_name}</span></a>
-      <nav>
-        if @is_blogger {
+      if @is_blogger {
+        <nav>
           <NavLink section="people"><Icon name={icons.key_round}/>"Accounts"</NavLink>
           <NavLink section="settings"><Icon name={icons.settings}/>"Settings"</NavLink>
-        }
-      </nav>
+        </nav>
+      }
       <div class="row">
         <a class="me" href="/account" aria-label="Your account">
           <Avatar name={@name}/>
@@ -53,6 +54,7 @@ pub view Shell(children: view()) in Layout {
   </div>
   <dialog.ConfirmDialog/>
   <toasts.ToastList/>
+  <tooltips.Tooltips/>
 }
 
 view NavLink(section: Str, children: view()) {

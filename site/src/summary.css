@@ -12,7 +12,7 @@
 }
 .standing > div { display: grid; align-content: start; gap: 0.375rem }
 .standing > div:first-child { flex: 1 1 14rem }
-.standing h2 { display: flex; align-items: center; gap: 0.625rem; color: var(--tier-text) }
+.standing h2 { display: flex; align-items: center; gap: 0.625rem; margin: 0; color: var(--tier-text) }
 .standing h2 :global(svg) { width: 1.75rem; height: 1.75rem }
 .standing h2, .last-day strong { font: 700 1.875rem / 1.2 var(--font-heading) }
 
