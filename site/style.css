@@ -5,8 +5,12 @@
 :root { --font-heading: "Iowan Old Style", Charter, Georgia, serif }
 
 /* Each tier has one color wherever it's drawn, and a shade of it for text. */
-.tier-premium { --tier: light-dark(#d9921a, #e9ae45); --tier-text: light-dark(#84520a, #f3c876) }
-.tier-basic { --tier: light-dark(#2f8f9d, #4fb3c1); --tier-text: light-dark(#17606b, #8bd5df) }
+:root {
+  --premium-text: light-dark(#84520a, #f3c876);
+  --basic-text: light-dark(#17606b, #8bd5df);
+}
+.tier-premium { --tier: light-dark(#d9921a, #e9ae45); --tier-text: var(--premium-text) }
+.tier-basic { --tier: light-dark(#2f8f9d, #4fb3c1); --tier-text: var(--basic-text) }
 .tier-none { --tier: var(--muted-foreground); --tier-text: var(--foreground) }
 .badge.tier { color: var(--tier-text); background: color-mix(in oklab, var(--tier) 18%, var(--card)) }
 

@@ -64,8 +64,8 @@ fn set_up_users(name: Str) -> Customer {
     people: [user],
     staff: [copy admin],  // They may see every user's data.
     staff_only: [
-      "/_calls/people/*", "/_calls/pieces/*", "/_calls/breaks/*", "/_calls/blog/settings",
-      "/_calls/blog/zones", "/_calls/blog/change",
+      "/_calls/people/*", "/_calls/pieces/*", "/_calls/roster/*", "/_calls/breaks/*",
+      "/_calls/blog/settings", "/_calls/blog/zones", "/_calls/blog/change",
     ],
     refused: [(signed_out, "/_calls/account/my_name"), (leaver, needs_an_account)],
   }

@@ -51,6 +51,10 @@ export query list(staff: Staff) -> List<Person> {
   })
 }
 
+export query email_of(_: Staff, id: Text) -> Text {
+  database.members().get(id)?.name else fail calls.not_found("There's no such reader.")
+}
+
 // Adds a reader, and mails them a link. Until they've used it, inviting them again sends a new one.
 // Checking the mail settings needs a port, which a transaction can't use. So this returns `After`,
 // and Invitation's `save` is the transaction.

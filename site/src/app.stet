@@ -5,7 +5,9 @@ import ./layout { Porch }
 import ./account_screen
 import ./home_screen
 import ./people_screen
+import ./reader_screen
 import ./reset_screens
+import ./roster_screen
 import ./settings_screen
 import ./welcome { Welcome }
 

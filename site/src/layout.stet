@@ -38,6 +38,7 @@ pub view Shell(children: view()) in Layout {
       <a class="brand" href="/"><Icon name={icons.hourglass}/><span>{@blog_name}</span></a>
       if @is_blogger {
         <nav>
+          <NavLink section="readers"><Icon name={icons.users}/>"Readers"</NavLink>
           <NavLink section="people"><Icon name={icons.key_round}/>"Accounts"</NavLink>
           <NavLink section="settings"><Icon name={icons.settings}/>"Settings"</NavLink>
         </nav>

@@ -1,0 +1,82 @@
+// What the blogger sees. The figures were worked out by hand, and a scene starts on March 1, 2027.
+import test_tabs { BrowserTab, css }
+import server/scenarios
+import ./account { joined, signed_in }
+import ./main { play }
+import ./memberships { places, standing_on, tangled_reader }
+import ./people { id_of, invited }
+import ./pieces { give }
+
+with scenarios, test_tabs
+
+// Ann is on premium. Bo has just 30 days to go after today and Cy has 31, Di's time has ended, Ed's
+// starts later, and Flo has none.
+pub fn six_readers() {
+  _ = tangled_reader()
+  give(invited("bo").1, :basic, 31, "2027-03-01")
+  give(invited("cy").1, :basic, 32, "2027-03-01")
+  give(invited("di").1, :premium, 28, "2027-01-01")
+  give(invited("ed").1, :premium, 5, "2027-03-10")
+  _ = joined("flo")
+}
+
+pub fn column(tab: BrowserTab, header: Str) -> List<Text> {
+  number = (tab.texts(css("thead th")).find(header) else panic("there's no such column")) + 1
+  tab.texts(css("tbody tr > :nth-child({number})"))
+}
+
+test "the blogger sees where every reader stands, and opens one" {
+  play(() => {
+    six_readers()
+    tab = signed_in("admin").open_tab("/")
+    expect tab.address() == "/readers"
+    expect tab.texts(css(".row-link")) == ["ann", "bo", "cy", "di", "ed", "flo"]
+    expect column(tab, "Today")
+      == ["Premium", "Basic", "Basic", "Ended", "Starts Mar 10, 2027", "No time yet"]
+    expect column(tab, "Premium days") == ["16", "0", "0", "0", "5", "0"]
+    expect column(tab, "Basic days") == ["60", "31", "32", "0", "0", "0"]
+    expect tab.texts(css("tbody time"))
+      == ["May 15, 2027", "Mar 31, 2027", "Apr 1, 2027", "Jan 28, 2027", "Mar 14, 2027"]
+    expect tab.is_visible("in 30 days") and tab.is_visible("32 days ago")
+    tab.click("ann")
+    expect standing_on(tab)[2] == "May 15, 2027" and tab.is_visible("ann@example.com")
+  })
+}
+
+test "each group has the readers that it counts" {
+  play(() => {
+    six_readers()
+    tab = signed_in("admin").open_tab("/readers")
+    expect tab.texts(css(".groups b")) == ["6", "1", "2", "1", "1"]
+    for (group, names) in [
+      ("premium", "ann"), ("basic", "bo cy"), ("ending", "bo"), ("lapsed", "di"),
+    ] {
+      tab.click(css(".group-{group}"))
+      expect tab.texts(css(".row-link")).join(" ") == names
+    }
+  })
+}
+
+test "a row's drawing shows the coming year" {
+  play(() => {
+    _ = tangled_reader()
+    tab = signed_in("admin").open_tab("/readers")
+    expect places(tab, ".year .tier-premium", frame: ".year") == [(0, 4)]
+    expect places(tab, ".year .tier-basic", frame: ".year") == [(4, 21)]
+  })
+}
+
+test "a new blog says what to do first" {
+  play(() => {
+    expect signed_in("admin").open_tab("/").is_visible("No readers yet")
+  })
+}
+
+test "a reader can't open the list, or another reader's timeline" {
+  play(() => {
+    ((_, ann_id), bo) = (tangled_reader(), joined("bo"))
+    expect bo.send(Server.roster.list()) fails e and e.kind is :forbidden
+    tab = bo.open_tab(each("/readers", "/readers/{ann_id}"))
+    expect tab.is_visible("Go to the first page") and not tab.screen().contains("Winter plan")
+  })
+}
