@@ -1,6 +1,6 @@
 // A piece is a number of days at one tier, which a reader bought or was given.
 import json { Json }
-import ./days { Day }
+import ./days { Day, EnteredDate }
 
 pub table Tier | label: Str {
   basic        | "Basic"
@@ -32,3 +32,11 @@ pub Piece is Json
 
 // Restoring a piece any later would rewrite days that have passed.
 pub fn Piece.can_restore(self, today: Day) -> Bool { @canceled_on is some(day) and day >= today }
+
+// A new piece, as the blogger enters it.
+pub data Grant { tier: Tier, days: Length, starts: EnteredDate, source: Source, note: Note }
+
+pub fn Grant.piece(self) -> Piece {
+  label = Label { source: @source, note: @note }
+  Piece { tier: @tier, days: @days, starts: @starts.day_number(), label }
+}

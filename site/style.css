@@ -18,6 +18,9 @@
 .two-lines > :first-child { font-weight: 600 }
 .two-lines small { font-weight: 400; color: var(--muted-foreground) }
 .me { display: flex; align-items: center; gap: 0.5rem; color: inherit; text-decoration: none }
+dialog.roomy { width: 34rem }
+.field-grid { display: grid; grid-template-columns: repeat(2, minmax(0, 1fr)); align-items: start; gap: 1rem }
+.presets { --gap: 0.375rem }
 .short-form { max-width: 30rem }
 
 .sign-in { width: 100%; max-width: 24rem; margin-inline: auto }

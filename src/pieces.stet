@@ -2,19 +2,16 @@
 import calls { Edit, Seen }
 import server/backend { Staff, Tx, User }
 import server/private_rows { Private }
-import ../share/days { EnteredDate }
-import ../share/piece { Label, Length, Note, Piece, Source, Tier }
+import ../share/piece { Grant, Label, Piece }
 import ../share/timeline { Timeline }
 import ./access
 import ./state { State }
-
-pub data Grant { tier: Tier, days: Length, starts: EnteredDate, source: Source, note: Note }
 
 // Gives each of these readers a piece of their own, or else gives none.
 export mutation grant(_: Staff, edit db: State, reader_ids: List<Text>, grant: Grant) {
   if reader_ids.is_empty() { fail calls.invalid("Choose at least one reader.") }
 
-  piece = piece_from(grant)
+  piece = grant.piece()
   for reader_id in Set.of(reader_ids) {
     // For the proofs of the rules: this loop only adds copies of the piece.
     invariant every key: (Text, Int) {
@@ -31,11 +28,6 @@ export mutation grant(_: Staff, edit db: State, reader_ids: List<Text>, grant: G
     position = db.pieces.count_under(reader_id)
     db.pieces.insert((reader_id, position), Private(reader_id, piece))
   }
-}
-
-fn piece_from(grant: Grant) -> Piece {
-  Grant { tier, days, starts, source, note } = grant
-  Piece { tier, days, starts: starts.day_number(), label: Label { source, note } }
 }
 
 // What the blogger was told that she was canceling. The number of days changes at midnight, and

@@ -2,6 +2,7 @@
 import tasks
 import time
 import server/scenarios { TestClient, anonymous, kill, start, wait }
+import ../share/piece { Length, Note, Tier }
 import ../share/timeline { Tally }
 import ./account { signed_in }
 import ./main { play }

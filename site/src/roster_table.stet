@@ -1,10 +1,12 @@
 // The table of readers, in which each row has a small drawing of the coming year.
 import fields
+import icons { Icon }
 import time
 import extra/data_table { DataTable }
 import ../../share/days { Day, date_of }
 import ../../share/standing { Standing }
 import ../../src/roster { Band, Reader }
+import ./grant_dialog { GrantDialog }
 import ./scale { Scale }
 import ./words { TierBadge, day_text, distance_text }
 
@@ -32,7 +34,9 @@ pub view RosterTable(readers: [Reader], today: Day) {
     data_table.column("basic_left", "Basic days", searchable: false),
     data_table.column("last_day", "Last day"),
   ]
-  live table = data_table.table(@rows, row => row.id, @columns, default_sort: "name")
+  live table =
+    data_table.table(@rows, row => row.id, @columns, default_sort: "name", selectable: true)
+  var recipients: List<Text>? = none
 
   <DataTable table={@table} label="Readers" empty="Nobody is in this group." class="roster">
     view cell(row, field) {
@@ -52,7 +56,27 @@ pub view RosterTable(readers: [Reader], today: Day) {
         else => "{@table.cell_text(row, field)}"
       }
     }
+    view buttons() {
+      if @table.selected.size > 0 {
+        <button on.click={@recipients = @table.rows_when_selected().map(row => row.id)}>
+          <Icon name={icons.gift}/>
+          "Add time for {@table.selected.size.with_noun("reader", "readers")}"
+        </button>
+      }
+    }
   </DataTable>
+  if @recipients is some(ids) {
+    <GrantDialog
+      reader_ids={ids}
+      recipient={ids.size.with_noun("reader", "readers")}
+      today={today}
+      on.granted={
+        @recipients = none
+        @table.clear_selection()
+      }
+      on.close={@recipients = none}
+    />
+  }
 }
 
 view Status(now: Standing) {

@@ -1,0 +1,36 @@
+// What a change would do to a reader's time, before the blogger makes it. It's worked out by the
+// same code that lays out the real timeline.
+import ../../share/days { Day }
+import ../../share/standing { stretches_from }
+import ../../share/timeline { Timeline }
+import ./chart { Track }
+import ./scale { Scale }
+import ./words { day_text }
+
+pub view Preview(before: Timeline, after: Timeline, today: Day) {
+  live end = max(end_of(before, today), end_of(after, today))
+  live shown = Scale { from: today, until: max(@end, today + 30) }
+
+  <dl class="preview">
+    <Outcome label="Now" timeline={before} today={today} shown={@shown}/>
+    <Outcome label="After" timeline={after} today={today} shown={@shown}/>
+  </dl>
+}
+
+view Outcome(label: Str, timeline: Timeline, today: Day, shown: Scale) {
+  <dt>{label}</dt>
+  <dd class="drawing"><Track timeline={timeline} today={today} shown={shown}/></dd>
+  <dd class="outcome">{outcome_text(timeline, today)}</dd>
+}
+
+fn outcome_text(timeline: Timeline, today: Day) -> Text {
+  match standing.standing(timeline, today) {
+    :active(_, last_day) | :paused(_, last_day) => "Runs out {day_text(last_day)}"
+    :upcoming(run) => "Starts {day_text(run.first_day)}"
+    :lapsed(_) | :no_time => "No days left"
+  }
+}
+
+fn end_of(timeline: Timeline, today: Day) -> Day {
+  stretches_from(timeline, today).last()?.until else today
+}
