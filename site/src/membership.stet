@@ -2,11 +2,11 @@
 import ../../share/timeline { Timeline }
 import ../../src/memberships { Membership }
 import ./chart { Chart }
-import ./piece_table { PieceTable }
+import ./piece_table { PieceAction, PieceTable }
 import ./schedule { Schedule }
 import ./summary { Summary }
 
-pub view MembershipDetails(membership: Membership) {
+pub view MembershipDetails(membership: Membership, may_edit: Bool = false, on.choose: PieceAction) {
   live timeline = Timeline(membership.pieces, membership.breaks)
   live today = membership.today
 
@@ -15,7 +15,12 @@ pub view MembershipDetails(membership: Membership) {
     <section><Chart timeline={@timeline} today={@today}/></section>
     <section>
       <h2>"Pieces"</h2>
-      <PieceTable timeline={@timeline} today={@today}/>
+      <PieceTable
+        timeline={@timeline}
+        today={@today}
+        may_edit={may_edit}
+        on.choose={on.choose(value)}
+      />
     </section>
     <section><Schedule timeline={@timeline} today={@today}/></section>
   }

@@ -1,13 +1,15 @@
 // A reader's pieces, newest first, with what has become of each one's days.
 import fields
+import icons { Icon }
 import extra/data_table
+import widgets/menus { Menu, MenuItem }
 import ../../share/days { Day }
 import ../../share/piece { Tier }
 import ../../share/timeline { Timeline }
 import ./words { TierBadge, day_text, span_text, title_of }
 
 pub data PieceRow {
-  position: Int,
+  position: Size,
   title: Text,
   origin: Text,
   tier: Tier,
@@ -20,7 +22,10 @@ pub data PieceRow {
 
 pub PieceRow is fields.Fields
 
-pub view PieceTable(timeline: Timeline, today: Day) {
+// What the blogger has chosen to do, and to the piece at which position.
+pub type PieceAction = relabel(Size) | cancel(Size) | restore(Size)
+
+pub view PieceTable(timeline: Timeline, today: Day, may_edit: Bool, on.choose: PieceAction) {
   live rows = List.filled_by(timeline.pieces.size, i => row_for(timeline, i, today)).reversed()
   live columns = [
     data_table.column("title", "Piece", cell_class: "wrap"),
@@ -30,7 +35,8 @@ pub view PieceTable(timeline: Timeline, today: Day) {
     data_table.column("used", "Used"),
     data_table.column("waiting", "Waiting"),
     data_table.column("canceled", "Canceled"),
-  ]
+    data_table.actions_column("Actions"),
+  ].filter(column => may_edit or not column.is_actions)
   live table = data_table.table(@rows, row => "{row.position}", @columns)
 
   <data_table.Table table={@table} label="Pieces" class="pieces">
@@ -38,11 +44,31 @@ pub view PieceTable(timeline: Timeline, today: Day) {
       match field {
         "title" => <div class="two-lines"><b>{row.title}</b><small>{row.origin}</small></div>
         "tier" => <TierBadge tier={row.tier}/>
+        "actions" => <Actions
+          row={row}
+          can_restore={timeline.pieces[row.position].can_restore(today)}
+          on.choose={on.choose(value)}
+        />
         else => "{@table.cell_text(row, field)}"
       }
     }
   </data_table.Table>
   if @rows.size > 10 { <data_table.Footer table={@table}/> }
+}
+
+view Actions(row: PieceRow, can_restore: Bool, on.choose: PieceAction) {
+  <Menu aria-label="Actions for piece {row.position + 1}" class="ghost icon small">
+    view label() { <Icon name={icons.ellipsis}/> }
+    <MenuItem on.click={on.choose(:relabel(row.position))}>"Edit note"</MenuItem>
+    if row.waiting > 0 and row.canceled == 0 {
+      <MenuItem class="danger" on.click={on.choose(:cancel(row.position))}>
+        "Cancel the rest"
+      </MenuItem>
+    }
+    if can_restore {
+      <MenuItem on.click={on.choose(:restore(row.position))}>"Restore"</MenuItem>
+    }
+  </Menu>
 }
 
 fn row_for(timeline: Timeline, position: Size, today: Day) -> PieceRow {

@@ -5,13 +5,26 @@ import ../../src/memberships
 import ./grant_dialog { GrantDialog }
 import ./layout { Shell }
 import ./membership { MembershipDetails }
+import ./piece_dialogs { CancelDialog, LabelDialog }
+import ./piece_table { PieceAction }
 import ../../src/people
+import ../../src/pieces
 
 view ReaderScreen(id: Text) at "/readers/{id}" in Shell {
   live membership = await Server.memberships.of_reader(id)
   live email = await Server.people.email_of(id)
   live timeline = Timeline(@membership.pieces, @membership.breaks)
   var is_granting = false
+  var relabeling: Size? = none
+  var canceling: Size? = none
+
+  fn choose(chosen: PieceAction) {
+    match chosen {
+      :relabel(position) => @relabeling = position
+      :cancel(position) => @canceling = position
+      :restore(position) => Server.pieces.restore(id, position)
+    }
+  }
 
   <title>{@membership.name}</title>
   <header>
@@ -20,6 +33,7 @@ view ReaderScreen(id: Text) at "/readers/{id}" in Shell {
       <Icon name={icons.plus}/>"Add time"
     </button>
   </header>
+  <MembershipDetails membership={@membership} may_edit on.choose={choose(value)}/>
   if @is_granting {
     <GrantDialog
       reader_ids={[id]}
@@ -30,5 +44,21 @@ view ReaderScreen(id: Text) at "/readers/{id}" in Shell {
       on.close={@is_granting = false}
     />
   }
-  <MembershipDetails membership={@membership}/>
+  if @relabeling is some(position) {
+    <LabelDialog
+      reader_id={id}
+      position={position}
+      piece={@membership.pieces[position]}
+      on.close={@relabeling = none}
+    />
+  }
+  if @canceling is some(position) {
+    <CancelDialog
+      reader_id={id}
+      timeline={@timeline}
+      position={position}
+      today={@membership.today}
+      on.close={@canceling = none}
+    />
+  }
 }

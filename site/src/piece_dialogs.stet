@@ -1,0 +1,79 @@
+// The dialogs in which the blogger cancels a piece, or changes what it says.
+import calls
+import editing { Draft }
+import widgets/dialog { Dialog }
+import widgets/toasts
+import ../../share/days { Day }
+import ../../share/piece { Label, Piece }
+import ../../share/timeline { Timeline }
+import ../../src/pieces { Cancellation }
+import ./grant_dialog { SourceField }
+import ./layout { Field }
+import ./preview { Preview }
+import ./words { days_text, title_of }
+
+pub view CancelDialog(reader_id: Text, timeline: Timeline, position: Size, today: Day, on.close) {
+  live piece = timeline.pieces[position]
+  live tally = timeline.tally(position, today)
+  live decision = calls.deciding_on(Cancellation { reader_id, position, days: @tally.waiting })
+
+  <Dialog aria-label="Cancellation" class="roomy" on.close={on.close()}>
+    <form
+      on.submit={
+        await Server.pieces.cancel(@decision.seen)
+        toasts.show("The piece is canceled. You can restore it until midnight.")
+        on.close()
+      }
+    >
+      <h2>"Cancel “{title_of(@piece)}”?"</h2>
+      if @piece.canceled_on is not none or @tally.waiting == 0 {
+        <p>"This piece has no days left to cancel."</p>
+        <footer><button type="button" on.click={on.close()}>"Close"</button></footer>
+      } else {
+        <p>{consequence(@tally.used, @tally.waiting)}</p>
+        <Preview before={timeline} after={without_rest(timeline, position, today)} today={today}/>
+        <footer>
+          <button type="button" autofocus on.click={on.close()}>"Keep it"</button>
+          <button class="danger">"Cancel {days_text(@tally.waiting)}"</button>
+        </footer>
+      }
+    </form>
+  </Dialog>
+}
+
+fn consequence(used: Int, waiting: Int) -> Text {
+  past: Text = if used == 0 { "" } else { ", and leaves the {days_text(used)} already used" }
+  "This takes away the {days_text(waiting)} still waiting{past}. No other piece loses a day."
+}
+
+fn without_rest(timeline: Timeline, position: Size, today: Day) -> Timeline {
+  var pieces = timeline.pieces
+  pieces[position].canceled_on = today
+  Timeline(pieces, timeline.breaks)
+}
+
+pub view LabelDialog(reader_id: Text, position: Size, piece: Piece, on.close) {
+  var draft = Draft.of(piece.label)
+
+  <Dialog aria-label="Note" on.close={on.close()}>
+    <form
+      edits={edit @draft}
+      key={(reader_id, position)}
+      on.submit={
+        await Server.pieces.relabel(reader_id, position, form)
+        on.close()
+      }
+    >
+      <hgroup>
+        <h2>"Edit piece #{position + 1}"</h2>
+        <p>"To change its tier or its days, cancel it and add another."</p>
+      </hgroup>
+      <Field label="Note for the reader" value={edit @draft.note} autocomplete="off" autofocus/>
+      <SourceField source={edit @draft.source}/>
+      <footer>
+        <button type="button" on.click={on.close()}>"Close"</button>
+        <button class="primary">"Save"</button>
+      </footer>
+    </form>
+  </Dialog>
+}
