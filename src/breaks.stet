@@ -12,14 +12,10 @@ export query calendar(_: Staff, db: State, now: Now) -> Calendar {
   Calendar { today: db.today(now), breaks: db.all_breaks() }
 }
 
-export mutation add(
-  _: Staff,
-  edit db: State,
-  edit tx: Tx,
-  first_day: EnteredDate,
-  last_day: EnteredDate,
-  reason: Note,
-) {
+pub data NewBreak { first_day: EnteredDate, last_day: EnteredDate, reason: Note }
+
+export mutation add(_: Staff, edit db: State, edit tx: Tx, entered: NewBreak) {
+  NewBreak { first_day, last_day, reason } = entered
   (from, until) = (first_day.day_number(), last_day.day_number() + 1)
   if until <= from {
     fail calls.invalid("A break can't end before it begins.", field: "last_day")

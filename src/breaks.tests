@@ -1,14 +1,20 @@
-// These call the server directly, as anyone could. A scene starts on March 1, 2027.
+// A scene starts on March 1, 2027.
+import test_tabs { css }
 import server/scenarios { wait }
 import ./account { signed_in }
 import ./main { play }
+import ./memberships { standing_on, tangled_reader }
 import ./people { invited }
 import ./pieces { date, give, tallies }
 
 with scenarios
 
 pub fn take_break(first_day: Str, last_day: Str, reason: Note = "") {
-  signed_in("admin").send(Server.breaks.add(date(first_day), date(last_day), reason))
+  signed_in("admin").send(adding(first_day, last_day, reason))
+}
+
+fn adding(first_day: Str, last_day: Str, reason: Note = "") -> calls.ExportCall<()> {
+  Server.breaks.add(NewBreak { first_day: date(first_day), last_day: date(last_day), reason })
 }
 
 fn calling_off_first(outcome: CallOff) -> calls.ExportCall<()> {
@@ -61,8 +67,64 @@ test "a reader can't add a break or call one off" {
   play(() => {
     (ann, _) = invited("ann")
     take_break("2027-04-10", "2027-04-12")
-    adding = Server.breaks.add(date("2027-03-01"), date("2027-03-31"), "")
-    expect ann.send(adding) fails e and e.kind is :forbidden
+    expect ann.send(adding("2027-03-01", "2027-03-31")) fails e and e.kind is :forbidden
     expect ann.send(calling_off_first(:remove)) fails e and e.kind is :forbidden
+  })
+}
+
+// ## Through the page
+
+test "the blogger enters a break, and a reader's clock stops until she removes it" with test_tabs {
+  play(() => {
+    (anns_tab, tab) = (tangled_reader().0.open_tab("/"), signed_in("admin").open_tab("/breaks"))
+    tab.type("First day away", "2027-02-27")
+    tab.type("Last day away", "2027-03-08")
+    tab.type("Reason, which readers see", "Moving house")
+    expect tab.has_text(
+      css("form"),
+      "stops for 10 days. Readers get back what they spent in the 2 days",
+    )
+    tab.click("Add break")
+    expect tab.texts(css(".breaks b, .breaks small, .breaks .badge")) == [
+      "Feb 27, 2027 – Mar 8, 2027", "10 days · Moving house", "Now",
+      "Feb 15, 2027 – Feb 19, 2027", "5 days · Flu", "Over",
+    ]
+    wait(3s)
+    expect standing_on(anns_tab)[0] == "Premium, paused"
+      and standing_on(anns_tab)[2] == "May 25, 2027"
+
+    tab.click("Remove: Feb 27, 2027 – Mar 8, 2027")
+    expect tab.is_visible("Readers will be charged again for the 2 days that it gave back.")
+    tab.click(css("dialog button", text: "Remove"))
+    wait(3s)
+    expect standing_on(anns_tab)[2] == "May 15, 2027"
+  })
+}
+
+test "the blogger comes back early, and can't remove a break that's over" with test_tabs {
+  play(() => {
+    take_break("2027-03-01", "2027-03-20")
+    take_break("2027-05-01", "2027-05-01")
+    wait(72h)
+    tab = signed_in("admin").open_tab("/readers")
+    expect tab.is_visible("You're on a break through Mar 20, 2027, so every clock is stopped.")
+    tab.click("Breaks")
+    tab.click("End now: Mar 1, 2027 – Mar 20, 2027")
+    expect tab.is_visible("Every clock starts again today. Readers keep the 3 days so far.")
+    tab.click(css("dialog button", text: "End now"))
+    expect tab.texts(css(".breaks b, .breaks button, .breaks .badge"))
+      == ["May 1, 2027", "Remove", "Planned", "Mar 1, 2027 – Mar 3, 2027", "Over"]
+  })
+}
+
+test "a break that's backwards is explained, and what was typed stays" with test_tabs {
+  play(() => {
+    tab = signed_in("admin").open_tab("/breaks")
+    tab.type("First day away", "2027-04-02")
+    tab.type("Last day away", "2027-04-01")
+    tab.click("Add break")
+    expect tab.is_visible("A break can't end before it begins.")
+    expect tab.value("First day away") == "2027-04-02"
+    expect tab.is_visible("You haven't entered any breaks.")
   })
 }

@@ -3,6 +3,7 @@ import calls { CallError }
 import site
 import ./layout { Porch }
 import ./account_screen
+import ./breaks_screen
 import ./home_screen
 import ./people_screen
 import ./reader_screen

@@ -39,6 +39,7 @@ pub view Shell(children: view()) in Layout {
       if @is_blogger {
         <nav>
           <NavLink section="readers"><Icon name={icons.users}/>"Readers"</NavLink>
+          <NavLink section="breaks"><Icon name={icons.circle_pause}/>"Breaks"</NavLink>
           <NavLink section="people"><Icon name={icons.key_round}/>"Accounts"</NavLink>
           <NavLink section="settings"><Icon name={icons.settings}/>"Settings"</NavLink>
         </nav>
