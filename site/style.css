@@ -14,16 +14,25 @@
 .tier-none { --tier: var(--muted-foreground); --tier-text: var(--foreground) }
 .badge.tier { color: var(--tier-text); background: color-mix(in oklab, var(--tier) 18%, var(--card)) }
 
+/* A break is hatched wherever it's drawn. */
+.pause {
+  min-width: 2px;
+  background: repeating-linear-gradient(135deg, color-mix(in oklab, var(--muted-foreground) 35%, transparent) 0 2px, transparent 0 6px);
+}
+
 .two-lines { display: grid; padding-block: 0.25rem; overflow-wrap: anywhere }
-.two-lines > :first-child { font-weight: 600 }
+.two-lines > :is(a, b) { font-weight: 600 }
 .two-lines small { font-weight: 400; color: var(--muted-foreground) }
 .me { display: flex; align-items: center; gap: 0.5rem; color: inherit; text-decoration: none }
 dialog.roomy { width: 34rem }
 .field-grid { display: grid; grid-template-columns: repeat(2, minmax(0, 1fr)); align-items: start; gap: 1rem }
+dialog form > p { margin-block: 0 }
 .presets { --gap: 0.375rem }
 .short-form { max-width: 30rem }
 
 .sign-in { width: 100%; max-width: 24rem; margin-inline: auto }
+.sign-in button { width: 100% }
+.sign-in a { justify-self: center }
 .signed-out { visibility: hidden }
 .sign-in-again { width: 26rem; border: 0; background: none; box-shadow: none }
 .sign-in-again[open] { display: grid; gap: 1rem }
@@ -32,6 +41,4 @@ dialog.roomy { width: 34rem }
 fieldset[name=code] { display: contents }
 
 .porch { padding-top: min(12vh, 6rem) }
-.welcome { display: grid; justify-items: center; gap: 0.75rem; text-align: center }
-.welcome h1 { font-size: 2.25rem }
-.welcome svg { width: 2.5rem; height: 2.5rem; color: var(--primary-text) }
+.refusal { display: grid; justify-items: center; gap: 1rem; padding: 4rem 1rem; text-align: center }

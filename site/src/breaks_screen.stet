@@ -17,7 +17,7 @@ view BreaksScreen() at "/breaks" in Shell {
     <hgroup>
       <h1>"Breaks"</h1>
       <p>
-        "While you're away, nobody's time runs. Readers keep their tier, and their last day moves back."
+        "While you're away, nobody's time runs. Readers keep their tier, and their last day comes later."
       </p>
     </hgroup>
   </header>

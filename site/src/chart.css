@@ -13,10 +13,6 @@
 .bar { min-width: 3px; border-radius: 3px; background: var(--tier); box-shadow: inset -1px 0 var(--card) }
 .bar.past { background: color-mix(in oklab, var(--tier) 42%, var(--card)) }
 .queue { background: repeating-linear-gradient(90deg, var(--tier) 0 3px, transparent 0 7px) center / 100% 2px no-repeat }
-.pause {
-  min-width: 2px;
-  background: repeating-linear-gradient(135deg, color-mix(in oklab, var(--muted-foreground) 35%, transparent) 0 2px, transparent 0 6px);
-}
 
 .backdrop { position: absolute; inset: 0 0 0 var(--name-width) }
 .backdrop > .pause { inset-block: 1.5rem 1.375rem }

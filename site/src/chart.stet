@@ -109,7 +109,8 @@ view Lane(timeline: Timeline, position: Size, today: Day, shown: Scale) {
   </div>
 }
 
-view Span(from: Day, until: Day, shown: Scale, ...span) {
+// Draws a run of days across its parent, which is as wide as `shown`.
+pub view Span(from: Day, until: Day, shown: Scale, ...span) {
   place = shown.place(from, until) else return
   <span style.left="{place.left.round_to(2)}%" style.width="{place.width.round_to(2)}%" ...></span>
 }

@@ -43,6 +43,11 @@ pub view Shell(children: view()) in Layout {
           <NavLink section="people"><Icon name={icons.key_round}/>"Accounts"</NavLink>
           <NavLink section="settings"><Icon name={icons.settings}/>"Settings"</NavLink>
         </nav>
+      } else {
+        <nav>
+          <NavLink section=""><Icon name={icons.calendar_range}/>"Your time"</NavLink>
+          <NavLink section="account"><Icon name={icons.user}/>"Account"</NavLink>
+        </nav>
       }
       <div class="row">
         <a class="me" href="/account" aria-label="Your account">

@@ -12,3 +12,5 @@
 dd { margin: 0 }
 dt { color: var(--muted-foreground) }
 .outcome:last-child { font-weight: 600 }
+.drawing { position: relative }
+.drawing > .pause { position: absolute; inset-block: 0 }

@@ -3,7 +3,7 @@
 import ../../share/days { Day }
 import ../../share/standing { stretches_from }
 import ../../share/timeline { Timeline }
-import ./chart { Track }
+import ./chart { Span, Track }
 import ./scale { Scale }
 import ./words { day_text }
 
@@ -19,7 +19,12 @@ pub view Preview(before: Timeline, after: Timeline, today: Day) {
 
 view Outcome(label: Str, timeline: Timeline, today: Day, shown: Scale) {
   <dt>{label}</dt>
-  <dd class="drawing"><Track timeline={timeline} today={today} shown={shown}/></dd>
+  <dd class="drawing">
+    for stretch in stretches_from(timeline, today) if stretch.use is :paused {
+      <Span class="pause" from={stretch.from} until={stretch.until} shown={shown}/>
+    }
+    <Track timeline={timeline} today={today} shown={shown}/>
+  </dd>
   <dd class="outcome">{outcome_text(timeline, today)}</dd>
 }
 

@@ -50,7 +50,7 @@ view RosterScreen(edit show: Group = :everyone) at "/readers" in Shell {
         </button>
       }
     </div>
-    <RosterTable readers={@shown} today={@today}/>
+    <RosterTable readers={@shown} breaks={@listed.breaks} today={@today}/>
   }
 }
 

@@ -3,9 +3,11 @@ import fields
 import icons { Icon }
 import time
 import extra/data_table { DataTable }
+import ../../share/blog_break { Break }
 import ../../share/days { Day, date_of }
 import ../../share/standing { Standing }
 import ../../src/roster { Band, Reader }
+import ./chart { Span }
 import ./grant_dialog { GrantDialog }
 import ./scale { Scale }
 import ./words { TierBadge, day_text, distance_text }
@@ -23,7 +25,7 @@ pub data ReaderRow {
 
 pub ReaderRow is fields.Fields
 
-pub view RosterTable(readers: [Reader], today: Day) {
+pub view RosterTable(readers: [Reader], breaks: [Break], today: Day) {
   live by_id = Map.of(readers, reader => (reader.id, reader))
   live rows = readers.map(row_for)
   live columns = [
@@ -47,7 +49,7 @@ pub view RosterTable(readers: [Reader], today: Day) {
           <small>{row.email}</small>
         </div>
         "status" => <Status now={reader.standing}/>
-        "year" => <YearAhead bands={reader.bands} today={today}/>
+        "year" => <YearAhead bands={reader.bands} breaks={breaks} today={today}/>
         "last_day" => if reader.standing.last_day() is some(day) {
           <div class="two-lines">
             <time>{day_text(day)}</time><small>{distance_text(day, today)}</small>
@@ -87,15 +89,16 @@ view Status(now: Standing) {
   }
 }
 
-view YearAhead(bands: [Band], today: Day) {
+view YearAhead(bands: [Band], breaks: [Break], today: Day) {
+  live year = Scale { from: today, until: today + 365 }
+  live end = bands.last()?.until else today
+
   <div class="year" aria-hidden="true">
+    for pause in breaks if pause.from < @end {
+      <Span class="pause" from={pause.from} until={pause.until} shown={@year}/>
+    }
     for band in bands {
-      place = Scale { from: today, until: today + 365 }.place(band.from, band.until) else continue
-      <span
-        class="tier-{band.tier.name}"
-        style.left="{place.left.round_to(2)}%"
-        style.width="{place.width.round_to(2)}%"
-      ></span>
+      <Span class="band tier-{band.tier.name}" from={band.from} until={band.until} shown={@year}/>
     }
   </div>
 }
