@@ -84,7 +84,11 @@ test "the blogger enters a break, and a reader's clock stops until she removes i
       css("form"),
       "stops for 10 days. Readers get back what they spent in the 2 days",
     )
+    ten_days = "27 28 1 2 3 4 5 6 7 8"
+    expect tab.texts(css(".days .proposed")).join(" ") == ten_days
     tab.click("Add break")
+    expect tab.texts(css(".days .away")).join(" ") == "15 16 17 18 19 {ten_days}"
+    expect tab.count(css(".days .proposed")) == 0 and tab.texts(css(".days .today")) == ["1"]
     expect tab.texts(css(".breaks b, .breaks small, .breaks .badge")) == [
       "Feb 27, 2027 – Mar 8, 2027", "10 days · Moving house", "Now",
       "Feb 15, 2027 – Feb 19, 2027", "5 days · Flu", "Over",

@@ -6,11 +6,13 @@ import widgets/toasts
 import ../../share/blog_break { Break, CallOff }
 import ../../share/days { Day, EnteredDate }
 import ../../src/breaks { Decision, NewBreak }
+import ./break_calendar { BreakCalendar }
 import ./layout { Field, Shell }
 import ./words { days_text, span_text }
 
 view BreaksScreen() at "/breaks" in Shell {
   live calendar = await Server.breaks.calendar()
+  var proposed: (Day, Day)? = none
 
   <title>"Breaks"</title>
   <header>
@@ -21,7 +23,10 @@ view BreaksScreen() at "/breaks" in Shell {
       </p>
     </hgroup>
   </header>
-  <div class="columns">
+  <div class="columns" style.--column-width="19rem">
+    <section>
+      <h2>"Take a break"</h2><BreakForm today={@calendar.today} proposed={edit @proposed}/>
+    </section>
     <section class="wide">
       <h2>"Your breaks"</h2>
       if @calendar.breaks.is_empty() { <p class="empty">"You haven't entered any breaks."</p> }
@@ -30,8 +35,8 @@ view BreaksScreen() at "/breaks" in Shell {
           <BreakRow pause={pause} today={@calendar.today}/>
         }
       </ul>
+      <BreakCalendar breaks={@calendar.breaks} today={@calendar.today} proposed={@proposed}/>
     </section>
-    <section><h2>"Take a break"</h2><BreakForm today={@calendar.today}/></section>
   </div>
 }
 
@@ -92,8 +97,16 @@ fn warning_for(shown: Decision, today: Day) -> (Text, Text) {
   }
 }
 
-view BreakForm(today: Day) {
+view BreakForm(today: Day, edit proposed: (Day, Day)?) {
   var draft = Draft<NewBreak>.blank()
+  live typed =
+    @draft.value().map(it => (Int(it.first_day.day_number()), Int(it.last_day.day_number())))
+
+  task mark_calendar {
+    restart on @typed
+
+    @proposed = @typed
+  }
 
   <form
     edits={edit @draft}
