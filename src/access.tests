@@ -45,7 +45,7 @@ test "a reader can't tell what another has been given" with scenarios {
 }
 
 const needs_an_account = """
-  /_calls/* except /_calls/account/join /_calls/account/sign_in /_calls/reset/* /_calls/session
+  /readers.csv /_calls/* except /_calls/account/join /_calls/account/sign_in /_calls/reset/* /_calls/session
   /_calls/sign_out /_calls/blog/name
   """
 
@@ -64,8 +64,8 @@ fn set_up_users(name: Str) -> Customer {
     people: [user],
     staff: [copy admin],  // They may see every user's data.
     staff_only: [
-      "/_calls/people/*", "/_calls/pieces/*", "/_calls/roster/*", "/_calls/breaks/*",
-      "/_calls/blog/settings", "/_calls/blog/zones", "/_calls/blog/change",
+      "/_calls/people/*", "/_calls/pieces/*", "/_calls/roster/*", "/readers.csv",
+      "/_calls/breaks/*", "/_calls/blog/settings", "/_calls/blog/zones", "/_calls/blog/change",
     ],
     refused: [(signed_out, "/_calls/account/my_name"), (leaver, needs_an_account)],
   }

@@ -25,7 +25,9 @@ pub data Reader {
 
 pub data Roster { today: Day, breaks: List<Break>, readers: List<Reader> }
 
-export query list(staff: Staff, now: Now) -> Roster {
+export query list(staff: Staff, now: Now) -> Roster { as_of(staff, now) }
+
+pub fn as_of(staff: Staff, now: Moment) -> Roster {
   db = database.state()
   (today, breaks) = (db.today(now), db.all_breaks())
   var readers = List<Reader>()

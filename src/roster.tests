@@ -80,3 +80,18 @@ test "a reader can't open the list, or another reader's timeline" {
     expect tab.is_visible("Go to the first page") and not tab.screen().contains("Winter plan")
   })
 }
+
+test "only the blogger can download the list as a spreadsheet" {
+  play(() => {
+    six_readers()
+    expect signed_in("ann").get("/readers.csv").status() == 403
+    expect signed_in("admin").get("/readers.csv").body.replace("\"", "").lines()[1..] == [
+      "ann,ann@example.com,Premium,2027-05-15,16,60",
+      "bo,bo@example.com,Basic,2027-03-31,0,31",
+      "cy,cy@example.com,Basic,2027-04-01,0,32",
+      "di,di@example.com,None,2027-01-28,0,0",
+      "ed,ed@example.com,None,2027-03-14,5,0",
+      "flo,flo@example.com,None,,0,0",
+    ]
+  })
+}

@@ -10,6 +10,7 @@ import ./people
 import ./pieces
 import ./reset
 import ./roster
+import ./roster_sheet
 import ./state { database }
 
 // To keep one user from filling the server, add `calls_per_tenant` (`stet doc OVERLOAD`).
@@ -29,6 +30,7 @@ pub fn add(edit router: backend.Router) {
   pieces.add_routes(edit router)
   reset.add_routes(edit router)
   roster.add_routes(edit router)
+  roster_sheet.add_route(edit router)
   backend.add_sign_out(edit router, database)
   router.background(() => account_mail.send_codes(database))
   router.background(() => account_mail.send_links(database))

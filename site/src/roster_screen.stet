@@ -26,6 +26,11 @@ view RosterScreen(edit show: Group = :everyone) at "/readers" in Shell {
   <title>"Readers"</title>
   <header>
     <hgroup><h1>"Readers"</h1><p>"Today is {day_text(@today)}."</p></hgroup>
+    if not @listed.readers.is_empty() {
+      <a class="button" href="/readers.csv" download="">
+        <Icon name={icons.download}/>"Spreadsheet"
+      </a>
+    }
     <InviteButton/>
   </header>
   if @listed.breaks.first_where(pause => pause.covers(@today)) is some(pause) {
