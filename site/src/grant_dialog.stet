@@ -26,7 +26,7 @@ pub view GrantDialog(
   on.granted,
   on.close,
 ) {
-  var draft = Draft.of(usual_grant(today))
+  var draft = Draft<Grant>.blank().preset((edit new) => new.set(usual_grant(today)))
 
   <Dialog aria-label="New piece" class="roomy" on.close={on.close()}>
     // Typing isn't kept, since a start of "today" would be out of date when it came back.
