@@ -48,6 +48,7 @@ test "a start that has passed gets a warning, and a mistake is explained" {
     tab.click("Annual plan")
     tab.type("Usable from", "2027-02-01")
     expect tab.has_text(css("dialog .alert"), "so 28 days would count as used at once")
+    expect tab.texts(css(".outcome")) == ["No days left", "Runs out Jan 31, 2028"]
     tab.type("Days", "0")
     tab.type("Usable from", "1927-02-01")
     tab.click("Add piece")
@@ -79,5 +80,19 @@ test "the blogger gives a goodwill week to the readers whom she has ticked" {
     tab.click("Add piece")
     expect column(tab, "Basic days") == ["60", "38", "32", "7", "0", "0"]
     expect not tab.is_checked("Select bo")
+  })
+}
+
+test "a reader who is ticked but no longer listed gets nothing" {
+  play(() => {
+    six_readers()
+    tab = signed_in("admin").open_tab("/readers")
+    tab.click("Select di")
+    tab.click(css(".group-basic"))
+    tab.click("Select bo")
+    tab.click("Add time for 1 reader")
+    tab.click("Add piece")
+    tab.click(css(".group-everyone"))
+    expect column(tab, "Basic days") == ["60", "61", "32", "0", "0", "0"]
   })
 }

@@ -74,6 +74,30 @@ test "the drawing puts each stretch on its days" with scenarios, test_tabs {
   })
 }
 
+test "old pieces are only drawn for all time, and a long timeline is marked in years"
+    with scenarios, test_tabs {
+  play(() => {
+    (ann, ann_id) = invited("ann")
+    give(ann_id, :premium, 30, "2020-06-01", note: "Trial")
+    give(ann_id, :basic, 3_660, "2027-01-01", note: "Lifetime")
+    tab = ann.open_tab("/")
+    expect tab.texts(css(".lane .name")) == ["Membership", "#2 Lifetime"]
+    expect tab.texts(css(".tick")) == ["2028", "2030", "2032", "2034", "2036"]
+    tab.click("All time")
+    expect tab.texts(css(".lane .name")) == ["Membership", "#1 Trial", "#2 Lifetime"]
+  })
+}
+
+test "a reader's page fits a phone, even with the longest note" with scenarios, test_tabs {
+  play(() => {
+    (ann, ann_id) = tangled_reader()
+    give(ann_id, :premium, 30, "2027-04-01", note: "x".repeat(200))
+    tab = ann.open_tab("/")
+    tab.resize(360, 740)
+    expect not tab.overflows_horizontally(css("html"))
+  })
+}
+
 test "the schedule lists what's ahead and what's past" with scenarios, test_tabs {
   play(() => {
     tab = tangled_reader().0.open_tab("/")

@@ -1,7 +1,7 @@
 // What a change would do to a reader's time, before the blogger makes it. It's worked out by the
 // same code that lays out the real timeline.
 import ../../share/days { Day }
-import ../../share/standing { stretches_from }
+import ../../share/standing { runs_from, stretches_from }
 import ../../share/timeline { Timeline }
 import ./chart { Span, Track }
 import ./scale { Scale }
@@ -29,11 +29,8 @@ view Outcome(label: Str, timeline: Timeline, today: Day, shown: Scale) {
 }
 
 fn outcome_text(timeline: Timeline, today: Day) -> Text {
-  match standing.standing(timeline, today) {
-    :active(_, last_day) | :paused(_, last_day) => "Runs out {day_text(last_day)}"
-    :upcoming(run) => "Starts {day_text(run.first_day)}"
-    :lapsed(_) | :no_time => "No days left"
-  }
+  run = runs_from(timeline, today).first() else return "No days left"
+  "Runs out {day_text(run.last_day)}"
 }
 
 fn end_of(timeline: Timeline, today: Day) -> Day {
