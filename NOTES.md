@@ -28,11 +28,17 @@
 | Invite people, disable them, and make someone a blogger | | | yes |
 
 ## Other rules
-- A day begins at midnight in the blog's time zone, which is UTC until the blogger chooses one.
-- Today counts as waiting until it's over. So "days left" includes today, and a piece that's canceled today doesn't pay for today.
+- A day begins at midnight in the blog's time zone, which is UTC until the blogger chooses one. Changing the zone can move "today" by a day.
+- Today counts as waiting until it's over. So the days left include today, and a piece that's canceled today doesn't pay for today.
 - Within a tier, the piece with the earliest start goes first, and then the one that was entered first.
 - A piece has 1 to 3,660 days. A break has 1 to 366, and can't overlap another. Dates are in the years 2000 to 2099.
 - The day that a membership runs out is its last paid day before a day with no membership. A piece that starts after that gap is shown separately.
 - During a break, a reader keeps the best tier that they have started and not used up.
 - A cancellation can be undone until the end of the day on which it was made.
+- A break that hasn't begun can be removed, and one that's under way can be ended, so that today is the first day back.
+- A backdated piece or break gives the timeline that there would have been if it had been entered on time. So it can turn some of a canceled piece's used days into canceled ones.
+- A grant to several readers gives each a piece of their own, or else fails for all of them.
+- "Ending in 30 days" lists the current members whose last day is at most 30 days after today.
+- An invited reader can be given time before they accept, and the invitation can't be withdrawn after that. Disabling an account doesn't stop its clock.
+- A blogger is only listed among the readers if she has pieces.
 - Readers see the notes on their pieces and the reason for each break.
