@@ -3,9 +3,9 @@ import server/scenarios { anonymous }
 import server/two_worlds
 import ./account { joined, signed_in }
 import ./main { play }
+import ./memberships
 import ./people { id_of, invited }
 import ./pieces { canceling, give, grant_of }
-import ./memberships
 
 // This fails if a user can see or change what's another's, or use what's only for staff. It finds
 // each export by itself, and what's meant for everyone is listed here.
@@ -45,8 +45,8 @@ test "a reader can't tell what another has been given" with scenarios {
 }
 
 const needs_an_account = """
-  /readers.csv /_calls/* except /_calls/account/join /_calls/account/sign_in /_calls/reset/* /_calls/session
-  /_calls/sign_out /_calls/blog/name
+  /readers.csv /_calls/* except /_calls/account/join /_calls/account/sign_in /_calls/reset/*
+  /_calls/session /_calls/sign_out /_calls/blog/name
   """
 
 // This is called for each of two users, on one server. If the test can't make an export work, it
