@@ -42,3 +42,6 @@ fieldset[name=code] { display: contents }
 
 .porch { padding-top: min(12vh, 6rem) }
 .refusal { display: grid; justify-items: center; gap: 1rem; padding: 4rem 1rem; text-align: center }
+
+/* On a phone, this keeps a toast clear of the bar along the bottom. */
+@media (width < 40rem) { .toasts { --toasts-inset: auto 1rem 4.5rem auto } }
