@@ -2,6 +2,7 @@
 import test_tabs { BrowserTab, css }
 import server/scenarios
 import ./account { joined, signed_in }
+import ./breaks { take_break }
 import ./main { play }
 import ./memberships { places, standing_on, tangled_reader }
 import ./people { id_of, invited }
@@ -57,12 +58,15 @@ test "each group has the readers that it counts" {
   })
 }
 
-test "a row's drawing shows the coming year" {
+test "a row's drawing shows the coming year, with the breaks that fall in a reader's time" {
   play(() => {
     _ = tangled_reader()
+    take_break("2027-04-01", "2027-04-30")
+    take_break("2027-09-01", "2027-09-30")
     tab = signed_in("admin").open_tab("/readers")
+    expect places(tab, ".year .pause", frame: ".year") == [(8, 17)]
     expect places(tab, ".year .tier-premium", frame: ".year") == [(0, 4)]
-    expect places(tab, ".year .tier-basic", frame: ".year") == [(4, 21)]
+    expect places(tab, ".year .tier-basic", frame: ".year") == [(4, 8), (17, 29)]
   })
 }
 
