@@ -1,6 +1,7 @@
 // What a timeline comes to on one day: the reader's tier, and when their membership runs out.
 import ./days { Day }
 import ./piece { Tier }
+import ./standing_rules { days_canceled, days_used, days_waiting, positions }
 import ./timeline { Stretch, Tally, Timeline }
 
 // The first and last paid days of a membership that has no gap in it. A break isn't a gap.
@@ -64,8 +65,25 @@ fn tier_on(timeline: Timeline, today: Day) -> Tier? {
 
 // All of the reader's pieces added up, or just those of one tier.
 pub fn total(timeline: Timeline, today: Day, tier: Tier? = none) -> Tally {
+  spec pieces = timeline.pieces
+  spec breaks = timeline.breaks
+  spec counted = positions(pieces, tier, pieces.size)
+  claim result.used == counted.sum(i => days_used(pieces, breaks, i, today))
+  claim result.waiting == counted.sum(i => days_waiting(pieces, breaks, i, today))
+  claim result.canceled == counted.sum(i => days_canceled(pieces, breaks, i))
+
+  // Every day granted is counted exactly once.
+  claim result.used + result.waiting + result.canceled
+    == pieces.sum(piece => if tier is none or tier == piece.tier { Int(piece.days) } else { 0 })
+
   var sum = Tally { used: 0, waiting: 0, canceled: 0 }
   for position, piece in timeline.pieces {
+    spec done = positions(pieces, tier, position)
+
+    invariant sum.used == done.sum(i => days_used(pieces, breaks, i, today))
+    invariant sum.waiting == done.sum(i => days_waiting(pieces, breaks, i, today))
+    invariant sum.canceled == done.sum(i => days_canceled(pieces, breaks, i))
+
     if tier is some(wanted) and piece.tier != wanted { continue }
     tally = timeline.tally(position, today)
     sum.used += tally.used
