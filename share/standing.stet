@@ -1,8 +1,13 @@
 // What a timeline comes to on one day: the reader's tier, and when their membership runs out.
 import ./days { Day }
 import ./piece { Tier }
-import ./standing_rules { days_canceled, days_used, days_waiting, positions }
+import ./standing_lemmas
+import ./standing_rules {
+  days_canceled, days_used, days_waiting, has_gap, holds, is_next_run, is_paid, is_standing,
+  is_unbroken, never_paid_from, none_paid, positions, runs_out, tier_held,
+}
 import ./timeline { Stretch, Tally, Timeline }
+import ./timeline_lemmas { is_right }
 
 // The first and last paid days of a membership that has no gap in it. A break isn't a gap.
 pub data Run { first_day: Day, last_day: Day }
@@ -15,10 +20,22 @@ pub type Standing =
   | no_time
 
 pub fn standing(timeline: Timeline, today: Day) -> Standing {
+  spec pieces = timeline.pieces
+  spec breaks = timeline.breaks
+  claim is_standing(pieces, breaks, today, result)
+
+  proof standing_lemmas.shows_paid_days_in_order(timeline)
   ahead = runs_from(timeline, today)
   run = ahead.first() else {
     last_paid = timeline.stretches.last_where(stretch => stretch.use is :paid_by(_))
     return if last_paid is some(stretch) { :lapsed(stretch.until - 1) } else { :no_time }
+  }
+
+  proof standing_lemmas.payer_has_the_tier(pieces, breaks, today)
+  prove every i in 0..pieces.size {
+    if holds(pieces, breaks, i, today) { not has_gap(pieces, breaks, today, run.first_day) }
+  } by {
+    standing_lemmas.held_until_paid(pieces, breaks, i, today, run.first_day)
   }
 
   tier = tier_on(timeline, today) else return :upcoming(run)
@@ -27,8 +44,29 @@ pub fn standing(timeline: Timeline, today: Day) -> Standing {
 
 // The runs from `today` on. There's more than one if a piece starts after the others have run out.
 pub fn runs_from(timeline: Timeline, today: Day) -> List<Run> {
+  spec pieces = timeline.pieces
+  spec breaks = timeline.breaks
+  claim every k, run in result {
+    is_next_run(pieces, breaks, day_after(result, k, today), run)
+  }
+
+  claim never_paid_from(pieces, breaks, day_after(result, result.size, today))
+
   var runs = List<Run>(), is_after_gap = true
-  for stretch in stretches_from(timeline, today) {
+  stretches = stretches_from(timeline, today)
+  for at, stretch in stretches {
+    spec reached = if at == 0 { today } else { stretches[at - 1].until }
+    spec resumed = day_after(runs, runs.size, today)
+
+    invariant every k, run in runs { is_unbroken(pieces, breaks, day_after(runs, k, today), run) }
+    invariant every k, run in runs {
+      if is_after_gap or k < runs.size - 1 { runs_out(pieces, breaks, run.last_day) }
+    }
+
+    invariant today <= resumed <= reached and none_paid(pieces, breaks, resumed, reached)
+    invariant is_after_gap
+      or (runs.size > 0 and at > 0 and not has_gap(pieces, breaks, resumed, reached))
+
     match stretch.use {
       :paid_by(_) => {
         last_day = stretch.until - 1
@@ -44,8 +82,30 @@ pub fn runs_from(timeline: Timeline, today: Day) -> List<Run> {
   runs
 }
 
+// The day after the first `count` runs.
+spec fn day_after(runs: [Run], count: Int, today: Day) -> Int {
+  require 0 <= count <= runs.size
+
+  if count == 0 { today } else { runs[count - 1].last_day + 1 }
+}
+
 // The timeline from `day` up to its last paid day.
 pub fn stretches_from(timeline: Timeline, day: Day) -> List<Stretch> {
+  spec pieces = timeline.pieces
+  spec breaks = timeline.breaks
+  claim every stretch in result { day <= stretch.from < stretch.until }
+  claim every stretch in result {
+    every d in stretch.from..stretch.until { is_right(pieces, breaks, stretch.use, d) }
+  }
+
+  claim every k in 1..result.size { result[k - 1].until == result[k].from }
+  claim every d: Int {
+    if d >= day and is_paid(pieces, breaks, d) {
+      result.size > 0 and result[0].from <= d < result[result.size - 1].until
+    }
+  }
+
+  proof standing_lemmas.shows_paid_days_in_order(timeline)
   last_paid = timeline.stretches.find_last_where(it => it.use is :paid_by(_)) else return []
   timeline.stretches[..last_paid + 1]
     .filter(stretch => stretch.until > day)
@@ -54,8 +114,18 @@ pub fn stretches_from(timeline: Timeline, day: Day) -> List<Stretch> {
 
 // The best tier that the reader has started and not used up.
 fn tier_on(timeline: Timeline, today: Day) -> Tier? {
+  spec pieces = timeline.pieces
+  spec breaks = timeline.breaks
+  claim result == tier_held(pieces, breaks, today)
+
   var best: Tier? = none
   for position, piece in timeline.pieces {
+    invariant (best == :premium) == any i in 0..position {
+      holds(pieces, breaks, i, today) and pieces[i].tier is :premium
+    }
+
+    invariant (best is not none) == any i in 0..position { holds(pieces, breaks, i, today) }
+
     if piece.starts > today or timeline.tally(position, today).waiting == 0 { continue }
     if best != :premium { best = piece.tier }
   }

@@ -1,8 +1,10 @@
 // What a reader should be told, said in terms of the days in clock_rules.stet. None of this is ever
 // run. standing.stet is proved to agree with it, and shares no code with it.
 import ./blog_break { Break }
-import ./clock_rules { days_left }
+import ./clock_rules { days_left, is_break, pays }
+import ./days { Day }
 import ./piece { Piece, Tier }
+import ./standing { Run, Standing }
 
 // ## Totals
 
@@ -30,4 +32,90 @@ pub spec fn positions(pieces: [Piece], tier: Tier?, end: Int) -> [Int] {
   require 0 <= end <= pieces.size
 
   range_list(0, end).filter(i => tier is none or tier == pieces[i].tier)
+}
+
+// ## The last day
+
+pub spec fn is_paid(pieces: [Piece], breaks: [Break], day: Int) -> Bool {
+  any i in 0..pieces.size { pays(pieces, breaks, i, day) }
+}
+
+// A day with no membership. A break isn't one.
+pub spec fn is_gap(pieces: [Piece], breaks: [Break], day: Int) -> Bool {
+  not is_paid(pieces, breaks, day) and not is_break(breaks, day)
+}
+
+pub spec fn none_paid(pieces: [Piece], breaks: [Break], from: Int, until: Int) -> Bool {
+  every day in from..until { not is_paid(pieces, breaks, day) }
+}
+
+pub spec fn never_paid_from(pieces: [Piece], breaks: [Break], from: Int) -> Bool {
+  every day: Int { day < from or not is_paid(pieces, breaks, day) }
+}
+
+pub spec fn has_gap(pieces: [Piece], breaks: [Break], from: Int, until: Int) -> Bool {
+  any day in from..until { is_gap(pieces, breaks, day) }
+}
+
+// The run begins on the first paid day from `from` on, and goes without a gap to another paid day.
+pub spec fn is_unbroken(pieces: [Piece], breaks: [Break], from: Int, run: Run) -> Bool {
+  from <= run.first_day <= run.last_day
+    and none_paid(pieces, breaks, from, run.first_day)
+    and is_paid(pieces, breaks, run.first_day)
+    and not has_gap(pieces, breaks, run.first_day, run.last_day)
+    and is_paid(pieces, breaks, run.last_day)
+}
+
+// Any paid day that comes after `day` comes after a gap.
+pub spec fn runs_out(pieces: [Piece], breaks: [Break], day: Int) -> Bool {
+  every later: Int {
+    if later > day and is_paid(pieces, breaks, later) { has_gap(pieces, breaks, day, later) }
+  }
+}
+
+pub spec fn is_next_run(pieces: [Piece], breaks: [Break], from: Int, run: Run) -> Bool {
+  is_unbroken(pieces, breaks, from, run) and runs_out(pieces, breaks, run.last_day)
+}
+
+// ## The tier
+
+// Piece `i` has started, and isn't used up.
+pub spec fn holds(pieces: [Piece], breaks: [Break], i: Int, today: Int) -> Bool {
+  require 0 <= i < pieces.size
+
+  pieces[i].starts <= today and days_waiting(pieces, breaks, i, today) > 0
+}
+
+// The best tier of the pieces that the reader holds.
+pub spec fn tier_held(pieces: [Piece], breaks: [Break], today: Int) -> Tier? {
+  if any i in 0..pieces.size {
+    holds(pieces, breaks, i, today) and pieces[i].tier is :premium
+  } {
+    return :premium
+  }
+
+  if any i in 0..pieces.size { holds(pieces, breaks, i, today) } { :basic } else { none }
+}
+
+// ## Both together
+
+pub spec fn is_standing(pieces: [Piece], breaks: [Break], today: Day, shown: Standing) -> Bool {
+  match shown {
+    :active(tier, last_day) => (any i in 0..pieces.size {
+      pays(pieces, breaks, i, today) and pieces[i].tier == tier
+    }) and is_next_run(pieces, breaks, today, Run { first_day: today, last_day })
+    :paused(tier, last_day) => is_break(breaks, today)
+      and tier_held(pieces, breaks, today) == tier
+      and today < last_day
+      and not has_gap(pieces, breaks, today, last_day)
+      and is_paid(pieces, breaks, last_day)
+      and runs_out(pieces, breaks, last_day)
+    :upcoming(run) => tier_held(pieces, breaks, today) is none
+      and today < run.first_day
+      and is_next_run(pieces, breaks, today, run)
+    :lapsed(last_day) => last_day < today
+      and is_paid(pieces, breaks, last_day)
+      and never_paid_from(pieces, breaks, last_day + 1)
+    :no_time => every day: Int { not is_paid(pieces, breaks, day) }
+  }
 }

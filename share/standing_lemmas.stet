@@ -1,0 +1,95 @@
+// The steps from the day-by-day rules that standing.stet's proofs need.
+import ./blog_break { Break }
+import ./clock_rules { days_left, is_ahead, is_ready, pays }
+import ./piece { Piece }
+import ./standing_rules { holds, is_gap, is_paid, none_paid, tier_held }
+import ./timeline { Timeline, shows_paid_day }
+import ./timeline_lemmas { only_runs_down }
+
+pub proof fn shows_paid_days_in_order(timeline: Timeline) {
+  claim every day: Int {
+    if is_paid(timeline.pieces, timeline.breaks, day) { shows_as_paid(timeline, day) }
+  }
+
+  claim every k in 0..timeline.stretches.size {
+    every j in 0..k { timeline.stretches[j].until <= timeline.stretches[k].from }
+  }
+
+  prove every day: Int {
+    every i in 0..timeline.pieces.size {
+      if pays(timeline.pieces, timeline.breaks, i, day) { shows_as_paid(timeline, day) }
+    }
+  } by {
+    shows_paid_day(timeline, i, day)
+  }
+}
+
+pub spec fn shows_as_paid(timeline: Timeline, day: Int) -> Bool {
+  any stretch in timeline.stretches {
+    stretch.from <= day < stretch.until and stretch.use is :paid_by(_)
+  }
+}
+
+// On a paid day, the best tier that the reader holds is the one that pays.
+pub proof fn payer_has_the_tier(pieces: [Piece], breaks: [Break], day: Int) {
+  claim every i in 0..pieces.size {
+    if pays(pieces, breaks, i, day) { tier_held(pieces, breaks, day) == pieces[i].tier }
+  }
+
+  prove every i in 0..pieces.size {
+    if pays(pieces, breaks, i, day) { holds(pieces, breaks, i, day) }
+  } by {
+    payer_is_held(pieces, breaks, i, day)
+  }
+
+  prove every i in 0..pieces.size {
+    if holds(pieces, breaks, i, day) { is_ready(pieces, breaks, i, day) }
+  } by {
+    held_is_ready(pieces, breaks, i, day)
+  }
+}
+
+// Until the next paid day, a piece that's held loses nothing, and so there's no gap.
+pub proof fn held_until_paid(pieces: [Piece], breaks: [Break], i: Int, from: Int, until: Int) {
+  require 0 <= i < pieces.size and from <= until
+  require holds(pieces, breaks, i, from) and none_paid(pieces, breaks, from, until)
+  claim days_left(pieces, breaks, i, until) == days_left(pieces, breaks, i, from)
+  claim every day in from..=until { not is_gap(pieces, breaks, day) }
+  decreases until - from
+
+  if from < until { held_until_paid(pieces, breaks, i, from, until - 1) }
+  held_is_ready(pieces, breaks, i, until)
+  one_is_first(pieces, breaks, until, pieces.size)
+}
+
+proof fn held_is_ready(pieces: [Piece], breaks: [Break], i: Int, day: Int) {
+  require 0 <= i < pieces.size and holds(pieces, breaks, i, day)
+  claim is_ready(pieces, breaks, i, day)
+
+  if pieces[i].canceled_on is some(canceled_on) and canceled_on <= day {
+    only_runs_down(pieces, breaks, i, canceled_on, day)
+  }
+}
+
+proof fn payer_is_held(pieces: [Piece], breaks: [Break], i: Int, day: Int) {
+  require 0 <= i < pieces.size and pays(pieces, breaks, i, day)
+  claim holds(pieces, breaks, i, day)
+
+  if pieces[i].canceled_on is some(canceled_on) {
+    only_runs_down(pieces, breaks, i, day + 1, canceled_on)
+  }
+}
+
+// If any of the first `count` pieces is ready, then one of them is first in line.
+proof fn one_is_first(pieces: [Piece], breaks: [Break], day: Int, count: Int) {
+  require 0 <= count <= pieces.size
+  claim if any i in 0..count { is_ready(pieces, breaks, i, day) } {
+    any i in 0..count {
+      is_ready(pieces, breaks, i, day) and every j in 0..count {
+        not (is_ahead(pieces, j, i) and is_ready(pieces, breaks, j, day))
+      }
+    }
+  }
+
+  if count > 0 { one_is_first(pieces, breaks, day, count - 1) }
+}
