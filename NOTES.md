@@ -1,6 +1,7 @@
 # Notes
 
 ## Open questions
+- **Is a reader a member during a break that falls between two of their pieces?** Say that one piece ends on March 4, a break runs from the 5th to the 9th, and the next piece starts on the 8th. A break isn't a gap, so on the 4th they're told that they run out when the second piece does. But from the 5th to the 7th they have started nothing, so they're shown "Starting later", and the spreadsheet gives them no tier. They lose no days. The other choices are to let them keep their last tier, or to tell them that they run out on the 4th.
 - **Does canceling a piece reach back into the past?** Here it doesn't. If its used days were erased, the reader's other pieces would have to pay for them, and the brief says that canceling never takes away days that came from another piece. So used days stay used, and only the waiting ones are canceled.
 - **Should the blogger be able to erase a piece that she entered by mistake?** Here she can't, for the same reason. She cancels it. If it was backdated, the reader keeps the days that it has already covered, so the form says how many those are before she saves.
 - **Does a piece that starts in the past count from then?** Here it does, so that she can enter the plans that she has already sold. A break can be entered afterwards too, and gives its days back.

@@ -4,6 +4,9 @@ import ./blog_break { Break }
 import ./clock_rules { days_left, is_ahead, is_break, is_ready, pays }
 import ./days { Day }
 import ./piece { Piece }
+import ./standing { standing }
+import ./standing_lemmas
+import ./standing_rules { days_waiting, tier_held }
 import ./timeline { Timeline }
 
 // I'm never charged twice for one day, or at all for a day in a break.
@@ -26,6 +29,39 @@ pub proof fn premium_never_waits_for_basic(timeline: Timeline, day: Int, i: Size
       }
     }
   }
+}
+
+// If I'm told that I'm a member until some day, then unless the pieces or the breaks change, I'm
+// told the same last day on each day up to it, and have a tier on each of them that isn't in a
+// break. NOTES.md has an open question about the days that are.
+pub proof fn the_last_day_is_kept(timeline: Timeline, today: Day, last_day: Day, later: Day) {
+  require standing(timeline, today).tier() is not none
+  require standing(timeline, today).last_day() == last_day and today <= later <= last_day
+  claim standing(timeline, later).last_day() == last_day
+  claim standing(timeline, later).tier() is not none or is_break(timeline.breaks, later)
+}
+
+// My membership really does run out then.
+pub proof fn the_last_day_is_the_last(timeline: Timeline, today: Day, day_after: Day) {
+  require standing(timeline, today).last_day() is some(last_day) and day_after == last_day + 1
+  claim standing(timeline, day_after).tier() is none
+}
+
+// I'm told that I have no time left just when none of my pieces has a day waiting.
+pub proof fn ended_means_nothing_waits(timeline: Timeline, today: Day) {
+  claim (standing(timeline, today) is :lapsed(_) | :no_time) == every i in 0..timeline.pieces.size {
+    days_waiting(timeline.pieces, timeline.breaks, i, today) == 0
+  }
+
+  standing_lemmas.waiting_days_are_paid(timeline, today)
+}
+
+// I'm always shown the best tier that I've started and not used up, and never one that I haven't.
+pub proof fn the_best_tier_is_shown(timeline: Timeline, today: Day) {
+  claim standing(timeline, today).tier() == tier_held(timeline.pieces, timeline.breaks, today)
+
+  standing_lemmas.waiting_days_are_paid(timeline, today)
+  standing_lemmas.payer_has_the_tier(timeline.pieces, timeline.breaks, today)
 }
 
 // Canceling piece `k` today cancels just its waiting days. Every other piece has used as many as

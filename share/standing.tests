@@ -22,6 +22,14 @@ test "a break that begins after the last day doesn't bring a membership back" {
   expect standing(Timeline([piece_of(:basic, 5, 0)], [break_of(5, 9)]), 6) == :lapsed(4)
 }
 
+// NOTES.md has an open question about days 5 to 7.
+test "a break joins two pieces into one membership, with no tier until the second has started" {
+  timeline = Timeline([piece_of(:premium, 5, 0), piece_of(:basic, 3, 8)], [break_of(5, 10)])
+  expect standing(timeline, 4) == :active(:premium, 12)
+  expect standing(timeline, each(5, 6, 7)) == :upcoming(Run { first_day: 10, last_day: 12 })
+  expect standing(timeline, each(8, 9)) == :paused(:basic, 12)
+}
+
 test "the tier, the last day and the totals match a walk through the model's calendar" (
   pieces: List<DrawnPiece>,
   breaks: List<(SmallDay, SmallLength)>,

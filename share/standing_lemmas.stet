@@ -1,10 +1,13 @@
 // The steps from the day-by-day rules that standing.stet's proofs need.
 import ./blog_break { Break }
 import ./clock_rules { days_left, is_ahead, is_ready, pays }
+import ./days { Day }
 import ./piece { Piece }
-import ./standing_rules { holds, is_gap, is_paid, none_paid, tier_held }
-import ./timeline { Timeline, shows_paid_day }
-import ./timeline_lemmas { only_runs_down }
+import ./standing_rules {
+  days_waiting, never_paid_from, holds, is_gap, is_paid, none_paid, tier_held,
+}
+import ./timeline { Timeline, pays_again, shows_paid_day }
+import ./timeline_lemmas { only_paying_costs, only_runs_down, stays_spent }
 
 pub proof fn shows_paid_days_in_order(timeline: Timeline) {
   claim every day: Int {
@@ -27,6 +30,46 @@ pub proof fn shows_paid_days_in_order(timeline: Timeline) {
 pub spec fn shows_as_paid(timeline: Timeline, day: Int) -> Bool {
   any stretch in timeline.stretches {
     stretch.from <= day < stretch.until and stretch.use is :paid_by(_)
+  }
+}
+
+// There's a paid day to come just if some piece has a day waiting.
+pub proof fn waiting_days_are_paid(timeline: Timeline, today: Day) {
+  spec pieces = timeline.pieces
+  spec breaks = timeline.breaks
+  claim never_paid_from(pieces, breaks, today)
+    == every i in 0..pieces.size { days_waiting(pieces, breaks, i, today) == 0 }
+
+  prove every i in 0..pieces.size {
+    days_waiting(pieces, breaks, i, today) == 0 or not never_paid_from(pieces, breaks, today)
+  } by {
+    waiting_piece_pays(timeline, i, today)
+  }
+
+  prove every i in 0..pieces.size {
+    every day: Day {
+      if day >= today and pays(pieces, breaks, i, day) {
+        days_waiting(pieces, breaks, i, today) > 0
+      }
+    }
+  } by {
+    payer_is_held(pieces, breaks, i, day)
+    only_runs_down(pieces, breaks, i, today, day)
+  }
+}
+
+proof fn waiting_piece_pays(timeline: Timeline, i: Int, today: Day) {
+  require 0 <= i < timeline.pieces.size
+
+  spec pieces = timeline.pieces
+  spec breaks = timeline.breaks
+  claim days_waiting(pieces, breaks, i, today) == 0 or not never_paid_from(pieces, breaks, today)
+
+  if pieces[i].canceled_on is some(canceled_on) {
+    stays_spent(pieces, breaks, i, canceled_on, today)
+    if today < canceled_on { only_paying_costs(pieces, breaks, i, today, canceled_on) }
+  } else if days_left(pieces, breaks, i, today) > 0 {
+    pays_again(timeline, i, today)
   }
 }
 

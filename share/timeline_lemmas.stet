@@ -74,3 +74,12 @@ pub proof fn only_runs_down(pieces: [Piece], breaks: [Break], i: Int, from: Int,
 
   if from < later { only_runs_down(pieces, breaks, i, from, later - 1) }
 }
+
+pub proof fn only_paying_costs(pieces: [Piece], breaks: [Break], i: Int, from: Int, later: Int) {
+  require 0 <= i < pieces.size and from <= later
+  claim days_left(pieces, breaks, i, later) == days_left(pieces, breaks, i, from)
+    or any day in from..later { pays(pieces, breaks, i, day) }
+  decreases later - from
+
+  if from < later { only_paying_costs(pieces, breaks, i, from, later - 1) }
+}
