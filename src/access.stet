@@ -4,6 +4,8 @@ import server/backend { User }
 import server/private_rows
 import ../share/piece { Piece }
 import ./roles { Role }
+import ./saved_rows
+import ./saved_rows { are_pieces_of, is_numbered }
 import ./state { State }
 
 pub fn is_blogger(user: User) -> Bool { user.role >= Role.blogger.rank() }
@@ -11,14 +13,22 @@ pub fn is_blogger(user: User) -> Bool { user.role >= Role.blogger.rank() }
 // A reader's pieces, in the order in which they were entered. A stranger gets the same answer
 // whether or not there's such a reader.
 pub fn pieces_of(db: State, user: User, reader_id: Str) -> List<Piece> {
-  claim if succeeds { user.id == reader_id or user.role >= Role.blogger.rank() }
+  claim succeeds
+    == ((user.id == reader_id or user.role >= Role.blogger.rank()) and db.names.has(reader_id))
+  claim if succeeds and is_numbered(db) { are_pieces_of(db, reader_id, result) }
 
   if user.id != reader_id and not is_blogger(user) { fail calls.not_found() }
   if not db.names.has(reader_id) { fail calls.not_found("There's no such reader.") }
 
   reader = private_rows.read_as(reader_id)
-  stored = db.pieces.all().under(reader_id).values()
-  stored.map(row => copy (row.read(reader) else panic("a piece is kept under its owner's id")))
+  stored = db.pieces.all().under(reader_id).to_list()
+  proof if is_numbered(db) {
+    saved_rows.keys_are_positions(db, reader_id, stored.map(entry => entry.0))
+  }
+
+  stored.map(
+    ((_, row)) => copy (row.read(reader) else panic("a piece is kept under its owner's id"))
+  )
 }
 
 // One piece, for the blogger to change.

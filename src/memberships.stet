@@ -5,6 +5,7 @@ import ../share/days { Day }
 import ../share/piece { Piece }
 import ./access
 import ./account
+import ./saved_rows { are_pieces_of, breaks_of, is_numbered }
 import ./state { State }
 
 pub data Membership {
@@ -16,11 +17,25 @@ pub data Membership {
 }
 
 export query mine(user: User, db: State, now: Now) -> Membership {
+  claim succeeds == db.names.has(user.id)
+  claim if succeeds { is_whole(db, now, user.id, result) }
+
   membership(db, user, now, user.id)
 }
 
 export query of_reader(user: User, db: State, now: Now, reader_id: Text) -> Membership {
+  claim succeeds == (db.names.has(reader_id) and (user.id == reader_id or access.is_blogger(user)))
+  claim if succeeds { is_whole(db, now, reader_id, result) }
+
   membership(db, user, now, reader_id)
+}
+
+// It has all of this reader's pieces and nobody else's, and all of the breaks.
+spec fn is_whole(db: State, now: Moment, reader_id: Text, sent: Membership) -> Bool {
+  sent.reader_id == reader_id
+    and sent.today == db.today(now)
+    and sent.breaks == breaks_of(db)
+    and if is_numbered(db) { are_pieces_of(db, reader_id, sent.pieces) }
 }
 
 fn membership(db: State, user: User, now: Moment, reader_id: Str) -> Membership {

@@ -5,6 +5,7 @@ import server/private_rows { Private }
 import ../share/piece { Grant, Label, Piece }
 import ../share/timeline { Timeline }
 import ./access
+import ./saved_rows { is_numbered }
 import ./state { State }
 
 // Gives each of these readers a piece of their own, or else gives none.
@@ -21,13 +22,27 @@ export mutation grant(_: Staff, edit db: State, reader_ids: List<Text>, grant: G
           and identical(row, Private(key.0, piece)))
     }
 
+    invariant if is_numbered(old db) { is_numbered(db) }
+
     if not db.names.has(reader_id) {
       fail calls.invalid("That reader's account no longer exists.")
     }
 
-    position = db.pieces.count_under(reader_id)
+    position = next_position(db, reader_id)
     db.pieces.insert((reader_id, position), Private(reader_id, piece))
   }
+}
+
+// The position after the reader's last piece.
+fn next_position(db: State, reader_id: Str) -> Int {
+  claim every position: Int {
+    if db.pieces.row((reader_id, position)) is not none { position < result }
+  }
+
+  claim result == 0 or db.pieces.row((reader_id, result - 1)) is not none
+
+  last = db.pieces.all().under(reader_id).reversed().limit(1).keys().first() else return 0
+  last.1 + 1
 }
 
 // What the blogger was told that she was canceling. The number of days changes at midnight, and

@@ -9,6 +9,7 @@ import ../share/blog_break { Break }
 import ../share/days { Day }
 import ../share/piece { Piece }
 import ./roles { Role }
+import ./saved_rows { breaks_of, is_numbered }
 
 // A form shows the message that follows each `where`.
 pub type UserName = Text
@@ -36,7 +37,11 @@ pub fn State.today(self, now: Moment) -> Day {
   zone.to_local(now).date.day_number()
 }
 
-pub fn State.all_breaks(self) -> List<Break> { @breaks.all().values() }
+pub fn State.all_breaks(self) -> List<Break> {
+  claim result == breaks_of(self)
+
+  @breaks.all().values()
+}
 
 pub const database = saved_state.Database<State>.new()
 
@@ -79,12 +84,6 @@ pub State is saved_state.Stored {
     kept_with_owner = tx.keeps_rule("a piece stays with its reader, and isn't erased", with_owner)
     proved require kept_with_owner
 
-    in_order = pieces.all_changes(before.pieces, ((reader_id, position), _, _) => {
-      position == 0 or pieces.has((reader_id, position - 1))
-    })
-
-    tx.guard_rule("a reader's pieces are numbered from 0, with none skipped", in_order)
-
     keeps_terms =
       pieces.all_changes(before.pieces, (_, was, now) => has_same_terms(opened(was), opened(now)))
     kept_terms = tx.keeps_rule("a piece's tier, length and start never change", keeps_terms)
@@ -114,6 +113,17 @@ pub State is saved_state.Stored {
     })
 
     tx.guard_rule("breaks don't overlap", are_apart)
+  }
+
+  // A piece is named by its position, so this has to be true of all the rows, even a backup's.
+  fn invariants(before: State, after: State, edit checks: saved_state.Checks) {
+    in_order = after.pieces.all_changes(before.pieces, ((reader_id, position), _, row) => {
+      row is not none
+        and (position == 0 or (position > 0 and after.pieces.has((reader_id, position - 1))))
+    })
+
+    checks.guard_rule("a reader's pieces are numbered from 0, with none skipped", in_order)
+    proved require if is_numbered(before) and checks.have_passed() { is_numbered(after) }
   }
 }
 
