@@ -37,6 +37,9 @@ pub fn Piece.can_restore(self, today: Day) -> Bool { @canceled_on is some(day) a
 pub data Grant { tier: Tier, days: Length, starts: EnteredDate, source: Source, note: Note }
 
 pub fn Grant.piece(self) -> Piece {
+  claim (result.tier, result.days, result.starts) == (@tier, @days, @starts.day_number())
+  claim result.canceled_on is none and (result.label.source, result.label.note) == (@source, @note)
+
   label = Label { source: @source, note: @note }
   Piece { tier: @tier, days: @days, starts: @starts.day_number(), label }
 }

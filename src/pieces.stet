@@ -5,15 +5,30 @@ import server/private_rows { Private }
 import ../share/piece { Grant, Label, Piece }
 import ../share/timeline { Timeline }
 import ./access
-import ./saved_rows { is_numbered }
+import ./roles { Role }
+import ./saved_rows { are_pieces_of, is_numbered, piece_at, replaces_just }
 import ./state { State }
 
 // Gives each of these readers a piece of their own, or else gives none.
 export mutation grant(_: Staff, edit db: State, reader_ids: List<Text>, grant: Grant) {
+  claim succeeds == (reader_ids.size > 0 and every id in reader_ids { (old db).names.has(id) })
+  claim if succeeds {
+    every id: Text {
+      every had: List<Piece> {
+        if are_pieces_of(old db, id, had) {
+          are_pieces_of(db, id, if reader_ids.has(id) { had + [grant.piece()] } else { had })
+        }
+      }
+    }
+  }
+
+  claim identical(db, State { ..old db, pieces: db.pieces })
+
   if reader_ids.is_empty() { fail calls.invalid("Choose at least one reader.") }
 
   piece = grant.piece()
-  for reader_id in Set.of(reader_ids) {
+  readers = Set.of(reader_ids)
+  for reader_id in readers {
     // For the proofs of the rules: this loop only adds copies of the piece.
     invariant every key: (Text, Int) {
       identical(db.pieces.row(key), (old db).pieces.row(key))
@@ -23,6 +38,18 @@ export mutation grant(_: Staff, edit db: State, reader_ids: List<Text>, grant: G
     }
 
     invariant if is_numbered(old db) { is_numbered(db) }
+
+    invariant every id: Text {
+      every had: List<Piece> {
+        if are_pieces_of(old db, id, had) {
+          are_pieces_of(
+            db,
+            id,
+            if reader_ids.has(id) and not _rest.has(id) { had + [piece] } else { had },
+          )
+        }
+      }
+    }
 
     if not db.names.has(reader_id) {
       fail calls.invalid("That reader's account no longer exists.")
@@ -50,6 +77,13 @@ fn next_position(db: State, reader_id: Str) -> Int {
 pub data Cancellation { reader_id: Text, position: Size, days: Int }
 
 export mutation cancel(staff: Staff, edit db: State, edit tx: Tx, seen: Seen<Cancellation>) {
+  spec key = (seen.value.reader_id, Int(seen.value.position))
+  claim if succeeds {
+    piece_at(old db, key) is some(was)
+      and was.canceled_on is none
+      and replaces_just(old db, db, key, Piece { ..was, canceled_on: (old db).today((old tx).now) })
+  }
+
   Cancellation { reader_id, position, .. } = seen.value
   (user, today) = (User.of_staff(staff), db.today(tx.now))
   piece = access.piece(db, user, reader_id, position)
@@ -72,6 +106,16 @@ export mutation restore(
   reader_id: Text,
   position: Size,
 ) {
+  spec key = (reader_id, Int(position))
+  claim succeeds
+    == (staff.role >= Role.blogger.rank()
+      and piece_at(old db, key)?.canceled_on is some(day)
+      and day >= (old db).today((old tx).now))
+  claim if succeeds {
+    piece_at(old db, key) is some(was)
+      and replaces_just(old db, db, key, Piece { ..was, canceled_on: none })
+  }
+
   piece = access.piece(db, User.of_staff(staff), reader_id, position)
   if piece.canceled_on is none { fail calls.invalid("That piece isn't canceled.") }
   if not piece.can_restore(db.today(tx.now)) {
@@ -90,6 +134,13 @@ export mutation relabel(
   position: Size,
   change: Edit<Label>,
 ) -> Label {
+  spec key = (reader_id, Int(position))
+  claim if succeeds {
+    piece_at(old db, key) is some(was)
+      and result == change.over(was.label)
+      and replaces_just(old db, db, key, Piece { ..was, label: result })
+  }
+
   piece = access.piece(db, User.of_staff(staff), reader_id, position)
   label = change.over(piece.label)
   save(edit db, reader_id, position, Piece { ..piece, label })

@@ -12,6 +12,18 @@ pub spec fn are_pieces_of(db: State, reader_id: Text, pieces: [Piece]) -> Bool {
   }
 }
 
+pub spec fn piece_at(db: State, key: (Text, Int)) -> Piece? {
+  row = try db.pieces.row(key)
+  row.read(private_rows.read_as(row.owner))
+}
+
+// `after` has this piece under this key, and is otherwise just as `before` was.
+pub spec fn replaces_just(before: State, after: State, key: (Text, Int), piece: Piece) -> Bool {
+  after.pieces.row(key) == Private(key.0, piece)
+    and after.pieces.differs_only_at(before.pieces, key)
+    and identical(after, State { ..before, pieces: after.pieces })
+}
+
 pub spec fn breaks_of(db: State) -> [Break] { db.breaks.entries().map(entry => entry.1) }
 
 // Each reader's pieces are numbered from 0, with none skipped.
