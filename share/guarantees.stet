@@ -6,7 +6,7 @@ import ./days { Day }
 import ./piece { Piece }
 import ./standing { standing }
 import ./standing_lemmas
-import ./standing_rules { days_waiting, tier_held }
+import ./standing_rules { days_used, days_waiting, tier_held }
 import ./timeline { Timeline }
 
 // I'm never charged twice for one day, or at all for a day in a break.
@@ -90,13 +90,43 @@ pub proof fn canceling_spares_the_others(before: Timeline, after: Timeline, k: S
   }
 }
 
+// Piece `i` has used as many days as before, and has at least as many waiting.
+pub spec fn is_spared(
+  before: [Piece],
+  after: [Piece],
+  breaks: [Break],
+  i: Int,
+  today: Day,
+) -> Bool {
+  require 0 <= i < before.size and after.size == before.size
+
+  days_used(after, breaks, i, today) == days_used(before, breaks, i, today)
+    and days_waiting(after, breaks, i, today) >= days_waiting(before, breaks, i, today)
+}
+
+// The same without the timelines, for the server's claim on canceling.
+pub proof fn others_are_spared(
+  before: [Piece],
+  after: [Piece],
+  breaks: [Break],
+  k: Int,
+  today: Day,
+) {
+  require is_cancellation(before, after, k, today)
+  claim every i in 0..before.size { i == k or is_spared(before, after, breaks, i, today) }
+
+  prove every day: Int { is_no_worse(before, after, breaks, k, today, day) } by {
+    cancellation_by_day(before, after, breaks, k, today, day)
+  }
+}
+
 spec fn is_charged(pieces: [Piece], breaks: [Break], i: Int, day: Int) -> Bool {
   require 0 <= i < pieces.size
 
   days_left(pieces, breaks, i, day + 1) < days_left(pieces, breaks, i, day)
 }
 
-spec fn is_cancellation(before: [Piece], after: [Piece], k: Int, today: Day) -> Bool {
+pub spec fn is_cancellation(before: [Piece], after: [Piece], k: Int, today: Day) -> Bool {
   0 <= k < before.size
     and before[k].canceled_on is none
     and after == before.with_item_at(k, Piece { ..before[k], canceled_on: today })

@@ -2,11 +2,16 @@
 import calls { Edit, Seen }
 import server/backend { Staff, Tx, User }
 import server/private_rows { Private }
+import ../share/days { Day }
 import ../share/piece { Grant, Label, Piece }
+import ../share/standing_rules { days_waiting }
 import ../share/timeline { Timeline }
 import ./access
 import ./roles { Role }
-import ./saved_rows { are_pieces_of, is_numbered, piece_at, replaces_just }
+import ./saved_rows
+import ./saved_rows {
+  breaks_of, spares_all_but, are_pieces_of, is_numbered, piece_at, replaces_just,
+}
 import ./state { State }
 
 // Gives each of these readers a piece of their own, or else gives none.
@@ -77,11 +82,24 @@ fn next_position(db: State, reader_id: Str) -> Int {
 pub data Cancellation { reader_id: Text, position: Size, days: Int }
 
 export mutation cancel(staff: Staff, edit db: State, edit tx: Tx, seen: Seen<Cancellation>) {
-  spec key = (seen.value.reader_id, Int(seen.value.position))
+  spec asked = seen.value
+  spec key = (asked.reader_id, Int(asked.position))
+  spec day = (old db).today((old tx).now)
   claim if succeeds {
     piece_at(old db, key) is some(was)
       and was.canceled_on is none
-      and replaces_just(old db, db, key, Piece { ..was, canceled_on: (old db).today((old tx).now) })
+      and replaces_just(old db, db, key, Piece { ..was, canceled_on: day })
+  }
+
+  // No other piece loses a day, whether it's this reader's or another's.
+  claim if succeeds { spares_all_but(old db, db, key, day) }
+
+  // It takes just as many days as the blogger was told, and isn't refused if that's up to date.
+  claim if is_numbered(old db) {
+    succeeds
+      == (staff.role >= Role.blogger.rank()
+        and is_up_to_date(old db, asked, day)
+        and seen.check_unchanged(asked) succeeds)
   }
 
   Cancellation { reader_id, position, .. } = seen.value
@@ -90,13 +108,33 @@ export mutation cancel(staff: Staff, edit db: State, edit tx: Tx, seen: Seen<Can
   if piece.canceled_on is not none { fail calls.invalid("That piece has already been canceled.") }
 
   timeline = Timeline(access.pieces_of(db, user, reader_id), db.all_breaks())
+  proof saved_rows.has_one_list(db, reader_id, timeline.pieces)
   days = timeline.tally(position, today).waiting
   if days == 0 {
     fail calls.invalid("That piece is used up, so there's nothing left to cancel.")
   }
 
   seen.check_unchanged(Cancellation { reader_id, position, days })
+  prove asked.days == days
+  prove if is_numbered(db) {
+    position < timeline.pieces.size and timeline.pieces[position] == piece
+  }
+
+  prove days == days_waiting(timeline.pieces, breaks_of(db), position, today)
+  prove if is_numbered(db) { is_up_to_date(db, asked, today) }
   save(edit db, reader_id, position, Piece { ..piece, canceled_on: today })
+  proof saved_rows.cancellation_spares(old db, db, key, today)
+}
+
+// The piece isn't canceled yet, and has that many days waiting.
+spec fn is_up_to_date(db: State, asked: Cancellation, today: Day) -> Bool {
+  db.names.has(asked.reader_id) and any had: List<Piece> {
+    are_pieces_of(db, asked.reader_id, had)
+      and asked.position < had.size
+      and had[asked.position].canceled_on is none
+      and 0 < asked.days
+      and asked.days == days_waiting(had, breaks_of(db), asked.position, today)
+  }
 }
 
 export mutation restore(

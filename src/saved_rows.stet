@@ -1,6 +1,8 @@
 // What the saved rows mean, for the claims on the queries and mutations. None of this is ever run.
 import server/private_rows { Private }
 import ../share/blog_break { Break }
+import ../share/days { Day }
+import ../share/guarantees { is_spared, others_are_spared }
 import ../share/piece { Piece }
 import ./state { State }
 
@@ -37,6 +39,21 @@ pub spec fn is_numbered(db: State) -> Bool {
 
 pub proof fn a_new_state_is_numbered() { claim is_numbered(State {}) }
 
+pub proof fn has_one_list(db: State, reader_id: Text, pieces: [Piece]) {
+  claim every other: List<Piece> {
+    if are_pieces_of(db, reader_id, pieces) and are_pieces_of(db, reader_id, other) {
+      other == pieces
+    }
+  } by {
+    prove db.pieces.row((reader_id, pieces.size)) is none
+      and db.pieces.row((reader_id, other.size)) is none
+    prove other.size == pieces.size
+    prove every i in 0..pieces.size {
+      db.pieces.row((reader_id, i)) == Private(reader_id, other[i])
+    }
+  }
+}
+
 pub proof fn keys_are_positions(db: State, reader_id: Text, keys: [(Text, Int)]) {
   require is_numbered(db)
   require every key in keys { key.0 == reader_id and db.pieces.row(key) is not none }
@@ -53,4 +70,52 @@ pub proof fn keys_are_positions(db: State, reader_id: Text, keys: [(Text, Int)])
 
   prove every i in 0..keys.size { keys[i].1 >= i }
   prove every i in 0..keys.size { keys[i].1 == i }
+}
+
+// The breaks are the same, and every reader's pieces are spared, apart from the one under `key`.
+pub spec fn spares_all_but(before: State, after: State, key: (Text, Int), today: Day) -> Bool {
+  breaks_of(after) == breaks_of(before) and every id: Text {
+    every had: List<Piece> {
+      every has: List<Piece> {
+        if are_pieces_of(before, id, had) and are_pieces_of(after, id, has) {
+          spares(had, has, breaks_of(before), if id == key.0 { some(key.1) } else { none }, today)
+        }
+      }
+    }
+  }
+}
+
+pub spec fn spares(had: [Piece], has: [Piece], breaks: [Break], but: Int?, today: Day) -> Bool {
+  has.size == had.size
+    and every i in 0..had.size { but == i or is_spared(had, has, breaks, i, today) }
+}
+
+pub proof fn cancellation_spares(before: State, after: State, key: (Text, Int), today: Day) {
+  require piece_at(before, key) is some(was)
+    and was.canceled_on is none
+    and replaces_just(before, after, key, Piece { ..was, canceled_on: today })
+  claim spares_all_but(before, after, key, today)
+
+  prove every id: Text {
+    every had: List<Piece> {
+      every has: List<Piece> {
+        if are_pieces_of(before, id, had) and are_pieces_of(after, id, has) {
+          spares(had, has, breaks_of(before), if id == key.0 { some(key.1) } else { none }, today)
+        }
+      }
+    }
+  } by {
+    prove after.pieces.row((id, had.size)) is none and before.pieces.row((id, has.size)) is none
+    prove has.size == had.size
+    prove every i in 0..had.size {
+      before.pieces.row((id, i)) == Private(id, had[i])
+        and after.pieces.row((id, i)) == Private(id, has[i])
+    }
+
+    if id == key.0 {
+      others_are_spared(had, has, breaks_of(before), key.1, today)
+    } else {
+      prove has == had
+    }
+  }
 }

@@ -98,6 +98,19 @@ pub State is saved_state.Stored {
       tx.keeps_rule("canceling and restoring never reach into the past", not_backdated)
     proved require kept_not_backdated
 
+    cancels_alone = pieces.all_changes(before.pieces, (key, was, now) => {
+      was is none
+        or opened(was)?.canceled_on == opened(now)?.canceled_on
+        or (pieces.all_changes(before.pieces, (other, _, _) => other == key)
+          and breaks.all_changes(before.breaks, (_, _, _) => false))
+    })
+
+    kept_alone = tx.keeps_rule(
+      "canceling or restoring a piece changes no other piece, and no break",
+      cancels_alone,
+    )
+    proved require kept_alone
+
     breaks_by_blogger = breaks.all_changes(before.breaks, (_, _, _) => is_blogger)
     kept_breaks = tx.keeps_rule("only the blogger changes the breaks", breaks_by_blogger)
     proved require kept_breaks

@@ -14,11 +14,14 @@ const month = Piece {
 const away = Break { from: today - 5, until: today + 5, reason: "", entered_on: today - 9 }
 
 // Whether the rules let someone make this edit, starting from a State in which Ann has one piece,
-// and Cy has one that was canceled yesterday. The blogger is in the middle of a break.
+// Cy has one that was canceled yesterday, and Di has three, of which the first was canceled today.
+// The blogger is in the middle of a break.
 fn is_allowed(user_id: Str, role: Role, make_edit: fn(edit State)) -> Bool {
   var before = State {}
   before.pieces.insert(("ann", 0), Private("ann", month))
   before.pieces.insert(("cy", 0), Private("cy", Piece { ..month, canceled_on: today - 1 }))
+  before.pieces.insert(("di", 0), Private("di", Piece { ..month, canceled_on: today }))
+  for position in 1..3 { before.pieces.insert(("di", position), Private("di", month)) }
   before.breaks.insert(away.from, away)
   var after = copy before
   var tx = saved_state.fake_tx(user_id, Moment.epoch() + 24h * today, role.rank())
@@ -82,6 +85,27 @@ test "canceling and restoring never reach into the past" {
     ..month,
     canceled_on: today,
   })))
+}
+
+test "canceling or restoring a piece changes no other piece, and no break" {
+  canceled = Piece { ..month, canceled_on: today }
+  expect blogger_may(db => put_piece(edit db, 0, canceled))
+  expect blogger_may(db => db.pieces.put(("di", 0), Private("di", month)))
+  expect not blogger_may(db => {
+    db.pieces.put(("di", 1), Private("di", canceled))
+    match each(0..5) {
+      0 => db.pieces.put(("di", 2), Private("di", canceled))
+      1 => put_piece(edit db, 0, canceled)
+      2 => put_piece(edit db, 1, month)
+      3 => db.pieces.put(("di", 0), Private("di", month))
+      else => db.breaks.put(away.from, Break { ..away, until: today })
+    }
+  })
+
+  expect not blogger_may(db => {
+    db.pieces.put(("di", 0), Private("di", month))
+    put_piece(edit db, 1, month)
+  })
 }
 
 test "only the blogger changes the breaks, and they don't overlap" {
