@@ -2,8 +2,10 @@
 import calls { Seen }
 import server/backend { Now, Staff, Tx }
 import ../share/blog_break { Break, CallOff, longest_break }
+import ../share/clock_rules { is_break }
 import ../share/days { Day, EnteredDate, date_of }
 import ../share/piece { Note }
+import ./saved_rows { breaks_of }
 import ./state { State }
 
 pub data Calendar { today: Day, breaks: List<Break> }
@@ -15,6 +17,17 @@ export query calendar(_: Staff, db: State, now: Now) -> Calendar {
 pub data NewBreak { first_day: EnteredDate, last_day: EnteredDate, reason: Note }
 
 export mutation add(_: Staff, edit db: State, edit tx: Tx, entered: NewBreak) {
+  spec first = entered.first_day.day_number()
+  spec last = entered.last_day.day_number()
+  claim succeeds
+    == (first <= last < first + 366
+      and every day in first..=last { not is_break(breaks_of(old db), day) })
+  claim if succeeds {
+    db.breaks.row(first) is some(added)
+      and (added.from, added.until, added.reason) == (first, last + 1, entered.reason)
+      and changes_just(old db, db, first)
+  }
+
   NewBreak { first_day, last_day, reason } = entered
   (from, until) = (first_day.day_number(), last_day.day_number() + 1)
   if until <= from {
@@ -26,6 +39,7 @@ export mutation add(_: Staff, edit db: State, edit tx: Tx, entered: NewBreak) {
   }
 
   if db.all_breaks().first_where(it => it.from < until and from < it.until) is some(other) {
+    prove is_break(breaks_of(db), max(from, other.from))
     fail calls.invalid(
       "That overlaps your break from {date_of(other.from)} to {date_of(other.until - 1)}."
     )
@@ -39,6 +53,20 @@ pub data Decision { pause: Break, outcome: CallOff }
 
 // allow(mass-assignment): the break that is sent is only compared with the saved one.
 export mutation call_off(_: Staff, edit db: State, edit tx: Tx, seen: Seen<Decision>) {
+  spec named = seen.value.pause
+  spec day = (old db).today((old tx).now)
+  claim if succeeds {
+    (old db).breaks.row(named.from) == named
+      and changes_just(old db, db, named.from)
+      and db.breaks.row(named.from) == match seen.value.outcome {
+        :remove => none
+        :end_yesterday => some(Break { ..named, until: day })
+      }
+  }
+
+  // Calling a break off never makes it longer.
+  claim if succeeds and db.breaks.row(named.from) is some(rest) { rest.until == day < named.until }
+
   from = seen.value.pause.from
   pause = db.breaks.get(from) else fail calls.not_found("That break has already been removed.")
   today = db.today(tx.now)
@@ -50,4 +78,10 @@ export mutation call_off(_: Staff, edit db: State, edit tx: Tx, seen: Seen<Decis
     :remove => db.breaks.remove(from)
     :end_yesterday => db.breaks.put(from, Break { ..pause, until: today })
   }
+}
+
+// Nothing differs but the break that begins on this day.
+spec fn changes_just(before: State, after: State, from: Day) -> Bool {
+  after.breaks.differs_only_at(before.breaks, from)
+    and identical(after, State { ..before, breaks: after.breaks })
 }
