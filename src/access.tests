@@ -44,6 +44,20 @@ test "a reader can't tell what another has been given" with scenarios {
   })
 }
 
+test "a reader can't tell that another's piece has been canceled" with scenarios {
+  set_time_limit(5m)
+  two_worlds.run(play, worlds => {
+    (admin, (_, ann_id), (bo, bo_id)) = (signed_in("admin"), invited("ann"), invited("bo"))
+    admin.send(Server.pieces.grant([ann_id, bo_id], grant_of(:premium, 30, "2027-03-01")))
+    cancellation = canceling(ann_id, 0, 30)
+    _ = worlds.secretly(
+      owner: admin,
+      outsiders: [bo, anonymous()],
+      () => admin.post_call(cancellation),
+    )
+  })
+}
+
 const needs_an_account = """
   /readers.csv /_calls/* except /_calls/account/join /_calls/account/sign_in /_calls/reset/*
   /_calls/session /_calls/sign_out /_calls/blog/name

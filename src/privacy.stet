@@ -1,0 +1,87 @@
+// Proves that nothing a reader is sent depends on another's pieces. Nothing calls this code.
+import calls { CallError, Edit }
+import error
+import server/backend { Now, User }
+import server/private_rows { Private }
+import server/store
+import ../share/piece { Piece }
+import ./account
+import ./account { UserName }
+import ./blog
+import ./memberships
+import ./memberships { Membership }
+import ./roles { Role }
+import ./saved_rows
+import ./saved_rows { is_numbered }
+import ./state { State }
+
+// Each export that's given the State and doesn't take `Staff`. Add a case for any new one.
+pub type Call = mine | of_reader(Text) | blog_name | my_name | rename(Edit<UserName>)
+
+type Reply = membership(Membership) | name(Text) | refusal(CallError) | failure(error.Error)
+
+fn reply_to(call: Call, user: User, take db: State, now: Now) -> Reply {
+  match call {
+    :mine => Reply.membership(memberships.mine(user, db, now))
+    :of_reader(id) => :membership(memberships.of_reader(user, db, now, id))
+    :blog_name => :name(blog.name(user, db))
+    :my_name => :name(account.my_name(user, db))
+    // allow(lost-edit): only the reply matters here.
+    :rename(change) => :name(account.rename(user, edit db, change))
+  } catch e {
+    match e {
+      CallError(refusal) => :refusal(refusal)
+      error.Error(failure) => :failure(failure)
+    }
+  }
+}
+
+// Put any other pieces in place of everyone else's, and each reply to a reader stays the same.
+// `fails nothing` makes sure that refusals are compared too.
+pub fn others_pieces_change_no_reply(
+  call: Call,
+  user: User,
+  db: State,
+  now: Now,
+  take other_pieces: store.Table<(Text, Int), Private<Piece>>,
+) -> ProofOnly<Bool> fails nothing {
+  claim result
+
+  // This doesn't call `access.is_blogger`, or a mistake there would change the rule too.
+  if user.role >= Role.blogger.rank() { return proof_only(true) }
+
+  var other_db = copy db
+  other_db.pieces = other_pieces
+  (reply, other_reply) =
+    (reply_to(call, user, copy db, now), reply_to(call, user, copy other_db, now))
+  spec agree = is_numbered(db) and is_numbered(other_db) and have_same_pieces(db, other_db, user.id)
+  proof if reply is :membership(sent) { saved_rows.has_one_list(db, user.id, sent.pieces) }
+  prove if call is :blog_name | :my_name { identical(reply, other_reply) }
+  prove if call is :rename(_) { identical(reply, other_reply) }
+  prove (reply is :membership(_)) == (other_reply is :membership(_))
+  prove if agree and other_reply is :membership(sent) {
+    saved_rows.are_pieces_of(db, user.id, sent.pieces)
+  }
+
+  prove if agree and reply is :membership(a) and other_reply is :membership(b) {
+    a.pieces == b.pieces
+  }
+
+  prove if agree and reply is :membership(a) and other_reply is :membership(b) {
+    a.today == b.today and a.name == b.name
+  }
+
+  prove if agree and reply is :membership(a) and other_reply is :membership(b) {
+    identical(a.breaks, b.breaks)
+  }
+
+  prove if agree and reply is :membership(a) and other_reply is :membership(b) { identical(a, b) }
+  prove if reply is not :membership(_) { identical(reply, other_reply) }
+  proof_only(if agree { identical(reply, other_reply) })
+}
+
+spec fn have_same_pieces(db: State, other_db: State, reader_id: Text) -> Bool {
+  every position: Int {
+    db.pieces.row((reader_id, position)) == other_db.pieces.row((reader_id, position))
+  }
+}
