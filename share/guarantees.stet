@@ -61,7 +61,6 @@ pub proof fn the_best_tier_is_shown(timeline: Timeline, today: Day) {
   claim standing(timeline, today).tier() == tier_held(timeline.pieces, timeline.breaks, today)
 
   standing_lemmas.waiting_days_are_paid(timeline, today)
-  standing_lemmas.payer_has_the_tier(timeline.pieces, timeline.breaks, today)
 }
 
 // Canceling piece `k` today cancels just its waiting days. Every other piece has used as many as

@@ -4,32 +4,23 @@ import ./clock_rules { days_left, is_ahead, is_ready, pays }
 import ./days { Day }
 import ./piece { Piece }
 import ./standing_rules {
-  days_waiting, never_paid_from, holds, is_gap, is_paid, none_paid, tier_held,
+  days_waiting, holds, is_gap, is_paid, never_paid_from, none_paid, tier_held,
 }
-import ./timeline { Timeline, pays_again, shows_paid_day }
+import ./timeline { Timeline }
 import ./timeline_lemmas { only_paying_costs, only_runs_down, stays_spent }
 
+// Each paid day is in a stretch, and the stretches go forward.
 pub proof fn shows_paid_days_in_order(timeline: Timeline) {
   claim every day: Int {
-    if is_paid(timeline.pieces, timeline.breaks, day) { shows_as_paid(timeline, day) }
+    if is_paid(timeline.pieces, timeline.breaks, day) {
+      any stretch in timeline.stretches {
+        stretch.from <= day < stretch.until and stretch.use is :paid_by(_)
+      }
+    }
   }
 
   claim every k in 0..timeline.stretches.size {
     every j in 0..k { timeline.stretches[j].until <= timeline.stretches[k].from }
-  }
-
-  prove every day: Int {
-    every i in 0..timeline.pieces.size {
-      if pays(timeline.pieces, timeline.breaks, i, day) { shows_as_paid(timeline, day) }
-    }
-  } by {
-    shows_paid_day(timeline, i, day)
-  }
-}
-
-pub spec fn shows_as_paid(timeline: Timeline, day: Int) -> Bool {
-  any stretch in timeline.stretches {
-    stretch.from <= day < stretch.until and stretch.use is :paid_by(_)
   }
 }
 
@@ -45,17 +36,6 @@ pub proof fn waiting_days_are_paid(timeline: Timeline, today: Day) {
   } by {
     waiting_piece_pays(timeline, i, today)
   }
-
-  prove every i in 0..pieces.size {
-    every day: Day {
-      if day >= today and pays(pieces, breaks, i, day) {
-        days_waiting(pieces, breaks, i, today) > 0
-      }
-    }
-  } by {
-    payer_is_held(pieces, breaks, i, day)
-    only_runs_down(pieces, breaks, i, today, day)
-  }
 }
 
 proof fn waiting_piece_pays(timeline: Timeline, i: Int, today: Day) {
@@ -68,8 +48,6 @@ proof fn waiting_piece_pays(timeline: Timeline, i: Int, today: Day) {
   if pieces[i].canceled_on is some(canceled_on) {
     stays_spent(pieces, breaks, i, canceled_on, today)
     if today < canceled_on { only_paying_costs(pieces, breaks, i, today, canceled_on) }
-  } else if days_left(pieces, breaks, i, today) > 0 {
-    pays_again(timeline, i, today)
   }
 }
 
@@ -77,18 +55,6 @@ proof fn waiting_piece_pays(timeline: Timeline, i: Int, today: Day) {
 pub proof fn payer_has_the_tier(pieces: [Piece], breaks: [Break], day: Int) {
   claim every i in 0..pieces.size {
     if pays(pieces, breaks, i, day) { tier_held(pieces, breaks, day) == pieces[i].tier }
-  }
-
-  prove every i in 0..pieces.size {
-    if pays(pieces, breaks, i, day) { holds(pieces, breaks, i, day) }
-  } by {
-    payer_is_held(pieces, breaks, i, day)
-  }
-
-  prove every i in 0..pieces.size {
-    if holds(pieces, breaks, i, day) { is_ready(pieces, breaks, i, day) }
-  } by {
-    held_is_ready(pieces, breaks, i, day)
   }
 }
 
@@ -101,26 +67,7 @@ pub proof fn held_until_paid(pieces: [Piece], breaks: [Break], i: Int, from: Int
   decreases until - from
 
   if from < until { held_until_paid(pieces, breaks, i, from, until - 1) }
-  held_is_ready(pieces, breaks, i, until)
   one_is_first(pieces, breaks, until, pieces.size)
-}
-
-proof fn held_is_ready(pieces: [Piece], breaks: [Break], i: Int, day: Int) {
-  require 0 <= i < pieces.size and holds(pieces, breaks, i, day)
-  claim is_ready(pieces, breaks, i, day)
-
-  if pieces[i].canceled_on is some(canceled_on) and canceled_on <= day {
-    only_runs_down(pieces, breaks, i, canceled_on, day)
-  }
-}
-
-proof fn payer_is_held(pieces: [Piece], breaks: [Break], i: Int, day: Int) {
-  require 0 <= i < pieces.size and pays(pieces, breaks, i, day)
-  claim holds(pieces, breaks, i, day)
-
-  if pieces[i].canceled_on is some(canceled_on) {
-    only_runs_down(pieces, breaks, i, day + 1, canceled_on)
-  }
 }
 
 // If any of the first `count` pieces is ready, then one of them is first in line.

@@ -101,30 +101,6 @@ pub fn Timeline.tally(self, position: Size, today: Day) -> Tally {
   Tally { used, waiting: laid - used, canceled }
 }
 
-// Each day that a piece pays for is on the timeline.
-pub proof fn shows_paid_day(timeline: Timeline, i: Int, day: Day) {
-  require 0 <= i < timeline.pieces.size and pays(timeline.pieces, timeline.breaks, i, day)
-  claim any stretch in timeline.stretches {
-    stretch.from <= day < stretch.until and stretch.use is :paid_by(_)
-  }
-
-  timeline_lemmas.stays_spent(timeline.pieces, timeline.breaks, i, timeline.end, day)
-  timeline_lemmas.stays_spent(timeline.pieces, timeline.breaks, i, timeline.end, day + 1)
-  prove paid(timeline.stretches, i, day + 1) > paid(timeline.stretches, i, day)
-}
-
-// A piece that isn't canceled pays for all of its days in the end.
-pub proof fn pays_again(timeline: Timeline, i: Int, today: Day) {
-  require 0 <= i < timeline.pieces.size and timeline.pieces[i].canceled_on is none
-  require days_left(timeline.pieces, timeline.breaks, i, today) > 0
-  claim any day: Day {
-    day >= today and pays(timeline.pieces, timeline.breaks, i, day)
-  }
-
-  timeline_lemmas.stays_spent(timeline.pieces, timeline.breaks, i, timeline.end, today)
-  timeline_lemmas.only_paying_costs(timeline.pieces, timeline.breaks, i, today, timeline.end)
-}
-
 fn Stretch.paid_before(self, position: Size, day: Day) -> Int {
   if @use == :paid_by(position) { max(0, min(@until, day) - @from) } else { 0 }
 }

@@ -10,7 +10,7 @@ import ./access
 import ./roles { Role }
 import ./saved_rows
 import ./saved_rows {
-  breaks_of, spares_all_but, are_pieces_of, is_numbered, piece_at, replaces_just,
+  are_pieces_of, breaks_of, is_numbered, piece_at, replaces_just, spares_all_but,
 }
 import ./state { State }
 
@@ -44,6 +44,7 @@ export mutation grant(_: Staff, edit db: State, reader_ids: List<Text>, grant: G
 
     invariant if is_numbered(old db) { is_numbered(db) }
 
+    // The readers that it has reached have one more piece, and the others have what they had.
     invariant every id: Text {
       every had: List<Piece> {
         if are_pieces_of(old db, id, had) {
@@ -115,13 +116,10 @@ export mutation cancel(staff: Staff, edit db: State, edit tx: Tx, seen: Seen<Can
   }
 
   seen.check_unchanged(Cancellation { reader_id, position, days })
-  prove asked.days == days
   prove if is_numbered(db) {
     position < timeline.pieces.size and timeline.pieces[position] == piece
   }
 
-  prove days == days_waiting(timeline.pieces, breaks_of(db), position, today)
-  prove if is_numbered(db) { is_up_to_date(db, asked, today) }
   save(edit db, reader_id, position, Piece { ..piece, canceled_on: today })
   proof saved_rows.cancellation_spares(old db, db, key, today)
 }

@@ -56,27 +56,10 @@ pub fn others_pieces_change_no_reply(
     (reply_to(call, user, copy db, now), reply_to(call, user, copy other_db, now))
   spec agree = is_numbered(db) and is_numbered(other_db) and have_same_pieces(db, other_db, user.id)
   proof if reply is :membership(sent) { saved_rows.has_one_list(db, user.id, sent.pieces) }
-  prove if call is :blog_name | :my_name { identical(reply, other_reply) }
-  prove if call is :rename(_) { identical(reply, other_reply) }
-  prove (reply is :membership(_)) == (other_reply is :membership(_))
   prove if agree and other_reply is :membership(sent) {
     saved_rows.are_pieces_of(db, user.id, sent.pieces)
   }
 
-  prove if agree and reply is :membership(a) and other_reply is :membership(b) {
-    a.pieces == b.pieces
-  }
-
-  prove if agree and reply is :membership(a) and other_reply is :membership(b) {
-    a.today == b.today and a.name == b.name
-  }
-
-  prove if agree and reply is :membership(a) and other_reply is :membership(b) {
-    identical(a.breaks, b.breaks)
-  }
-
-  prove if agree and reply is :membership(a) and other_reply is :membership(b) { identical(a, b) }
-  prove if reply is not :membership(_) { identical(reply, other_reply) }
   proof_only(if agree { identical(reply, other_reply) })
 }
 

@@ -28,7 +28,9 @@ pub spec fn replaces_just(before: State, after: State, key: (Text, Int), piece: 
 
 pub spec fn breaks_of(db: State) -> [Break] { db.breaks.entries().map(entry => entry.1) }
 
-// Each reader's pieces are numbered from 0, with none skipped.
+// ## Numbering
+
+// Each reader's pieces are numbered from 0, with none skipped. `State.invariants` keeps this true.
 pub spec fn is_numbered(db: State) -> Bool {
   every key: (Text, Int) {
     if db.pieces.row(key) is not none {
@@ -39,6 +41,7 @@ pub spec fn is_numbered(db: State) -> Bool {
 
 pub proof fn a_new_state_is_numbered() { claim is_numbered(State {}) }
 
+// The saved rows leave no choice about a reader's list.
 pub proof fn has_one_list(db: State, reader_id: Text, pieces: [Piece]) {
   claim every other: List<Piece> {
     if are_pieces_of(db, reader_id, pieces) and are_pieces_of(db, reader_id, other) {
@@ -47,13 +50,10 @@ pub proof fn has_one_list(db: State, reader_id: Text, pieces: [Piece]) {
   } by {
     prove db.pieces.row((reader_id, pieces.size)) is none
       and db.pieces.row((reader_id, other.size)) is none
-    prove other.size == pieces.size
-    prove every i in 0..pieces.size {
-      db.pieces.row((reader_id, i)) == Private(reader_id, other[i])
-    }
   }
 }
 
+// In a list of all of a reader's keys in order, each is at its own position.
 pub proof fn keys_are_positions(db: State, reader_id: Text, keys: [(Text, Int)]) {
   require is_numbered(db)
   require every key in keys { key.0 == reader_id and db.pieces.row(key) is not none }
@@ -63,14 +63,9 @@ pub proof fn keys_are_positions(db: State, reader_id: Text, keys: [(Text, Int)])
   }
 
   claim every i in 0..keys.size { keys[i].1 == i }
-
-  prove every i in 0..keys.size {
-    every j in 0..i { keys[j].1 < keys[i].1 }
-  }
-
-  prove every i in 0..keys.size { keys[i].1 >= i }
-  prove every i in 0..keys.size { keys[i].1 == i }
 }
+
+// ## Canceling
 
 // The breaks are the same, and every reader's pieces are spared, apart from the one under `key`.
 pub spec fn spares_all_but(before: State, after: State, key: (Text, Int), today: Day) -> Bool {
