@@ -89,6 +89,18 @@ pub State is saved_state.Stored {
     kept_terms = tx.keeps_rule("a piece's tier, length and start never change", keeps_terms)
     proved require kept_terms
 
+    // Pieces whose reader was gone would be on nobody's timeline.
+    have_readers = pieces.all_changes(
+      before.pieces,
+      (key, was, _) => was is not none or names.has(key.0),
+    )
+      and names.all_changes(
+        before.names,
+        (id, _, name) => name is not none or not pieces.has((id, 0)),
+      )
+    kept_readers = tx.keeps_rule("every piece has a reader, who can't be removed", have_readers)
+    proved require kept_readers
+
     today = before.today(tx.now)
     not_backdated = pieces.all_changes(
       before.pieces,

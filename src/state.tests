@@ -1,5 +1,7 @@
 // These tests break each rule in `State.rules` on purpose. The mutations never do, so nothing else
 // would notice if a rule were weakened or removed.
+import time
+import ../share/days { date_of }
 import ../share/piece { Label }
 
 const today = 20_000
@@ -15,9 +17,10 @@ const away = Break { from: today - 5, until: today + 5, reason: "", entered_on: 
 
 // Whether the rules let someone make this edit, starting from a State in which Ann has one piece,
 // Cy has one that was canceled yesterday, and Di has three, of which the first was canceled today.
-// The blogger is in the middle of a break.
+// Ed has none. The blogger is in the middle of a break.
 fn is_allowed(user_id: Str, role: Role, make_edit: fn(edit State)) -> Bool {
   var before = State {}
+  for id in ["ann", "cy", "di", "ed"] { before.names.insert(id, "A reader") }
   before.pieces.insert(("ann", 0), Private("ann", month))
   before.pieces.insert(("cy", 0), Private("cy", Piece { ..month, canceled_on: today - 1 }))
   before.pieces.insert(("di", 0), Private("di", Piece { ..month, canceled_on: today }))
@@ -49,6 +52,13 @@ test "a piece stays with its reader, and isn't erased" {
   expect not blogger_may(db => db.pieces.remove(("ann", 0)))
 }
 
+test "every piece has a reader, who can't be removed" {
+  expect blogger_may(db => db.pieces.put(("ed", 0), Private("ed", month)))
+  expect not blogger_may(db => db.pieces.put(("bo", 0), Private("bo", month)))
+  expect blogger_may(db => db.names.remove("ed"))
+  expect not blogger_may(db => db.names.remove(each("ann", "cy")))
+}
+
 test "only the blogger changes the settings, and the time zone is a real one" {
   expect blogger_may(db => db.blog.zone = "Asia/Tokyo")
   expect not ann_may(db => db.blog.zone = "Asia/Tokyo")
@@ -58,6 +68,19 @@ test "only the blogger changes the settings, and the time zone is a real one" {
 test "a day begins at midnight in the blog's time zone" {
   (db, midnight_in_tokyo) = (State { blog: Blog { zone: "Asia/Tokyo" } }, Moment.epoch() + 15h)
   expect db.today(midnight_in_tokyo - 1s) == 0 and db.today(midnight_in_tokyo) == 1
+}
+
+test "midnight moves with the clocks in spring and in autumn" {
+  db = State { blog: Blog { zone: "Europe/Berlin" } }
+  (midnight, date) = each(
+    ("2027-03-27T23:00:00Z", "2027-03-28"),
+    ("2027-03-28T22:00:00Z", "2027-03-29"),
+    ("2027-10-30T22:00:00Z", "2027-10-31"),
+    ("2027-10-31T23:00:00Z", "2027-11-01"),
+  )
+
+  moment = time.parse(midnight) else panic("that isn't a time")
+  expect "{date_of(db.today(moment))}" == date and db.today(moment - 1s) == db.today(moment) - 1
 }
 
 test "a reader's pieces are numbered from 0, with none skipped" {
