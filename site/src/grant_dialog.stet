@@ -8,6 +8,7 @@ import ../../share/timeline { Timeline }
 import ../../src/pieces
 import ./layout { Field }
 import ./preview { Preview }
+import ./timelines { with_grant }
 import ./words { days_text, span_text }
 
 table Preset    | label: Str      | days: Length | source: Source {
@@ -102,7 +103,7 @@ pub view SourceField(edit source: Draft<Source>) {
 
 view Effect(before: Timeline, grant: Grant, today: Day) {
   live position = before.pieces.size
-  live after = Timeline(before.pieces + [grant.piece()], before.breaks)
+  live after = with_grant(before, grant)
   live paid = @after.stretches.filter(stretch => stretch.use == :paid_by(@position))
   live used = @after.tally(@position, today).used
 

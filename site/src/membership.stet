@@ -1,13 +1,13 @@
 // One reader's time, as both they and the blogger see it.
-import ../../share/timeline { Timeline }
 import ../../src/memberships { Membership }
 import ./chart { Chart }
 import ./piece_table { PieceAction, PieceTable }
 import ./schedule { Schedule }
 import ./summary { Summary }
+import ./timelines { timeline_of }
 
 pub view MembershipDetails(membership: Membership, may_edit: Bool = false, on.choose: PieceAction) {
-  live timeline = Timeline(membership.pieces, membership.breaks)
+  live timeline = timeline_of(membership)
   live today = membership.today
 
   <Summary timeline={@timeline} today={@today}/>

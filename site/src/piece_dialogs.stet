@@ -10,6 +10,7 @@ import ../../src/pieces { Cancellation }
 import ./grant_dialog { SourceField }
 import ./layout { Field }
 import ./preview { Preview }
+import ./timelines { without_rest }
 import ./words { days_text, title_of }
 
 pub view CancelDialog(reader_id: Text, timeline: Timeline, position: Size, today: Day, on.close) {
@@ -44,12 +45,6 @@ pub view CancelDialog(reader_id: Text, timeline: Timeline, position: Size, today
 fn consequence(used: Int, waiting: Int) -> Text {
   past: Text = if used == 0 { "" } else { ", and leaves the {days_text(used)} already used" }
   "This takes away the {days_text(waiting)} still waiting{past}. No other piece loses a day."
-}
-
-fn without_rest(timeline: Timeline, position: Size, today: Day) -> Timeline {
-  var pieces = timeline.pieces
-  pieces[position].canceled_on = today
-  Timeline(pieces, timeline.breaks)
 }
 
 pub view LabelDialog(reader_id: Text, position: Size, piece: Piece, on.close) {

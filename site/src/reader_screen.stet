@@ -1,19 +1,19 @@
 // One reader's timeline, as the blogger sees it.
 import icons { Icon }
-import ../../share/timeline { Timeline }
 import ../../src/memberships
 import ./grant_dialog { GrantDialog }
 import ./layout { Shell }
 import ./membership { MembershipDetails }
 import ./piece_dialogs { CancelDialog, LabelDialog }
 import ./piece_table { PieceAction }
+import ./timelines { timeline_of }
 import ../../src/people
 import ../../src/pieces
 
 view ReaderScreen(id: Text) at "/readers/{id}" in Shell {
   live membership = await Server.memberships.of_reader(id)
   live email = await Server.people.email_of(id)
-  live timeline = Timeline(@membership.pieces, @membership.breaks)
+  live timeline = timeline_of(@membership)
   var is_granting = false
   var relabeling: Size? = none
   var canceling: Size? = none
