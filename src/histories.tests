@@ -1,0 +1,141 @@
+// Plays generated histories on the real server, and on plain lists that follow NOTES.md. The proofs
+// are about one call each, so this covers what joins them: the routes, the clock and the disk.
+import calls { Seen }
+import server/scenarios { TestClient, kill, start, wait }
+import ../share/blog_break { Break, CallOff }
+import ../share/days { Day, date_of }
+import ../share/piece { Piece, Tier }
+import ../share/timeline { model, piece_of }
+import ./account { signed_in }
+import ./breaks { Decision, NewBreak }
+import ./main { play }
+import ./memberships
+import ./people { invited }
+import ./pieces { canceling, date, grant_of }
+import ./roster
+
+// The numbers are small, so that steps often meet.
+type Reader = Size where it < 2
+type Choice = Size where it < 3
+type Offset = Int where -4 <= it <= 4
+type FewDays = Int where 1 <= it <= 6
+
+type Step =
+  | grant(Reader, Tier, FewDays, Offset)
+  | cancel(Reader, Choice)
+  | restore(Reader, Choice)
+  | take_break(Offset, FewDays)
+  | call_off(Choice)
+  | next_day
+  | crash
+
+type Steps = List<Step> where it.size <= 16
+
+data Books { today: Day, pieces: List<List<Piece>>, breaks: List<Break> = [] }
+
+test "after any history, readers and the blogger see what plain lists say" (steps: Steps)
+    with scenarios {
+  set_time_limit(2m)
+  play(() => {
+    (blogger, readers) = (signed_in("admin"), [invited("ann"), invited("bo")])
+    ids = readers.map(reader => reader.1)
+    var books = Books { today: date("2027-03-01").day_number(), pieces: [[], []] }
+
+    // Each reader begins with something to cancel.
+    for step in [Step.grant(0, :basic, 6, -1), :grant(1, :premium, 3, 0)] + steps {
+      take_step(edit books, blogger, ids, step)
+      listed = blogger.send(Server.roster.list()).readers
+      for i, (reader, id) in readers {
+        mine = reader.send(Server.memberships.mine())
+        expect (mine.today, mine.pieces, mine.breaks)
+          == (books.today, books.pieces[i], books.breaks)
+        expect_row(books, i, listed.first_where(row => row.id == id) else panic("not listed"))
+      }
+    }
+  })
+}
+
+fn take_step(edit books: Books, blogger: TestClient, ids: [Text], step: Step) {
+  today = books.today
+  match step {
+    :grant(reader, tier, days, offset) => {
+      var grant = grant_of(tier, days, "{date_of(today + offset)}")
+      grant.source = :gift
+      blogger.send(Server.pieces.grant([ids[reader]], grant))
+      books.pieces[reader].push(piece_of(tier, days, today + offset))
+    }
+    :cancel(reader, position) => {
+      days = model(books.pieces[reader], books.breaks)
+        .count((day, payer) => payer == position and day >= today)
+      expect is_accepted(blogger, canceling(ids[reader], position, days)) == (days > 0)
+      if days > 0 { books.pieces[reader][position].canceled_on = today }
+    }
+    :restore(reader, position) => {
+      is_in_time = books.pieces[reader].get(position)?.canceled_on == today
+      expect is_accepted(blogger, Server.pieces.restore(ids[reader], position)) == is_in_time
+      if is_in_time { books.pieces[reader][position].canceled_on = none }
+    }
+    :take_break(offset, days) => add_break(edit books, blogger, today + offset, days)
+    :call_off(position) => if position < books.breaks.size {
+      call_off(edit books, blogger, position)
+    }
+    :next_day => {
+      wait(24h)
+      books.today += 1
+    }
+    :crash => {
+      kill()
+      start([])
+    }
+  }
+}
+
+fn add_break(edit books: Books, blogger: TestClient, from: Day, days: FewDays) {
+  until = from + days
+  (first_day, last_day) = (date_of(from), date_of(until - 1))
+  is_free = books.breaks.all(other => other.until <= from or until <= other.from)
+  adding = Server.breaks.add(NewBreak { first_day, last_day, reason: "" })
+  expect is_accepted(blogger, adding) == is_free
+  if is_free {
+    books.breaks.push(Break { from, until, reason: "", entered_on: books.today })
+    books.breaks.sort_by(pause => pause.from)
+  }
+}
+
+fn call_off(edit books: Books, blogger: TestClient, position: Size) {
+  pause = copy books.breaks[position]
+  can_remove = pause.from >= books.today or pause.entered_on == books.today
+  outcome: CallOff = if can_remove { :remove } else { :end_yesterday }
+  is_in_time = can_remove or pause.until > books.today
+  expect is_accepted(blogger, Server.breaks.call_off(Seen.of(Decision { pause, outcome })))
+    == is_in_time
+  if can_remove {
+    books.breaks.remove(position)
+  } else if is_in_time {
+    books.breaks[position].until = books.today
+  }
+}
+
+// A refusal has to be the route's own, and not a broken rule or a panic.
+fn is_accepted(blogger: TestClient, call: calls.ExportCall<()>) -> Bool {
+  status = blogger.post_call(call).status()
+  expect status < 500
+  status == 200
+}
+
+// The row's drawing and its counts have each waiting day once, at its tier.
+fn expect_row(books: Books, reader: Size, row: roster.Reader) {
+  pieces = books.pieces[reader]
+  var waiting = List<(Day, Tier)>(), drawn = List<(Day, Tier)>()
+  for day, payer in model(pieces, books.breaks) {
+    if day >= books.today { waiting.push((day, pieces[payer].tier)) }
+  }
+
+  for band in row.bands {
+    for day in band.from..band.until { drawn.push((day, band.tier)) }
+  }
+
+  expect drawn == waiting.sorted_by(it => it.0)
+  expect row.premium_left == waiting.count(it => it.1 is :premium)
+  expect row.basic_left == waiting.count(it => it.1 is :basic)
+}
