@@ -5,6 +5,7 @@ import ../share/days { Day }
 import ../share/piece { Piece }
 import ./access
 import ./account
+import ./roles { Role }
 import ./saved_rows { are_pieces_of, breaks_of, is_numbered }
 import ./state { State }
 
@@ -24,7 +25,8 @@ export query mine(user: User, db: State, now: Now) -> Membership {
 }
 
 export query of_reader(user: User, db: State, now: Now, reader_id: Text) -> Membership {
-  claim succeeds == (db.names.has(reader_id) and (user.id == reader_id or access.is_blogger(user)))
+  claim succeeds
+    == (db.names.has(reader_id) and (user.id == reader_id or user.role >= Role.blogger.rank()))
   claim if succeeds { is_whole(db, now, reader_id, result) }
 
   membership(db, user, now, reader_id)

@@ -12,3 +12,6 @@ pub table Role.rank(self) -> Int {
 pub fn with_rank(rank: Int) -> Role {
   if rank >= Role.blogger.rank() { :blogger } else { :reader }
 }
+
+// The other claims tell a blogger by her rank, and would say nothing of readers if they had it too.
+pub proof fn readers_rank_lower() { claim Role.reader.rank() < Role.blogger.rank() }

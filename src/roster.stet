@@ -37,7 +37,7 @@ pub fn as_of(staff: Staff, now: Moment) -> Roster {
 }
 
 fn roster_of(db: State, user: User, now: Moment, accounts: [Member]) -> Roster {
-  claim if access.is_blogger(user) { succeeds }
+  claim if user.role >= Role.blogger.rank() { succeeds }
   claim if succeeds {
     result.today == db.today(now) and result.breaks == breaks_of(db)
   }
