@@ -11,12 +11,13 @@
 - Each day on my timeline is paid for by at most one piece.
 - I'm never on basic, or without a membership, while I have premium time that has started. My basic time waits, and loses nothing.
 - Nobody's time runs during a break.
-- Canceling one of my pieces never takes away days that came from another.
+- Canceling a piece never takes away days that came from another, whether it's mine or someone else's. It changes no other piece and no break, and nor does restoring one.
+- My timeline is made from all of my pieces and all of the breaks, and I'm never removed while I have a piece.
 - A piece's reader, tier, length and start never change, and no piece is ever erased.
 - A piece is canceled from the day on which the blogger cancels it, and never from an earlier one.
 - Days that a break has already given back aren't taken away again, unless the blogger undoes that break on the day that she entered it.
 - Only the blogger changes the pieces, the breaks and the blog's settings.
-- I see only my own timeline.
+- I see only my own timeline, and nothing that I'm sent depends on anyone else's pieces.
 
 ### Who may do what
 | | Visitor | Reader | Blogger |

@@ -20,28 +20,47 @@ For any pieces and breaks:
 - No day is charged to two pieces, and none is charged during a break.
 - While a reader has premium time that has started, each day on their timeline is a premium one or a break.
 - Canceling a piece cancels just its waiting days. Every other piece keeps its used days, has at least as many waiting, and gets none of them later.
+- A reader's tier, last day and totals match the rules in share/standing_rules.stet.
+- A reader is shown the best tier that they've started and not used up, and is told that they have no time left just when no day is waiting.
+- Unless the pieces or the breaks change, a member is told the same last day on every day up to it, and has no tier on the day after. Until then they have a tier on each day that isn't in a break. NOTES.md has a question about the days that are.
 
-For every change that the server can make:
+For each call that the server has now:
+- A grant adds one piece, on the terms entered, after the others of each reader named, and changes nothing else. It's only refused if it names nobody, or someone who has no account.
+- Canceling, restoring and relabeling make just that change, to the piece that was named.
+- A cancellation takes as many days as the blogger was told. Every other piece, of that reader or of another, keeps its used days and has at least as many waiting. It's accepted if the piece has days waiting, isn't canceled yet, and her screen is up to date.
+- A canceled piece can be restored until its day of cancellation is over, and not after.
+- Adding a break saves the dates and the reason entered, and calling one off does what the blogger was told. Neither changes anything else. A break is only refused if it's backwards, is over 366 days or overlaps another.
+- The reply from which a timeline is drawn has all of its reader's pieces in order, nobody else's, and all of the breaks. Each timeline that the page makes from it keeps them all, and a preview differs only by the grant or the cancellation.
+- In the blogger's list, each row's tier, last day and days left come from all of that reader's pieces and all of the breaks. Of the accounts that it's given, it only leaves out bloggers who have no pieces, and people who joined while it was being read.
+- Whatever pieces other people have, a reader gets the same reply, or the same refusal, when they ask for any timeline, the blog's name or their own name, or change their name. src/privacy.stet lists those calls, and a new one isn't covered until it's added there.
+
+For every change that the server can make, including any that's added later:
 - Only a blogger changes the pieces, the breaks or the settings.
 - A piece is never erased or moved to another reader, and its tier, length and start never change.
-- Canceling or restoring a piece never reaches back before today.
+- A piece is only given to someone who's on the list of names, and they then stay on it.
+- Canceling or restoring a piece never reaches back before today, and changes no other piece and no break.
 - The days that a break has given back stay given, unless it's removed on the day that it was entered.
 
 The functions that hand out saved pieces refuse anyone but their reader or a blogger, and the compiler checks that only they and the store's rules can open one.
 
+The proofs are about calls that return, so they don't rule out a panic, and they say nothing of how long a reply takes. They take Stet's word for its store, and for who is signed in.
+
+## What's checked as it runs
+- That breaks don't overlap, and that the time zone is a real one, are checked on every save.
+- That each reader's pieces are numbered from 0, with none skipped, is checked on every save, and on the rows that a new release starts with. The proofs about whole lists of pieces rest on that.
+
 ## What's only tested
-- The current tier, the last day and a reader's totals, which are read off the proved timeline. They're compared with a separate model on generated pieces.
-- Which day is "today" in the blog's time zone.
-- That a mutation saves what was asked for, to the piece that was named, and that a timeline is given all of its reader's pieces and the breaks.
-- That no reply tells a reader about another's time.
-- Everything on the page. Its figures, lists and drawings are compared with answers that were worked out by hand.
+- Which day is "today" in the blog's time zone. The proofs take that as given.
+- That a reader is refused the blogger's calls, such as her list, and that joining, signing in and changing or resetting a password tell nothing of another's time. Nor is it proved that email addresses stay private.
+- That a refused change saves nothing, that the settings are saved as entered, and everything about accounts.
+- That the blogger's list is given every account, its small drawings, and the spreadsheet that's made from it.
+- How the page shows the proved answers. Its figures, lists and drawings are compared with answers that were worked out by hand.
+- Whole histories of grants, cancellations, breaks, midnights and restarts, which are compared with plain lists.
 - Stale screens, two bloggers acting at once, lost replies, crashes, and a blog of 2,000 readers with 36 pieces each.
 
-That breaks don't overlap, and that the time zone is a real one, are checked on every save.
-
 ## Finding your way
-- share/ is what both sides use. Start with clock_rules.stet, and then read timeline.stet and guarantees.stet.
-- src/ is the server. state.stet has the saved data and its rules, and access.stet says who may see a piece.
+- share/ is what both sides use. Start with clock_rules.stet, and then read timeline.stet, standing_rules.stet, standing.stet and guarantees.stet.
+- src/ is the server. state.stet has the saved data and its rules, and access.stet says who may see a piece. saved_rows.stet defines the words that the server's claims use.
 - site/ is the page, which starts in site/src/app.stet. It uses Stet's look, data table, dialogs, menus, tabs, toasts, tooltips and combobox. The timeline has three fixed ranges in place of extra/zoomable, which would enlarge its labels along with its days.
 
 ## Putting it online
