@@ -31,7 +31,7 @@ For each call that the server has now:
 - A canceled piece can be restored until its day of cancellation is over, and not after.
 - Adding a break saves the dates and the reason entered, and calling one off does what the blogger was told. Neither changes anything else. A break is only refused if it's backwards, is over 366 days or overlaps another.
 - The reply from which a timeline is drawn has all of its reader's pieces in order, nobody else's, and all of the breaks. Each timeline that the page makes from it keeps them all, and a preview differs only by the grant or the cancellation.
-- In the blogger's list, each row's tier, last day and days left come from all of that reader's pieces and all of the breaks. Of the accounts that it's given, it only leaves out bloggers who have no pieces, and people who joined while it was being read.
+- In the blogger's list, each row's tier, last day and days left come from all of that reader's pieces and all of the breaks. Of the accounts that it's given, it only leaves out bloggers who have no pieces, and anyone who has no name saved, as when they've joined while it was being read.
 - Whatever pieces other people have, a reader gets the same reply, or the same refusal, when they ask for any timeline, the blog's name or their own name, or change their name. src/privacy.stet lists those calls, and a new one isn't covered until it's added there.
 
 For every change that the server can make, including any that's added later:

@@ -1,6 +1,7 @@
 // The page. Each screen is a view with an address, in one of the files that's imported here.
 import calls { CallError }
 import site
+import ../../share/timeline
 import ./layout { Layout }
 import ./account_screen
 import ./breaks_screen
@@ -10,7 +11,15 @@ import ./reader_screen
 import ./reset_screens
 import ./roster_screen
 import ./settings_screen
+import ./timelines
 import ./welcome { Welcome }
+
+// No other code on the page makes a timeline, and these claim to leave nothing out.
+claim never uses timeline.Timeline.new except [
+  timelines.timeline_of,
+  timelines.with_grant,
+  timelines.without_rest,
+]
 
 // The page's settings, which an ordinary app leaves as they are.
 const config = site.Config {}
