@@ -1,6 +1,7 @@
 import test_tabs { css, open_tab }
-import server/scenarios
+import server/scenarios { wait }
 import ./account { joined, signed_in }
+import ./breaks { calling_off_first, take_break }
 import ./main { play }
 import ./people { invited }
 import ./pieces { canceling, give, tallies }
@@ -40,5 +41,53 @@ test "days are counted and canceled by the blog's clock" with scenarios {
     _ = blogger.send(Server.blog.change(Edit.of(untouched, in_hawaii)))
     blogger.send(canceling(ann_id, 0, 22))
     expect tallies(ann) == [(8, 0, 22)]
+  })
+}
+
+// ## Moving to a zone where it's still yesterday
+
+pub fn move_to(zone: Str) {
+  blogger = signed_in("admin")
+  was = blogger.send(Server.blog.settings())
+  _ = blogger.send(Server.blog.change(Edit.of(was, Settings { ..was, zone })))
+}
+
+// A scene starts at 09:00 UTC, which is an hour before midnight in Honolulu.
+
+test "after a move west, canceling doesn't make another piece pay for yesterday" with scenarios {
+  play(() => {
+    (ann, ann_id) = invited("ann")
+    give(ann_id, :basic, 100, "2027-02-01")
+    give(ann_id, :premium, 30, "2027-02-21")
+    expect tallies(ann) == [(20, 80, 0), (8, 22, 0)]
+    move_to("Pacific/Honolulu")
+    signed_in("admin").send(canceling(ann_id, 1, tallies(ann)[1].1))
+    wait(2h)
+    expect tallies(ann) == [(20, 80, 0), (8, 0, 22)]
+  })
+}
+
+test "after a move west, yesterday's break stays given" with scenarios {
+  play(() => {
+    (ann, ann_id) = invited("ann")
+    give(ann_id, :basic, 100, "2027-03-01")
+    take_break("2027-03-02", "2027-03-02")
+    wait(48h)
+    move_to("Pacific/Honolulu")
+    expect signed_in("admin").send(calling_off_first(:remove)) fails e
+      and e.message.contains("That break is over")
+    wait(2h)
+    expect tallies(ann) == [(1, 99, 0)]
+  })
+}
+
+test "after a move west, a break that was just entered can still be undone" with scenarios {
+  play(() => {
+    (ann, ann_id) = invited("ann")
+    give(ann_id, :basic, 100, "2027-01-01")
+    take_break("2027-01-01", "2027-01-31")
+    move_to("Pacific/Honolulu")
+    signed_in("admin").send(calling_off_first(:remove))
+    expect tallies(ann) == [(59, 41, 0)]
   })
 }

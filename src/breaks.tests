@@ -17,7 +17,7 @@ fn adding(first_day: Str, last_day: Str, reason: Note = "") -> calls.ExportCall<
   Server.breaks.add(NewBreak { first_day: date(first_day), last_day: date(last_day), reason })
 }
 
-fn calling_off_first(outcome: CallOff) -> calls.ExportCall<()> {
+pub fn calling_off_first(outcome: CallOff) -> calls.ExportCall<()> {
   pause = copy signed_in("admin").send(Server.breaks.calendar()).breaks[0]
   Server.breaks.call_off(Seen.of(Decision { pause, outcome }))
 }
