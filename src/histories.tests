@@ -7,6 +7,7 @@ import ../share/days { Day, date_of }
 import ../share/piece { Piece, Tier }
 import ../share/timeline { model, piece_of }
 import ./account { signed_in }
+import ./blog { move_to }
 import ./breaks { Decision, NewBreak }
 import ./main { play }
 import ./memberships
@@ -20,6 +21,13 @@ type Choice = Size where it < 3
 type Offset = Int where -4 <= it <= 4
 type FewDays = Int where 1 <= it <= 6
 
+// How far each zone's date is from UTC's, at the two times of day that a history comes to.
+table Place | zone: Str            | at_nine: Int | at_twenty_one: Int {
+  pago_pago | "Pacific/Pago_Pago"  | -1           | 0
+  greenwich | "UTC"                | 0            | 0
+  kiribati  | "Pacific/Kiritimati" | 0            | 1
+}
+
 type Step =
   | grant(Reader, Tier, FewDays, Offset)
   | cancel(Reader, Choice)
@@ -27,11 +35,26 @@ type Step =
   | take_break(Offset, FewDays)
   | call_off(Choice)
   | next_day
+  | half_day
+  | move(Place)
   | crash
 
 type Steps = List<Step> where it.size <= 16
 
-data Books { today: Day, pieces: List<List<Piece>>, breaks: List<Break> = [] }
+data Books {
+  today: Day,
+  pieces: List<List<Piece>>,
+  breaks: List<Break> = [],
+  place: Place = :greenwich,
+  half_days: Int = 0,  // since the scene began, at 09:00 UTC
+}
+
+// Today is the latest date that the blog's calendar has shown.
+fn Books.turn_calendar(edit self) {
+  in_utc = date("2027-03-01").day_number() + @half_days / 2
+  ahead = if @half_days % 2 == 0 { @place.at_nine } else { @place.at_twenty_one }
+  @today = max(@today, in_utc + ahead)
+}
 
 test "after any history, readers and the blogger see what plain lists say" (steps: Steps)
     with scenarios {
@@ -81,13 +104,23 @@ fn take_step(edit books: Books, blogger: TestClient, ids: [Text], step: Step) {
     }
     :next_day => {
       wait(24h)
-      books.today += 1
+      books.half_days += 2
+    }
+    :half_day => {
+      wait(12h)
+      books.half_days += 1
+    }
+    :move(place) => {
+      move_to(place.zone)
+      books.place = place
     }
     :crash => {
       kill()
       start([])
     }
   }
+
+  books.turn_calendar()
 }
 
 fn add_break(edit books: Books, blogger: TestClient, from: Day, days: FewDays) {

@@ -101,7 +101,13 @@ pub State is saved_state.Stored {
     kept_readers = tx.keeps_rule("every piece has a reader, who can't be removed", have_readers)
     proved require kept_readers
 
+    // The rules below protect the days before today, which is no use if today can go back.
     today = before.today(tx.now)
+    stay_over =
+      blog == before.blog or tzdata.load(blog.zone) is none or after.today(tx.now) >= today
+    kept_over = tx.keeps_rule("a day that's over stays over", stay_over)
+    proved require kept_over
+
     not_backdated = pieces.all_changes(
       before.pieces,
       (_, was, now) => cancels_from_today(opened(was), opened(now), today),

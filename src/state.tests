@@ -65,6 +65,12 @@ test "only the blogger changes the settings, and the time zone is a real one" {
   expect not blogger_may(db => db.blog.zone = "Mars/Olympus")
 }
 
+// The edits are made at midnight in UTC.
+test "a day that's over stays over" {
+  expect blogger_may(db => db.blog.zone = "Europe/London")
+  expect not blogger_may(db => db.blog.zone = "America/New_York")
+}
+
 test "a day begins at midnight in the blog's time zone" {
   (db, midnight_in_tokyo) = (State { blog: Blog { zone: "Asia/Tokyo" } }, Moment.epoch() + 15h)
   expect db.today(midnight_in_tokyo - 1s) == 0 and db.today(midnight_in_tokyo) == 1
