@@ -14,6 +14,7 @@
 - Canceling a piece never takes away days that came from another, whether it's mine or someone else's. It changes no other piece and no break, and nor does restoring one.
 - My timeline is made from all of my pieces and all of the breaks, and I'm never removed while I have a piece.
 - A piece's reader, tier, length and start never change, and no piece is ever erased.
+- A day that's over stays over, even if the time zone changes.
 - A piece is canceled from the day on which the blogger cancels it, and never from an earlier one.
 - Days that a break has already given back aren't taken away again, unless the blogger undoes that break on the day that she entered it.
 - Only the blogger changes the pieces, the breaks and the blog's settings.
@@ -30,7 +31,7 @@
 | Invite people, disable them, and make someone a blogger | | | yes |
 
 ## Other rules
-- A day begins at midnight in the blog's time zone, which is UTC until the blogger chooses one. Changing the zone can move "today" by a day.
+- A day begins at midnight in the blog's time zone, which is UTC until the blogger chooses one. If she chooses a zone where it's still yesterday, today lasts until that zone's calendar has passed it. If it's already tomorrow there, today ends at once, and so does her time to undo a cancellation or a break.
 - Today counts as waiting until it's over. So the days left include today, and a piece that's canceled today doesn't pay for today.
 - Within a tier, the piece with the earliest start goes first, and then the one that was entered first.
 - A piece has 1 to 3,660 days. A break has 1 to 366, and can't overlap another. Dates are in the years 2000 to 2099.

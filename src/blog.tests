@@ -8,6 +8,12 @@ import ./pieces { canceling, give, tallies }
 
 const untouched = Settings { name: "Subscriber Time", zone: "UTC" }
 
+pub fn move_to(zone: Str) {
+  blogger = signed_in("admin")
+  was = blogger.send(Server.blog.settings())
+  _ = blogger.send(Server.blog.change(Edit.of(was, Settings { ..was, zone })))
+}
+
 test "the blogger names her blog, and everyone sees that" with scenarios, test_tabs {
   play(() => {
     tab = signed_in("admin").open_tab("/settings")
@@ -35,23 +41,16 @@ test "days are counted and canceled by the blog's clock" with scenarios {
   play(() => {
     ((ann, ann_id), blogger) = (invited("ann"), signed_in("admin"))
     give(ann_id, :basic, 30, "2027-02-20")
+    move_to("Pacific/Honolulu")
 
-    // It's March 1 in UTC, and still February 28 there.
-    in_hawaii = Settings { ..untouched, zone: "Pacific/Honolulu" }
-    _ = blogger.send(Server.blog.change(Edit.of(untouched, in_hawaii)))
-    blogger.send(canceling(ann_id, 0, 22))
-    expect tallies(ann) == [(8, 0, 22)]
+    // It's now March 2 in UTC, and still March 1 there.
+    wait(24h)
+    blogger.send(canceling(ann_id, 0, 21))
+    expect tallies(ann) == [(9, 0, 21)]
   })
 }
 
 // ## Moving to a zone where it's still yesterday
-
-pub fn move_to(zone: Str) {
-  blogger = signed_in("admin")
-  was = blogger.send(Server.blog.settings())
-  _ = blogger.send(Server.blog.change(Edit.of(was, Settings { ..was, zone })))
-}
-
 // A scene starts at 09:00 UTC, which is an hour before midnight in Honolulu.
 
 test "after a move west, canceling doesn't make another piece pay for yesterday" with scenarios {

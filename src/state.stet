@@ -18,7 +18,10 @@ pub type UserName = Text
 pub type BlogName = Text
   where not it.is_blank() and it.char_count() <= 60, "Enter a name of up to 60 characters."
 
-pub data Blog { name: BlogName = "Subscriber Time", zone: Text = "UTC" }
+pub data Blog { name: BlogName = "Subscriber Time", zone: Text = "UTC", last_move: Move? = none }
+
+// When the time zone was changed, and which day it was until then.
+pub data Move { at: Moment, day: Day }
 
 pub type State {
   pub blog: Blog = Blog {},
@@ -32,9 +35,13 @@ pub type State {
 
 pub State is store.Tables
 
+// After a move to a zone where it's still yesterday, today waits for that zone to catch up.
 pub fn State.today(self, now: Moment) -> Day {
   zone = tzdata.load(@blog.zone) else panic("a rule keeps the zone a real one")
-  zone.to_local(now).date.day_number()
+  day = zone.to_local(now).date.day_number()
+
+  // A move in the future was made by a clock that has since been put right.
+  if @blog.last_move is some(move) and move.at <= now { max(day, move.day) } else { day }
 }
 
 pub fn State.all_breaks(self) -> List<Break> {

@@ -76,6 +76,16 @@ test "a day begins at midnight in the blog's time zone" {
   expect db.today(midnight_in_tokyo - 1s) == 0 and db.today(midnight_in_tokyo) == 1
 }
 
+test "after a move west today waits, but not for a clock that was wrong" {
+  midnight = Moment.epoch() + 24h * today
+  db = State {
+    blog: Blog { zone: "Pacific/Honolulu", last_move: Move { at: midnight, day: today } },
+  }
+
+  expect db.today(midnight + each(0h, 10h, 33h)) == today and db.today(midnight + 34h) == today + 1
+  expect db.today(midnight - 24h * 365) == today - 366
+}
+
 test "midnight moves with the clocks in spring and in autumn" {
   db = State { blog: Blog { zone: "Europe/Berlin" } }
   (midnight, date) = each(

@@ -40,7 +40,9 @@ view SettingsScreen() at "/settings" in Shell {
       >
         view row(zone) { {zone} }
       </Combobox>
-      <small>"Every reader's days begin at midnight there."</small>
+      <small>
+        "Every reader's days begin at midnight there. If it's still yesterday there, today's date stays as it is."
+      </small>
     </label>
     <footer>
       if @own_zone is some(own) and @zones.has(own) and @draft.zone.text() != own {
