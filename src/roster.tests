@@ -1,4 +1,5 @@
 // What the blogger sees. The figures were worked out by hand, and a scene starts on March 1, 2027.
+import calls { Edit }
 import test_tabs { BrowserTab, css }
 import server/scenarios
 import ./account { joined, signed_in }
@@ -97,5 +98,15 @@ test "only the blogger can download the list as a spreadsheet" {
       "ed,ed@example.com,None,2027-03-14,5,0",
       "flo,flo@example.com,None,,0,0",
     ]
+  })
+}
+
+test "a reader's long name doesn't push everyone's figures off the screen" {
+  play(() => {
+    _ = joined("ann").send(Server.account.rename(Edit.of("ann", "W".repeat(100))))
+    tab = signed_in("admin").open_tab("/readers")
+    tab.resize(1_280, 800)
+    last_day = tab.bounding_box(css("thead th", text: "Last day"))
+    expect last_day.x + last_day.width <= 1_280.0
   })
 }
