@@ -1,0 +1,62 @@
+// Each text that a person can enter is as long as it may be, with no space to wrap at.
+import calls { Edit }
+import test_tabs { BrowserTab, css, open_tab }
+import server/scenarios
+import ./account { signed_in }
+import ./blog { Settings }
+import ./breaks { take_break }
+import ./main { play }
+import ./people { invited }
+import ./pieces { give }
+
+with scenarios, test_tabs
+
+fn fits(tab: BrowserTab) -> Bool {
+  not tab.overflows_horizontally(css("html, nav, dialog, :has(> table)"))
+}
+
+test "every screen and dialog fits a phone and a laptop, whatever has been typed" {
+  set_time_limit(5m)
+  play(() => {
+    // An email address has up to 64 characters before its @.
+    (blogger, (reader, id)) = (signed_in("admin"), invited("w".repeat(64)))
+    _ = reader.send(Server.account.rename(Edit.of("w".repeat(64), "W".repeat(100))))
+    was = blogger.send(Server.blog.settings())
+    _ = blogger.send(Server.blog.change(Edit.of(was, Settings { ..was, name: "W".repeat(60) })))
+    give(id, :premium, 30, "2027-03-01", note: "W".repeat(200))
+    take_break("2027-03-10", "2027-03-12", reason: "W".repeat(200))
+
+    var too_wide = List<Text>()
+    for width in [360, 1_280] {
+      for (client, path) in [
+        (reader, "/"), (reader, "/account"), (blogger, "/readers"), (blogger, "/readers/{id}"),
+        (blogger, "/breaks"), (blogger, "/people"), (blogger, "/settings"),
+        (scenarios.anonymous(), "/"),
+      ] {
+        tab = client.open_tab(path)
+        tab.resize(width, 800)
+        if not fits(tab) { too_wide.push("{path} at {width}") }
+        tab.close()
+      }
+
+      for (path, clicks) in dialogs(id) {
+        tab = blogger.open_tab(path)
+        tab.resize(width, 800)
+        for label in clicks { tab.click(label) }
+        if not fits(tab) { too_wide.push("{clicks.join(", ")} at {width}") }
+        tab.close()
+      }
+    }
+
+    expect too_wide == []
+  })
+}
+
+// The screen and the clicks that open each dialog that has such text in it.
+fn dialogs(reader_id: Str) -> List<(Text, List<Text>)> {
+  [
+    ("/readers/{reader_id}", ["Add time"]),
+    ("/readers/{reader_id}", ["Actions for piece 1", "Cancel the rest"]),
+    ("/people", ["Actions for {"w".repeat(64)}@example.com", "Make a blogger"]),
+  ]
+}
