@@ -20,6 +20,13 @@
   background: repeating-linear-gradient(135deg, color-mix(in oklab, var(--muted-foreground) 35%, transparent) 0 2px, transparent 0 6px);
 }
 
+/* A name or a note may have no space to wrap at. In a table, give its column the class `wrap`. */
+h1, h2, hgroup, .list small, .wrap { overflow-wrap: anywhere }
+.brand > span, .me > .wide-only { overflow: hidden; text-overflow: ellipsis; white-space: nowrap }
+.brand { flex-shrink: 1; min-width: 0 }
+.brand ~ * { flex-shrink: 0 }
+.me > .wide-only { max-width: 10rem }
+
 .two-lines { display: grid; padding-block: 0.25rem; overflow-wrap: anywhere }
 .two-lines > :is(a, b) { font-weight: 600 }
 .two-lines small { font-weight: 400; color: var(--muted-foreground) }

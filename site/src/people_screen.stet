@@ -11,8 +11,8 @@ import ./layout { Shell }
 view PeopleScreen() at "/people" in Shell {
   live everyone = await Server.people.list()
   live columns = [
-    data_table.column("name", "Name"),
-    data_table.column("email", "Email"),
+    data_table.column("name", "Name", cell_class: "wrap"),
+    data_table.column("email", "Email", cell_class: "wrap"),
     data_table.column("role", "Role", filter: true),
     data_table.column("access", "Sign-in", has_data: false),
     data_table.actions_column("Actions"),

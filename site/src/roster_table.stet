@@ -29,7 +29,7 @@ pub view RosterTable(readers: [Reader], breaks: [Break], today: Day) {
   live by_id = Map.of(readers, reader => (reader.id, reader))
   live rows = readers.map(row_for)
   live columns = [
-    data_table.column("name", "Reader", also_shows: ["email"]),
+    data_table.column("name", "Reader", cell_class: "wrap", also_shows: ["email"]),
     data_table.column("status", "Today"),
     data_table.column("year", "Next 12 months", has_data: false),
     data_table.column("premium_left", "Premium days", searchable: false),
