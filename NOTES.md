@@ -2,8 +2,10 @@
 
 ## Open questions
 - **Is a reader a member during a break that falls between two of their pieces?** Say that one piece ends on March 4, a break runs from the 5th to the 9th, and the next piece starts on the 8th. A break isn't a gap, so on the 4th they're told that they run out when the second piece does. But from the 5th to the 7th they have started nothing, so they're shown "Starting later", and the spreadsheet gives them no tier. They lose no days. The other choices are to let them keep their last tier, or to tell them that they run out on the 4th.
+- **Should the spreadsheet say when premium ends?** It has today's tier beside the last day of the whole membership. A reader with 16 premium days and then 60 basic ones is listed as Premium, with a last day 75 days away. A paywall that's set from those two columns once would give them 60 premium days too many, so for now it has to be updated whenever a tier changes.
+- **Should a backdated gift or break make up for days that a canceled piece paid for?** Here it doesn't. If a plan paid for February and was then canceled, a break entered for 10 of those days turns 10 of the plan's used days into canceled ones. The reader gains nothing, though the form says that readers get back what they spent. The other choice is to give those days back as waiting ones.
 - **Does canceling a piece reach back into the past?** Here it doesn't. If its used days were erased, the reader's other pieces would have to pay for them, and the brief says that canceling never takes away days that came from another piece. So used days stay used, and only the waiting ones are canceled.
-- **Should the blogger be able to erase a piece that she entered by mistake?** Here she can't, for the same reason. She cancels it. If it was backdated, the reader keeps the days that it has already covered, so the form says how many those are before she saves.
+- **Should the blogger be able to erase a piece that she entered by mistake?** Here she can't, for the same reason. She cancels it. If it was backdated, the reader keeps the days that it has already covered, so the form warns her before she saves. Opened from one reader's timeline, it also says how many those are.
 - **Does a piece that starts in the past count from then?** Here it does, so that she can enter the plans that she has already sold. A break can be entered afterwards too, and gives its days back.
 
 ## Rules that always hold
@@ -38,9 +40,9 @@
 - The day that a membership runs out is its last paid day before a day with no membership. A piece that starts after that gap is shown separately.
 - During a break, a reader keeps the best tier that they have started and not used up.
 - A cancellation can be undone until the end of the day on which it was made.
-- A break that hasn't begun can be removed, and one that's under way can be ended, so that today is the first day back.
-- A backdated piece or break gives the timeline that there would have been if it had been entered on time. So it can turn some of a canceled piece's used days into canceled ones.
-- A grant to several readers gives each a piece of their own, or else fails for all of them.
+- A break that hasn't begun can be removed, and one that's under way can be ended, so that today is the first day back. That's the day on which she confirms, even if she was asked before midnight.
+- A backdated piece or break gives the timeline that there would have been if it had been entered on time.
+- A grant to several readers gives each a piece of their own, or else fails for all of them. Searching the list clears the ticks, and so a grant goes to readers who are listed together.
 - "Ending in 30 days" lists the current members whose last day is at most 30 days after today.
 - An invited reader can be given time before they accept, and the invitation can't be withdrawn after that. Disabling an account doesn't stop its clock.
 - A blogger is only listed among the readers if she has pieces.

@@ -29,7 +29,8 @@ For each call that the server has now:
 - Canceling, restoring and relabeling make just that change, to the piece that was named.
 - A cancellation takes as many days as the blogger was told. Every other piece, of that reader or of another, keeps its used days and has at least as many waiting. It's accepted if the piece has days waiting, isn't canceled yet, and her screen is up to date.
 - A canceled piece can be restored until its day of cancellation is over, and not after.
-- Adding a break saves the dates and the reason entered, and calling one off does what the blogger was told. Neither changes anything else. A break is only refused if it's backwards, is over 366 days or overlaps another.
+- Adding a break saves the dates and the reason entered, and changes nothing else. It's only refused if it's backwards, is over 366 days or overlaps another.
+- Calling a break off removes it or ends it, whichever the blogger was offered, and changes nothing else. That it's accepted when it should be, and the number of days in her warning, are only tested.
 - The reply from which a timeline is drawn has all of its reader's pieces in order, nobody else's, and all of the breaks. Each timeline that the page makes from it keeps them all, and a preview differs only by the grant or the cancellation.
 - In the blogger's list, each row's tier, last day and days left come from all of that reader's pieces and all of the breaks. Of the accounts that it's given, it only leaves out bloggers who have no pieces, and anyone who has no name saved, as when they've joined while it was being read.
 - Whatever pieces other people have, a reader gets the same reply, or the same refusal, when they ask for any timeline, the blog's name or their own name, or change their name. src/privacy.stet lists those calls, and a new one isn't covered until it's added there.
@@ -38,24 +39,25 @@ For every change that the server can make, including any that's added later:
 - Only a blogger changes the pieces, the breaks or the settings.
 - A piece is never erased or moved to another reader, and its tier, length and start never change.
 - A piece is only given to someone who's on the list of names, and they then stay on it.
+- No change makes today an earlier day, not even a change of time zone.
 - Canceling or restoring a piece never reaches back before today, and changes no other piece and no break.
 - The days that a break has given back stay given, unless it's removed on the day that it was entered.
 
 The functions that hand out saved pieces refuse anyone but their reader or a blogger, and the compiler checks that only they and the store's rules can open one.
 
-The proofs are about calls that return, so they don't rule out a panic, and they say nothing of how long a reply takes. They take Stet's word for its store, and for who is signed in.
+The proofs are about calls that return, so they don't rule out a panic, and they say nothing of how long a reply takes. They take Stet's word for its store and for who is signed in, and the machine's word for the time.
 
 ## What's checked as it runs
 - That breaks don't overlap, and that the time zone is a real one, are checked on every save.
 - That each reader's pieces are numbered from 0, with none skipped, is checked on every save, and on the rows that a new release starts with. The proofs about whole lists of pieces rest on that.
 
 ## What's only tested
-- Which day is "today" in the blog's time zone. The proofs take that as given.
+- Which day is "today" in the blog's time zone, and how long it lasts after the zone is changed.
 - That a reader is refused the blogger's calls, such as her list, and that joining, signing in and changing or resetting a password tell nothing of another's time. Nor is it proved that email addresses stay private.
 - That a refused change saves nothing, that the settings are saved as entered, and everything about accounts.
 - That the blogger's list is given every account, its small drawings, and the spreadsheet that's made from it.
-- How the page shows the proved answers. Its figures, lists and drawings are compared with answers that were worked out by hand.
-- Whole histories of grants, cancellations, breaks, midnights and restarts, which are compared with plain lists.
+- How the page shows the proved answers. Its figures, lists and drawings are compared with answers that were worked out by hand, and its screens are tried with the longest names and notes.
+- Whole histories of grants, cancellations, breaks, midnights, time zones and restarts, which are compared with plain lists.
 - Stale screens, two bloggers acting at once, lost replies, crashes, and a blog of 2,000 readers with 36 pieces each.
 
 ## Finding your way
