@@ -2,20 +2,17 @@
 
 ## Open questions
 - **Is a reader a member during a break that falls between two of their pieces?** Say that one piece ends on March 4, a break runs from the 5th to the 9th, and the next piece starts on the 8th. A break isn't a gap, so on the 4th they're told that they run out when the second piece does. But from the 5th to the 7th they have started nothing, so they're shown "Starting later", and the spreadsheet gives them no tier. They lose no days. The other choices are to let them keep their last tier, or to tell them that they run out on the 4th.
-- **Should the spreadsheet say when premium ends?** It has today's tier beside the last day of the whole membership. A reader with 16 premium days and then 60 basic ones is listed as Premium, with a last day 75 days away. A paywall that's set from those two columns once would give them 60 premium days too many, so for now it has to be updated whenever a tier changes.
-- **Should a backdated gift or break make up for days that a canceled piece paid for?** Here it doesn't. If a plan paid for February and was then canceled, a break entered for 10 of those days turns 10 of the plan's used days into canceled ones. The reader gains nothing, though the form says that readers get back what they spent. The other choice is to give those days back as waiting ones.
-- **Does canceling a piece reach back into the past?** Here it doesn't. If its used days were erased, the reader's other pieces would have to pay for them, and the brief says that canceling never takes away days that came from another piece. So used days stay used, and only the waiting ones are canceled.
-- **Should the blogger be able to erase a piece that she entered by mistake?** Here she can't, for the same reason. She cancels it. If it was backdated, the reader keeps the days that it has already covered, so the form warns her before she saves. Opened from one reader's timeline, it also says how many those are.
-- **Does a piece that starts in the past count from then?** Here it does, so that she can enter the plans that she has already sold. A break can be entered afterwards too, and gives its days back.
 
 ## Rules that always hold
 - Every day that I was granted is used, waiting or canceled, and is counted exactly once.
 - Each day on my timeline is paid for by at most one piece.
 - I'm never on basic, or without a membership, while I have premium time that has started. My basic time waits, and loses nothing.
 - Nobody's time runs during a break.
-- Canceling a piece never takes away days that came from another, whether it's mine or someone else's. It changes no other piece and no break, and nor does restoring one.
+- Unless the pieces or the breaks change, I'm Premium on every day through my "Premium until".
+- Canceling a piece never takes away days that came from another, whether it's mine or someone else's. It changes no other piece and no break, and nor does restoring or removing one.
+- Canceling, restoring, editing or removing only ever touches the piece that the blogger chose, even from an old screen.
 - My timeline is made from all of my pieces and all of the breaks, and I'm never removed while I have a piece.
-- A piece's reader, tier, length and start never change, and no piece is ever erased.
+- A piece's reader, tier, length and start never change. No piece is ever erased, unless the blogger removes it on the day that it was entered.
 - A day that's over stays over, even if the time zone changes.
 - A piece is canceled from the day on which the blogger cancels it, and never from an earlier one.
 - Days that a break has already given back aren't taken away again, unless the blogger undoes that break on the day that she entered it.
@@ -28,22 +25,25 @@
 | See the blog's name, join and sign in | yes | yes | yes |
 | See their own timeline, and the blog's breaks | | yes | yes |
 | See every reader's timeline and email address | | | yes |
-| Add, relabel, cancel and restore pieces | | | yes |
+| Add, relabel, cancel, restore and remove pieces | | | yes |
 | Add and call off breaks, and change the settings | | | yes |
 | Invite people, disable them, and make someone a blogger | | | yes |
 
 ## Other rules
-- A day begins at midnight in the blog's time zone, which is UTC until the blogger chooses one. If she chooses a zone where it's still yesterday, today lasts until that zone's calendar has passed it. If it's already tomorrow there, today ends at once, and so does her time to undo a cancellation or a break.
+- A day begins at midnight in the blog's time zone, which is UTC until the blogger chooses one. If she chooses a zone where it's still yesterday, today lasts until that zone's calendar has passed it. If it's already tomorrow there, today ends at once, and so does her time to undo a piece, a cancellation or a break.
 - Today counts as waiting until it's over. So the days left include today, and a piece that's canceled today doesn't pay for today.
 - Within a tier, the piece with the earliest start goes first, and then the one that was entered first.
 - A piece has 1 to 3,660 days. A break has 1 to 366, and can't overlap another. Dates are in the years 2000 to 2099.
 - The day that a membership runs out is its last paid day before a day with no membership. A piece that starts after that gap is shown separately.
 - During a break, a reader keeps the best tier that they have started and not used up.
-- A cancellation can be undone until the end of the day on which it was made.
+- The spreadsheet's last column is "Premium until". For a reader who's Premium today, paused or not, it's their last paid premium day before any basic day or day with no membership. Breaks don't interrupt it. For anyone else it's empty.
+- Canceling takes only a piece's waiting days, and its used days stay used. It can be undone until the end of the day on which it was made.
+- Any blogger can remove a piece until the end of the day on which it was entered, whether it's waiting, used up or canceled. She first sees the timeline before and after. A piece that was saved without its day of entry, by an earlier release, can't be removed.
+- After a removal, the reader's timeline, totals and piece numbers are as if it had never been entered. Their other pieces keep their terms, their order and their days of cancellation, so how many of their days are used or canceled may change.
 - A break that hasn't begun can be removed, and one that's under way can be ended, so that today is the first day back. That's the day on which she confirms, even if she was asked before midnight.
-- A backdated piece or break gives the timeline that there would have been if it had been entered on time.
+- A backdated piece or break gives the timeline that there would have been if it had been entered on time. So a canceled piece gets no days back from one: the days that it no longer pays for count as canceled.
 - A grant to several readers gives each a piece of their own, or else fails for all of them. Searching the list clears the ticks, and so a grant goes to readers who are listed together.
 - "Ending in 30 days" lists the current members whose last day is at most 30 days after today.
-- An invited reader can be given time before they accept, and the invitation can't be withdrawn after that. Disabling an account doesn't stop its clock.
+- An invited reader can be given time before they accept, and the invitation can only be withdrawn while they have no pieces. Disabling an account doesn't stop its clock.
 - A blogger is only listed among the readers if she has pieces.
 - Readers see the notes on their pieces and the reason for each break.
