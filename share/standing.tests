@@ -22,12 +22,16 @@ test "a break that begins after the last day doesn't bring a membership back" {
   expect standing(Timeline([piece_of(:basic, 5, 0)], [break_of(5, 9)]), 6) == :lapsed(4)
 }
 
-// NOTES.md has an open question about days 5 to 7.
-test "a break joins two pieces into one membership, with no tier until the second has started" {
-  timeline = Timeline([piece_of(:premium, 5, 0), piece_of(:basic, 3, 8)], [break_of(5, 10)])
-  expect standing(timeline, 4) == :active(:premium, 12)
-  expect standing(timeline, each(5, 6, 7)) == :upcoming(Run { first_day: 10, last_day: 12 })
-  expect standing(timeline, each(8, 9)) == :paused(:basic, 12)
+test "a break between two pieces has the lower of their tiers, until a better one has started" {
+  (before, after) = (each(Tier.basic, Tier.premium), each(Tier.basic, Tier.premium))
+  breaks = each([break_of(5, 10)].list(), [break_of(5, 7), break_of(7, 10)].list())
+  timeline = Timeline([piece_of(before, 4, 1), piece_of(after, 30, 8)], breaks)
+  expect standing(timeline, 4) == :active(before, 39)
+  for day in 5..=7 {
+    expect standing(timeline, day) == :paused(if before == after { before } else { :basic }, 39)
+  }
+
+  for day in 8..=9 { expect standing(timeline, day) == :paused(after, 39) }
 }
 
 test "the tier, the last day and the totals match a walk through the model's calendar" (

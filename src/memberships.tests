@@ -2,6 +2,7 @@
 import test_tabs { BrowserTab, css, open_tab }
 import time
 import server/scenarios { TestClient, anonymous, wait }
+import ../share/piece { Tier }
 import ./account { join_by_form, signed_in }
 import ./breaks { take_break }
 import ./main { play }
@@ -132,6 +133,68 @@ test "a reader is told of a later start, a break, a gap and the end" with scenar
       3 => ["Basic, paused", "{stopped} {gap}", "Mar 4, 2027"]
       else => ["Ended", "There are no days waiting.", "Mar 6, 2027"]
     }
+  })
+}
+
+// Ann has 4 days from March 1 and 30 from March 8, and the blogger is away on March 5 to 9.
+pub fn reader_across_a_break(first: Tier, second: Tier) -> (TestClient, Text) {
+  (ann, ann_id) = invited("ann")
+  give(ann_id, first, 4, "2027-03-01")
+  give(ann_id, second, 30, "2027-03-08")
+  take_break("2027-03-05", "2027-03-09")
+  (ann, ann_id)
+}
+
+test "a premium member stays one through a break between two pieces" with scenarios, test_tabs {
+  set_time_limit(2m)
+  play(() => {
+    (ann, ann_id) = invited("ann")
+    give(ann_id, :premium, 4, "2027-03-01")
+    give(ann_id, :premium, 30, "2027-03-08")
+    (is_split, has_basic) = each((false, false), (true, false), (false, true))
+    take_break("2027-03-05", if is_split { "2027-03-06" } else { "2027-03-09" })
+    if is_split { take_break("2027-03-07", "2027-03-09") }
+    if has_basic { give(ann_id, :basic, 60, "2027-03-01") }
+    wait(24h * (each(5..=9) - 1))
+    (last_day, waiting) = if has_basic { ("Jun 7, 2027", "90") } else { ("Apr 8, 2027", "30") }
+    expect ann.open_tab("/").texts(css(".standing h2, .last-day strong, .ledger dd"))
+      == ["Premium, paused", last_day, "4", waiting, "0"]
+  })
+}
+
+test "a break between two tiers has the lower, until premium has started"
+    with scenarios, test_tabs {
+  set_time_limit(2m)
+  play(() => {
+    (first, second) = each((Tier.basic, Tier.premium), (Tier.premium, Tier.basic))
+    ((ann, _), day) = (reader_across_a_break(first, second), each(5..=9))
+    wait(24h * (day - 1))
+    expect standing_on(ann.open_tab("/"))[0]
+      == if second is :premium and day >= 8 { "Premium, paused" } else { "Basic, paused" }
+  })
+}
+
+test "a break isn't a membership if the day after it isn't paid for" with scenarios, test_tabs {
+  set_time_limit(2m)
+  play(() => {
+    ((ann, ann_id), day) = (invited("ann"), each(4..=9))
+    give(ann_id, :premium, 4, "2027-03-01")
+    give(ann_id, :premium, 30, "2027-03-11")
+    take_break("2027-03-05", "2027-03-09")
+    wait(24h * (day - 1))
+    expect ann.open_tab("/").is_visible(if day == 4 { "Last day today" } else { "Starting later" })
+  })
+}
+
+test "a first piece gives no tier in a break until it has started" with scenarios, test_tabs {
+  set_time_limit(2m)
+  play(() => {
+    ((ann, ann_id), day) = (invited("ann"), each(5..=9))
+    give(ann_id, :premium, 30, "2027-03-08")
+    take_break("2027-03-05", "2027-03-09")
+    wait(24h * (day - 1))
+    expect standing_on(ann.open_tab("/"))[0]
+      == if day < 8 { "Starting later" } else { "Premium, paused" }
   })
 }
 

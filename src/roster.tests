@@ -1,11 +1,11 @@
 // What the blogger sees. The figures were worked out by hand, and a scene starts on March 1, 2027.
 import calls { Edit }
 import test_tabs { BrowserTab, css }
-import server/scenarios
+import server/scenarios { wait }
 import ./account { joined, signed_in }
 import ./breaks { take_break }
 import ./main { play }
-import ./memberships { places, standing_on, tangled_reader }
+import ./memberships { places, reader_across_a_break, standing_on, tangled_reader }
 import ./people { id_of, invited }
 import ./pieces { give }
 
@@ -25,6 +25,10 @@ pub fn six_readers() {
 pub fn column(tab: BrowserTab, header: Str) -> List<Text> {
   number = (tab.texts(css("thead th")).find(header) else panic("there's no such column")) + 1
   tab.texts(css("tbody tr > :nth-child({number})"))
+}
+
+fn sheet() -> List<Text> {
+  signed_in("admin").get("/readers.csv").body.replace("\"", "").lines().map(line => Text(line))
 }
 
 test "the blogger sees where every reader stands, and opens one" {
@@ -90,7 +94,7 @@ test "only the blogger can download the list as a spreadsheet" {
   play(() => {
     six_readers()
     expect signed_in("ann").get("/readers.csv").status() == 403
-    expect signed_in("admin").get("/readers.csv").body.replace("\"", "").lines()[1..] == [
+    expect sheet()[1..] == [
       "ann,ann@example.com,Premium,2027-05-15,16,60",
       "bo,bo@example.com,Basic,2027-03-31,0,31",
       "cy,cy@example.com,Basic,2027-04-01,0,32",
@@ -98,6 +102,17 @@ test "only the blogger can download the list as a spreadsheet" {
       "ed,ed@example.com,None,2027-03-14,5,0",
       "flo,flo@example.com,None,,0,0",
     ]
+  })
+}
+
+test "the list and the spreadsheet keep a member's tier through a break between two pieces" {
+  set_time_limit(2m)
+  play(() => {
+    _ = reader_across_a_break(:premium, :premium)
+    wait(24h * (each(5..=9) - 1))
+    tab = signed_in("admin").open_tab("/readers")
+    expect column(tab, "Today") == ["Premium"] and tab.texts(css(".group-premium b")) == ["1"]
+    expect sheet()[1] == "ann,ann@example.com,Premium,2027-04-08,30,0"
   })
 }
 
