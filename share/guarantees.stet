@@ -32,13 +32,12 @@ pub proof fn premium_never_waits_for_basic(timeline: Timeline, day: Int, i: Size
 }
 
 // If I'm told that I'm a member until some day, then unless the pieces or the breaks change, I'm
-// told the same last day on each day up to it, and have a tier on each of them that isn't in a
-// break. NOTES.md has an open question about the days that are.
+// told the same last day on each day up to it, and have a tier on each of them.
 pub proof fn the_last_day_is_kept(timeline: Timeline, today: Day, last_day: Day, later: Day) {
   require standing(timeline, today).tier() is not none
   require standing(timeline, today).last_day() == last_day and today <= later <= last_day
   claim standing(timeline, later).last_day() == last_day
-  claim standing(timeline, later).tier() is not none or is_break(timeline.breaks, later)
+  claim standing(timeline, later).tier() is not none
 }
 
 // My membership really does run out then.

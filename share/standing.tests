@@ -54,25 +54,30 @@ test "the tier, the last day and the totals match a walk through the model's cal
   }
 
   var last_day = first_day, day = first_day
-  while payers.has(day) or timeline.breaks.any(it => it.from <= day < it.until) {
+  while payers.has(day) or is_away(timeline, day) {
     if payers.has(day) { last_day = day }
     day += 1
   }
 
   held = payers.filter((paid, payer) => paid >= today and pieces[payer].starts <= today)
-  best: Tier = if held.any((_, payer) => pieces[payer].tier is :premium) {
-    :premium
-  } else {
-    :basic
+  var tiers = held.values().map(payer => pieces[payer].tier), before = today, after = today
+  while is_away(timeline, before) { before -= 1 }
+  while is_away(timeline, after) { after += 1 }
+  if (payers.get(before), payers.get(after)) is (some(earlier), some(later)) {
+    tiers.push(if pieces[earlier].tier is :basic { :basic } else { pieces[later].tier })
   }
 
   expected: Standing = if payers.get(today) is some(payer) {
     :active(pieces[payer].tier, last_day)
-  } else if held.size > 0 {
-    :paused(best, last_day)
+  } else if tiers.size > 0 {
+    :paused(if tiers.has(:premium) { :premium } else { :basic }, last_day)
   } else {
     :upcoming(Run { first_day, last_day })
   }
 
   expect standing(timeline, today) == expected
+}
+
+fn is_away(timeline: Timeline, day: Day) -> Bool {
+  timeline.breaks.any(it => it.from <= day < it.until)
 }
