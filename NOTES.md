@@ -1,14 +1,14 @@
 # Notes
 
 ## Open questions
-- **Is a reader a member during a break that falls between two of their pieces?** Say that one piece ends on March 4, a break runs from the 5th to the 9th, and the next piece starts on the 8th. A break isn't a gap, so on the 4th they're told that they run out when the second piece does. But from the 5th to the 7th they have started nothing, so they're shown "Starting later", and the spreadsheet gives them no tier. They lose no days. The other choices are to let them keep their last tier, or to tell them that they run out on the 4th.
+None.
 
 ## Rules that always hold
 - Every day that I was granted is used, waiting or canceled, and is counted exactly once.
 - Each day on my timeline is paid for by at most one piece.
 - I'm never on basic, or without a membership, while I have premium time that has started. My basic time waits, and loses nothing.
 - Nobody's time runs during a break.
-- Unless the pieces or the breaks change, I'm Premium on every day through my "Premium until".
+- Unless the pieces or the breaks change, I have a tier as a member on every day up to my last day, and I'm Premium on every day through my "Premium until".
 - Canceling a piece never takes away days that came from another, whether it's mine or someone else's. It changes no other piece and no break, and nor does restoring or removing one.
 - Canceling, restoring, editing or removing only ever touches the piece that the blogger chose, even from an old screen.
 - My timeline is made from all of my pieces and all of the breaks, and I'm never removed while I have a piece.
@@ -35,7 +35,7 @@
 - Within a tier, the piece with the earliest start goes first, and then the one that was entered first.
 - A piece has 1 to 3,660 days. A break has 1 to 366, and can't overlap another. Dates are in the years 2000 to 2099.
 - The day that a membership runs out is its last paid day before a day with no membership. A piece that starts after that gap is shown separately.
-- During a break, a reader keeps the best tier that they have started and not used up.
+- During a break, a reader keeps the best tier that they have started and not used up. One who's paid for on both the day before it and the day after it is a paused member throughout, with at least the lower of those two days' tiers. Breaks that touch count as one, and this moves no days.
 - The spreadsheet's last column is "Premium until". For a reader who's Premium today, paused or not, it's their last paid premium day before any basic day or day with no membership. Breaks don't interrupt it. For anyone else it's empty.
 - Canceling takes only a piece's waiting days, and its used days stay used. It can be undone until the end of the day on which it was made.
 - Any blogger can remove a piece until the end of the day on which it was entered, whether it's waiting, used up or canceled. She first sees the timeline before and after. A piece that was saved without its day of entry, by an earlier release, can't be removed.

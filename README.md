@@ -21,8 +21,9 @@ For any pieces and breaks:
 - While a reader has premium time that has started, each day on their timeline is a premium one or a break.
 - Canceling a piece cancels just its waiting days. Every other piece keeps its used days, has at least as many waiting, and gets none of them later.
 - A reader's tier, last day and totals match the rules in share/standing_rules.stet.
-- A reader is shown the best tier that they've started and not used up, and is told that they have no time left just when no day is waiting.
-- Unless the pieces or the breaks change, a member is told the same last day on every day up to it, and has no tier on the day after. Until then they have a tier on each day that isn't in a break. NOTES.md has a question about the days that are.
+- A reader is shown the best tier that they've started and not used up. In a break with a paid day on each side, it's the lower of those two days' tiers if that's better.
+- A reader is told that they have no time left just when no day is waiting.
+- Unless the pieces or the breaks change, a member is told the same last day on every day up to it, and has no tier on the day after. Until then they have a tier on every day, in a break or not.
 
 For each call that the server has now:
 - A grant adds one piece, on the terms entered, after the others of each reader named, and changes nothing else. It's only refused if it names nobody, or someone who has no account.

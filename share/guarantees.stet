@@ -6,7 +6,7 @@ import ./days { Day }
 import ./piece { Piece }
 import ./standing { standing }
 import ./standing_lemmas
-import ./standing_rules { days_used, days_waiting, tier_held }
+import ./standing_rules { days_used, days_waiting, tier_due }
 import ./timeline { Timeline }
 
 // I'm never charged twice for one day, or at all for a day in a break.
@@ -38,6 +38,10 @@ pub proof fn the_last_day_is_kept(timeline: Timeline, today: Day, last_day: Day,
   require standing(timeline, today).last_day() == last_day and today <= later <= last_day
   claim standing(timeline, later).last_day() == last_day
   claim standing(timeline, later).tier() is not none
+
+  the_best_tier_is_shown(timeline, today)
+  the_best_tier_is_shown(timeline, later)
+  standing_lemmas.stays_due(timeline.pieces, timeline.breaks, :basic, today, later, last_day)
 }
 
 // My membership really does run out then.
@@ -55,9 +59,10 @@ pub proof fn ended_means_nothing_waits(timeline: Timeline, today: Day) {
   standing_lemmas.waiting_days_are_paid(timeline, today)
 }
 
-// I'm always shown the best tier that I've started and not used up, and never one that I haven't.
+// I'm always shown the best tier that I've started and not used up, or else a better one that's
+// paid for on both sides of today's break, and never any other.
 pub proof fn the_best_tier_is_shown(timeline: Timeline, today: Day) {
-  claim standing(timeline, today).tier() == tier_held(timeline.pieces, timeline.breaks, today)
+  claim standing(timeline, today).tier() == tier_due(timeline.pieces, timeline.breaks, today)
 
   standing_lemmas.waiting_days_are_paid(timeline, today)
 }

@@ -4,7 +4,7 @@ import ./piece { Tier }
 import ./standing_lemmas
 import ./standing_rules {
   days_canceled, days_used, days_waiting, has_gap, holds, is_next_run, is_paid, is_standing,
-  is_unbroken, never_paid_from, none_paid, positions, runs_out, tier_held,
+  is_unbroken, never_paid_from, none_paid, positions, runs_out, tier_between, tier_held,
 }
 import ./timeline { Stretch, Tally, Timeline }
 import ./timeline_lemmas { is_right }
@@ -38,7 +38,8 @@ pub fn standing(timeline: Timeline, today: Day) -> Standing {
     standing_lemmas.held_until_paid(pieces, breaks, i, today, run.first_day)
   }
 
-  tier = tier_on(timeline, today) else return :upcoming(run)
+  tier =
+    better(tier_on(timeline, today), tier_across_break(timeline, today)) else return :upcoming(run)
   if run.first_day == today { :active(tier, run.last_day) } else { :paused(tier, run.last_day) }
 }
 
@@ -131,6 +132,25 @@ fn tier_on(timeline: Timeline, today: Day) -> Tier? {
   }
 
   best
+}
+
+// If today is in a break that has a paid day on each side, the lower of those two days' tiers.
+fn tier_across_break(timeline: Timeline, today: Day) -> Tier? {
+  claim result == tier_between(timeline.pieces, timeline.breaks, today)
+
+  if not timeline.breaks.any(pause => pause.covers(today)) { return none }
+
+  stretches = timeline.stretches
+  before = stretches.find_last_where(it => it.from < today and it.use is not :paused)
+  after = stretches.find_where(it => it.from > today and it.use is not :paused)
+  proof standing_lemmas.has_both_sides(timeline, today, before, after)
+  (:paid_by(earlier), :paid_by(later)) =
+    (stretches[try before].use, stretches[try after].use) else return none
+  if timeline.pieces[earlier].tier is :basic { :basic } else { timeline.pieces[later].tier }
+}
+
+fn better(one: Tier?, other: Tier?) -> Tier? {
+  if one is none or other == :premium { other } else { one }
 }
 
 // All of the reader's pieces added up, or just those of one tier.

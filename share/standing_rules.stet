@@ -97,20 +97,59 @@ pub spec fn tier_held(pieces: [Piece], breaks: [Break], today: Int) -> Tier? {
   if any i in 0..pieces.size { holds(pieces, breaks, i, today) } { :basic } else { none }
 }
 
+pub spec fn is_paid_at(pieces: [Piece], breaks: [Break], day: Int, tier: Tier) -> Bool {
+  any i in 0..pieces.size { pays(pieces, breaks, i, day) and pieces[i].tier == tier }
+}
+
+// Breaks that touch count as one.
+pub spec fn is_one_break(breaks: [Break], from: Int, until: Int) -> Bool {
+  from < until and every day in from..until { is_break(breaks, day) }
+}
+
+// Today is in a break, and the day before that break is paid for at this tier.
+pub spec fn is_paid_before(pieces: [Piece], breaks: [Break], today: Int, tier: Tier) -> Bool {
+  any day: Int { is_paid_at(pieces, breaks, day, tier) and is_one_break(breaks, day + 1, today + 1) }
+}
+
+// The same for the day after it.
+pub spec fn is_paid_after(pieces: [Piece], breaks: [Break], today: Int, tier: Tier) -> Bool {
+  any day: Int { is_paid_at(pieces, breaks, day, tier) and is_one_break(breaks, today, day) }
+}
+
+// In a break with a paid day on each side of it, the lower of those two days' tiers.
+pub spec fn tier_between(pieces: [Piece], breaks: [Break], today: Int) -> Tier? {
+  if is_paid_before(pieces, breaks, today, :premium)
+      and is_paid_after(pieces, breaks, today, :premium) {
+    return :premium
+  }
+
+  is_between = (any tier: Tier { is_paid_before(pieces, breaks, today, tier) })
+    and any tier: Tier { is_paid_after(pieces, breaks, today, tier) }
+  if is_between { :basic } else { none }
+}
+
+// The better of the tier that the reader holds, and the one that carries them through a break.
+pub spec fn tier_due(pieces: [Piece], breaks: [Break], today: Int) -> Tier? {
+  match (tier_held(pieces, breaks, today), tier_between(pieces, breaks, today)) {
+    (some(:premium), _) | (_, some(:premium)) => :premium
+    (none, none) => none
+    else => :basic
+  }
+}
+
 // ## Both together
 
 pub spec fn is_standing(pieces: [Piece], breaks: [Break], today: Day, shown: Standing) -> Bool {
   match shown {
-    :active(tier, last_day) => (any i in 0..pieces.size {
-      pays(pieces, breaks, i, today) and pieces[i].tier == tier
-    }) and is_next_run(pieces, breaks, today, Run { first_day: today, last_day })
+    :active(tier, last_day) => is_paid_at(pieces, breaks, today, tier)
+      and is_next_run(pieces, breaks, today, Run { first_day: today, last_day })
     :paused(tier, last_day) => is_break(breaks, today)
-      and tier_held(pieces, breaks, today) == tier
+      and tier_due(pieces, breaks, today) == tier
       and today < last_day
       and not has_gap(pieces, breaks, today, last_day)
       and is_paid(pieces, breaks, last_day)
       and runs_out(pieces, breaks, last_day)
-    :upcoming(run) => tier_held(pieces, breaks, today) is none
+    :upcoming(run) => tier_due(pieces, breaks, today) is none
       and today < run.first_day
       and is_next_run(pieces, breaks, today, run)
     :lapsed(last_day) => last_day < today
