@@ -121,6 +121,29 @@ test "the blogger comes back early, and can't remove a break that's over" with t
   })
 }
 
+test "a warning that was shown before midnight makes the blogger look again" with test_tabs {
+  play(() => {
+    take_break("2027-03-01", "2027-03-20")
+    wait(38h + 59m)
+    tab = signed_in("admin").open_tab("/breaks")
+    tab.click("End now: Mar 1, 2027 – Mar 20, 2027")
+    expect tab.is_visible("Every clock starts again today. Readers keep the 1 day so far.")
+
+    // The page may not have heard that it's a new day.
+    tab.set_network(each(:ok, :offline))
+    wait(2m)
+    tab.set_network(:ok)
+    tab.click(css("dialog button", text: "End now"))
+    wait(5s)
+    expect tab.texts(css(".breaks b")) == ["Mar 1, 2027 – Mar 20, 2027"]
+    expect tab.has_text(css("body"), "has changed since")
+    tab.click("End now: Mar 1, 2027 – Mar 20, 2027")
+    expect tab.is_visible("Every clock starts again today. Readers keep the 2 days so far.")
+    tab.click(css("dialog button", text: "End now"))
+    expect tab.texts(css(".breaks b")) == ["Mar 1, 2027 – Mar 2, 2027"]
+  })
+}
+
 test "a break that's backwards is explained, and what was typed stays" with test_tabs {
   play(() => {
     tab = signed_in("admin").open_tab("/breaks")
