@@ -21,3 +21,6 @@ pub fn Break.call_off(self, today: Day) -> CallOff? {
   if @from >= today or @entered_on == today { return :remove }
   if @until > today { :end_yesterday } else { none }
 }
+
+// How many of a break's days have passed.
+pub fn days_before(from: Day, until: Day, today: Day) -> Int { max(0, min(until, today) - from) }

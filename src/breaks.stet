@@ -48,8 +48,9 @@ export mutation add(_: Staff, edit db: State, edit tx: Tx, entered: NewBreak) {
   db.breaks.insert(from, Break { from, until, reason, entered_on: db.today(tx.now) })
 }
 
-// What the blogger was told would happen to a break. That changes at midnight.
-pub data Decision { pause: Break, outcome: CallOff }
+// What the blogger was told would happen to a break, and how many of its days readers would keep or
+// be charged for again. Both change at midnight.
+pub data Decision { pause: Break, outcome: CallOff, past_days: Int }
 
 // allow(mass-assignment): the break that is sent is only compared with the saved one.
 export mutation call_off(_: Staff, edit db: State, edit tx: Tx, seen: Seen<Decision>) {
@@ -64,6 +65,11 @@ export mutation call_off(_: Staff, edit db: State, edit tx: Tx, seen: Seen<Decis
       }
   }
 
+  // Her warning had the number of days that the break has given back.
+  claim if succeeds {
+    seen.value.past_days == range_list(named.from, named.until).count(away => away < day)
+  }
+
   // Calling a break off never makes it longer.
   claim if succeeds and db.breaks.row(named.from) is some(rest) { rest.until == day < named.until }
 
@@ -73,7 +79,7 @@ export mutation call_off(_: Staff, edit db: State, edit tx: Tx, seen: Seen<Decis
   outcome = pause.call_off(today)
     else fail calls.invalid("That break is over, and readers keep the days that it gave back.")
 
-  seen.check_unchanged(Decision { pause, outcome })
+  seen.check_unchanged(Decision { ..seen.value, pause, outcome })
   match outcome {
     :remove => db.breaks.remove(from)
     :end_yesterday => db.breaks.put(from, Break { ..pause, until: today })

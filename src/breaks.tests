@@ -1,6 +1,7 @@
 // A scene starts on March 1, 2027.
 import test_tabs { css }
 import server/scenarios { wait }
+import ../share/blog_break { days_before }
 import ./account { signed_in }
 import ./main { play }
 import ./memberships { standing_on, tangled_reader }
@@ -18,8 +19,9 @@ fn adding(first_day: Str, last_day: Str, reason: Note = "") -> calls.ExportCall<
 }
 
 pub fn calling_off_first(outcome: CallOff) -> calls.ExportCall<()> {
-  pause = copy signed_in("admin").send(Server.breaks.calendar()).breaks[0]
-  Server.breaks.call_off(Seen.of(Decision { pause, outcome }))
+  Calendar { today, breaks } = signed_in("admin").send(Server.breaks.calendar())
+  past_days = days_before(breaks[0].from, breaks[0].until, today)
+  Server.breaks.call_off(Seen.of(Decision { pause: breaks[0], outcome, past_days }))
 }
 
 test "a break that's entered afterwards gives everyone's days back, and can be undone that day" {

@@ -140,8 +140,19 @@ fn call_off(edit books: Books, blogger: TestClient, position: Size) {
   can_remove = pause.from >= books.today or pause.entered_on == books.today
   outcome: CallOff = if can_remove { :remove } else { :end_yesterday }
   is_in_time = can_remove or pause.until > books.today
-  expect is_accepted(blogger, Server.breaks.call_off(Seen.of(Decision { pause, outcome })))
-    == is_in_time
+  var past_days = 0
+  for day in pause.from..pause.until {
+    if day < books.today { past_days += 1 }
+  }
+
+  // A warning from another day is always refused.
+  told = Decision { pause, outcome, past_days }
+  for wrong in [past_days - 1, past_days + 1] {
+    out_of_date = Seen.of(Decision { ..told, past_days: wrong })
+    expect not is_accepted(blogger, Server.breaks.call_off(out_of_date))
+  }
+
+  expect is_accepted(blogger, Server.breaks.call_off(Seen.of(told))) == is_in_time
   if can_remove {
     books.breaks.remove(position)
   } else if is_in_time {

@@ -3,7 +3,7 @@ import calls
 import editing { Draft }
 import widgets/dialog
 import widgets/toasts
-import ../../share/blog_break { Break, CallOff }
+import ../../share/blog_break { Break, CallOff, days_before }
 import ../../share/days { Day, EnteredDate }
 import ../../src/breaks { Decision, NewBreak }
 import ./break_calendar { BreakCalendar }
@@ -50,7 +50,8 @@ view BreakRow(pause: Break, today: Day) {
       </small>
     </div>
     if pause.call_off(today) is some(outcome) {
-      <CallOffButton shown={Decision { pause, outcome }} today={today}/>
+      past_days = days_before(pause.from, pause.until, today)
+      <CallOffButton shown={Decision { pause, outcome, past_days }}/>
     }
     if pause.covers(today) {
       <span class="badge warning">"Now"</span>
@@ -62,7 +63,7 @@ view BreakRow(pause: Break, today: Day) {
   </li>
 }
 
-view CallOffButton(shown: Decision, today: Day) {
+view CallOffButton(shown: Decision) {
   live decision = calls.deciding_on(shown)
   live verb: Text = if shown.outcome is :remove { "Remove" } else { "End now" }
 
@@ -70,7 +71,7 @@ view CallOffButton(shown: Decision, today: Day) {
     class="small"
     aria-label="{@verb}: {span_text(shown.pause.from, shown.pause.until)}"
     on.click={
-      (question, detail) = warning_for(shown, today)
+      (question, detail) = warning_for(shown)
       if await dialog.confirm(
         question,
         detail: detail,
@@ -86,12 +87,12 @@ view CallOffButton(shown: Decision, today: Day) {
   </button>
 }
 
-fn warning_for(shown: Decision, today: Day) -> (Text, Text) {
-  past = days_text(days_before(shown.pause.from, shown.pause.until, today))
+fn warning_for(shown: Decision) -> (Text, Text) {
+  past = days_text(shown.past_days)
   match shown.outcome {
     :end_yesterday =>
       ("End this break now?", "Every clock starts again today. Readers keep the {past} so far.")
-    :remove if shown.pause.from < today =>
+    :remove if shown.past_days > 0 =>
       ("Remove this break?", "Readers will be charged again for the {past} that it gave back.")
     :remove => ("Remove this break?", "Every clock will run through those days as usual.")
   }
@@ -136,5 +137,3 @@ fn effect_of(entered: NewBreak, today: Day) -> Text {
   if past == 0 { return effect }
   "{effect} Readers get back what they spent in the {days_text(past)} before today, and you can only undo that until midnight."
 }
-
-fn days_before(from: Day, until: Day, today: Day) -> Int { max(0, min(until, today) - from) }
