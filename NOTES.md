@@ -40,7 +40,7 @@ None.
 - Canceling takes only a piece's waiting days, and its used days stay used. It can be undone until the end of the day on which it was made.
 - Any blogger can remove a piece until the end of the day on which it was entered, whether it's waiting, used up or canceled. She first sees the timeline before and after. A piece that was saved without its day of entry, by an earlier release, can't be removed.
 - After a removal, the reader's timeline, totals and piece numbers are as if it had never been entered. Their other pieces keep their terms, their order and their days of cancellation, so how many of their days are used or canceled may change.
-- A break that hasn't begun can be removed, and one that's under way can be ended, so that today is the first day back. That's the day on which she confirms, even if she was asked before midnight.
+- A break that hasn't begun can be removed, and one that's under way can be ended, so that today is the first day back. If the number of days in her warning is out of date when she confirms, she's refused and looks again.
 - A backdated piece or break gives the timeline that there would have been if it had been entered on time. So a canceled piece gets no days back from one: the days that it no longer pays for count as canceled.
 - A grant to several readers gives each a piece of their own, or else fails for all of them. Searching the list clears the ticks, and so a grant goes to readers who are listed together.
 - "Ending in 30 days" lists the current members whose last day is at most 30 days after today.

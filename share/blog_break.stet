@@ -23,4 +23,17 @@ pub fn Break.call_off(self, today: Day) -> CallOff? {
 }
 
 // How many of a break's days have passed.
-pub fn days_before(from: Day, until: Day, today: Day) -> Int { max(0, min(until, today) - from) }
+pub fn days_before(from: Day, until: Day, today: Day) -> Int {
+  claim result == range_list(from, until).count(day => day < today)
+
+  proof counts_days_before(from, until, today)
+  max(0, min(until, today) - from)
+}
+
+proof fn counts_days_before(from: Int, until: Int, today: Int) {
+  spec count = range_list(from, until).count(day => day < today)
+  claim count == if until <= from or today <= from { 0 } else if today < until { today - from } else { until - from }
+  decreases max(0, until - from)
+
+  if from < until { counts_days_before(from, until - 1, today) }
+}

@@ -1,7 +1,7 @@
 // The blogger's breaks. They never overlap, so each is named by its first day.
 import calls { Seen }
 import server/backend { Now, Staff, Tx }
-import ../share/blog_break { Break, CallOff, longest_break }
+import ../share/blog_break { Break, CallOff, days_before, longest_break }
 import ../share/clock_rules { is_break }
 import ../share/days { Day, EnteredDate, date_of }
 import ../share/piece { Note }
@@ -79,7 +79,8 @@ export mutation call_off(_: Staff, edit db: State, edit tx: Tx, seen: Seen<Decis
   outcome = pause.call_off(today)
     else fail calls.invalid("That break is over, and readers keep the days that it gave back.")
 
-  seen.check_unchanged(Decision { ..seen.value, pause, outcome })
+  past_days = days_before(pause.from, pause.until, today)
+  seen.check_unchanged(Decision { pause, outcome, past_days })
   match outcome {
     :remove => db.breaks.remove(from)
     :end_yesterday => db.breaks.put(from, Break { ..pause, until: today })

@@ -136,7 +136,6 @@ test "a warning that was shown before midnight makes the blogger look again" wit
     wait(2m)
     tab.set_network(:ok)
     tab.click(css("dialog button", text: "End now"))
-    wait(5s)
     expect tab.texts(css(".breaks b")) == ["Mar 1, 2027 – Mar 20, 2027"]
     expect tab.has_text(css("body"), "has changed since")
     tab.click("End now: Mar 1, 2027 – Mar 20, 2027")

@@ -1,5 +1,5 @@
 // The blogger's breaks, which stop every reader's clock.
-import calls
+import calls { Seen }
 import editing { Draft }
 import widgets/dialog
 import widgets/toasts
@@ -64,14 +64,15 @@ view BreakRow(pause: Break, today: Day) {
 }
 
 view CallOffButton(shown: Decision) {
-  live decision = calls.deciding_on(shown)
   live verb: Text = if shown.outcome is :remove { "Remove" } else { "End now" }
 
   <button
     class="small"
     aria-label="{@verb}: {span_text(shown.pause.from, shown.pause.until)}"
     on.click={
-      (question, detail) = warning_for(shown)
+      // The warning stays as it is when the page moves on, so the server is sent what it said.
+      told = Seen.of(shown)
+      (question, detail) = warning_for(told.value)
       if await dialog.confirm(
         question,
         detail: detail,
@@ -79,7 +80,7 @@ view CallOffButton(shown: Decision) {
         decline: "Keep it",
         is_destructive: true,
       ) {
-        await Server.breaks.call_off(@decision.seen)
+        await Server.breaks.call_off(told)
       }
     }
   >
