@@ -31,7 +31,7 @@ For each call that the server has now:
 - A cancellation takes as many days as the blogger was told. Every other piece, of that reader or of another, keeps its used days and has at least as many waiting. It's accepted if the piece has days waiting, isn't canceled yet, and her screen is up to date.
 - A canceled piece can be restored until its day of cancellation is over, and not after.
 - Adding a break saves the dates and the reason entered, and changes nothing else. It's only refused if it's backwards, is over 366 days or overlaps another.
-- Calling a break off removes it or ends it, whichever the blogger was offered, and changes nothing else. That it's accepted when it should be, and the number of days in her warning, are only tested.
+- Calling a break off does what the blogger was told. It removes the break or ends it, with as many days kept or charged again as her warning said, and changes nothing else. If her screen is up to date, it's accepted for a break that has no day in the past, was entered today, or is under way, even on its last day.
 - The reply from which a timeline is drawn has all of its reader's pieces in order, nobody else's, and all of the breaks. Each timeline that the page makes from it keeps them all, and a preview differs only by the grant or the cancellation.
 - In the blogger's list, each row's tier, last day and days left come from all of that reader's pieces and all of the breaks. Of the accounts that it's given, it only leaves out bloggers who have no pieces, and anyone who has no name saved, as when they've joined while it was being read.
 - Whatever pieces other people have, a reader gets the same reply, or the same refusal, when they ask for any timeline, the blog's name or their own name, or change their name. src/privacy.stet lists those calls, and a new one isn't covered until it's added there.

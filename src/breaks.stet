@@ -65,10 +65,9 @@ export mutation call_off(_: Staff, edit db: State, edit tx: Tx, seen: Seen<Decis
       }
   }
 
-  // Her warning had the number of days that the break has given back.
-  claim if succeeds {
-    seen.value.past_days == range_list(named.from, named.until).count(away => away < day)
-  }
+  // It's accepted just when what she was told is still true.
+  claim succeeds
+    == (is_up_to_date(old db, seen.value, day) and seen.check_unchanged(seen.value) succeeds)
 
   // Calling a break off never makes it longer.
   claim if succeeds and db.breaks.row(named.from) is some(rest) { rest.until == day < named.until }
@@ -85,6 +84,20 @@ export mutation call_off(_: Staff, edit db: State, edit tx: Tx, seen: Seen<Decis
     :remove => db.breaks.remove(from)
     :end_yesterday => db.breaks.put(from, Break { ..pause, until: today })
   }
+}
+
+// A break can be removed if none of its days has passed, or if it was entered today. Otherwise it
+// can be ended on any of its days. This doesn't call `Break.call_off`, or a slip there would change
+// both.
+spec fn is_up_to_date(db: State, told: Decision, today: Day) -> Bool {
+  Decision { pause, outcome, past_days } = told
+  can_remove = today <= pause.from or pause.entered_on == today
+  db.breaks.row(pause.from) == pause
+    and past_days == range_list(pause.from, pause.until).count(day => day < today)
+    and match outcome {
+      :remove => can_remove
+      :end_yesterday => not can_remove and is_break([pause], today)
+    }
 }
 
 // Nothing differs but the break that begins on this day.

@@ -123,6 +123,41 @@ test "the blogger comes back early, and can't remove a break that's over" with t
   })
 }
 
+test "a break can be ended on its last day" with test_tabs {
+  set_time_limit(2m)
+  play(() => {
+    take_break("2027-03-01", "2027-03-20")
+    wait(24h * 19)
+    tab = signed_in("admin").open_tab("/breaks")
+    tab.click("End now: Mar 1, 2027 – Mar 20, 2027")
+    expect tab.is_visible("Every clock starts again today. Readers keep the 19 days so far.")
+    tab.click(css("dialog button", text: "End now"))
+    expect tab.texts(css(".breaks b")) == ["Mar 1, 2027 – Mar 19, 2027"]
+  })
+}
+
+test "a break can't be ended once its last day is over" with test_tabs {
+  set_time_limit(2m)
+  play(() => {
+    take_break("2027-03-01", "2027-03-20")
+    wait(24h * 19 + 14h + 59m)
+    (tab, has_heard) = (signed_in("admin").open_tab("/breaks"), each(false, true))
+    tab.click("End now: Mar 1, 2027 – Mar 20, 2027")
+    if has_heard {
+      wait(2m)
+    } else {
+      tab.set_network(:offline)
+      wait(2m)
+      tab.click(css("dialog button", text: "End now"))
+      tab.set_network(:ok)
+      wait(10s)
+      expect tab.has_text(css("body"), "That break is over")
+    }
+
+    expect tab.texts(css(".breaks b, .breaks button, dialog")) == ["Mar 1, 2027 – Mar 20, 2027"]
+  })
+}
+
 test "a warning that was shown before midnight makes the blogger look again" with test_tabs {
   play(() => {
     take_break("2027-03-01", "2027-03-20")
@@ -134,8 +169,9 @@ test "a warning that was shown before midnight makes the blogger look again" wit
     // The page may not have heard that it's a new day.
     tab.set_network(each(:ok, :offline))
     wait(2m)
-    tab.set_network(:ok)
     tab.click(css("dialog button", text: "End now"))
+    tab.set_network(:ok)
+    wait(10s)
     expect tab.texts(css(".breaks b")) == ["Mar 1, 2027 – Mar 20, 2027"]
     expect tab.has_text(css("body"), "has changed since")
     tab.click("End now: Mar 1, 2027 – Mar 20, 2027")
