@@ -6,7 +6,7 @@ import ./account { signed_in }
 import ./main { play }
 import ./memberships { standing_on, tangled_reader }
 import ./people { invited }
-import ./pieces { date, give, tallies }
+import ./pieces { canceling, date, give, tallies }
 
 with scenarios
 
@@ -104,6 +104,24 @@ test "the blogger enters a break, and a reader's clock stops until she removes i
     tab.click(css("dialog button", text: "Remove"))
     wait(3s)
     expect standing_on(anns_tab)[2] == "May 15, 2027"
+  })
+}
+
+test "a past break's warnings count its own days, and a canceled piece gets none back"
+    with test_tabs {
+  play(() => {
+    ((ed, ed_id), blogger) = (invited("ed"), signed_in("admin"))
+    give(ed_id, :basic, 100, "2027-02-01")
+    blogger.send(canceling(ed_id, 0, 72))
+    tab = blogger.open_tab("/breaks")
+    tab.type("First day away", "2027-02-10")
+    tab.type("Last day away", "2027-02-19")
+    expect tab.has_text(css("form"), "Readers get back what they spent in the 10 days before today")
+    expect tab.has_text(css("form"), "Days spent from a canceled piece don't come back.")
+    tab.click("Add break")
+    expect tallies(ed) == [(18, 0, 82)]
+    tab.click("Remove: Feb 10, 2027 – Feb 19, 2027")
+    expect tab.is_visible("Readers will be charged again for the 10 days that it gave back.")
   })
 }
 

@@ -136,5 +136,5 @@ fn effect_of(entered: NewBreak, today: Day) -> Text {
   past = days_before(from, until, today)
   effect: Text = "Every clock stops for {days_text(until - from)}."
   if past == 0 { return effect }
-  "{effect} Readers get back what they spent in the {days_text(past)} before today, and you can only undo that until midnight."
+  "{effect} Readers get back what they spent in the {days_text(past)} before today, and you can only undo that until midnight. Days spent from a canceled piece don't come back."
 }
