@@ -20,10 +20,10 @@ For any pieces and breaks:
 - No day is charged to two pieces, and none is charged during a break.
 - While a reader has premium time that has started, each day on their timeline is a premium one or a break.
 - Canceling a piece cancels just its waiting days. Every other piece keeps its used days, has at least as many waiting, and gets none of them later.
-- A reader's tier, last day and totals match the rules in share/standing_rules.stet.
+- A reader's tier, last day, "Premium until" and totals match the rules in share/standing_rules.stet.
 - A reader is shown the best tier that they've started and not used up. In a break with a paid day on each side, it's the lower of those two days' tiers if that's better.
 - A reader is told that they have no time left just when no day is waiting.
-- Unless the pieces or the breaks change, a member is told the same last day on every day up to it, and has no tier on the day after. Until then they have a tier on every day, in a break or not.
+- Unless the pieces or the breaks change, a member is told the same last day on every day up to it, and has no tier on the day after. Until then they have a tier on every day, in a break or not, and are Premium on every day through "Premium until".
 
 For each call that the server has now:
 - A grant adds one piece, on the terms entered, after the others of each reader named, and changes nothing else. It's only refused if it names nobody, or someone who has no account.
@@ -33,7 +33,7 @@ For each call that the server has now:
 - Adding a break saves the dates and the reason entered, and changes nothing else. It's only refused if it's backwards, is over 366 days or overlaps another.
 - Calling a break off does what the blogger was told. It removes the break or ends it, with as many days kept or charged again as her warning said, and changes nothing else. If her screen is up to date, it's accepted for a break that has no day in the past, was entered today, or is under way, even on its last day.
 - The reply from which a timeline is drawn has all of its reader's pieces in order, nobody else's, and all of the breaks. Each timeline that the page makes from it keeps them all, and a preview differs only by the grant or the cancellation.
-- In the blogger's list, each row's tier, last day and days left come from all of that reader's pieces and all of the breaks. Of the accounts that it's given, it only leaves out bloggers who have no pieces, and anyone who has no name saved, as when they've joined while it was being read.
+- In the blogger's list, each row's tier, last day, "Premium until" and days left come from all of that reader's pieces and all of the breaks. Of the accounts that it's given, it only leaves out bloggers who have no pieces, and anyone who has no name saved, as when they've joined while it was being read.
 - Whatever pieces other people have, a reader gets the same reply, or the same refusal, when they ask for any timeline, the blog's name or their own name, or change their name. src/privacy.stet lists those calls, and a new one isn't covered until it's added there.
 
 For every change that the server can make, including any that's added later:

@@ -4,7 +4,7 @@ import ./blog_break { Break }
 import ./clock_rules { days_left, is_ahead, is_break, is_ready, pays }
 import ./days { Day }
 import ./piece { Piece }
-import ./standing { standing }
+import ./standing { premium_until, standing }
 import ./standing_lemmas
 import ./standing_rules { days_used, days_waiting, tier_due }
 import ./timeline { Timeline }
@@ -42,6 +42,16 @@ pub proof fn the_last_day_is_kept(timeline: Timeline, today: Day, last_day: Day,
   the_best_tier_is_shown(timeline, today)
   the_best_tier_is_shown(timeline, later)
   standing_lemmas.stays_due(timeline.pieces, timeline.breaks, :basic, today, later, last_day)
+}
+
+// Unless the pieces or the breaks change, I'm Premium on every day through my "Premium until".
+pub proof fn premium_is_kept(timeline: Timeline, today: Day, last_day: Day, later: Day) {
+  require premium_until(timeline, today, standing(timeline, today)) == last_day
+  require today <= later <= last_day
+  claim standing(timeline, later).tier() == :premium
+
+  the_best_tier_is_shown(timeline, later)
+  standing_lemmas.stays_due(timeline.pieces, timeline.breaks, :premium, today, later, last_day)
 }
 
 // My membership really does run out then.

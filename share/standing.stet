@@ -3,8 +3,9 @@ import ./days { Day }
 import ./piece { Tier }
 import ./standing_lemmas
 import ./standing_rules {
-  days_canceled, days_used, days_waiting, has_gap, holds, is_next_run, is_paid, is_standing,
-  is_unbroken, never_paid_from, none_paid, positions, runs_out, tier_between, tier_held,
+  days_canceled, days_used, days_waiting, ends_premium, has_gap, holds, is_next_run, is_paid,
+  is_paid_at, is_premium_until, is_standing, is_unbroken, never_paid_from, none_paid, positions,
+  runs_out, tier_between, tier_held,
 }
 import ./timeline { Stretch, Tally, Timeline }
 import ./timeline_lemmas { is_right }
@@ -41,6 +42,44 @@ pub fn standing(timeline: Timeline, today: Day) -> Standing {
   tier =
     better(tier_on(timeline, today), tier_across_break(timeline, today)) else return :upcoming(run)
   if run.first_day == today { :active(tier, run.last_day) } else { :paused(tier, run.last_day) }
+}
+
+// For a reader who's Premium `now`, their last paid premium day before any basic day or gap.
+pub fn premium_until(timeline: Timeline, today: Day, now: Standing) -> Day? {
+  spec pieces = timeline.pieces
+  spec breaks = timeline.breaks
+  proved require is_standing(pieces, breaks, today, now)
+  claim is_premium_until(pieces, breaks, today, result)
+
+  proof standing_lemmas.shows_the_tier_due(timeline, today, now)
+  if now.tier() != :premium { return none }
+
+  var last_day: Day? = none
+  stretches = stretches_from(timeline, today)
+  for at, stretch in stretches {
+    spec reached = if at == 0 { stretches[0].from } else { stretches[at - 1].until }
+
+    invariant every day in today..reached { not ends_premium(pieces, breaks, day) }
+    invariant match last_day {
+      some(last) => today <= last < reached
+        and is_paid_at(pieces, breaks, last, :premium)
+        and none_paid(pieces, breaks, last + 1, reached)
+      none => none_paid(pieces, breaks, today, reached)
+    }
+
+    match stretch.use {
+      :paid_by(position) if timeline.pieces[position].tier is :premium =>
+        last_day = stretch.until - 1
+      :paused => {}
+      else => {
+        prove ends_premium(pieces, breaks, stretch.from)
+        proof standing_lemmas.premium_comes_next(pieces, breaks, today, stretch.from)
+        break
+      }
+    }
+  }
+
+  last_day
 }
 
 // The runs from `today` on. There's more than one if a piece starts after the others have run out.

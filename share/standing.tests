@@ -78,6 +78,28 @@ test "the tier, the last day and the totals match a walk through the model's cal
   expect standing(timeline, today) == expected
 }
 
+test "the last premium day matches a walk through the model's calendar" (
+  pieces: List<DrawnPiece>,
+  breaks: List<(SmallDay, SmallLength)>,
+  today: SmallDay,
+) {
+  timeline = drawn_timeline(pieces, breaks)
+  (payers, now) = (model(timeline.pieces, timeline.breaks), standing(timeline, today))
+  var expected: Day? = none, day = today
+  while now.tier() == :premium {
+    if payers.get(day) is some(payer) and pieces[payer].tier is :premium {
+      expected = day
+    } else if not is_away(timeline, day) {
+      break
+    }
+
+    day += 1
+  }
+
+  expect premium_until(timeline, today, now) == expected
+  expect (expected is not none) == (now.tier() == :premium)
+}
+
 fn is_away(timeline: Timeline, day: Day) -> Bool {
   timeline.breaks.any(it => it.from <= day < it.until)
 }

@@ -3,8 +3,9 @@ import ./blog_break { Break }
 import ./clock_rules { days_left, is_ahead, is_break, is_ready, pays }
 import ./days { Day }
 import ./piece { Piece, Tier }
+import ./standing { Standing }
 import ./standing_rules {
-  days_waiting, holds, is_gap, is_one_break, is_paid, is_paid_after, is_paid_at, is_paid_before, never_paid_from, none_paid, tier_due, tier_held,
+  days_waiting, holds, is_gap, is_one_break, is_paid, is_paid_after, is_paid_at, is_paid_before, is_standing, never_paid_from, none_paid, tier_due, tier_held,
 }
 import ./timeline { Timeline }
 import ./timeline_lemmas { only_paying_costs, only_runs_down, stays_spent }
@@ -141,6 +142,31 @@ proof fn only_breaks_between(timeline: Timeline, before: Int, after: Int) {
 }
 
 // ## Keeping a tier
+
+pub proof fn shows_the_tier_due(timeline: Timeline, today: Day, shown: Standing) {
+  require is_standing(timeline.pieces, timeline.breaks, today, shown)
+  claim shown.tier() == tier_due(timeline.pieces, timeline.breaks, today)
+
+  waiting_days_are_paid(timeline, today)
+  payer_has_the_tier(timeline.pieces, timeline.breaks, today)
+}
+
+// For a reader who's Premium today, the next day that isn't in a break is a premium one.
+pub proof fn premium_comes_next(pieces: [Piece], breaks: [Break], today: Int, day: Int) {
+  require today <= day and tier_due(pieces, breaks, today) == :premium
+  claim if (every earlier in today..day { is_break(breaks, earlier) }) and not is_break(breaks, day) {
+    is_paid_at(pieces, breaks, day, :premium)
+  }
+
+  payer_has_the_tier(pieces, breaks, day)
+  prove every i in 0..pieces.size {
+    if holds(pieces, breaks, i, today) and none_paid(pieces, breaks, today, day) {
+      holds(pieces, breaks, i, day) and not is_gap(pieces, breaks, day)
+    }
+  } by {
+    held_until_paid(pieces, breaks, i, today, day)
+  }
+}
 
 spec fn is_at_least(shown: Tier?, tier: Tier) -> Bool { shown == tier or shown == :premium }
 

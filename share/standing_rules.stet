@@ -137,7 +137,28 @@ pub spec fn tier_due(pieces: [Piece], breaks: [Break], today: Int) -> Tier? {
   }
 }
 
-// ## Both together
+// ## The last premium day
+
+// A basic day, or a day with no membership.
+pub spec fn ends_premium(pieces: [Piece], breaks: [Break], day: Int) -> Bool {
+  not is_break(breaks, day) and not is_paid_at(pieces, breaks, day, :premium)
+}
+
+// A reader who's Premium today is given their last paid premium day before any such day.
+pub spec fn is_premium_until(pieces: [Piece], breaks: [Break], today: Int, shown: Day?) -> Bool {
+  last = shown else return tier_due(pieces, breaks, today) != :premium
+  tier_due(pieces, breaks, today) == :premium
+    and today <= last
+    and is_paid_at(pieces, breaks, last, :premium)
+    and (every day in today..last { not ends_premium(pieces, breaks, day) })
+    and every later: Int {
+      if later > last and is_paid_at(pieces, breaks, later, :premium) {
+        any day in last..later { ends_premium(pieces, breaks, day) }
+      }
+    }
+}
+
+// ## The tier and the last day together
 
 pub spec fn is_standing(pieces: [Piece], breaks: [Break], today: Day, shown: Standing) -> Bool {
   match shown {

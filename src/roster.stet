@@ -4,8 +4,8 @@ import server/members { Member }
 import ../share/blog_break { Break }
 import ../share/days { Day }
 import ../share/piece { Piece, Tier }
-import ../share/standing { Standing, stretches_from, total }
-import ../share/standing_rules { days_waiting, is_standing, positions }
+import ../share/standing { Standing, premium_until, stretches_from, total }
+import ../share/standing_rules { days_waiting, is_premium_until, is_standing, positions }
 import ../share/timeline { Timeline }
 import ./access
 import ./account
@@ -22,6 +22,7 @@ pub data Reader {
   name: Text,
   email: Text,
   standing: Standing,
+  premium_until: Day?,
   premium_left: Int,
   basic_left: Int,
   bands: List<Band>,
@@ -66,11 +67,13 @@ fn roster_of(db: State, user: User, now: Moment, accounts: [Member]) -> Roster {
     if pieces.is_empty() and roles.with_rank(member.role) is :blogger { continue }
 
     timeline = Timeline(pieces, breaks)
+    current = standing.standing(timeline, today)
     readers.push(Reader {
       id: member.id,
       name: account.name_of(db, member.id),
       email: member.name,
-      standing: standing.standing(timeline, today),
+      standing: current,
+      premium_until: premium_until(timeline, today, current),
       premium_left: total(timeline, today, tier: :premium).waiting,
       basic_left: total(timeline, today, tier: :basic).waiting,
       bands: bands_from(timeline, today),
@@ -85,6 +88,7 @@ spec fn is_right(db: State, today: Day, reader: Reader) -> Bool {
   any pieces: List<Piece> {
     are_pieces_of(db, reader.id, pieces)
       and is_standing(pieces, breaks_of(db), today, reader.standing)
+      and is_premium_until(pieces, breaks_of(db), today, reader.premium_until)
       and reader.premium_left == waiting_at(pieces, breaks_of(db), today, :premium)
       and reader.basic_left == waiting_at(pieces, breaks_of(db), today, :basic)
   }

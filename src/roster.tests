@@ -94,13 +94,14 @@ test "only the blogger can download the list as a spreadsheet" {
   play(() => {
     six_readers()
     expect signed_in("ann").get("/readers.csv").status() == 403
+    expect sheet()[0].ends_with("Name,Email,Tier,Last day,Premium days,Basic days,Premium until")
     expect sheet()[1..] == [
-      "ann,ann@example.com,Premium,2027-05-15,16,60",
-      "bo,bo@example.com,Basic,2027-03-31,0,31",
-      "cy,cy@example.com,Basic,2027-04-01,0,32",
-      "di,di@example.com,None,2027-01-28,0,0",
-      "ed,ed@example.com,None,2027-03-14,5,0",
-      "flo,flo@example.com,None,,0,0",
+      "ann,ann@example.com,Premium,2027-05-15,16,60,2027-03-16",
+      "bo,bo@example.com,Basic,2027-03-31,0,31,",
+      "cy,cy@example.com,Basic,2027-04-01,0,32,",
+      "di,di@example.com,None,2027-01-28,0,0,",
+      "ed,ed@example.com,None,2027-03-14,5,0,",
+      "flo,flo@example.com,None,,0,0,",
     ]
   })
 }
@@ -112,7 +113,37 @@ test "the list and the spreadsheet keep a member's tier through a break between 
     wait(24h * (each(5..=9) - 1))
     tab = signed_in("admin").open_tab("/readers")
     expect column(tab, "Today") == ["Premium"] and tab.texts(css(".group-premium b")) == ["1"]
-    expect sheet()[1] == "ann,ann@example.com,Premium,2027-04-08,30,0"
+    expect sheet()[1] == "ann,ann@example.com,Premium,2027-04-08,30,0,2027-04-08"
+  })
+}
+
+test "the spreadsheet says when premium ends" {
+  set_time_limit(2m)
+  play(() => {
+    (_, bo_id) = invited("bo")
+    give(bo_id, :premium, 16, "2027-03-01")
+    give(bo_id, :basic, 60, "2027-03-01")
+    expected = match each(0..5) {
+      0 => "Premium,2027-05-15,16,60,2027-03-16"
+      1 => {
+        take_break("2027-03-10", "2027-03-12")
+        "Premium,2027-05-18,16,60,2027-03-19"
+      }
+      2 => {
+        take_break("2027-03-17", "2027-03-20")
+        "Premium,2027-05-19,16,60,2027-03-16"
+      }
+      3 => {
+        give(bo_id, :premium, 10, "2027-04-01")
+        "Premium,2027-05-25,26,60,2027-03-16"
+      }
+      else => {
+        wait(24h * 16)
+        "Basic,2027-05-15,0,60,"
+      }
+    }
+
+    expect sheet()[1] == "bo,bo@example.com,{expected}"
   })
 }
 

@@ -5,7 +5,7 @@ import server/backend { Staff }
 import server/http
 import server/sheets
 import server/verbs { Verbs }
-import ../share/days { date_of }
+import ../share/days { Day, date_of }
 import ./roster
 
 pub fn add_route(edit router: backend.Router) {
@@ -18,17 +18,20 @@ fn download(staff: Staff) -> http.Response {
   }
 
   var sheet = csv.Writer.for_people(',', [:words, :words])
-  sheet.write_row(["Name", "Email", "Tier", "Last day", "Premium days", "Basic days"])
+  sheet.write_row(["Name", "Email", "Tier", "Last day", "Premium days", "Basic days", "Premium until"])
   for reader in listed.readers.sorted_by(reader => reader.email[..]) {
     sheet.write_row([
       reader.name,
       reader.email,
       reader.standing.tier()?.label else "None",
-      reader.standing.last_day().map(day => date_of(day).text()) else "",
+      date_cell(reader.standing.last_day()),
       "{reader.premium_left}",
       "{reader.basic_left}",
+      date_cell(reader.premium_until),
     ])
   }
 
   sheets.download("readers-{date_of(listed.today)}.csv", sheet)
 }
+
+fn date_cell(day: Day?) -> Text { day.map(it => date_of(it).text()) else "" }

@@ -67,7 +67,7 @@ def check(blogger):
     rows = list(csv.reader(blogger.send("GET", "/readers.csv").splitlines()))[1:]
     last_day = datetime.date(2090, 1, 1) + datetime.timedelta(days=30 * MONTHS - 1)
     assert len(rows) == READERS
-    assert all(row[3:] == [str(last_day), "360", "720"] for row in rows), rows[0]
+    assert all(row[3:] == [str(last_day), "360", "720", ""] for row in rows), rows[0]
 
 
 server = subprocess.Popen(
