@@ -32,7 +32,15 @@ pub fn days_before(from: Day, until: Day, today: Day) -> Int {
 
 proof fn counts_days_before(from: Int, until: Int, today: Int) {
   spec count = range_list(from, until).count(day => day < today)
-  claim count == if until <= from or today <= from { 0 } else if today < until { today - from } else { until - from }
+  claim count
+    == if until <= from or today <= from {
+      0
+    } else if today < until {
+      today - from
+    } else {
+      until - from
+    }
+
   decreases max(0, until - from)
 
   if from < until { counts_days_before(from, until - 1, today) }

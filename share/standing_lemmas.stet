@@ -5,7 +5,8 @@ import ./days { Day }
 import ./piece { Piece, Tier }
 import ./standing { Standing }
 import ./standing_rules {
-  days_waiting, holds, is_gap, is_one_break, is_paid, is_paid_after, is_paid_at, is_paid_before, is_standing, never_paid_from, none_paid, tier_due, tier_held,
+  days_waiting, holds, is_gap, is_one_break, is_paid, is_paid_after, is_paid_at, is_paid_before,
+  is_standing, never_paid_from, none_paid, tier_due, tier_held,
 }
 import ./timeline { Timeline }
 import ./timeline_lemmas { only_paying_costs, only_runs_down, stays_spent }
@@ -97,9 +98,11 @@ pub proof fn has_both_sides(timeline: Timeline, today: Day, before: Size?, after
   spec stretches = timeline.stretches
   spec pieces = timeline.pieces
   spec breaks = timeline.breaks
+
   require is_break(breaks, today)
   require before == stretches.find_last_where(it => it.from < today and it.use is not :paused)
   require after == stretches.find_where(it => it.from > today and it.use is not :paused)
+
   claim every tier: Tier {
     if is_paid_before(pieces, breaks, today, tier) { tier_of(timeline, before) == tier }
   }
@@ -133,9 +136,14 @@ pub proof fn has_both_sides(timeline: Timeline, today: Day, before: Size?, after
 
 proof fn only_breaks_between(timeline: Timeline, before: Int, after: Int) {
   spec stretches = timeline.stretches
+
   require 0 <= before < after < stretches.size
   require every k in before + 1..after { stretches[k].use is :paused }
-  claim every day in stretches[before].until..stretches[after].from { is_break(timeline.breaks, day) }
+
+  claim every day in stretches[before].until..stretches[after].from {
+    is_break(timeline.breaks, day)
+  }
+
   decreases after - before
 
   if before + 1 < after { only_breaks_between(timeline, before, after - 1) }
@@ -154,7 +162,8 @@ pub proof fn shows_the_tier_due(timeline: Timeline, today: Day, shown: Standing)
 // For a reader who's Premium today, the next day that isn't in a break is a premium one.
 pub proof fn premium_comes_next(pieces: [Piece], breaks: [Break], today: Int, day: Int) {
   require today <= day and tier_due(pieces, breaks, today) == :premium
-  claim if (every earlier in today..day { is_break(breaks, earlier) }) and not is_break(breaks, day) {
+  claim if (every earlier in today..day { is_break(breaks, earlier) })
+      and not is_break(breaks, day) {
     is_paid_at(pieces, breaks, day, :premium)
   }
 

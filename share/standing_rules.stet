@@ -108,12 +108,16 @@ pub spec fn is_one_break(breaks: [Break], from: Int, until: Int) -> Bool {
 
 // Today is in a break, and the day before that break is paid for at this tier.
 pub spec fn is_paid_before(pieces: [Piece], breaks: [Break], today: Int, tier: Tier) -> Bool {
-  any day: Int { is_paid_at(pieces, breaks, day, tier) and is_one_break(breaks, day + 1, today + 1) }
+  any day: Int {
+    is_paid_at(pieces, breaks, day, tier) and is_one_break(breaks, day + 1, today + 1)
+  }
 }
 
 // The same for the day after it.
 pub spec fn is_paid_after(pieces: [Piece], breaks: [Break], today: Int, tier: Tier) -> Bool {
-  any day: Int { is_paid_at(pieces, breaks, day, tier) and is_one_break(breaks, today, day) }
+  any day: Int {
+    is_paid_at(pieces, breaks, day, tier) and is_one_break(breaks, today, day)
+  }
 }
 
 // In a break with a paid day on each side of it, the lower of those two days' tiers.

@@ -18,7 +18,9 @@ fn download(staff: Staff) -> http.Response {
   }
 
   var sheet = csv.Writer.for_people(',', [:words, :words])
-  sheet.write_row(["Name", "Email", "Tier", "Last day", "Premium days", "Basic days", "Premium until"])
+  sheet.write_row([
+    "Name", "Email", "Tier", "Last day", "Premium days", "Basic days", "Premium until",
+  ])
   for reader in listed.readers.sorted_by(reader => reader.email[..]) {
     sheet.write_row([
       reader.name,

@@ -70,7 +70,7 @@ view CallOffButton(shown: Decision) {
     class="small"
     aria-label="{@verb}: {span_text(shown.pause.from, shown.pause.until)}"
     on.click={
-      // The warning stays as it is when the page moves on, so the server is sent what it said.
+      // allow(unchecked-edit): the warning is written from this, and no refresh changes either.
       told = Seen.of(shown)
       (question, detail) = warning_for(told.value)
       if await dialog.confirm(
