@@ -19,6 +19,10 @@ pub type Note = Text where it.char_count() <= 200, "Keep the note to 200 charact
 // What the reader is told about a piece. It makes no difference to their time.
 pub data Label { source: Source, note: Note }
 
+// Names one of a reader's pieces for good, which its position in their list doesn't. Later pieces
+// have higher ids.
+pub type PieceId = Int
+
 pub data Piece {
   tier: Tier,
   days: Length,

@@ -2,10 +2,10 @@
 import calls
 import server/backend { User }
 import server/private_rows
-import ../share/piece { Piece }
+import ../share/piece { Piece, PieceId }
 import ./roles { Role }
 import ./saved_rows
-import ./saved_rows { are_pieces_of, is_numbered }
+import ./saved_rows { are_pieces_of }
 import ./state { State }
 
 pub fn is_blogger(user: User) -> Bool { user.role >= Role.blogger.rank() }
@@ -15,28 +15,25 @@ pub fn is_blogger(user: User) -> Bool { user.role >= Role.blogger.rank() }
 pub fn pieces_of(db: State, user: User, reader_id: Str) -> List<Piece> {
   claim succeeds
     == ((user.id == reader_id or user.role >= Role.blogger.rank()) and db.names.has(reader_id))
-  claim if succeeds and is_numbered(db) { are_pieces_of(db, reader_id, result) }
+  claim if succeeds { are_pieces_of(db, reader_id, result) }
 
   if user.id != reader_id and not is_blogger(user) { fail calls.not_found() }
   if not db.names.has(reader_id) { fail calls.not_found("There's no such reader.") }
 
   reader = private_rows.read_as(reader_id)
   stored = db.pieces.all().under(reader_id).to_list()
-  proof if is_numbered(db) {
-    saved_rows.keys_are_positions(db, reader_id, stored.map(entry => entry.0))
-  }
-
+  proof saved_rows.has_one_order(db, reader_id, stored.map(entry => entry.0.1))
   stored.map(
     ((_, row)) => copy (row.read(reader) else panic("a piece is kept under its owner's id"))
   )
 }
 
 // One piece, for the blogger to change.
-pub fn piece(db: State, user: User, reader_id: Str, position: Size) -> Piece {
+pub fn piece(db: State, user: User, reader_id: Str, id: PieceId) -> Piece {
   claim if succeeds { user.role >= Role.blogger.rank() }
 
   if not is_blogger(user) { fail calls.forbidden("Only the blogger can change a piece.") }
-  row = db.pieces.get((reader_id, position)) else fail calls.not_found("There's no such piece.")
+  row = db.pieces.get((reader_id, id)) else fail calls.not_found("There's no such piece.")
   copy (row.read(private_rows.read_as(reader_id))
     else panic("a piece is kept under its owner's id"))
 }

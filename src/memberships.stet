@@ -2,11 +2,11 @@
 import server/backend { Now, User }
 import ../share/blog_break { Break }
 import ../share/days { Day }
-import ../share/piece { Piece }
+import ../share/piece { Piece, PieceId }
 import ./access
 import ./account
 import ./roles { Role }
-import ./saved_rows { are_pieces_of, breaks_of, is_numbered }
+import ./saved_rows { are_pieces_of, breaks_of, ids_of }
 import ./state { State }
 
 pub data Membership {
@@ -14,6 +14,7 @@ pub data Membership {
   name: Text,
   today: Day,
   pieces: List<Piece>,
+  piece_ids: List<PieceId>,  // in the same order
   breaks: List<Break>,
 }
 
@@ -37,7 +38,8 @@ spec fn is_whole(db: State, now: Moment, reader_id: Text, sent: Membership) -> B
   sent.reader_id == reader_id
     and sent.today == db.today(now)
     and sent.breaks == breaks_of(db)
-    and if is_numbered(db) { are_pieces_of(db, reader_id, sent.pieces) }
+    and are_pieces_of(db, reader_id, sent.pieces)
+    and sent.piece_ids == ids_of(db, reader_id)
 }
 
 fn membership(db: State, user: User, now: Moment, reader_id: Str) -> Membership {
@@ -47,6 +49,7 @@ fn membership(db: State, user: User, now: Moment, reader_id: Str) -> Membership 
     name: account.name_of(db, reader_id),
     today: db.today(now),
     pieces,
+    piece_ids: db.piece_ids(reader_id),
     breaks: db.all_breaks(),
   }
 }

@@ -1,29 +1,28 @@
-// What the blogger does to the pieces. A piece is named by its reader and its position.
+// What the blogger does to the pieces. A piece is named by its reader's id and its own.
 import calls { Edit, Seen }
 import server/backend { Staff, Tx, User }
 import server/private_rows { Private }
 import ../share/days { Day }
-import ../share/piece { Grant, Label, Piece }
+import ../share/piece { Grant, Label, Piece, PieceId }
 import ../share/standing_rules { days_waiting }
 import ../share/timeline { Timeline }
 import ./access
 import ./roles { Role }
 import ./saved_rows
-import ./saved_rows {
-  are_pieces_of, breaks_of, is_numbered, piece_at, replaces_just, spares_all_but,
-}
+import ./saved_rows { are_pieces_of, breaks_of, ids_of, piece_at, replaces_just, spares_all_but }
 import ./state { State }
 
 // Gives each of these readers a piece of their own, or else gives none.
 export mutation grant(_: Staff, edit db: State, reader_ids: List<Text>, grant: Grant) {
   claim succeeds == (reader_ids.size > 0 and every id in reader_ids { (old db).names.has(id) })
   claim if succeeds {
-    every id: Text {
-      every had: List<Piece> {
-        if are_pieces_of(old db, id, had) {
-          are_pieces_of(db, id, if reader_ids.has(id) { had + [grant.piece()] } else { had })
+    every key: (Text, Int) {
+      db.pieces.row(key)
+        == if reader_ids.has(key.0) and key.1 == next_id(old db, key.0) {
+          some(Private(key.0, grant.piece()))
+        } else {
+          (old db).pieces.row(key)
         }
-      }
     }
   }
 
@@ -42,49 +41,43 @@ export mutation grant(_: Staff, edit db: State, reader_ids: List<Text>, grant: G
           and identical(row, Private(key.0, piece)))
     }
 
-    invariant if is_numbered(old db) { is_numbered(db) }
-
     // The readers that it has reached have one more piece, and the others have what they had.
-    invariant every id: Text {
-      every had: List<Piece> {
-        if are_pieces_of(old db, id, had) {
-          are_pieces_of(
-            db,
-            id,
-            if reader_ids.has(id) and not _rest.has(id) { had + [piece] } else { had },
-          )
+    invariant every key: (Text, Int) {
+      db.pieces.row(key)
+        == if reader_ids.has(key.0) and not _rest.has(key.0) and key.1 == next_id(old db, key.0) {
+          some(Private(key.0, piece))
+        } else {
+          (old db).pieces.row(key)
         }
-      }
     }
 
     if not db.names.has(reader_id) {
       fail calls.invalid("That reader's account no longer exists.")
     }
 
-    position = next_position(db, reader_id)
-    db.pieces.insert((reader_id, position), Private(reader_id, piece))
+    db.pieces.insert((reader_id, next_id(db, reader_id)), Private(reader_id, piece))
   }
 }
 
-// The position after the reader's last piece.
-fn next_position(db: State, reader_id: Str) -> Int {
-  claim every position: Int {
-    if db.pieces.row((reader_id, position)) is not none { position < result }
+// The id after that of the reader's last piece.
+fn next_id(db: State, reader_id: Str) -> PieceId {
+  claim every id: Int {
+    if db.pieces.row((reader_id, id)) is not none { id < result }
   }
 
-  claim result == 0 or db.pieces.row((reader_id, result - 1)) is not none
+  claim result >= 0 and (result == 0 or db.pieces.row((reader_id, result - 1)) is not none)
 
-  last = db.pieces.all().under(reader_id).reversed().limit(1).keys().first() else return 0
-  last.1 + 1
+  last = db.pieces.all().under(reader_id).reversed().limit(1).keys().first()?.1 else -1
+  max(last, -1) + 1
 }
 
 // What the blogger was told that she was canceling. The number of days changes at midnight, and
 // when a piece or a break is backdated.
-pub data Cancellation { reader_id: Text, position: Size, days: Int }
+pub data Cancellation { reader_id: Text, piece_id: PieceId, days: Int }
 
 export mutation cancel(staff: Staff, edit db: State, edit tx: Tx, seen: Seen<Cancellation>) {
   spec asked = seen.value
-  spec key = (asked.reader_id, Int(asked.position))
+  spec key = (asked.reader_id, asked.piece_id)
   spec day = (old db).today((old tx).now)
   claim if succeeds {
     piece_at(old db, key) is some(was)
@@ -96,31 +89,27 @@ export mutation cancel(staff: Staff, edit db: State, edit tx: Tx, seen: Seen<Can
   claim if succeeds { spares_all_but(old db, db, key, day) }
 
   // It takes just as many days as the blogger was told, and isn't refused if that's up to date.
-  claim if is_numbered(old db) {
-    succeeds
-      == (staff.role >= Role.blogger.rank()
-        and is_up_to_date(old db, asked, day)
-        and seen.check_unchanged(asked) succeeds)
-  }
+  claim succeeds
+    == (staff.role >= Role.blogger.rank()
+      and is_up_to_date(old db, asked, day)
+      and seen.check_unchanged(asked) succeeds)
 
-  Cancellation { reader_id, position, .. } = seen.value
+  Cancellation { reader_id, piece_id, .. } = seen.value
   (user, today) = (User.of_staff(staff), db.today(tx.now))
-  piece = access.piece(db, user, reader_id, position)
+  piece = access.piece(db, user, reader_id, piece_id)
   if piece.canceled_on is not none { fail calls.invalid("That piece has already been canceled.") }
 
   timeline = Timeline(access.pieces_of(db, user, reader_id), db.all_breaks())
   proof saved_rows.has_one_list(db, reader_id, timeline.pieces)
+  position = db.piece_ids(reader_id).find(piece_id) else never
   days = timeline.tally(position, today).waiting
   if days == 0 {
     fail calls.invalid("That piece is used up, so there's nothing left to cancel.")
   }
 
-  seen.check_unchanged(Cancellation { reader_id, position, days })
-  prove if is_numbered(db) {
-    position < timeline.pieces.size and timeline.pieces[position] == piece
-  }
-
-  save(edit db, reader_id, position, Piece { ..piece, canceled_on: today })
+  seen.check_unchanged(Cancellation { reader_id, piece_id, days })
+  prove timeline.pieces[position] == piece
+  save(edit db, reader_id, piece_id, Piece { ..piece, canceled_on: today })
   proof saved_rows.cancellation_spares(old db, db, key, today)
 }
 
@@ -128,10 +117,10 @@ export mutation cancel(staff: Staff, edit db: State, edit tx: Tx, seen: Seen<Can
 spec fn is_up_to_date(db: State, asked: Cancellation, today: Day) -> Bool {
   db.names.has(asked.reader_id) and any had: List<Piece> {
     are_pieces_of(db, asked.reader_id, had)
-      and asked.position < had.size
-      and had[asked.position].canceled_on is none
+      and ids_of(db, asked.reader_id).find(asked.piece_id) is some(position)
+      and had[position].canceled_on is none
       and 0 < asked.days
-      and asked.days == days_waiting(had, breaks_of(db), asked.position, today)
+      and asked.days == days_waiting(had, breaks_of(db), position, today)
   }
 }
 
@@ -140,9 +129,9 @@ export mutation restore(
   edit db: State,
   edit tx: Tx,
   reader_id: Text,
-  position: Size,
+  piece_id: PieceId,
 ) {
-  spec key = (reader_id, Int(position))
+  spec key = (reader_id, piece_id)
   claim succeeds
     == (staff.role >= Role.blogger.rank()
       and piece_at(old db, key)?.canceled_on is some(day)
@@ -152,7 +141,7 @@ export mutation restore(
       and replaces_just(old db, db, key, Piece { ..was, canceled_on: none })
   }
 
-  piece = access.piece(db, User.of_staff(staff), reader_id, position)
+  piece = access.piece(db, User.of_staff(staff), reader_id, piece_id)
   if piece.canceled_on is none { fail calls.invalid("That piece isn't canceled.") }
   if not piece.can_restore(db.today(tx.now)) {
     fail calls.invalid(
@@ -160,29 +149,29 @@ export mutation restore(
     )
   }
 
-  save(edit db, reader_id, position, Piece { ..piece, canceled_on: none })
+  save(edit db, reader_id, piece_id, Piece { ..piece, canceled_on: none })
 }
 
 export mutation relabel(
   staff: Staff,
   edit db: State,
   reader_id: Text,
-  position: Size,
+  piece_id: PieceId,
   change: Edit<Label>,
 ) -> Label {
-  spec key = (reader_id, Int(position))
+  spec key = (reader_id, piece_id)
   claim if succeeds {
     piece_at(old db, key) is some(was)
       and result == change.over(was.label)
       and replaces_just(old db, db, key, Piece { ..was, label: result })
   }
 
-  piece = access.piece(db, User.of_staff(staff), reader_id, position)
+  piece = access.piece(db, User.of_staff(staff), reader_id, piece_id)
   label = change.over(piece.label)
-  save(edit db, reader_id, position, Piece { ..piece, label })
+  save(edit db, reader_id, piece_id, Piece { ..piece, label })
   label
 }
 
-fn save(edit db: State, reader_id: Str, position: Size, piece: Piece) {
-  db.pieces.put((reader_id, position), Private(reader_id, piece))
+fn save(edit db: State, reader_id: Str, piece_id: PieceId, piece: Piece) {
+  db.pieces.put((reader_id, piece_id), Private(reader_id, piece))
 }

@@ -21,8 +21,8 @@ pub fn give(reader_id: Str, tier: Tier, days: Length, starts: Str, note: Note = 
   signed_in("admin").send(Server.pieces.grant([reader_id], grant_of(tier, days, starts, note)))
 }
 
-pub fn canceling(reader_id: Str, position: Size, days: Int) -> calls.ExportCall<()> {
-  Server.pieces.cancel(Seen.of(Cancellation { reader_id, position, days }))
+pub fn canceling(reader_id: Str, piece_id: PieceId, days: Int) -> calls.ExportCall<()> {
+  Server.pieces.cancel(Seen.of(Cancellation { reader_id, piece_id, days }))
 }
 
 // Each of the reader's pieces, as (used, waiting, canceled).

@@ -12,7 +12,6 @@ import ./memberships
 import ./memberships { Membership }
 import ./roles { Role }
 import ./saved_rows
-import ./saved_rows { is_numbered }
 import ./state { State }
 
 // Each export that's given the State and doesn't take `Staff`. Add a case for any new one.
@@ -54,7 +53,11 @@ pub fn others_pieces_change_no_reply(
   other_db.pieces = other_pieces
   (reply, other_reply) =
     (reply_to(call, user, copy db, now), reply_to(call, user, copy other_db, now))
-  spec agree = is_numbered(db) and is_numbered(other_db) and have_same_pieces(db, other_db, user.id)
+  spec agree = have_same_pieces(db, other_db, user.id)
+  proof if agree {
+    saved_rows.has_one_order(other_db, user.id, saved_rows.ids_of(db, user.id))
+  }
+
   proof if reply is :membership(sent) { saved_rows.has_one_list(db, user.id, sent.pieces) }
   prove if agree and other_reply is :membership(sent) {
     saved_rows.are_pieces_of(db, user.id, sent.pieces)
@@ -64,7 +67,7 @@ pub fn others_pieces_change_no_reply(
 }
 
 spec fn have_same_pieces(db: State, other_db: State, reader_id: Text) -> Bool {
-  every position: Int {
-    db.pieces.row((reader_id, position)) == other_db.pieces.row((reader_id, position))
+  every id: Int {
+    db.pieces.row((reader_id, id)) == other_db.pieces.row((reader_id, id))
   }
 }

@@ -11,7 +11,7 @@ import ./access
 import ./account
 import ./roles
 import ./roles { Role }
-import ./saved_rows { are_pieces_of, breaks_of, is_numbered }
+import ./saved_rows { are_pieces_of, breaks_of, ids_of }
 import ./state { database, State }
 
 // A run of paid days, for the small drawing in a reader's row.
@@ -43,15 +43,15 @@ fn roster_of(db: State, user: User, now: Moment, accounts: [Member]) -> Roster {
     result.today == db.today(now) and result.breaks == breaks_of(db)
   }
 
-  claim if succeeds and is_numbered(db) {
+  claim if succeeds {
     every reader in result.readers { is_right(db, result.today, reader) }
   }
 
   // Only a blogger with no pieces is left out.
-  claim if succeeds and is_numbered(db) {
+  claim if succeeds {
     every member in accounts {
       if db.names.has(member.id)
-          and (member.role < Role.blogger.rank() or db.pieces.has((member.id, 0))) {
+          and (member.role < Role.blogger.rank() or ids_of(db, member.id).size > 0) {
         any reader in result.readers { reader.id == member.id and reader.email == member.name }
       }
     }

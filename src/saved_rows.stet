@@ -3,14 +3,32 @@ import server/private_rows { Private }
 import ../share/blog_break { Break }
 import ../share/days { Day }
 import ../share/guarantees { is_spared, others_are_spared }
-import ../share/piece { Piece }
+import ../share/piece { Piece, PieceId }
 import ./state { State }
 
-// These are all of the reader's pieces, each at the position that it's saved under.
+// The ids of all of the reader's pieces, in order.
+pub spec fn ids_of(db: State, reader_id: Text) -> [PieceId] {
+  claim are_ids_of(db, reader_id, result)
+
+  db.pieces.entries().filter(entry => entry.0.0 == reader_id).map(entry => entry.0.1)
+}
+
+pub spec fn are_ids_of(db: State, reader_id: Text, ids: [PieceId]) -> Bool {
+  is_ascending(ids)
+    and every id: Int { ids.has(id) == (db.pieces.row((reader_id, id)) is not none) }
+}
+
+spec fn is_ascending(ids: [PieceId]) -> Bool {
+  every j in 0..ids.size {
+    every i in 0..j { ids[i] < ids[j] }
+  }
+}
+
+// These are all of the reader's pieces, in the order of their ids.
 pub spec fn are_pieces_of(db: State, reader_id: Text, pieces: [Piece]) -> Bool {
-  every position: Int {
-    db.pieces.row((reader_id, position))
-      == if 0 <= position < pieces.size { some(Private(reader_id, pieces[position])) } else { none }
+  ids = ids_of(db, reader_id)
+  pieces.size == ids.size and every i in 0..ids.size {
+    db.pieces.row((reader_id, ids[i])) == Private(reader_id, pieces[i])
   }
 }
 
@@ -28,41 +46,35 @@ pub spec fn replaces_just(before: State, after: State, key: (Text, Int), piece: 
 
 pub spec fn breaks_of(db: State) -> [Break] { db.breaks.entries().map(entry => entry.1) }
 
-// ## Numbering
+// ## The saved rows leave no choice about a reader's lists
 
-// Each reader's pieces are numbered from 0, with none skipped. `State.invariants` keeps this true.
-pub spec fn is_numbered(db: State) -> Bool {
-  every key: (Text, Int) {
-    if db.pieces.row(key) is not none {
-      key.1 == 0 or (key.1 > 0 and db.pieces.row((key.0, key.1 - 1)) is not none)
-    }
-  }
-}
-
-pub proof fn a_new_state_is_numbered() { claim is_numbered(State {}) }
-
-// The saved rows leave no choice about a reader's list.
 pub proof fn has_one_list(db: State, reader_id: Text, pieces: [Piece]) {
   claim every other: List<Piece> {
     if are_pieces_of(db, reader_id, pieces) and are_pieces_of(db, reader_id, other) {
       other == pieces
     }
-  } by {
-    prove db.pieces.row((reader_id, pieces.size)) is none
-      and db.pieces.row((reader_id, other.size)) is none
   }
 }
 
-// In a list of all of a reader's keys in order, each is at its own position.
-pub proof fn keys_are_positions(db: State, reader_id: Text, keys: [(Text, Int)]) {
-  require is_numbered(db)
-  require every key in keys { key.0 == reader_id and db.pieces.row(key) is not none }
-  require every i in 1..keys.size { keys[i - 1] < keys[i] }
-  require every position: Int {
-    if db.pieces.row((reader_id, position)) is not none { keys.has((reader_id, position)) }
-  }
+pub proof fn has_one_order(db: State, reader_id: Text, ids: [PieceId]) {
+  require are_ids_of(db, reader_id, ids)
+  claim ids == ids_of(db, reader_id)
 
-  claim every i in 0..keys.size { keys[i].1 == i }
+  spec saved = ids_of(db, reader_id)
+  ascend_alike(ids, saved, min(ids.size, saved.size))
+  if ids.size < saved.size { prove ids.has(saved[ids.size]) }
+  if saved.size < ids.size { prove saved.has(ids[saved.size]) }
+}
+
+proof fn ascend_alike(ids: [PieceId], others: [PieceId], count: Int) {
+  require is_ascending(ids) and is_ascending(others) and 0 <= count <= min(ids.size, others.size)
+  require every id: Int { ids.has(id) == others.has(id) }
+  claim every i in 0..count { ids[i] == others[i] }
+
+  if count > 0 {
+    ascend_alike(ids, others, count - 1)
+    prove others.has(ids[count - 1]) and ids.has(others[count - 1])
+  }
 }
 
 // ## Canceling
@@ -73,11 +85,16 @@ pub spec fn spares_all_but(before: State, after: State, key: (Text, Int), today:
     every had: List<Piece> {
       every has: List<Piece> {
         if are_pieces_of(before, id, had) and are_pieces_of(after, id, has) {
-          spares(had, has, breaks_of(before), if id == key.0 { some(key.1) } else { none }, today)
+          spares(had, has, breaks_of(before), position_of(before, id, key), today)
         }
       }
     }
   }
+}
+
+// Where the piece under `key` comes among this reader's, if it's theirs.
+spec fn position_of(db: State, reader_id: Text, key: (Text, Int)) -> Int? {
+  if reader_id == key.0 { ids_of(db, reader_id).find(key.1) } else { none }
 }
 
 pub spec fn spares(had: [Piece], has: [Piece], breaks: [Break], but: Int?, today: Day) -> Bool {
@@ -95,20 +112,20 @@ pub proof fn cancellation_spares(before: State, after: State, key: (Text, Int), 
     every had: List<Piece> {
       every has: List<Piece> {
         if are_pieces_of(before, id, had) and are_pieces_of(after, id, has) {
-          spares(had, has, breaks_of(before), if id == key.0 { some(key.1) } else { none }, today)
+          spares(had, has, breaks_of(before), position_of(before, id, key), today)
         }
       }
     }
   } by {
-    prove after.pieces.row((id, had.size)) is none and before.pieces.row((id, has.size)) is none
-    prove has.size == had.size
+    spec ids = ids_of(before, id)
+    has_one_order(after, id, ids)
     prove every i in 0..had.size {
-      before.pieces.row((id, i)) == Private(id, had[i])
-        and after.pieces.row((id, i)) == Private(id, has[i])
+      before.pieces.row((id, ids[i])) == Private(id, had[i])
+        and after.pieces.row((id, ids[i])) == Private(id, has[i])
     }
 
-    if id == key.0 {
-      others_are_spared(had, has, breaks_of(before), key.1, today)
+    if position_of(before, id, key) is some(position) {
+      others_are_spared(had, has, breaks_of(before), position, today)
     } else {
       prove has == had
     }

@@ -7,9 +7,10 @@ import server/saved_state
 import server/store
 import ../share/blog_break { Break }
 import ../share/days { Day }
-import ../share/piece { Piece }
+import ../share/piece { Piece, PieceId }
 import ./roles { Role }
-import ./saved_rows { breaks_of, is_numbered }
+import ./saved_rows
+import ./saved_rows { breaks_of, ids_of }
 
 // A form shows the message that follows each `where`.
 pub type UserName = Text
@@ -27,8 +28,8 @@ pub type State {
   pub blog: Blog = Blog {},
   pub names: store.Table<Text, UserName> = store.Table(),  // by account id
 
-  // The key is the reader's id and the piece's position among theirs, from 0. A number that all the
-  // readers shared would tell each of them how much the others are given.
+  // The key is the reader's id and the piece's. Each reader's count from 0, since a number that all
+  // the readers shared would tell each of them how much the others are given.
   pub pieces: store.Table<(Text, Int), Private<Piece>> = store.Table(),
   pub breaks: store.Table<Int, Break> = store.Table(),  // by first day
 }
@@ -48,6 +49,15 @@ pub fn State.all_breaks(self) -> List<Break> {
   claim result == breaks_of(self)
 
   @breaks.all().values()
+}
+
+// The ids of a reader's pieces, in order.
+pub fn State.piece_ids(self, reader_id: Str) -> List<PieceId> {
+  claim result == ids_of(self, reader_id)
+
+  ids = @pieces.all().under(reader_id).keys().map(key => key.1)
+  proof saved_rows.has_one_order(self, reader_id, ids)
+  ids
 }
 
 pub const database = saved_state.Database<State>.new()
@@ -103,7 +113,7 @@ pub State is saved_state.Stored {
     )
       and names.all_changes(
         before.names,
-        (id, _, name) => name is not none or not pieces.has((id, 0)),
+        (id, _, name) => name is not none or pieces.count_under(id) == 0,
       )
     kept_readers = tx.keeps_rule("every piece has a reader, who can't be removed", have_readers)
     proved require kept_readers
@@ -151,17 +161,6 @@ pub State is saved_state.Stored {
     })
 
     tx.guard_rule("breaks don't overlap", are_apart)
-  }
-
-  // A piece is named by its position, so this has to be true of all the rows, even a backup's.
-  fn invariants(before: State, after: State, edit checks: saved_state.Checks) {
-    in_order = after.pieces.all_changes(before.pieces, ((reader_id, position), _, row) => {
-      row is not none
-        and (position == 0 or (position > 0 and after.pieces.has((reader_id, position - 1))))
-    })
-
-    checks.guard_rule("a reader's pieces are numbered from 0, with none skipped", in_order)
-    proved require if is_numbered(before) and checks.have_passed() { is_numbered(after) }
   }
 }
 

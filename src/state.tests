@@ -99,10 +99,6 @@ test "midnight moves with the clocks in spring and in autumn" {
   expect "{date_of(db.today(moment))}" == date and db.today(moment - 1s) == db.today(moment) - 1
 }
 
-test "a reader's pieces are numbered from 0, with none skipped" {
-  expect not blogger_may(db => db.pieces.put(("ann", each(-1, 2)), Private("ann", month)))
-}
-
 fn put_piece(edit db: State, position: Int, piece: Piece) {
   db.pieces.put(("ann", position), Private("ann", piece))
 }

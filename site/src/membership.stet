@@ -1,12 +1,12 @@
 // One reader's time, as both they and the blogger see it.
 import ../../src/memberships { Membership }
 import ./chart { Chart }
-import ./piece_table { PieceAction, PieceTable }
+import ./piece_table { Choice, PieceTable }
 import ./schedule { Schedule }
 import ./summary { Summary }
 import ./timelines { timeline_of }
 
-pub view MembershipDetails(membership: Membership, may_edit: Bool = false, on.choose: PieceAction) {
+pub view MembershipDetails(membership: Membership, may_edit: Bool = false, on.choose: Choice) {
   live timeline = timeline_of(membership)
   live today = membership.today
 
@@ -17,6 +17,7 @@ pub view MembershipDetails(membership: Membership, may_edit: Bool = false, on.ch
       <h2>"Pieces"</h2>
       <PieceTable
         timeline={@timeline}
+        ids={membership.piece_ids}
         today={@today}
         may_edit={may_edit}
         on.choose={on.choose(value)}

@@ -4,19 +4,53 @@ import editing { Draft }
 import widgets/dialog { Dialog }
 import widgets/toasts
 import ../../share/days { Day }
-import ../../share/piece { Label, Piece }
+import ../../share/piece { Label, Piece, PieceId }
 import ../../share/timeline { Timeline }
+import ../../src/memberships { Membership }
 import ../../src/pieces { Cancellation }
 import ./grant_dialog { SourceField }
 import ./layout { Field }
+import ./piece_table { Choice }
 import ./preview { Preview }
 import ./timelines { without_rest }
 import ./words { days_text, title_of }
 
-pub view CancelDialog(reader_id: Text, timeline: Timeline, position: Size, today: Day, on.close) {
+// The page moves on behind an open dialog, so this finds the piece by its id each time.
+pub view PieceDialog(membership: Membership, timeline: Timeline, chosen: Choice, on.close) {
+  Membership { reader_id, today, piece_ids, .. } = membership
+  position = piece_ids.find(chosen.piece_id) else return
+
+  match chosen.action {
+    :relabel => <LabelDialog
+      reader_id={reader_id}
+      piece_id={chosen.piece_id}
+      position={position}
+      piece={timeline.pieces[position]}
+      on.close={on.close()}
+    />
+    :cancel => <CancelDialog
+      reader_id={reader_id}
+      piece_id={chosen.piece_id}
+      timeline={timeline}
+      position={position}
+      today={today}
+      on.close={on.close()}
+    />
+    :restore => {}  // That asks nothing.
+  }
+}
+
+view CancelDialog(
+  reader_id: Text,
+  piece_id: PieceId,
+  timeline: Timeline,
+  position: Size,
+  today: Day,
+  on.close,
+) {
   live piece = timeline.pieces[position]
   live tally = timeline.tally(position, today)
-  live decision = calls.deciding_on(Cancellation { reader_id, position, days: @tally.waiting })
+  live decision = calls.deciding_on(Cancellation { reader_id, piece_id, days: @tally.waiting })
 
   <Dialog aria-label="Cancellation" class="roomy" on.close={on.close()}>
     <form
@@ -47,15 +81,15 @@ fn consequence(used: Int, waiting: Int) -> Text {
   "This takes away the {days_text(waiting)} still waiting{past}. No other piece loses a day."
 }
 
-pub view LabelDialog(reader_id: Text, position: Size, piece: Piece, on.close) {
+view LabelDialog(reader_id: Text, piece_id: PieceId, position: Size, piece: Piece, on.close) {
   var draft = Draft.of(piece.label)
 
   <Dialog aria-label="Note" on.close={on.close()}>
     <form
       edits={edit @draft}
-      key={(reader_id, position)}
+      key={(reader_id, piece_id)}
       on.submit={
-        await Server.pieces.relabel(reader_id, position, form)
+        await Server.pieces.relabel(reader_id, piece_id, form)
         on.close()
       }
     >

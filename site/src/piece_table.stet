@@ -4,11 +4,12 @@ import icons { Icon }
 import extra/data_table
 import widgets/menus { Menu, MenuItem }
 import ../../share/days { Day }
-import ../../share/piece { Tier }
+import ../../share/piece { PieceId, Tier }
 import ../../share/timeline { Timeline }
 import ./words { TierBadge, day_text, span_text, title_of }
 
 pub data PieceRow {
+  id: PieceId,
   position: Size,
   title: Text,
   origin: Text,
@@ -18,15 +19,24 @@ pub data PieceRow {
   used: Int,
   waiting: Int,
   canceled: Int,
+  can_restore: Bool,
 }
 
 pub PieceRow is fields.Fields
 
-// What the blogger has chosen to do, and to the piece at which position.
-pub type PieceAction = relabel(Size) | cancel(Size) | restore(Size)
+pub type PieceAction = relabel | cancel | restore
 
-pub view PieceTable(timeline: Timeline, today: Day, may_edit: Bool, on.choose: PieceAction) {
-  live rows = List.filled_by(timeline.pieces.size, i => row_for(timeline, i, today)).reversed()
+// What the blogger has chosen to do, and to which piece.
+pub data Choice { action: PieceAction, piece_id: PieceId }
+
+pub view PieceTable(
+  timeline: Timeline,
+  ids: [PieceId],
+  today: Day,
+  may_edit: Bool,
+  on.choose: Choice,
+) {
+  live rows = List.filled_by(ids.size, i => row_for(timeline, i, ids[i], today)).reversed()
   live columns = [
     data_table.column("title", "Piece", cell_class: "wrap"),
     data_table.column("tier", "Tier"),
@@ -37,7 +47,7 @@ pub view PieceTable(timeline: Timeline, today: Day, may_edit: Bool, on.choose: P
     data_table.column("canceled", "Canceled"),
     data_table.actions_column("Actions"),
   ].filter(column => may_edit or not column.is_actions)
-  live table = data_table.table(@rows, row => "{row.position}", @columns)
+  live table = data_table.table(@rows, row => "{row.id}", @columns)
 
   <data_table.Table table={@table} label="Pieces" class="pieces">
     view cell(row, field) {
@@ -46,8 +56,7 @@ pub view PieceTable(timeline: Timeline, today: Day, may_edit: Bool, on.choose: P
         "tier" => <TierBadge tier={row.tier}/>
         "actions" => <Actions
           row={row}
-          can_restore={timeline.pieces[row.position].can_restore(today)}
-          on.choose={on.choose(value)}
+          on.choose={on.choose(Choice { action: value, piece_id: row.id })}
         />
         else => "{@table.cell_text(row, field)}"
       }
@@ -56,24 +65,23 @@ pub view PieceTable(timeline: Timeline, today: Day, may_edit: Bool, on.choose: P
   if @rows.size > 10 { <data_table.Footer table={@table}/> }
 }
 
-view Actions(row: PieceRow, can_restore: Bool, on.choose: PieceAction) {
+view Actions(row: PieceRow, on.choose: PieceAction) {
   <Menu aria-label="Actions for piece {row.position + 1}" class="ghost icon small">
     view label() { <Icon name={icons.ellipsis}/> }
-    <MenuItem on.click={on.choose(:relabel(row.position))}>"Edit note"</MenuItem>
+    <MenuItem on.click={on.choose(:relabel)}>"Edit note"</MenuItem>
     if row.waiting > 0 and row.canceled == 0 {
-      <MenuItem class="danger" on.click={on.choose(:cancel(row.position))}>
-        "Cancel the rest"
-      </MenuItem>
+      <MenuItem class="danger" on.click={on.choose(:cancel)}>"Cancel the rest"</MenuItem>
     }
-    if can_restore {
-      <MenuItem on.click={on.choose(:restore(row.position))}>"Restore"</MenuItem>
+    if row.can_restore {
+      <MenuItem on.click={on.choose(:restore)}>"Restore"</MenuItem>
     }
   </Menu>
 }
 
-fn row_for(timeline: Timeline, position: Size, today: Day) -> PieceRow {
+fn row_for(timeline: Timeline, position: Size, id: PieceId, today: Day) -> PieceRow {
   (piece, tally) = (timeline.pieces[position], timeline.tally(position, today))
   PieceRow {
+    id,
     position,
     title: title_of(piece),
     origin: "#{position + 1} · {piece.label.source.label}, from {day_text(piece.starts)}",
@@ -83,6 +91,7 @@ fn row_for(timeline: Timeline, position: Size, today: Day) -> PieceRow {
     used: tally.used,
     waiting: tally.waiting,
     canceled: tally.canceled,
+    can_restore: piece.can_restore(today),
   }
 }
 

@@ -4,8 +4,8 @@ import ../../src/memberships
 import ./grant_dialog { GrantDialog }
 import ./layout { Shell }
 import ./membership { MembershipDetails }
-import ./piece_dialogs { CancelDialog, LabelDialog }
-import ./piece_table { PieceAction }
+import ./piece_dialogs { PieceDialog }
+import ./piece_table { Choice }
 import ./timelines { timeline_of }
 import ../../src/people
 import ../../src/pieces
@@ -15,14 +15,13 @@ view ReaderScreen(id: Text) at "/readers/{id}" in Shell {
   live email = await Server.people.email_of(id)
   live timeline = timeline_of(@membership)
   var is_granting = false
-  var relabeling: Size? = none
-  var canceling: Size? = none
+  var asking: Choice? = none
 
-  fn choose(chosen: PieceAction) {
-    match chosen {
-      :relabel(position) => @relabeling = position
-      :cancel(position) => @canceling = position
-      :restore(position) => Server.pieces.restore(id, position)
+  fn choose(chosen: Choice) {
+    if chosen.action is :restore {
+      Server.pieces.restore(id, chosen.piece_id)
+    } else {
+      @asking = chosen
     }
   }
 
@@ -44,21 +43,12 @@ view ReaderScreen(id: Text) at "/readers/{id}" in Shell {
       on.close={@is_granting = false}
     />
   }
-  if @relabeling is some(position) {
-    <LabelDialog
-      reader_id={id}
-      position={position}
-      piece={@membership.pieces[position]}
-      on.close={@relabeling = none}
-    />
-  }
-  if @canceling is some(position) {
-    <CancelDialog
-      reader_id={id}
+  if @asking is some(chosen) {
+    <PieceDialog
+      membership={@membership}
       timeline={@timeline}
-      position={position}
-      today={@membership.today}
-      on.close={@canceling = none}
+      chosen={chosen}
+      on.close={@asking = none}
     />
   }
 }
