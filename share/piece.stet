@@ -29,6 +29,7 @@ pub data Piece {
   starts: Day,               // It may have to wait its turn after this.
   canceled_on: Day? = none,  // It pays for no day from this one on.
   label: Label,
+  entered_on: Day? = none,  // The first releases didn't save this.
 }
 
 // A reader is shown all of a piece, so keep nothing in one that's only for the blogger.
@@ -37,13 +38,17 @@ pub Piece is Json
 // Restoring a piece any later would rewrite days that have passed.
 pub fn Piece.can_restore(self, today: Day) -> Bool { @canceled_on is some(day) and day >= today }
 
+// A piece that was a slip can be removed whole, but only on the day that it's entered.
+pub fn Piece.can_remove(self, today: Day) -> Bool { @entered_on == today }
+
 // A new piece, as the blogger enters it.
 pub data Grant { tier: Tier, days: Length, starts: EnteredDate, source: Source, note: Note }
 
-pub fn Grant.piece(self) -> Piece {
+pub fn Grant.piece(self, today: Day) -> Piece {
   claim (result.tier, result.days, result.starts) == (@tier, @days, @starts.day_number())
   claim result.canceled_on is none and (result.label.source, result.label.note) == (@source, @note)
+  claim result.entered_on == today
 
   label = Label { source: @source, note: @note }
-  Piece { tier: @tier, days: @days, starts: @starts.day_number(), label }
+  Piece { tier: @tier, days: @days, starts: @starts.day_number(), label, entered_on: today }
 }

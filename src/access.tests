@@ -1,11 +1,13 @@
+import calls { Seen }
 import server/access_test { Customer }
-import server/scenarios { anonymous }
+import server/scenarios { TestClient, anonymous }
 import server/two_worlds
+import ../share/piece { Grant }
 import ./account { joined, signed_in }
 import ./main { play }
 import ./memberships
 import ./people { id_of, invited }
-import ./pieces { canceling, give, grant_of }
+import ./pieces { Removal, canceling, date, give, grant_of, removing }
 
 // This fails if a user can see or change what's another's, or use what's only for staff. It finds
 // each export by itself, and what's meant for everyone is listed here.
@@ -30,6 +32,7 @@ test "only the blogger can tell what a reader's email address is" with scenarios
       () => admin.post_call(Server.people.invite("Ann", "ann@example.com")),
       () => admin.post_call(Server.people.invite("Ann", "amy@example.com")),
     )
+    try_removing(bo, "ann@example.com", grant_of(:basic, 30, "2027-03-01"))
   })
 }
 
@@ -37,10 +40,12 @@ test "a reader can't tell what another has been given" with scenarios {
   set_time_limit(5m)
   two_worlds.run(play, worlds => {
     (admin, (_, ann_id), (bo, bo_id)) = (signed_in("admin"), invited("ann"), invited("bo"))
-    year = Server.pieces.grant([ann_id], grant_of(:premium, 365, "2027-02-01", note: "Secret"))
+    secret = grant_of(:premium, 365, "2027-02-01", note: "Secret")
+    year = Server.pieces.grant([ann_id], secret)
     _ = worlds.secretly(owner: admin, outsiders: [bo, anonymous()], () => admin.post_call(year))
     give(bo_id, :basic, 30, "2027-03-01")
     expect bo.send(Server.memberships.of_reader(ann_id)) fails e and e.kind is :not_found
+    try_removing(bo, ann_id, secret)
   })
 }
 
@@ -55,7 +60,16 @@ test "a reader can't tell that another's piece has been canceled" with scenarios
       outsiders: [bo, anonymous()],
       () => admin.post_call(cancellation),
     )
+    try_removing(bo, ann_id, grant_of(:premium, 30, "2027-03-01"))
   })
+}
+
+// two_worlds can't make up a whole piece, so a reader and a visitor each guess one.
+fn try_removing(reader: TestClient, reader_id: Str, guess: Grant) {
+  piece = guess.piece(date("2027-03-01").day_number())
+  removal = Server.pieces.remove(Seen.of(Removal { reader_id, piece_id: 0, piece }))
+  expect reader.post_call(removal).status() == 403
+    and anonymous().post_call(removal).status() == 401
 }
 
 const needs_an_account = """
@@ -74,6 +88,8 @@ fn set_up_users(name: Str) -> Customer {
   give(id_of(admin, name), :basic, 30, "2027-03-01", note: "A plan for {name}")
   give(id_of(admin, name), :premium, 7, "2027-03-01")
   admin.send(canceling(id_of(admin, name), 1, 7))
+  give(id_of(admin, name), :basic, 5, "2027-03-01")
+  admin.send(removing(id_of(admin, name), 2))
   Customer {
     people: [user],
     staff: [copy admin],  // They may see every user's data.

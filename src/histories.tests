@@ -12,7 +12,7 @@ import ./breaks { Decision, NewBreak }
 import ./main { play }
 import ./memberships
 import ./people { invited }
-import ./pieces { canceling, date, grant_of }
+import ./pieces { Removal, canceling, date, grant_of }
 import ./roster
 
 // The numbers are small, so that steps often meet.
@@ -32,6 +32,7 @@ type Step =
   | grant(Reader, Tier, FewDays, Offset)
   | cancel(Reader, Choice)
   | restore(Reader, Choice)
+  | remove(Reader, Choice)
   | take_break(Offset, FewDays)
   | call_off(Choice)
   | next_day
@@ -43,11 +44,18 @@ type Steps = List<Step> where it.size <= 16
 
 data Books {
   today: Day,
-  pieces: List<List<Piece>>,
+  entered: List<List<Piece?>>,  // by reader and id. A piece is none once it's removed.
   breaks: List<Break> = [],
   place: Place = :greenwich,
   half_days: Int = 0,  // since the scene began, at 09:00 UTC
 }
+
+// A reader's pieces are as if the removed ones had never been entered.
+fn Books.pieces(self, reader: Size) -> List<Piece> {
+  @entered[reader].filter_map(piece => copy piece)
+}
+
+fn Books.piece(self, reader: Size, id: Size) -> Piece? { copy try @entered[reader].get(id) }
 
 // Today is the latest date that the blog's calendar has shown.
 fn Books.turn_calendar(edit self) {
@@ -62,7 +70,7 @@ test "after any history, readers and the blogger see what plain lists say" (step
   play(() => {
     (blogger, readers) = (signed_in("admin"), [invited("ann"), invited("bo")])
     ids = readers.map(reader => reader.1)
-    var books = Books { today: date("2027-03-01").day_number(), pieces: [[], []] }
+    var books = Books { today: date("2027-03-01").day_number(), entered: [[], []] }
 
     // Each reader begins with something to cancel.
     for step in [Step.grant(0, :basic, 6, -1), :grant(1, :premium, 3, 0)] + steps {
@@ -71,7 +79,7 @@ test "after any history, readers and the blogger see what plain lists say" (step
       for i, (reader, id) in readers {
         mine = reader.send(Server.memberships.mine())
         expect (mine.today, mine.pieces, mine.breaks)
-          == (books.today, books.pieces[i], books.breaks)
+          == (books.today, books.pieces(i), books.breaks)
         expect_row(books, i, listed.first_where(row => row.id == id) else panic("not listed"))
       }
     }
@@ -85,18 +93,33 @@ fn take_step(edit books: Books, blogger: TestClient, ids: [Text], step: Step) {
       var grant = grant_of(tier, days, "{date_of(today + offset)}")
       grant.source = :gift
       blogger.send(Server.pieces.grant([ids[reader]], grant))
-      books.pieces[reader].push(piece_of(tier, days, today + offset))
+      books.entered[reader].push(Piece {
+        ..piece_of(tier, days, today + offset),
+        entered_on: today,
+      })
     }
-    :cancel(reader, position) => {
-      days = model(books.pieces[reader], books.breaks)
+    :cancel(reader, id) => {
+      // If it has gone, this sends the days of the piece that took its place.
+      entered = books.entered[reader]
+      position = entered[..min(id, entered.size)].count(piece => piece is not none)
+      days = model(books.pieces(reader), books.breaks)
         .count((day, payer) => payer == position and day >= today)
-      expect is_accepted(blogger, canceling(ids[reader], position, days)) == (days > 0)
-      if days > 0 { books.pieces[reader][position].canceled_on = today }
+      can_cancel = days > 0 and books.piece(reader, id) is not none
+      expect is_accepted(blogger, canceling(ids[reader], id, days)) == can_cancel
+      if can_cancel and edit books.entered[reader][id] is some(piece) { piece.canceled_on = today }
     }
-    :restore(reader, position) => {
-      is_in_time = books.pieces[reader].get(position)?.canceled_on == today
-      expect is_accepted(blogger, Server.pieces.restore(ids[reader], position)) == is_in_time
-      if is_in_time { books.pieces[reader][position].canceled_on = none }
+    :restore(reader, id) => {
+      is_in_time = books.piece(reader, id)?.canceled_on == today
+      expect is_accepted(blogger, Server.pieces.restore(ids[reader], id)) == is_in_time
+      if is_in_time and edit books.entered[reader][id] is some(piece) { piece.canceled_on = none }
+    }
+    :remove(reader, id) => {
+      // If it has gone, this says that it looked like the reader's last piece.
+      piece = (books.piece(reader, id) else books.pieces(reader).last()) else return
+      is_in_time = books.piece(reader, id)?.entered_on == today
+      removal = Seen.of(Removal { reader_id: ids[reader], piece_id: id, piece })
+      expect is_accepted(blogger, Server.pieces.remove(removal)) == is_in_time
+      if is_in_time { books.entered[reader][id] = none }
     }
     :take_break(offset, days) => add_break(edit books, blogger, today + offset, days)
     :call_off(position) => if position < books.breaks.size {
@@ -169,7 +192,7 @@ fn is_accepted(blogger: TestClient, call: calls.ExportCall<()>) -> Bool {
 
 // The row's drawing and its counts have each waiting day once, at its tier.
 fn expect_row(books: Books, reader: Size, row: roster.Reader) {
-  pieces = books.pieces[reader]
+  pieces = books.pieces(reader)
   var waiting = List<(Day, Tier)>(), drawn = List<(Day, Tier)>()
   for day, payer in model(pieces, books.breaks) {
     if day >= books.today { waiting.push((day, pieces[payer].tier)) }

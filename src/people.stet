@@ -76,7 +76,7 @@ Invitation is backend.Change {
 export mutation withdraw(staff: Staff, edit db: State, edit tx: Tx, id: Text) {
   if db.pieces.count_under(id) > 0 {
     fail calls.invalid(
-      "They've been given time, which stays on record. Disable the account instead."
+      "They've been given time, which can only be removed on the day it's entered. Disable the account instead."
     )
   }
 

@@ -9,17 +9,20 @@ import ../share/timeline { Timeline }
 import ./access
 import ./roles { Role }
 import ./saved_rows
-import ./saved_rows { are_pieces_of, breaks_of, ids_of, piece_at, replaces_just, spares_all_but }
+import ./saved_rows {
+  are_pieces_of, breaks_of, erases_just, ids_of, piece_at, replaces_just, spares_all_but,
+}
 import ./state { State }
 
 // Gives each of these readers a piece of their own, or else gives none.
-export mutation grant(_: Staff, edit db: State, reader_ids: List<Text>, grant: Grant) {
+export mutation grant(_: Staff, edit db: State, edit tx: Tx, reader_ids: List<Text>, grant: Grant) {
+  spec day = (old db).today((old tx).now)
   claim succeeds == (reader_ids.size > 0 and every id in reader_ids { (old db).names.has(id) })
   claim if succeeds {
     every key: (Text, Int) {
       db.pieces.row(key)
-        == if reader_ids.has(key.0) and key.1 == next_id(old db, key.0) {
-          some(Private(key.0, grant.piece()))
+        == if reader_ids.has(key.0) and key.1 == id_to_give(old db, key.0) {
+          some(Private(key.0, grant.piece(day)))
         } else {
           (old db).pieces.row(key)
         }
@@ -30,45 +33,40 @@ export mutation grant(_: Staff, edit db: State, reader_ids: List<Text>, grant: G
 
   if reader_ids.is_empty() { fail calls.invalid("Choose at least one reader.") }
 
-  piece = grant.piece()
+  piece = grant.piece(db.today(tx.now))
   readers = Set.of(reader_ids)
   for reader_id in readers {
-    // For the proofs of the rules: this loop only adds copies of the piece.
-    invariant every key: (Text, Int) {
-      identical(db.pieces.row(key), (old db).pieces.row(key))
-        or ((old db).pieces.row(key) is none
-          and db.pieces.row(key) is some(row)
-          and identical(row, Private(key.0, piece)))
-    }
-
     // The readers that it has reached have one more piece, and the others have what they had.
     invariant every key: (Text, Int) {
-      db.pieces.row(key)
-        == if reader_ids.has(key.0) and not _rest.has(key.0) and key.1 == next_id(old db, key.0) {
-          some(Private(key.0, piece))
-        } else {
-          (old db).pieces.row(key)
-        }
+      if reader_ids.has(key.0) and not _rest.has(key.0) and key.1 == id_to_give(old db, key.0) {
+        db.pieces.row(key) is some(row) and identical(row, Private(key.0, piece))
+      } else {
+        identical(db.pieces.row(key), (old db).pieces.row(key))
+      }
     }
 
     if not db.names.has(reader_id) {
       fail calls.invalid("That reader's account no longer exists.")
     }
 
+    proof saved_rows.has_one_order(db, reader_id, ids_of(old db, reader_id))
     db.pieces.insert((reader_id, next_id(db, reader_id)), Private(reader_id, piece))
   }
 }
 
-// The id after that of the reader's last piece.
+// One more than any id that the reader's pieces have had, so a new piece comes after the others.
+spec fn id_to_give(db: State, reader_id: Text) -> Int {
+  claim db.pieces.row((reader_id, result)) is none
+  claim every id in ids_of(db, reader_id) { id < result }
+
+  max(ids_of(db, reader_id).last() else -1, db.removed_ids.row(reader_id) else -1) + 1
+}
+
 fn next_id(db: State, reader_id: Str) -> PieceId {
-  claim every id: Int {
-    if db.pieces.row((reader_id, id)) is not none { id < result }
-  }
+  claim result == id_to_give(db, reader_id)
 
-  claim result >= 0 and (result == 0 or db.pieces.row((reader_id, result - 1)) is not none)
-
-  last = db.pieces.all().under(reader_id).reversed().limit(1).keys().first()?.1 else -1
-  max(last, -1) + 1
+  last = db.pieces.all().under(reader_id).reversed().limit(1).keys().first()
+  max(last?.1 else -1, db.removed_ids.get(reader_id) else -1) + 1
 }
 
 // What the blogger was told that she was canceling. The number of days changes at midnight, and
@@ -170,6 +168,31 @@ export mutation relabel(
   label = change.over(piece.label)
   save(edit db, reader_id, piece_id, Piece { ..piece, label })
   label
+}
+
+// The piece that the blogger was shown, and chose to remove.
+pub data Removal { reader_id: Text, piece_id: PieceId, piece: Piece }
+
+// allow(mass-assignment): the piece that is sent is only compared with the saved one.
+export mutation remove(staff: Staff, edit db: State, edit tx: Tx, seen: Seen<Removal>) {
+  spec asked = seen.value
+  spec key = (asked.reader_id, asked.piece_id)
+  claim succeeds
+    == (staff.role >= Role.blogger.rank()
+      and piece_at(old db, key) == asked.piece
+      and asked.piece.entered_on == (old db).today((old tx).now)
+      and seen.check_unchanged(asked) succeeds)
+  claim if succeeds { erases_just(old db, db, key) }
+
+  Removal { reader_id, piece_id, .. } = seen.value
+  piece = access.piece(db, User.of_staff(staff), reader_id, piece_id)
+  if not piece.can_remove(db.today(tx.now)) {
+    fail calls.invalid("A piece can only be removed on the day it's entered.")
+  }
+
+  seen.check_unchanged(Removal { reader_id, piece_id, piece })
+  db.pieces.remove((reader_id, piece_id))
+  db.removed_ids.put(reader_id, max(piece_id, db.removed_ids.get(reader_id) else piece_id))
 }
 
 fn save(edit db: State, reader_id: Str, piece_id: PieceId, piece: Piece) {

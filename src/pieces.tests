@@ -5,6 +5,7 @@ import server/scenarios { TestClient, anonymous, kill, start, wait }
 import ../share/piece { Length, Note, Tier }
 import ../share/timeline { Tally }
 import ./account { signed_in }
+import ./blog { move_to }
 import ./main { play }
 import ./memberships
 import ./people { id_of, invited }
@@ -23,6 +24,13 @@ pub fn give(reader_id: Str, tier: Tier, days: Length, starts: Str, note: Note = 
 
 pub fn canceling(reader_id: Str, piece_id: PieceId, days: Int) -> calls.ExportCall<()> {
   Server.pieces.cancel(Seen.of(Cancellation { reader_id, piece_id, days }))
+}
+
+// The call that a screen would make if it were opened now.
+pub fn removing(reader_id: Str, piece_id: PieceId) -> calls.ExportCall<()> {
+  shown = signed_in("admin").send(Server.memberships.of_reader(reader_id))
+  piece = shown.pieces[shown.piece_ids.find(piece_id) else panic("there's no such piece")]
+  Server.pieces.remove(Seen.of(Removal { reader_id, piece_id, piece }))
 }
 
 // Each of the reader's pieces, as (used, waiting, canceled).
@@ -102,17 +110,80 @@ test "neither a reader nor a visitor can change a piece" {
     expect caller.send(canceling(ann_id, 0, 10)) fails e and e.kind == kind
     expect caller.send(Server.pieces.restore(ann_id, 0)) fails e and e.kind == kind
     expect caller.send(Server.pieces.relabel(ann_id, 0, label)) fails e and e.kind == kind
+    expect caller.send(removing(ann_id, 0)) fails e and e.kind == kind
     expect tallies(ann) == [(0, 10, 0)]
   })
 }
 
-test "an invitation can't be withdrawn once its reader has a piece" {
+test "an invitation can't be withdrawn while its reader has a piece" {
   play(() => {
     blogger = signed_in("admin")
     blogger.send(Server.people.invite("Ann", "ann@example.com"))
     give(id_of(blogger, "ann"), :basic, 10, "2027-03-01")
     expect blogger.send(Server.people.withdraw(id_of(blogger, "ann"))) fails e
       and e.message.contains("Disable the account instead.")
+  })
+}
+
+test "a piece can be removed until midnight on the blog's clock, whatever has become of it" {
+  play(() => {
+    ((ann, ann_id), blogger) = (invited("ann"), signed_in("admin"))
+    move_to("Asia/Tokyo")
+    give(ann_id, :basic, 10, each("2027-01-01", "2027-02-27", "2027-04-01"))
+    give(ann_id, :basic, 10, "2027-03-01")
+    give(ann_id, :basic, 10, "2027-03-01")
+    blogger.send(canceling(ann_id, 1, 10))
+    wait(5h + 59m)
+    for id in 0..2 { blogger.send(removing(ann_id, id)) }
+    wait(1m)
+    expect blogger.send(removing(ann_id, 2)) fails e
+      and e.message.contains("on the day it's entered")
+    expect tallies(ann) == [(1, 9, 0)]
+  })
+}
+
+test "a removal is refused if the piece has changed since it was shown" {
+  play(() => {
+    ((ann, ann_id), blogger) = (invited("ann"), signed_in("admin"))
+    give(ann_id, :basic, 10, "2027-03-01")
+    from_an_old_screen = removing(ann_id, 0)
+    blogger.send(canceling(ann_id, 0, 10))
+    expect blogger.send(from_an_old_screen) fails e and e.code == "changed_elsewhere"
+    expect tallies(ann) == [(0, 0, 10)]
+  })
+}
+
+test "a call that names a removed piece doesn't reach an identical one, older or newer" {
+  play(() => {
+    ((ann, ann_id), blogger, id) = (invited("ann"), signed_in("admin"), each(0, 1))
+    for _ in 0..2 { give(ann_id, :basic, 10, "2027-03-01") }
+    from_an_old_screen = removing(ann_id, id)
+    blogger.send(removing(ann_id, id))
+    kill()
+    start([])
+    give(ann_id, :basic, 10, "2027-03-01")
+    label = Edit.of(Label { source: :purchase, note: "" }, Label { source: :gift, note: "" })
+    expect blogger.send(from_an_old_screen) fails e and e.kind is :not_found
+    expect blogger.send(canceling(ann_id, id, 10)) fails e and e.kind is :not_found
+    expect blogger.send(Server.pieces.relabel(ann_id, id, label)) fails e and e.kind is :not_found
+    for other in [1 - id, 2] { blogger.send(canceling(ann_id, other, 10)) }
+    expect blogger.send(Server.pieces.restore(ann_id, id)) fails e and e.kind is :not_found
+    expect tallies(ann) == [(0, 0, 10), (0, 0, 10)]
+  })
+}
+
+test "when two bloggers remove a piece at once, no other piece goes with it" {
+  play(() => {
+    simulate(only: [], () => {
+      (ann, ann_id) = invited("ann")
+      bloggers = [signed_in("admin"), invited("bo", :blogger).0]
+      for _ in 0..2 { give(ann_id, :basic, 7, "2027-03-01") }
+      week = Server.pieces.grant([ann_id], grant_of(:basic, 7, "2027-03-01"))
+      sent = [removing(ann_id, 1), removing(ann_id, 1), week, canceling(ann_id, 0, 7)]
+      replies = tasks.map_index(4, i => bloggers[i % 2].post_call(sent[i]))
+      expect replies.count(reply => reply.status() == 200) == 3
+      expect tallies(ann) == [(0, 0, 7), (0, 7, 0)]
+    })
   })
 }
 

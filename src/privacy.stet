@@ -43,6 +43,7 @@ pub fn others_pieces_change_no_reply(
   db: State,
   now: Now,
   take other_pieces: store.Table<(Text, Int), Private<Piece>>,
+  take other_removed_ids: store.Table<Text, Int>,
 ) -> ProofOnly<Bool> fails nothing {
   claim result
 
@@ -51,6 +52,7 @@ pub fn others_pieces_change_no_reply(
 
   var other_db = copy db
   other_db.pieces = other_pieces
+  other_db.removed_ids = other_removed_ids
   (reply, other_reply) =
     (reply_to(call, user, copy db, now), reply_to(call, user, copy other_db, now))
   spec agree = have_same_pieces(db, other_db, user.id)

@@ -44,6 +44,15 @@ pub spec fn replaces_just(before: State, after: State, key: (Text, Int), piece: 
     and identical(after, State { ..before, pieces: after.pieces })
 }
 
+// `after` has no piece under this key, and otherwise differs only in the ids that it won't give
+// out.
+pub spec fn erases_just(before: State, after: State, key: (Text, Int)) -> Bool {
+  after.pieces.row(key) is none
+    and after.pieces.differs_only_at(before.pieces, key)
+    and after.removed_ids.differs_only_at(before.removed_ids, key.0)
+    and identical(after, State { ..before, pieces: after.pieces, removed_ids: after.removed_ids })
+}
+
 pub spec fn breaks_of(db: State) -> [Break] { db.breaks.entries().map(entry => entry.1) }
 
 // ## The saved rows leave no choice about a reader's lists

@@ -32,6 +32,9 @@ pub type State {
   // the readers shared would tell each of them how much the others are given.
   pub pieces: store.Table<(Text, Int), Private<Piece>> = store.Table(),
   pub breaks: store.Table<Int, Break> = store.Table(),  // by first day
+
+  // By reader, the highest id of a piece that's been removed. An old screen may still name it.
+  pub removed_ids: store.Table<Text, PieceId> = store.Table(),
 }
 
 pub State is store.Tables
@@ -60,6 +63,11 @@ pub fn State.piece_ids(self, reader_id: Str) -> List<PieceId> {
   ids
 }
 
+// No new piece of this reader's may have this id.
+fn State.has_retired(self, reader_id: Str, id: PieceId) -> Bool {
+  @removed_ids.get(reader_id) is some(highest) and id <= highest
+}
+
 pub const database = saved_state.Database<State>.new()
 
 // Users sign in with an email address that they've shown is theirs. Their session is in a cookie.
@@ -79,7 +87,7 @@ pub State is saved_state.Stored {
   // This runs after every change, and nothing is saved if a rule is broken. Each `proved require`
   // has `stet prove` show that no mutation can break that rule.
   fn rules(before: State, after: State, edit tx: saved_state.Tx) {
-    State { blog, names, pieces, breaks } = after
+    State { blog, names, pieces, breaks, removed_ids } = after
     is_blogger = tx.role >= Role.blogger.rank()
 
     only_own_name = names.all_changes(before.names, (member_id, _, _) => member_id == tx.user_id)
@@ -97,14 +105,28 @@ pub State is saved_state.Stored {
     kept_by_blogger = tx.keeps_rule("only the blogger changes the pieces", by_blogger)
     proved require kept_by_blogger
 
-    with_owner = pieces.all_changes(before.pieces, (key, _, row) => row?.owner == key.0)
-    kept_with_owner = tx.keeps_rule("a piece stays with its reader, and isn't erased", with_owner)
+    with_owner =
+      pieces.all_changes(before.pieces, (key, _, row) => row is none or row?.owner == key.0)
+    kept_with_owner = tx.keeps_rule("a piece stays with its reader", with_owner)
     proved require kept_with_owner
 
     keeps_terms =
       pieces.all_changes(before.pieces, (_, was, now) => has_same_terms(opened(was), opened(now)))
     kept_terms = tx.keeps_rule("a piece's tier, length and start never change", keeps_terms)
     proved require kept_terms
+
+    // Otherwise an old screen could take a new piece for one that's been removed.
+    ids_are_fresh = pieces.all_changes(before.pieces, ((reader_id, id), was, now) => {
+      (was is not none or not before.has_retired(reader_id, id))
+        and (now is not none or after.has_retired(reader_id, id))
+    })
+      and removed_ids.all_changes(before.removed_ids, (reader_id, was, _) => {
+        id = was else return true
+        after.has_retired(reader_id, id)
+      })
+
+    kept_ids = tx.keeps_rule("a removed piece's id is never used again", ids_are_fresh)
+    proved require kept_ids
 
     // Pieces whose reader was gone would be on nobody's timeline.
     have_readers = pieces.all_changes(
@@ -125,6 +147,13 @@ pub State is saved_state.Stored {
     kept_over = tx.keeps_rule("a day that's over stays over", stay_over)
     proved require kept_over
 
+    in_time = pieces.all_changes(
+      before.pieces,
+      (_, was, now) => keeps_day_of_entry(opened(was), opened(now), today),
+    )
+    kept_in_time = tx.keeps_rule("a piece is only removed on the day that it's entered", in_time)
+    proved require kept_in_time
+
     not_backdated = pieces.all_changes(
       before.pieces,
       (_, was, now) => cancels_from_today(opened(was), opened(now), today),
@@ -135,13 +164,13 @@ pub State is saved_state.Stored {
 
     cancels_alone = pieces.all_changes(before.pieces, (key, was, now) => {
       was is none
-        or opened(was)?.canceled_on == opened(now)?.canceled_on
+        or (now is not none and opened(was)?.canceled_on == opened(now)?.canceled_on)
         or (pieces.all_changes(before.pieces, (other, _, _) => other == key)
           and breaks.all_changes(before.breaks, (_, _, _) => false))
     })
 
     kept_alone = tx.keeps_rule(
-      "canceling or restoring a piece changes no other piece, and no break",
+      "canceling, restoring or removing a piece changes no other piece, and no break",
       cancels_alone,
     )
     proved require kept_alone
@@ -174,6 +203,14 @@ fn opened(row: Private<Piece>?) -> Piece? {
 fn has_same_terms(old_piece: Piece?, new_piece: Piece?) -> Bool {
   (some(was), some(now)) = (old_piece, new_piece) else return true
   (now.tier, now.days, now.starts) == (was.tier, was.days, was.starts)
+}
+
+fn keeps_day_of_entry(old_piece: Piece?, new_piece: Piece?, today: Day) -> Bool {
+  match (old_piece, new_piece) {
+    (some(was), some(now)) => now.entered_on == was.entered_on
+    (some(piece), none) | (none, some(piece)) => piece.entered_on == today
+    (none, none) => true
+  }
 }
 
 fn cancels_from_today(old_piece: Piece?, new_piece: Piece?, today: Day) -> Bool {

@@ -11,20 +11,26 @@ const month = Piece {
   days: 30,
   starts: today - 10,
   label: Label { source: :gift, note: "" },
+  entered_on: today,
 }
 
 const away = Break { from: today - 5, until: today + 5, reason: "", entered_on: today - 9 }
 
 // Whether the rules let someone make this edit, starting from a State in which Ann has one piece,
 // Cy has one that was canceled yesterday, and Di has three, of which the first was canceled today.
-// Ed has none. The blogger is in the middle of a break.
+// Those were entered today, and so was a fourth of Di's that's been removed. Ed has none. Flo has
+// one that was entered yesterday, and one from before that was saved. The blogger is in the middle
+// of a break.
 fn is_allowed(user_id: Str, role: Role, make_edit: fn(edit State)) -> Bool {
   var before = State {}
-  for id in ["ann", "cy", "di", "ed"] { before.names.insert(id, "A reader") }
+  for id in ["ann", "cy", "di", "ed", "flo"] { before.names.insert(id, "A reader") }
   before.pieces.insert(("ann", 0), Private("ann", month))
   before.pieces.insert(("cy", 0), Private("cy", Piece { ..month, canceled_on: today - 1 }))
   before.pieces.insert(("di", 0), Private("di", Piece { ..month, canceled_on: today }))
   for position in 1..3 { before.pieces.insert(("di", position), Private("di", month)) }
+  before.removed_ids.insert("di", 3)
+  before.pieces.insert(("flo", 1), Private("flo", Piece { ..month, entered_on: none }))
+  before.pieces.insert(("flo", 2), Private("flo", Piece { ..month, entered_on: today - 1 }))
   before.breaks.insert(away.from, away)
   var after = copy before
   var tx = saved_state.fake_tx(user_id, Moment.epoch() + 24h * today, role.rank())
@@ -47,16 +53,47 @@ test "only the blogger changes the pieces" {
   expect not ann_may(db => db.pieces.put(("ann", 1), Private("ann", month)))
 }
 
-test "a piece stays with its reader, and isn't erased" {
+test "a piece stays with its reader" {
   expect not blogger_may(db => db.pieces.put(("ann", each(0, 1)), Private("bo", month)))
+}
+
+fn erase(edit db: State, reader_id: Str, id: PieceId) {
+  db.pieces.remove((reader_id, id))
+  db.removed_ids.put(reader_id, 3)
+}
+
+test "a piece is only removed on the day that it's entered, and only by the blogger" {
+  expect blogger_may(db => erase(edit db, each("ann", "di"), 0))
+  expect not ann_may(db => erase(edit db, "ann", 0))
+  expect not blogger_may(db => erase(edit db, "flo", each(1, 2)))
+  expect not blogger_may(db => db.pieces.put(("flo", each(1, 2)), Private("flo", month)))
+  expect not blogger_may(db => put_piece(edit db, 1, Piece { ..month, entered_on: today + 1 }))
+}
+
+test "a removed piece's id is never used again" {
   expect not blogger_may(db => db.pieces.remove(("ann", 0)))
+  expect blogger_may(db => db.pieces.put(("di", 4), Private("di", month)))
+  expect not blogger_may(db => db.pieces.put(("di", 3), Private("di", month)))
+  expect not blogger_may(db => db.removed_ids.put("di", 2))
+  expect not blogger_may(db => db.removed_ids.remove("di"))
+}
+
+test "removing a piece changes no other piece, and no break" {
+  expect not blogger_may(db => {
+    erase(edit db, "di", 1)
+    match each(0..3) {
+      0 => erase(edit db, "di", 2)
+      1 => put_piece(edit db, 1, month)
+      else => db.breaks.put(away.from, Break { ..away, until: today })
+    }
+  })
 }
 
 test "every piece has a reader, who can't be removed" {
   expect blogger_may(db => db.pieces.put(("ed", 0), Private("ed", month)))
   expect not blogger_may(db => db.pieces.put(("bo", 0), Private("bo", month)))
   expect blogger_may(db => db.names.remove("ed"))
-  expect not blogger_may(db => db.names.remove(each("ann", "cy")))
+  expect not blogger_may(db => db.names.remove(each("ann", "cy", "flo")))
 }
 
 test "only the blogger changes the settings, and the time zone is a real one" {
@@ -99,8 +136,8 @@ test "midnight moves with the clocks in spring and in autumn" {
   expect "{date_of(db.today(moment))}" == date and db.today(moment - 1s) == db.today(moment) - 1
 }
 
-fn put_piece(edit db: State, position: Int, piece: Piece) {
-  db.pieces.put(("ann", position), Private("ann", piece))
+fn put_piece(edit db: State, id: PieceId, piece: Piece) {
+  db.pieces.put(("ann", id), Private("ann", piece))
 }
 
 test "a piece's tier, length and start never change" {

@@ -103,7 +103,7 @@ pub view SourceField(edit source: Draft<Source>) {
 
 view Effect(before: Timeline, grant: Grant, today: Day) {
   live position = before.pieces.size
-  live after = with_grant(before, grant)
+  live after = with_grant(before, grant, today)
   live paid = @after.stretches.filter(stretch => stretch.use == :paid_by(@position))
   live used = @after.tally(@position, today).used
 

@@ -13,10 +13,10 @@ pub fn timeline_of(membership: Membership) -> Timeline {
 
 // The previews make the changes that src/pieces.stet claims to make.
 
-pub fn with_grant(timeline: Timeline, grant: Grant) -> Timeline {
-  claim result.pieces == timeline.pieces + [grant.piece()] and result.breaks == timeline.breaks
+pub fn with_grant(timeline: Timeline, grant: Grant, today: Day) -> Timeline {
+  claim result.pieces == timeline.pieces + [grant.piece(today)] and result.breaks == timeline.breaks
 
-  Timeline(timeline.pieces + [grant.piece()], timeline.breaks)
+  Timeline(timeline.pieces + [grant.piece(today)], timeline.breaks)
 }
 
 pub fn without_rest(timeline: Timeline, position: Size, today: Day) -> Timeline {
