@@ -1,19 +1,12 @@
 // The blogger changes pieces through the page. A scene starts on March 1, 2027.
-import test_tabs { BrowserTab, css }
+import test_tabs { css }
 import server/scenarios { wait }
-import ./account { signed_in }
 import ./main { play }
-import ./memberships { standing_on, tangled_reader }
+import ./memberships { open_menu, standing_on, tangled_reader }
 import ./people { invited }
 import ./pieces { canceling, give, tallies }
 
 with scenarios, test_tabs
-
-fn open_menu(reader_id: Str, number: Int) -> BrowserTab {
-  tab = signed_in("admin").open_tab("/readers/{reader_id}")
-  tab.click("Actions for piece {number}")
-  tab
-}
 
 test "canceling a premium gift brings the basic plan forward, and restoring it puts that back" {
   play(() => {

@@ -48,6 +48,7 @@ test "a start that has passed gets a warning, and a mistake is explained" {
     tab.click("Annual plan")
     tab.type("Usable from", "2027-02-01")
     expect tab.has_text(css("dialog .alert"), "so 28 days would count as used at once")
+    expect tab.has_text(css("dialog .alert"), "you can remove a piece until midnight")
     expect tab.texts(css(".outcome")) == ["No days left", "Runs out Jan 31, 2028"]
     tab.type("Days", "0")
     tab.type("Usable from", "1927-02-01")
@@ -77,6 +78,9 @@ test "the blogger gives a goodwill week to the readers whom she has ticked" {
     tab.click("Select di")
     tab.click("Add time for 2 readers")
     tab.click("Goodwill week")
+    tab.type("Usable from", "2027-02-28")
+    expect tab.has_text(css("dialog .alert"), "you can remove a piece until midnight")
+    tab.type("Usable from", "2027-03-01")
     tab.click("Add piece")
     expect column(tab, "Basic days") == ["60", "38", "32", "7", "0", "0"]
     expect not tab.is_checked("Select bo")

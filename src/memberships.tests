@@ -22,6 +22,12 @@ pub fn tangled_reader() -> (TestClient, Text) {
   (ann, ann_id)
 }
 
+pub fn open_menu(reader_id: Str, number: Int, browser: Str = "") -> BrowserTab {
+  tab = signed_in("admin").open_tab("/readers/{reader_id}", browser: browser)
+  tab.click("Actions for piece {number}")
+  tab
+}
+
 pub fn standing_on(tab: BrowserTab) -> List<Text> {
   tab.texts(css(".standing h2, .outlook, .last-day strong"))
 }

@@ -19,6 +19,7 @@ claim never uses timeline.Timeline.new except [
   timelines.timeline_of,
   timelines.with_grant,
   timelines.without_rest,
+  timelines.without_piece,
 ]
 
 // The page's settings, which an ordinary app leaves as they are.

@@ -11,6 +11,8 @@ import ./preview { Preview }
 import ./timelines { with_grant }
 import ./words { days_text, span_text }
 
+const how_to_undo = "Canceling can't take those back, but you can remove a piece until midnight."
+
 table Preset    | label: Str      | days: Length | source: Source {
   annual_plan   | "Annual plan"   | 365          | :purchase
   monthly_plan  | "Monthly plan"  | 30           | :purchase
@@ -49,7 +51,7 @@ pub view GrantDialog(
           <Effect before={before} grant={grant} today={today}/>
         } else if grant.starts.day_number() < today {
           <p class="alert warning">
-            "That start has passed, so some of these days may count as used at once. Canceling can't take those back."
+            "That start has passed, so some of these days may count as used at once. {how_to_undo}"
           </p>
         }
       }
@@ -113,7 +115,7 @@ view Effect(before: Timeline, grant: Grant, today: Day) {
   </p>
   if @used > 0 {
     <p class="alert warning">
-      "That start has passed, so {days_text(@used)} would count as used at once. Canceling can't take those back."
+      "That start has passed, so {days_text(@used)} would count as used at once. {how_to_undo}"
     </p>
   }
 }

@@ -1,4 +1,4 @@
-// The dialogs in which the blogger cancels a piece, or changes what it says.
+// The dialogs in which the blogger cancels a piece, removes it, or changes what it says.
 import calls
 import editing { Draft }
 import widgets/dialog { Dialog }
@@ -7,28 +7,28 @@ import ../../share/days { Day }
 import ../../share/piece { Label, Piece, PieceId }
 import ../../share/timeline { Timeline }
 import ../../src/memberships { Membership }
-import ../../src/pieces { Cancellation }
+import ../../src/pieces { Cancellation, Removal }
 import ./grant_dialog { SourceField }
 import ./layout { Field }
 import ./piece_table { Choice }
 import ./preview { Preview }
-import ./timelines { without_rest }
+import ./timelines { without_piece, without_rest }
 import ./words { days_text, title_of }
 
 // The page moves on behind an open dialog, so this finds the piece by its id each time.
 pub view PieceDialog(membership: Membership, timeline: Timeline, chosen: Choice, on.close) {
   Membership { reader_id, today, piece_ids, .. } = membership
-  position = piece_ids.find(chosen.piece_id) else return
 
-  match chosen.action {
-    :relabel => <LabelDialog
+  match (chosen.action, piece_ids.find(chosen.piece_id)) {
+    (_, none) => <GoneDialog on.close={on.close()}/>
+    (:relabel, some(position)) => <LabelDialog
       reader_id={reader_id}
       piece_id={chosen.piece_id}
       position={position}
       piece={timeline.pieces[position]}
       on.close={on.close()}
     />
-    :cancel => <CancelDialog
+    (:cancel, some(position)) => <CancelDialog
       reader_id={reader_id}
       piece_id={chosen.piece_id}
       timeline={timeline}
@@ -36,8 +36,25 @@ pub view PieceDialog(membership: Membership, timeline: Timeline, chosen: Choice,
       today={today}
       on.close={on.close()}
     />
-    :restore => {}  // That asks nothing.
+    (:remove, some(position)) => <RemoveDialog
+      reader_id={reader_id}
+      piece_id={chosen.piece_id}
+      timeline={timeline}
+      position={position}
+      today={today}
+      on.close={on.close()}
+    />
+    (:restore, _) => {}  // That asks nothing.
   }
+}
+
+view GoneDialog(on.close) {
+  <Dialog aria-label="Removed piece" on.close={on.close()}>
+    <form on.submit={on.close()}>
+      <h2>"This piece has been removed"</h2>
+      <footer><button>"Close"</button></footer>
+    </form>
+  </Dialog>
 }
 
 view CancelDialog(
@@ -79,6 +96,42 @@ view CancelDialog(
 fn consequence(used: Int, waiting: Int) -> Text {
   past: Text = if used == 0 { "" } else { ", and leaves the {days_text(used)} already used" }
   "This takes away the {days_text(waiting)} still waiting{past}. No other piece loses a day."
+}
+
+view RemoveDialog(
+  reader_id: Text,
+  piece_id: PieceId,
+  timeline: Timeline,
+  position: Size,
+  today: Day,
+  on.close,
+) {
+  live piece = timeline.pieces[position]
+  live decision = calls.deciding_on(Removal { reader_id, piece_id, piece: @piece })
+
+  <Dialog aria-label="Removal" class="roomy" on.close={on.close()}>
+    <form
+      on.submit={
+        await Server.pieces.remove(@decision.seen)
+        toasts.show("The piece is removed.")
+        await on.close()
+      }
+    >
+      <h2>"Remove “{title_of(@piece)}”?"</h2>
+      <p>{erasure(@piece, timeline.tally(position, today).used)}</p>
+      <Preview before={timeline} after={without_piece(timeline, position)} today={today}/>
+      <footer>
+        <button type="button" autofocus on.click={on.close()}>"Keep it"</button>
+        <button class="danger">"Remove piece"</button>
+      </footer>
+    </form>
+  </Dialog>
+}
+
+fn erasure(piece: Piece, used: Int) -> Text {
+  whole: Text = "This erases its {days_text(piece.days)}, as if you had never entered it."
+  if used == 0 { return whole }
+  "{whole} Other pieces may then have to pay for the {days_text(used)} already used."
 }
 
 view LabelDialog(reader_id: Text, piece_id: PieceId, position: Size, piece: Piece, on.close) {

@@ -20,11 +20,12 @@ pub data PieceRow {
   waiting: Int,
   canceled: Int,
   can_restore: Bool,
+  can_remove: Bool,
 }
 
 pub PieceRow is fields.Fields
 
-pub type PieceAction = relabel | cancel | restore
+pub type PieceAction = relabel | cancel | restore | remove
 
 // What the blogger has chosen to do, and to which piece.
 pub data Choice { action: PieceAction, piece_id: PieceId }
@@ -75,6 +76,9 @@ view Actions(row: PieceRow, on.choose: PieceAction) {
     if row.can_restore {
       <MenuItem on.click={on.choose(:restore)}>"Restore"</MenuItem>
     }
+    if row.can_remove {
+      <MenuItem class="danger" on.click={on.choose(:remove)}>"Remove"</MenuItem>
+    }
   </Menu>
 }
 
@@ -92,6 +96,7 @@ fn row_for(timeline: Timeline, position: Size, id: PieceId, today: Day) -> Piece
     waiting: tally.waiting,
     canceled: tally.canceled,
     can_restore: piece.can_restore(today),
+    can_remove: piece.can_remove(today),
   }
 }
 

@@ -30,3 +30,13 @@ pub fn without_rest(timeline: Timeline, position: Size, today: Day) -> Timeline 
   pieces[position].canceled_on = today
   Timeline(pieces, timeline.breaks)
 }
+
+pub fn without_piece(timeline: Timeline, position: Size) -> Timeline {
+  require position < timeline.pieces.size
+  claim result.pieces == timeline.pieces[..position] + timeline.pieces[position + 1..]
+  claim result.breaks == timeline.breaks
+
+  var pieces = timeline.pieces
+  _ = pieces.remove(position)
+  Timeline(pieces, timeline.breaks)
+}
