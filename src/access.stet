@@ -16,6 +16,7 @@ pub fn pieces_of(db: State, user: User, reader_id: Str) -> List<Piece> {
   claim succeeds
     == ((user.id == reader_id or user.role >= Role.blogger.rank()) and db.names.has(reader_id))
   claim if succeeds { are_pieces_of(db, reader_id, result) }
+  claim if fails e { identical(e, refusal_for(user, reader_id)) }
 
   if user.id != reader_id and not is_blogger(user) { fail calls.not_found() }
   if not db.names.has(reader_id) { fail calls.not_found("There's no such reader.") }
@@ -26,6 +27,12 @@ pub fn pieces_of(db: State, user: User, reader_id: Str) -> List<Piece> {
   stored.map(
     ((_, row)) => copy (row.read(reader) else panic("a piece is kept under its owner's id"))
   )
+}
+
+// A refusal depends only on who asked, and about whom.
+pub spec fn refusal_for(user: User, reader_id: Text) -> calls.CallError {
+  may_ask = user.id == reader_id or user.role >= Role.blogger.rank()
+  if may_ask { calls.not_found("There's no such reader.") } else { calls.not_found() }
 }
 
 // One piece, for the blogger to change.

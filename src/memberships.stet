@@ -1,4 +1,5 @@
 // What a timeline is drawn from.
+import calls
 import server/backend { Now, User }
 import ../share/blog_break { Break }
 import ../share/days { Day }
@@ -21,6 +22,7 @@ pub data Membership {
 export query mine(user: User, db: State, now: Now) -> Membership {
   claim succeeds == db.names.has(user.id)
   claim if succeeds { is_whole(db, now, user.id, result) }
+  claim succeeds or (fails calls.CallError(e) and identical(e, access.refusal_for(user, user.id)))
 
   membership(db, user, now, user.id)
 }
@@ -29,6 +31,7 @@ export query of_reader(user: User, db: State, now: Now, reader_id: Text) -> Memb
   claim succeeds
     == (db.names.has(reader_id) and (user.id == reader_id or user.role >= Role.blogger.rank()))
   claim if succeeds { is_whole(db, now, reader_id, result) }
+  claim succeeds or (fails calls.CallError(e) and identical(e, access.refusal_for(user, reader_id)))
 
   membership(db, user, now, reader_id)
 }

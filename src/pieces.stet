@@ -56,8 +56,9 @@ export mutation grant(_: Staff, edit db: State, edit tx: Tx, reader_ids: List<Te
 
 // One more than any id that the reader's pieces have had, so a new piece comes after the others.
 spec fn id_to_give(db: State, reader_id: Text) -> Int {
-  claim db.pieces.row((reader_id, result)) is none
-  claim every id in ids_of(db, reader_id) { id < result }
+  claim every key: (Text, Int) {
+    if key.0 == reader_id and db.pieces.row(key) is not none { key.1 < result }
+  }
 
   max(ids_of(db, reader_id).last() else -1, db.removed_ids.row(reader_id) else -1) + 1
 }
@@ -66,6 +67,10 @@ fn next_id(db: State, reader_id: Str) -> PieceId {
   claim result == id_to_give(db, reader_id)
 
   last = db.pieces.all().under(reader_id).reversed().limit(1).keys().first()
+  spec ids = ids_of(db, reader_id)
+  prove if last is some(key) { ids.has(key.1) }
+  prove if ids.last() is some(id) { db.pieces.row((reader_id, id)) is not none }
+  prove last?.1 == ids.last()
   max(last?.1 else -1, db.removed_ids.get(reader_id) else -1) + 1
 }
 
@@ -99,7 +104,7 @@ export mutation cancel(staff: Staff, edit db: State, edit tx: Tx, seen: Seen<Can
 
   timeline = Timeline(access.pieces_of(db, user, reader_id), db.all_breaks())
   proof saved_rows.has_one_list(db, reader_id, timeline.pieces)
-  position = db.piece_ids(reader_id).find(piece_id) else never
+  position = db.piece_ids(reader_id).find(piece_id) else panic("that piece was just read")
   days = timeline.tally(position, today).waiting
   if days == 0 {
     fail calls.invalid("That piece is used up, so there's nothing left to cancel.")

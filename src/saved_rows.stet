@@ -8,6 +8,8 @@ import ./state { State }
 
 // The ids of all of the reader's pieces, in order.
 pub spec fn ids_of(db: State, reader_id: Text) -> [PieceId] {
+  opaque
+
   claim are_ids_of(db, reader_id, result)
 
   db.pieces.entries().filter(entry => entry.0.0 == reader_id).map(entry => entry.0.1)
@@ -15,6 +17,7 @@ pub spec fn ids_of(db: State, reader_id: Text) -> [PieceId] {
 
 pub spec fn are_ids_of(db: State, reader_id: Text, ids: [PieceId]) -> Bool {
   is_ascending(ids)
+    and (every id in ids { Int.min_value() <= id <= Int.max_value() })
     and every id: Int { ids.has(id) == (db.pieces.row((reader_id, id)) is not none) }
 }
 
@@ -39,7 +42,8 @@ pub spec fn piece_at(db: State, key: (Text, Int)) -> Piece? {
 
 // `after` has this piece under this key, and is otherwise just as `before` was.
 pub spec fn replaces_just(before: State, after: State, key: (Text, Int), piece: Piece) -> Bool {
-  after.pieces.row(key) == Private(key.0, piece)
+  after.pieces.row(key) is some(row)
+    and identical(row, Private(key.0, piece))
     and after.pieces.differs_only_at(before.pieces, key)
     and identical(after, State { ..before, pieces: after.pieces })
 }
@@ -70,19 +74,42 @@ pub proof fn has_one_order(db: State, reader_id: Text, ids: [PieceId]) {
   claim ids == ids_of(db, reader_id)
 
   spec saved = ids_of(db, reader_id)
+  prove every i in 0..ids.size {
+    any j in 0..saved.size { ids[i] == saved[j] }
+  }
+
+  prove every j in 0..saved.size {
+    any i in 0..ids.size { ids[i] == saved[j] }
+  }
+
   ascend_alike(ids, saved, min(ids.size, saved.size))
-  if ids.size < saved.size { prove ids.has(saved[ids.size]) }
-  if saved.size < ids.size { prove saved.has(ids[saved.size]) }
 }
 
 proof fn ascend_alike(ids: [PieceId], others: [PieceId], count: Int) {
   require is_ascending(ids) and is_ascending(others) and 0 <= count <= min(ids.size, others.size)
-  require every id: Int { ids.has(id) == others.has(id) }
+  require every i in 0..ids.size {
+    any j in 0..others.size { ids[i] == others[j] }
+  }
+
+  require every j in 0..others.size {
+    any i in 0..ids.size { ids[i] == others[j] }
+  }
+
   claim every i in 0..count { ids[i] == others[i] }
+  claim (count == ids.size) == (count == others.size)
 
   if count > 0 {
     ascend_alike(ids, others, count - 1)
-    prove others.has(ids[count - 1]) and ids.has(others[count - 1])
+    prove any j in 0..others.size { ids[count - 1] == others[j] }
+    prove any i in 0..ids.size { ids[i] == others[count - 1] }
+  }
+
+  if count < ids.size {
+    prove any j in 0..others.size { ids[count] == others[j] }
+  }
+
+  if count < others.size {
+    prove any i in 0..ids.size { ids[i] == others[count] }
   }
 }
 
@@ -126,17 +153,47 @@ pub proof fn cancellation_spares(before: State, after: State, key: (Text, Int), 
       }
     }
   } by {
-    spec ids = ids_of(before, id)
-    has_one_order(after, id, ids)
-    prove every i in 0..had.size {
-      before.pieces.row((id, ids[i])) == Private(id, had[i])
-        and after.pieces.row((id, ids[i])) == Private(id, has[i])
-    }
+    reader_is_spared(before, after, key, today, id, had, has)
+  }
+}
 
-    if position_of(before, id, key) is some(position) {
-      others_are_spared(had, has, breaks_of(before), position, today)
-    } else {
-      prove has == had
+proof fn reader_is_spared(
+  before: State,
+  after: State,
+  key: (Text, Int),
+  today: Day,
+  id: Text,
+  had: List<Piece>,
+  has: List<Piece>,
+) {
+  require piece_at(before, key) is some(was)
+    and was.canceled_on is none
+    and replaces_just(before, after, key, Piece { ..was, canceled_on: today })
+  require are_pieces_of(before, id, had) and are_pieces_of(after, id, has)
+  claim spares(had, has, breaks_of(before), position_of(before, id, key), today)
+
+  spec ids = ids_of(before, id)
+  has_one_order(after, id, ids)
+  prove has.size == had.size
+  prove every i in 0..had.size {
+    before.pieces.row((id, ids[i])) == Private(id, had[i])
+      and after.pieces.row((id, ids[i])) == Private(id, has[i])
+  }
+
+  prove every i in 0..had.size {
+    if (id, ids[i]) != key {
+      identical(after.pieces.row((id, ids[i])), before.pieces.row((id, ids[i])))
     }
+  }
+
+  if position_of(before, id, key) is some(position) {
+    prove has[position] == Piece { ..had[position], canceled_on: today }
+    prove every i in 0..had.size { i == position or ids[i] != key.1 }
+    prove every i in 0..had.size { i == position or has[i] == had[i] }
+    others_are_spared(had, has, breaks_of(before), position, today)
+  } else {
+    prove every i in 0..had.size { (id, ids[i]) != key }
+    prove every i in 0..had.size { has[i] == had[i] }
+    prove has == had
   }
 }
