@@ -2,7 +2,7 @@
 
 A membership timeline for a blog. The blogger records each plan, gift or goodwill extension as a *piece*: a number of days at the basic or the premium tier. The app lays each reader's pieces end to end. Premium time interrupts basic time, which waits its turn, and the blogger's breaks stop everyone's clock.
 
-Readers see their tier, the day that their membership runs out, and where every day has gone. The blogger sees who is about to run out, previews a piece or a cancellation before she makes it, gives time to many readers at once, and downloads the list as a spreadsheet. The app takes no payments, and doesn't lock the blog itself. NOTES.md has the rules, and the questions that the brief left open.
+Readers see their tier, the day that their membership runs out, and where every day has gone. The blogger sees who is about to run out, previews a piece, a cancellation or a removal before she makes it, gives time to many readers at once, and downloads the list as a spreadsheet. The app takes no payments, and doesn't lock the blog itself. NOTES.md has the rules.
 
 ## Starting it
 
@@ -27,21 +27,24 @@ For any pieces and breaks:
 
 For each call that the server has now:
 - A grant adds one piece, on the terms entered, after the others of each reader named, and changes nothing else. It's only refused if it names nobody, or someone who has no account.
-- Canceling, restoring and relabeling make just that change, to the piece that was named.
+- Canceling, restoring, relabeling and removing make just that change, to the piece whose id was sent.
 - A cancellation takes as many days as the blogger was told. Every other piece, of that reader or of another, keeps its used days and has at least as many waiting. It's accepted if the piece has days waiting, isn't canceled yet, and her screen is up to date.
 - A canceled piece can be restored until its day of cancellation is over, and not after.
+- A removal is accepted just when a blogger asks on the piece's day of entry, and it's still as she saw it. Every other piece stays as it was, in the same order.
 - Adding a break saves the dates and the reason entered, and changes nothing else. It's only refused if it's backwards, is over 366 days or overlaps another.
 - Calling a break off does what the blogger was told. It removes the break or ends it, with as many days kept or charged again as her warning said, and changes nothing else. If her screen is up to date, it's accepted for a break that has no day in the past, was entered today, or is under way, even on its last day.
-- The reply from which a timeline is drawn has all of its reader's pieces in order, nobody else's, and all of the breaks. Each timeline that the page makes from it keeps them all, and a preview differs only by the grant or the cancellation.
+- The reply from which a timeline is drawn has all of its reader's pieces in order, with their ids, nobody else's, and all of the breaks. Each timeline that the page makes from it keeps them all, and a preview differs only by the grant, the cancellation or the removal.
 - In the blogger's list, each row's tier, last day, "Premium until" and days left come from all of that reader's pieces and all of the breaks. Of the accounts that it's given, it only leaves out bloggers who have no pieces, and anyone who has no name saved, as when they've joined while it was being read.
 - Whatever pieces other people have, a reader gets the same reply, or the same refusal, when they ask for any timeline, the blog's name or their own name, or change their name. src/privacy.stet lists those calls, and a new one isn't covered until it's added there.
 
 For every change that the server can make, including any that's added later:
 - Only a blogger changes the pieces, the breaks or the settings.
-- A piece is never erased or moved to another reader, and its tier, length and start never change.
-- A piece is only given to someone who's on the list of names, and they then stay on it.
+- A piece is never moved to another reader, and its tier, length and start never change.
+- A piece is saved with the day on which it's entered, and can't be erased on any other. One that was saved without that day is never erased.
+- A removed piece's id is never given to another of that reader's pieces.
+- A piece is only given to someone who's on the list of names, and they stay on it while they have any.
 - No change makes today an earlier day, not even a change of time zone.
-- Canceling or restoring a piece never reaches back before today, and changes no other piece and no break.
+- Canceling or restoring a piece never reaches back before today. Neither they nor a removal change another piece or a break.
 - The days that a break has given back stay given, unless it's removed on the day that it was entered.
 
 The functions that hand out saved pieces refuse anyone but their reader or a blogger, and the compiler checks that only they and the store's rules can open one.
@@ -50,7 +53,6 @@ The proofs are about calls that return, so they don't rule out a panic, and they
 
 ## What's checked as it runs
 - That breaks don't overlap, and that the time zone is a real one, are checked on every save.
-- That each reader's pieces are numbered from 0, with none skipped, is checked on every save, and on the rows that a new release starts with. The proofs about whole lists of pieces rest on that.
 
 ## What's only tested
 - Which day is "today" in the blog's time zone, and how long it lasts after the zone is changed.
@@ -58,7 +60,9 @@ The proofs are about calls that return, so they don't rule out a panic, and they
 - That a refused change saves nothing, that the settings are saved as entered, and everything about accounts.
 - That the blogger's list is given every account, its small drawings, and the spreadsheet that's made from it.
 - How the page shows the proved answers. Its figures, lists and drawings are compared with answers that were worked out by hand, and its screens are tried with the longest names and notes.
-- Whole histories of grants, cancellations, breaks, midnights, time zones and restarts, which are compared with plain lists.
+- That an open menu or dialog sends the id of the piece that was chosen, and that a break's warning sends the number that it showed.
+- That an invitation can be withdrawn once its reader has no pieces.
+- Whole histories of grants, cancellations, removals, breaks, midnights, time zones and restarts, which are compared with plain lists.
 - Stale screens, two bloggers acting at once, lost replies, crashes, and a blog of 2,000 readers with 36 pieces each.
 
 ## Finding your way
