@@ -35,7 +35,7 @@ None.
 - Within a tier, the piece with the earliest start goes first, and then the one that was entered first.
 - A piece has 1 to 3,660 days. A break has 1 to 366, and can't overlap another. Dates are in the years 2000 to 2099.
 - The day that a membership runs out is its last paid day before a day with no membership. A piece that starts after that gap is shown separately.
-- During a break, a reader keeps the best tier that they have started and not used up. One who's paid for on both the day before it and the day after it is a paused member throughout, with at least the lower of those two days' tiers. Breaks that touch count as one, and this moves no days.
+- During a break, a reader keeps the best tier that they have started and not used up. One who's paid for on both the day before it and the day after it is a paused member throughout, with at least the lower of those two days' tiers. Breaks that touch count as one, and this moves no days. "Basic takes its turn on" names the first day that basic pays for, so a reader can be "Basic, paused" in a break just before it.
 - The spreadsheet's last column is "Premium until". For a reader who's Premium today, paused or not, it's their last paid premium day before any basic day or day with no membership. Breaks don't interrupt it. For anyone else it's empty.
 - Canceling takes only a piece's waiting days, and its used days stay used. It can be undone until the end of the day on which it was made.
 - Any blogger can remove a piece until the end of the day on which it was entered, whether it's waiting, used up or canceled. She first sees the timeline before and after. A piece that was saved without its day of entry, by an earlier release, can't be removed.

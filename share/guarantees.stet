@@ -74,7 +74,7 @@ pub proof fn ended_means_nothing_waits(timeline: Timeline, today: Day) {
 pub proof fn the_best_tier_is_shown(timeline: Timeline, today: Day) {
   claim standing(timeline, today).tier() == tier_due(timeline.pieces, timeline.breaks, today)
 
-  standing_lemmas.waiting_days_are_paid(timeline, today)
+  standing_lemmas.shows_the_tier_due(timeline, today, standing(timeline, today))
 }
 
 // Canceling piece `k` today cancels just its waiting days. Every other piece has used as many as

@@ -44,7 +44,8 @@ pub fn standing(timeline: Timeline, today: Day) -> Standing {
   if run.first_day == today { :active(tier, run.last_day) } else { :paused(tier, run.last_day) }
 }
 
-// For a reader who's Premium `now`, their last paid premium day before any basic day or gap.
+// `now` is today's standing. If it's Premium, this is the last paid premium day before any basic
+// day or gap.
 pub fn premium_until(timeline: Timeline, today: Day, now: Standing) -> Day? {
   spec pieces = timeline.pieces
   spec breaks = timeline.breaks

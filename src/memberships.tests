@@ -143,23 +143,24 @@ test "a reader is told of a later start, a break, a gap and the end" with scenar
 }
 
 // Ann has 4 days from March 1 and 30 from March 8, and the blogger is away on March 5 to 9.
-pub fn reader_across_a_break(first: Tier, second: Tier) -> (TestClient, Text) {
+pub fn reader_across_a_break(
+  first: Tier,
+  second: Tier,
+  is_split: Bool = false,
+) -> (TestClient, Text) {
   (ann, ann_id) = invited("ann")
   give(ann_id, first, 4, "2027-03-01")
   give(ann_id, second, 30, "2027-03-08")
-  take_break("2027-03-05", "2027-03-09")
+  take_break("2027-03-05", if is_split { "2027-03-06" } else { "2027-03-09" })
+  if is_split { take_break("2027-03-07", "2027-03-09") }
   (ann, ann_id)
 }
 
 test "a premium member stays one through a break between two pieces" with scenarios, test_tabs {
   set_time_limit(2m)
   play(() => {
-    (ann, ann_id) = invited("ann")
-    give(ann_id, :premium, 4, "2027-03-01")
-    give(ann_id, :premium, 30, "2027-03-08")
     (is_split, has_basic) = each((false, false), (true, false), (false, true))
-    take_break("2027-03-05", if is_split { "2027-03-06" } else { "2027-03-09" })
-    if is_split { take_break("2027-03-07", "2027-03-09") }
+    (ann, ann_id) = reader_across_a_break(:premium, :premium, is_split: is_split)
     if has_basic { give(ann_id, :basic, 60, "2027-03-01") }
     wait(24h * (each(5..=9) - 1))
     (last_day, waiting) = if has_basic { ("Jun 7, 2027", "90") } else { ("Apr 8, 2027", "30") }

@@ -109,7 +109,7 @@ test "only the blogger can download the list as a spreadsheet" {
 test "the list and the spreadsheet keep a member's tier through a break between two pieces" {
   set_time_limit(2m)
   play(() => {
-    _ = reader_across_a_break(:premium, :premium)
+    _ = reader_across_a_break(:premium, :premium, is_split: each(false, true))
     wait(24h * (each(5..=9) - 1))
     tab = signed_in("admin").open_tab("/readers")
     expect column(tab, "Today") == ["Premium"] and tab.texts(css(".group-premium b")) == ["1"]
