@@ -9,15 +9,18 @@ None.
 - I'm never on basic, or without a membership, while I have premium time that has started. My basic time waits, and loses nothing.
 - Nobody's time runs during a break.
 - Unless the pieces or the breaks change, I have a tier as a member on every day up to my last day, and I'm Premium on every day through my "Premium until".
-- Canceling a piece never takes away days that came from another, whether it's mine or someone else's. It changes no other piece and no break, and nor does restoring or removing one.
+- Canceling a piece never takes away days that came from another, whether it's mine or someone else's. It changes no other piece and no break, and nor does restoring or removing one. The one exception is undoing an import, which removes all of that import's remaining pieces together.
 - Canceling, restoring, editing or removing only ever touches the piece that the blogger chose, even from an old screen.
 - My timeline is made from all of my pieces and all of the breaks, and I'm never removed while I have a piece.
-- A piece's reader, tier, length and start never change. No piece is ever erased, unless the blogger removes it on the day that it was entered.
+- A piece's reader, tier, length and start never change. No piece is ever erased, unless the blogger removes it, or undoes its import, on the day that it was entered.
+- No two pieces ever have the same reference, so importing a file a second time changes nothing. Removing a piece frees its reference, and nothing else frees or changes one.
+- An import adds just the pieces that its preview showed, or nothing at all. Neither it nor its undo changes any other piece.
 - A day that's over stays over, even if the time zone changes.
 - A piece is canceled from the day on which the blogger cancels it, and never from an earlier one.
 - Days that a break has already given back aren't taken away again, unless the blogger undoes that break on the day that she entered it.
 - Only the blogger changes the pieces, the breaks and the blog's settings.
 - I see only my own timeline, and nothing that I'm sent depends on anyone else's pieces.
+- Only a blogger imports, undoes an import or sees references, and nothing that I'm sent depends on them.
 
 ### Who may do what
 | | Visitor | Reader | Blogger |
@@ -26,6 +29,7 @@ None.
 | See their own timeline, and the blog's breaks | | yes | yes |
 | See every reader's timeline and email address | | | yes |
 | Add, relabel, cancel, restore and remove pieces | | | yes |
+| Import sales, undo an import, and see references | | | yes |
 | Add and call off breaks, and change the settings | | | yes |
 | Invite people, disable them, and make someone a blogger | | | yes |
 
@@ -47,3 +51,21 @@ None.
 - An invited reader can be given time before they accept, and the invitation can only be withdrawn while they have no pieces. Disabling an account doesn't stop its clock.
 - A blogger is only listed among the readers if she has pieces.
 - Readers see the notes on their pieces and the reason for each break.
+
+### References
+- A reference has 1 to 100 characters. Spaces around it are dropped, in the form as in a file, and it's then compared exactly.
+- Adding time for one reader takes an optional reference, and refuses one that's in use, saying whose it is. Adding time for several takes none.
+
+### Importing
+- A file is CSV, chosen or pasted, of up to 500 KB (512,000 bytes) and 2,000 rows, not counting the header or empty rows. Commas, semicolons or tabs may separate its cells. A chosen file that isn't UTF-8 is read as Windows-1252, with a warning.
+- The header is the first row that isn't empty, and names the columns in any order. Reference, Email, Tier, Days and Starts (YYYY-MM-DD) are required. Name, Kind (Purchase if empty) and Note are optional. Other columns are ignored, and so is a row that has nothing in any of those eight.
+- Spaces around a cell are ignored. Headers, addresses, tiers and kinds may be in any case.
+- A file that's too large, has no sales, lacks a required column or has one of the eight twice is refused with one message. Otherwise every problem is listed with its row, as the spreadsheet numbers them, and one problem blocks the whole file.
+- Each row has to be within the form's limits, even if it would be skipped. An address that mail can't be sent to is a problem, and so is a cell beyond the header's last column, which usually means a comma that should have been in quotes.
+- A row is new unless a piece or an earlier row has its reference. If one does, with the same reader, tier, days and start, the row is skipped, even if that piece is canceled. If any of those four differs, it's a problem.
+- New rows are entered today, in the file's order, after their reader's other pieces.
+- An unknown address adds a reader, with the first name that any row gives for it, or else the part before the @. An existing account is left as it is, and a disabled one still gets its pieces.
+- The preview saves nothing. Confirming is refused if the day has changed, or which rows or readers are new, and a fresh preview is then shown. It isn't refused for a break or another piece that has only moved a last day.
+- An import mails nobody. Its new readers are "Not invited yet", and their time runs, but they can't join or ask for a link until they've been invited. The blogger invites one from their menu or by "Invite a reader", or all of those who were counted when she was asked. Disabled accounts are left out.
+- Until its day ends, an import is listed on Readers, and any blogger can undo it. She's told how many pieces and readers will go, and is refused if either number is out of date.
+- Undo removes the import's remaining pieces, canceled or not. The readers that it added go too, unless they've been sent an invitation or have another piece. One who stays isn't removed by undoing a later import.
