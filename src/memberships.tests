@@ -229,3 +229,14 @@ test "a new reader has no time, and a sign-out clears every tab" with scenarios,
     expect anonymous().send(Server.memberships.mine()) fails e and e.kind is :signed_out
   })
 }
+
+test "the key shows used days in each tier's color, as the drawing does" with scenarios, test_tabs {
+  play(() => {
+    tab = tangled_reader().0.open_tab("/")
+    expect tab.count(css(".legend .past")) == 2
+    for tier in ["premium", "basic"] {
+      expect tab.count(css(".legend .bar.past.tier-{tier}")) == 1
+      expect tab.count(css(".whole .bar.past.tier-{tier}")) > 0
+    }
+  })
+}

@@ -38,7 +38,7 @@ pub view Chart(timeline: Timeline, today: Day) {
     <ul class="legend">
       <li><i class="bar tier-premium"></i>"Premium"</li>
       <li><i class="bar tier-basic"></i>"Basic"</li>
-      <li><i class="bar tier-none past"></i>"Used"</li>
+      <li><i class="bar past tier-premium"></i><i class="bar past tier-basic"></i>"Used"</li>
       <li><i class="queue tier-none"></i>"Waiting its turn"</li>
       <li><i class="pause"></i>"Break"</li>
     </ul>
