@@ -23,6 +23,13 @@ pub data Label { source: Source, note: Note }
 // have higher ids.
 pub type PieceId = Int
 
+// The reader's id and the piece's.
+pub type PieceKey = (Text, PieceId)
+
+// The blogger's own number for a sale.
+pub type Reference = Text
+  where 1 <= it.char_count() <= 100, "Enter a reference of 1 to 100 characters."
+
 pub data Piece {
   tier: Tier,
   days: Length,

@@ -8,6 +8,7 @@ import ./main { play }
 import ./memberships
 import ./people { id_of, invited }
 import ./pieces { Removal, canceling, date, give, grant_of, removing }
+import ./references { selling }
 
 // This fails if a user can see or change what's another's, or use what's only for staff. It finds
 // each export by itself, and what's meant for everyone is listed here.
@@ -89,6 +90,7 @@ fn set_up_users(name: Str) -> Customer {
   give(id_of(admin, name), :premium, 7, "2027-03-01")
   admin.send(canceling(id_of(admin, name), 1, 7))
   give(id_of(admin, name), :basic, 5, "2027-03-01")
+  admin.send(selling(id_of(admin, name), "Order for {name}"))
   admin.send(removing(id_of(admin, name), 2))
   Customer {
     people: [user],
@@ -96,6 +98,7 @@ fn set_up_users(name: Str) -> Customer {
     staff_only: [
       "/_calls/people/*", "/_calls/pieces/*", "/_calls/roster/*", "/readers.csv",
       "/_calls/breaks/*", "/_calls/blog/settings", "/_calls/blog/zones", "/_calls/blog/change",
+      "/_calls/references/*",
     ],
     refused: [(signed_out, "/_calls/account/my_name"), (leaver, needs_an_account)],
   }

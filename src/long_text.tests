@@ -7,7 +7,7 @@ import ./blog { Settings }
 import ./breaks { take_break }
 import ./main { play }
 import ./people { invited }
-import ./pieces { give }
+import ./pieces { grant_of }
 
 with scenarios, test_tabs
 
@@ -23,7 +23,8 @@ test "every screen and dialog fits a phone and a laptop, whatever has been typed
     _ = reader.send(Server.account.rename(Edit.of("w".repeat(64), "W".repeat(100))))
     was = blogger.send(Server.blog.settings())
     _ = blogger.send(Server.blog.change(Edit.of(was, Settings { ..was, name: "W".repeat(60) })))
-    give(id, :premium, 30, "2027-03-01", note: "W".repeat(200))
+    month = grant_of(:premium, 30, "2027-03-01", note: "W".repeat(200))
+    blogger.send(Server.pieces.grant([id], month, reference: "W".repeat(100)))
     take_break("2027-03-10", "2027-03-12", reason: "W".repeat(200))
 
     var too_wide = List<Text>()

@@ -1,12 +1,14 @@
 // What the blogger does to the pieces. A piece is named by its reader's id and its own.
 import calls { Edit, Seen }
+import unicode
 import server/backend { Staff, Tx, User }
 import server/private_rows { Private }
 import ../share/days { Day }
-import ../share/piece { Grant, Label, Piece, PieceId }
+import ../share/piece { Grant, Label, Piece, PieceId, PieceKey, Reference }
 import ../share/standing_rules { days_waiting }
 import ../share/timeline { Timeline }
 import ./access
+import ./account
 import ./roles { Role }
 import ./saved_rows
 import ./saved_rows {
@@ -15,7 +17,14 @@ import ./saved_rows {
 import ./state { State }
 
 // Gives each of these readers a piece of their own, or else gives none.
-export mutation grant(_: Staff, edit db: State, edit tx: Tx, reader_ids: List<Text>, grant: Grant) {
+export mutation grant(
+  _: Staff,
+  edit db: State,
+  edit tx: Tx,
+  reader_ids: List<Text>,
+  grant: Grant,
+  reference: Text = "",
+) {
   spec day = (old db).today((old tx).now)
   claim succeeds == (reader_ids.size > 0 and every id in reader_ids { (old db).names.has(id) })
   claim if succeeds {
@@ -29,12 +38,17 @@ export mutation grant(_: Staff, edit db: State, edit tx: Tx, reader_ids: List<Te
     }
   }
 
-  claim identical(db, State { ..old db, pieces: db.pieces })
+  claim identical(db, State { ..old db, pieces: db.pieces, references: db.references })
 
   if reader_ids.is_empty() { fail calls.invalid("Choose at least one reader.") }
 
   piece = grant.piece(db.today(tx.now))
   readers = Set.of(reader_ids)
+  unused = unused_reference(db, reference)
+  if unused is not none and reader_ids.size > 1 {
+    fail calls.invalid("A reference can only go on one reader's piece.", field: "reference")
+  }
+
   for reader_id in readers {
     // The readers that it has reached have one more piece, and the others have what they had.
     invariant every key: (Text, Int) {
@@ -50,8 +64,31 @@ export mutation grant(_: Staff, edit db: State, edit tx: Tx, reader_ids: List<Te
     }
 
     proof saved_rows.has_one_order(db, reader_id, ids_of(old db, reader_id))
-    db.pieces.insert((reader_id, next_id(db, reader_id)), Private(reader_id, piece))
+    _ = append(edit db, reader_id, piece, unused)
   }
+}
+
+// This is none if the field was left blank.
+fn unused_reference(db: State, typed: Str) -> Reference? {
+  trimmed = unicode.trim(typed)
+  if trimmed.is_empty() { return none }
+
+  reference = Reference.of(trimmed)
+    else fail calls.invalid("Keep the reference to 100 characters.", field: "reference")
+  if db.piece_with(reference) is some((reader_id, _)) {
+    name = account.name_of(db, reader_id)
+    fail calls.invalid("That reference is already on one of {name}'s pieces.", field: "reference")
+  }
+
+  reference
+}
+
+// Adds a piece after the reader's others.
+pub fn append(edit db: State, reader_id: Str, piece: Piece, reference: Reference?) -> PieceKey {
+  key: PieceKey = (reader_id, next_id(db, reader_id))
+  db.pieces.insert(key, Private(reader_id, piece))
+  if reference is some(text) { db.references.insert(key, text) }
+  key
 }
 
 // One more than any id that the reader's pieces have had, so a new piece comes after the others.
@@ -196,7 +233,13 @@ export mutation remove(staff: Staff, edit db: State, edit tx: Tx, seen: Seen<Rem
   }
 
   seen.check_unchanged(Removal { reader_id, piece_id, piece })
+  erase(edit db, reader_id, piece_id)
+}
+
+// Frees the piece's reference, but not its id.
+pub fn erase(edit db: State, reader_id: Str, piece_id: PieceId) {
   db.pieces.remove((reader_id, piece_id))
+  db.references.remove((reader_id, piece_id))
   db.removed_ids.put(reader_id, max(piece_id, db.removed_ids.get(reader_id) else piece_id))
 }
 

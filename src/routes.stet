@@ -8,6 +8,7 @@ import ./breaks
 import ./memberships
 import ./people
 import ./pieces
+import ./references
 import ./reset
 import ./roster
 import ./roster_sheet
@@ -28,6 +29,7 @@ pub fn add(edit router: backend.Router) {
   memberships.add_routes(edit router)
   people.add_routes(edit router)
   pieces.add_routes(edit router)
+  references.add_routes(edit router)
   reset.add_routes(edit router)
   roster.add_routes(edit router)
   roster_sheet.add_route(edit router)

@@ -48,13 +48,20 @@ pub spec fn replaces_just(before: State, after: State, key: (Text, Int), piece: 
     and identical(after, State { ..before, pieces: after.pieces })
 }
 
-// `after` has no piece under this key, and otherwise differs only in the ids that it won't give
-// out.
+// `after` has no piece or reference under this key, and otherwise differs only in the ids that it
+// won't give out.
 pub spec fn erases_just(before: State, after: State, key: (Text, Int)) -> Bool {
   after.pieces.row(key) is none
     and after.pieces.differs_only_at(before.pieces, key)
+    and after.references.row(key) is none
+    and after.references.differs_only_at(before.references, key)
     and after.removed_ids.differs_only_at(before.removed_ids, key.0)
-    and identical(after, State { ..before, pieces: after.pieces, removed_ids: after.removed_ids })
+    and identical(after, State {
+      ..before,
+      pieces: after.pieces,
+      references: after.references,
+      removed_ids: after.removed_ids,
+    })
 }
 
 pub spec fn breaks_of(db: State) -> [Break] { db.breaks.entries().map(entry => entry.1) }

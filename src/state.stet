@@ -7,7 +7,7 @@ import server/saved_state
 import server/store
 import ../share/blog_break { Break }
 import ../share/days { Day }
-import ../share/piece { Piece, PieceId }
+import ../share/piece { Piece, PieceId, PieceKey, Reference }
 import ./roles { Role }
 import ./saved_rows
 import ./saved_rows { breaks_of, ids_of }
@@ -35,9 +35,23 @@ pub type State {
 
   // By reader, the highest id of a piece that's been removed. An old screen may still name it.
   pub removed_ids: store.Table<Text, PieceId> = store.Table(),
+
+  pub references: References = store.Table(),
 }
 
 pub State is store.Tables
+
+pub type References = store.Table<PieceKey, Reference, store.InMemory, ReferenceIndexes>
+pub data ReferenceIndexes { reference: store.Index<Text> }
+
+pub ReferenceIndexes is store.Indexes<PieceKey, Reference> {
+  fn add_keys(edit self, _key: PieceKey, reference: Reference) { @reference.add_unique(reference) }
+}
+
+pub fn State.piece_with(self, reference: Str) -> PieceKey? {
+  (key, _) = try @references.find(it => it.reference, reference)
+  key
+}
 
 // After a move to a zone where it's still yesterday, today waits for that zone to catch up.
 pub fn State.today(self, now: Moment) -> Day {
@@ -87,7 +101,7 @@ pub State is saved_state.Stored {
   // This runs after every change, and nothing is saved if a rule is broken. Each `proved require`
   // has `stet prove` show that no mutation can break that rule.
   fn rules(before: State, after: State, edit tx: saved_state.Tx) {
-    State { blog, names, pieces, breaks, removed_ids } = after
+    State { blog, names, pieces, breaks, removed_ids, references } = after
     is_blogger = tx.role >= Role.blogger.rank()
 
     only_own_name = names.all_changes(before.names, (member_id, _, _) => member_id == tx.user_id)
@@ -127,6 +141,20 @@ pub State is saved_state.Stored {
 
     kept_ids = tx.keeps_rule("a removed piece's id is never used again", ids_are_fresh)
     proved require kept_ids
+
+    // With the rule above on who changes the pieces, this also leaves references to the blogger.
+    follow_pieces = references.all_changes(before.references, (key, was, now) => {
+      was == now
+        or (before.pieces.has(key) == (was is not none)
+          and pieces.has(key) == (now is not none)
+          and (was is none or now is none))
+    })
+      and pieces.all_changes(
+        before.pieces,
+        (key, _, now) => now is not none or not references.has(key),
+      )
+
+    tx.guard_rule("a reference comes and goes with its piece, and never changes", follow_pieces)
 
     // Pieces whose reader was gone would be on nobody's timeline.
     have_readers = pieces.all_changes(

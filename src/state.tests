@@ -18,14 +18,15 @@ const away = Break { from: today - 5, until: today + 5, reason: "", entered_on: 
 
 // Whether the rules let someone make this edit, starting from a State in which Ann has one piece,
 // Cy has one that was canceled yesterday, and Di has three, of which the first was canceled today.
-// Those were entered today, and so was a fourth of Di's that's been removed. Ed has none. Flo has
-// one that was entered yesterday, and one from before that was saved. The blogger is in the middle
-// of a break.
+// Cy's has a reference. Those were entered today, and so was a fourth of Di's that's been removed.
+// Ed has none. Flo has one that was entered yesterday, and one from before that was saved. The
+// blogger is in the middle of a break.
 fn is_allowed(user_id: Str, role: Role, make_edit: fn(edit State)) -> Bool {
   var before = State {}
   for id in ["ann", "cy", "di", "ed", "flo"] { before.names.insert(id, "A reader") }
   before.pieces.insert(("ann", 0), Private("ann", month))
   before.pieces.insert(("cy", 0), Private("cy", Piece { ..month, canceled_on: today - 1 }))
+  before.references.insert(("cy", 0), "ORD-1")
   before.pieces.insert(("di", 0), Private("di", Piece { ..month, canceled_on: today }))
   for position in 1..3 { before.pieces.insert(("di", position), Private("di", month)) }
   before.removed_ids.insert("di", 3)
@@ -86,6 +87,26 @@ test "removing a piece changes no other piece, and no break" {
       1 => put_piece(edit db, 1, month)
       else => db.breaks.put(away.from, Break { ..away, until: today })
     }
+  })
+}
+
+test "a reference comes and goes with its piece, and never changes" {
+  expect blogger_may(db => {
+    put_piece(edit db, 1, month)
+    db.references.put(("ann", 1), "ORD-2")
+  })
+
+  expect blogger_may(db => {
+    erase(edit db, "cy", 0)
+    db.references.remove(("cy", 0))
+  })
+
+  expect not blogger_may(db => match each(0..5) {
+    0 => db.references.put(("ann", 0), "ORD-2")
+    1 => db.references.put(("ann", 1), "ORD-2")
+    2 => db.references.put(("cy", 0), "ORD-2")
+    3 => db.references.remove(("cy", 0))
+    else => erase(edit db, "cy", 0)
   })
 }
 

@@ -46,6 +46,14 @@ pub view GrantDialog(
       <h2>"Add time for {recipient}"</h2>
       <Presets draft={edit @draft}/>
       <GrantFields draft={edit @draft}/>
+      if reader_ids.size == 1 {
+        <Field
+          label="Reference, which only you see"
+          name="reference"
+          placeholder="Optional"
+          autocomplete="off"
+        />
+      }
       if @draft.value() is some(grant) {
         if timeline is some(before) {
           <Effect before={before} grant={grant} today={today}/>

@@ -1,12 +1,18 @@
 // One reader's time, as both they and the blogger see it.
 import ../../src/memberships { Membership }
+import ../../src/references { Referenced }
 import ./chart { Chart }
 import ./piece_table { Choice, PieceTable }
 import ./schedule { Schedule }
 import ./summary { Summary }
 import ./timelines { timeline_of }
 
-pub view MembershipDetails(membership: Membership, may_edit: Bool = false, on.choose: Choice) {
+pub view MembershipDetails(
+  membership: Membership,
+  references: List<Referenced> = [],
+  may_edit: Bool = false,
+  on.choose: Choice,
+) {
   live timeline = timeline_of(membership)
   live today = membership.today
 
@@ -18,6 +24,7 @@ pub view MembershipDetails(membership: Membership, may_edit: Bool = false, on.ch
       <PieceTable
         timeline={@timeline}
         ids={membership.piece_ids}
+        references={references}
         today={@today}
         may_edit={may_edit}
         on.choose={on.choose(value)}

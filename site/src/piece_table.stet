@@ -6,6 +6,7 @@ import widgets/menus { Menu, MenuItem }
 import ../../share/days { Day }
 import ../../share/piece { PieceId, Tier }
 import ../../share/timeline { Timeline }
+import ../../src/references { Referenced }
 import ./words { TierBadge, day_text, span_text, title_of }
 
 pub data PieceRow {
@@ -33,11 +34,13 @@ pub data Choice { action: PieceAction, piece_id: PieceId }
 pub view PieceTable(
   timeline: Timeline,
   ids: [PieceId],
+  references: [Referenced],
   today: Day,
   may_edit: Bool,
   on.choose: Choice,
 ) {
   live rows = List.filled_by(ids.size, i => row_for(timeline, i, ids[i], today)).reversed()
+  live reference_of = Map.of(references, it => (it.piece_id, it.reference))
   live columns = [
     data_table.column("title", "Piece", cell_class: "wrap"),
     data_table.column("tier", "Tier"),
@@ -53,7 +56,13 @@ pub view PieceTable(
   <data_table.Table table={@table} label="Pieces" class="pieces">
     view cell(row, field) {
       match field {
-        "title" => <div class="two-lines"><b>{row.title}</b><small>{row.origin}</small></div>
+        "title" => <div class="two-lines">
+          <b>{row.title}</b>
+          <small>{row.origin}</small>
+          if @reference_of.get(row.id) is some(reference) {
+            <small class="reference">"Ref. {reference}"</small>
+          }
+        </div>
         "tier" => <TierBadge tier={row.tier}/>
         "actions" => <Actions
           row={row}

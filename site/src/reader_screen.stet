@@ -9,10 +9,12 @@ import ./piece_table { Choice }
 import ./timelines { timeline_of }
 import ../../src/people
 import ../../src/pieces
+import ../../src/references
 
 view ReaderScreen(id: Text) at "/readers/{id}" in Shell {
   live membership = await Server.memberships.of_reader(id)
   live email = await Server.people.email_of(id)
+  live references = await Server.references.of_reader(id)
   live timeline = timeline_of(@membership)
   var is_granting = false
   var asking: Choice? = none
@@ -32,7 +34,12 @@ view ReaderScreen(id: Text) at "/readers/{id}" in Shell {
       <Icon name={icons.plus}/>"Add time"
     </button>
   </header>
-  <MembershipDetails membership={@membership} may_edit on.choose={choose(value)}/>
+  <MembershipDetails
+    membership={@membership}
+    references={@references}
+    may_edit
+    on.choose={choose(value)}
+  />
   if @is_granting {
     <GrantDialog
       reader_ids={[id]}
