@@ -1,0 +1,166 @@
+// Reads a CSV file of sales, as a spreadsheet saves it. This knows nothing of what's saved.
+import calls
+import csv
+import smtp
+import time
+import unicode
+import server/account { is_email }
+import ../share/days { EnteredDate }
+import ../share/import_limits { max_bytes, max_rows, too_large }
+import ../share/piece { Length, Note, Reference, Source, Tier }
+import ./state { UserName }
+
+table Column | label: Str  | is_required: Bool | advice: Str {
+  reference  | "Reference" | true              | "Enter 1 to 100 characters."
+  email      | "Email"     | true              | "Enter an address such as ann@example.com."
+  tier       | "Tier"      | true              | "Enter Basic or Premium."
+  days       | "Days"      | true              | "Enter from 1 to 3,660 days."
+  starts     | "Starts"    | true              | "Enter a real date as YYYY-MM-DD, in 2000 to 2099."
+  reader     | "Name"      | false             | "Keep it to 100 characters."
+  kind       | "Kind"      | false             | "Enter Purchase, Gift or Goodwill."
+  note       | "Note"      | false             | "Keep it to 200 characters."
+}
+
+// A cell that couldn't be read is none, and so is an empty name.
+pub data Row {
+  number: Int,  // as the spreadsheet shows it
+  reference: Reference?,
+  email: Text?,
+  tier: Tier?,
+  days: Length?,
+  starts: EnteredDate?,
+  name: UserName?,
+  source: Source?,
+  note: Note?,
+}
+
+pub data Problem { row: Int, reason: Text }
+pub data Sheet { rows: List<Row> = [], problems: List<Problem> = [] }
+
+// Where each column is, and how many there are, including those that are ignored.
+data Header { places: Map<Column, Size>, width: Size }
+
+// Fails if something is wrong with the file as a whole.
+pub fn read(file: Str) -> Sheet {
+  if file.size > max_bytes { fail calls.invalid(too_large) }
+
+  text = file.strip_prefix("\u{feff}") else file
+  separator = csv.guess_separator(text)
+  repaired =
+    csv.repair(text, separator, csv.Leniency { quotes: :allow_bare, trim_around_quotes: true })
+  var reader = csv.reader_with_blank_lines(repaired, separator)
+  var sheet = Sheet {}, header: Header? = none, number = 0
+  loop {
+    number += 1
+    has_row = reader.next() catch e {
+      reason: Text = "This row isn't valid CSV, so the rest wasn't read: {e.kind.message()}."
+      sheet.problems.push(Problem { row: number, reason })
+      return sheet
+    }
+
+    if not has_row { break }
+    if header is some(columns) {
+      sheet.add_row(number, reader.row, columns)
+    } else if not are_blank(reader.row) {
+      header = read_header(reader.row)
+    }
+
+    if sheet.rows.size > max_rows {
+      fail calls.invalid("That file has over 2,000 rows. Split it, and import each part.")
+    }
+  }
+
+  if header is none { fail calls.invalid("That file is empty.") }
+  if sheet.rows.is_empty() {
+    fail calls.invalid("That file has only a header, and no sales.")
+  }
+
+  sheet
+}
+
+fn are_blank(cells: [Text]) -> Bool { cells.all(cell => unicode.trim(cell).is_empty()) }
+
+fn read_header(cells: [Text]) -> Header {
+  var places = Map<Column, Size>()
+  for place, cell in cells {
+    column =
+      Column.all.first_where(it => it.label.equals_no_case_ascii(unicode.trim(cell))) else continue
+    if places.has(column) {
+      fail calls.invalid("That file has two {column.label} columns.")
+    }
+
+    places[column] = place
+  }
+
+  missing = Column.all.filter(column => column.is_required and not places.has(column))
+  if not missing.is_empty() {
+    fail calls.invalid("That file has no {missing.map(it => it.label).join(" or ")} column.")
+  }
+
+  Header { places, width: cells.size }
+}
+
+// A row may leave off its last cells.
+fn Header.cell(self, cells: [Text], column: Column) -> Text {
+  place = @places.get(column) else return ""
+  if place < cells.size { unicode.trim(cells[place]) } else { "" }
+}
+
+fn Sheet.add_row(edit self, number: Int, cells: [Text], header: Header) {
+  if Column.all.all(column => header.cell(cells, column).is_empty()) { return }
+
+  row = Row {
+    number,
+    reference: Reference.of(header.cell(cells, :reference)),
+    email: read_email(header.cell(cells, :email)),
+    tier: Tier.from_name(header.cell(cells, :tier).lower_ascii()),
+    days: read_days(header.cell(cells, :days)),
+    starts: read_date(header.cell(cells, :starts)),
+    name: UserName.of(header.cell(cells, :reader)),
+    source: read_kind(header.cell(cells, :kind)),
+    note: Note.of(header.cell(cells, :note)),
+  }
+
+  if cells.size > header.width and not are_blank(cells[header.width..]) {
+    reason = "This row has more cells than the header. Put quotes around a cell that has a comma."
+    @problems.push(Problem { row: number, reason })
+  }
+
+  for column in Column.all {
+    cell = header.cell(cells, column)
+    if row.has(column) or (cell.is_empty() and not column.is_required) { continue }
+    found: Text = if cell.is_empty() { "empty" } else { "“{unicode.truncate(cell, 40)}”" }
+    @problems.push(Problem { row: number, reason: "{column.label} is {found}. {column.advice}" })
+  }
+
+  @rows.push(row)
+}
+
+fn Row.has(self, column: Column) -> Bool {
+  match column {
+    :reference => @reference is not none
+    :email => @email is not none
+    :tier => @tier is not none
+    :days => @days is not none
+    :starts => @starts is not none
+    :reader => @name is not none
+    :kind => @source is not none
+    :note => @note is not none
+  }
+}
+
+// An address has to do for an account, and for its invitation.
+fn read_email(cell: Str) -> Text? {
+  if is_email(cell) and smtp.Address.parse_international(cell) is not none {
+    Text(cell)
+  } else {
+    none
+  }
+}
+
+fn read_days(cell: Str) -> Length? { Length.of(try cell.to_int()) }
+fn read_date(cell: Str) -> EnteredDate? { EnteredDate.of(try time.Date.parse(cell)) }
+
+fn read_kind(cell: Str) -> Source? {
+  if cell.is_empty() { :purchase } else { Source.from_name(cell.lower_ascii()) }
+}

@@ -1,0 +1,127 @@
+import ./pieces { date }
+
+pub const march_header = "Email,Name,Tier,Days,Starts,Reference,Amount"
+
+pub const march_file = """
+  Email,Name,Tier,Days,Starts,Reference,Amount
+  ann@example.com,Annie,Basic,365,2027-01-01,ORD-1001,40
+  bo@example.com,"Bo, Jr.",basic,60,2027-03-01,ORD-1002,8
+  BO@example.com,, Premium ,16,2027-03-01,ORD-1003,6
+  """
+
+// Each row has its own address and reference, and 30 basic days from March 1.
+pub fn file_of(count: Size) -> Text {
+  rows = List.filled_by(count, i => Text("r{i}@example.com,,Basic,30,2027-03-01,R-{i},4"))
+  "{march_header}\n{rows.join("\n")}"
+}
+
+const required = "Reference,Email,Tier,Days,Starts"
+const sale = "A,ann@example.com,basic,30,2027-03-01"
+
+fn problems_in(file: Str) -> List<Text> {
+  read(file).problems.map(problem => Text("{problem.row}: {problem.reason}"))
+}
+
+test "each cell is found by its column's name, and trimmed" {
+  sheet = read(march_file)
+  expect sheet.problems.is_empty() and sheet.rows.size == 3
+  expect sheet.rows[1].name == "Bo, Jr."
+  expect sheet.rows[2] == Row {
+    number: 4,
+    reference: "ORD-1003",
+    email: "BO@example.com",
+    tier: :premium,
+    days: 16,
+    starts: date("2027-03-01"),
+    name: none,
+    source: :purchase,
+    note: "",
+  }
+}
+
+test "a file reads the same however a spreadsheet saved it" {
+  capitals = march_file.replace(march_header, march_header.upper_ascii())
+  saved: Text = each(
+    "\u{feff}{capitals.replace("\n", "\r\n")}\r\n,,,,,,\r\n",
+    "\u{feff}{march_file.replace("Email,", "\"Email\" ,")}",
+    march_file.replace("\n", "\r"),
+    march_file.replace(",\"Bo, Jr.\",", ",  \"Bo, Jr.\" ,\u{a0}"),
+    march_file.replace(",", ";").replace("Bo; Jr.", "Bo, Jr."),
+    march_file.replace(",", "\t").replace("\"Bo\t Jr.\"", "Bo, Jr."),
+    march_file.replace("\n", ",,\n"),
+    "{march_file}\n,,,,,,54",
+  )
+  expect read(saved) == read(march_file)
+}
+
+test "rows are numbered as the spreadsheet does, past empty rows and cells of several lines" {
+  file = "\n{required},Note,KIND\n{sale},\"One\ntwo\",GIFT\n\n,,,\n{sale},5\" disc\n{sale}"
+  expect read(file).problems.is_empty()
+  expect read(file).rows.map(row => (row.number, row.note, row.source))
+    == [(3, "One\ntwo", :gift), (6, "5\" disc", :purchase), (7, "", :purchase)]
+}
+
+test "every problem in a row is listed" {
+  long = "x".repeat(201)
+  shown: Text = "“{"x".repeat(39)}…”"
+  expect problems_in("{required},Name,Kind,Note\n,nope,Gold,0,3/1/2027,{long},Loan,{long},5") == [
+    "2: This row has more cells than the header. Put quotes around a cell that has a comma.",
+    "2: Reference is empty. Enter 1 to 100 characters.",
+    "2: Email is “nope”. Enter an address such as ann@example.com.",
+    "2: Tier is “Gold”. Enter Basic or Premium.",
+    "2: Days is “0”. Enter from 1 to 3,660 days.",
+    "2: Starts is “3/1/2027”. Enter a real date as YYYY-MM-DD, in 2000 to 2099.",
+    "2: Name is {shown}. Keep it to 100 characters.",
+    "2: Kind is “Loan”. Enter Purchase, Gift or Goodwill.",
+    "2: Note is {shown}. Keep it to 200 characters.",
+  ]
+}
+
+test "a row has the form's limits" {
+  header: Text = "{required},Name,Note"
+  (hundred, two_hundred) = ("é".repeat(100), "é".repeat(200))
+  expect problems_in("{header}\n{hundred},a@b.co,basic,1,2000-01-01,{hundred},{two_hundred}") == []
+  expect problems_in("{header}\nA,a@b.co,basic,3660,2099-12-31") == []
+  expect problems_in("{header}\n{hundred}x,../a@b.co,basic,3661,1999-12-31,{hundred}x").size == 5
+  expect problems_in("{header}\nA,a@b,basic,1.5,2100-01-01").size == 3
+}
+
+test "a quote that's never closed is a problem at its row" {
+  expect problems_in("{required}\n{sale}\n\"{sale}\n{sale}")
+    == ["3: This row isn't valid CSV, so the rest wasn't read: a quote isn't closed."]
+}
+
+test "a file that's wrong as a whole gets one message" {
+  (file, message): (Text, Text) = each(
+    (march_file.replace("Days", "Length"), "That file has no Days column."),
+    ("Email,Tier,Starts\n", "That file has no Reference or Days column."),
+    (march_file.replace("Amount", "days"), "That file has two Days columns."),
+    ("{march_header}\n,,\n", "That file has only a header, and no sales."),
+    (" \n", "That file is empty."),
+    (file_of(2_001), "That file has over 2,000 rows. Split it, and import each part."),
+    (march_file.pad_end(512_001), "That file is over 500 KB. Split it, and import each part."),
+  )
+  expect read(file) fails e and e.message == message
+}
+
+test "a file may be as large as its limits" {
+  expect read("{file_of(2_000)}\n\n,,,,,,".pad_end(512_000)).rows.size == 2_000
+}
+
+table Scrap | text: Str {
+  comma     | ","
+  quote     | "\""
+  space     | " "
+  line_feed | "\n"
+  carriage  | "\r"
+  word      | "é"
+  good      | sale
+}
+
+test "a row either has all of its cells or is listed as a problem" (scraps: List<Scrap>) {
+  sheet = read("{required},Kind\n{sale}\n{scraps.map(it => it.text).join("")}")
+  for row in sheet.rows {
+    is_whole = Column.all.all(column => column is :reader or row.has(column))
+    expect is_whole or sheet.problems.any(problem => problem.row == row.number)
+  }
+}
