@@ -98,7 +98,7 @@ fn set_up_users(name: Str) -> Customer {
     staff_only: [
       "/_calls/people/*", "/_calls/pieces/*", "/_calls/roster/*", "/readers.csv",
       "/_calls/breaks/*", "/_calls/blog/settings", "/_calls/blog/zones", "/_calls/blog/change",
-      "/_calls/references/*",
+      "/_calls/references/*", "/_calls/import_preview/*",
     ],
     refused: [(signed_out, "/_calls/account/my_name"), (leaver, needs_an_account)],
   }

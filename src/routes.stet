@@ -5,6 +5,7 @@ import ./account
 import ./account_mail
 import ./blog
 import ./breaks
+import ./import_preview
 import ./memberships
 import ./people
 import ./pieces
@@ -26,6 +27,7 @@ pub fn add(edit router: backend.Router) {
   account.add_routes(edit router)
   blog.add_routes(edit router)
   breaks.add_routes(edit router)
+  import_preview.add_routes(edit router)
   memberships.add_routes(edit router)
   people.add_routes(edit router)
   pieces.add_routes(edit router)

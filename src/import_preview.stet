@@ -1,0 +1,63 @@
+// What an import would do to each reader's time, before the blogger confirms it.
+import server/backend { Now, Staff, User }
+import server/members { Members }
+import ../share/days { Day }
+import ../share/piece { Piece }
+import ../share/standing { Standing }
+import ../share/timeline { Timeline }
+import ./access
+import ./account
+import ./import_plan { Buyer, Plan }
+import ./sales_file
+import ./sales_file { Problem }
+import ./state { database, State }
+
+// `used` is how many of the new days count as used at once.
+pub data Effect { before: Standing, after: Standing, used: Int }
+
+// A reader who gains a piece.
+pub data Gain { buyer: Buyer, name: Text, email: Text, effect: Effect }
+
+pub data Proposal { plan: Plan, skipped: Int, gains: List<Gain> }
+pub type Preview = blocked(List<Problem>) | ready(Proposal)
+
+export query of_file(staff: Staff, now: Now, file: Text) -> Preview {
+  sheet = sales_file.read(file)
+  (user, accounts, db) = (User.of_staff(staff), database.members(), database.state())
+  match import_plan.judge(db, user, accounts, sheet, db.today(now)) {
+    :blocked(problems) => :blocked(problems)
+    :ready(plan) => :ready(Proposal {
+      plan,
+      skipped: sheet.rows.size - plan.sales.size,
+      gains: gains_of(db, user, accounts, plan),
+    })
+  }
+}
+
+fn gains_of(db: State, user: User, accounts: Members, plan: Plan) -> List<Gain> {
+  var gains = List<Gain>()
+  for buyer in Set.of(plan.sales.map(sale => sale.buyer)) {
+    (name, email): (Text, Text) = match buyer {
+      :account(id) =>
+        (account.name_of(db, id), accounts.get(id)?.name else panic("it was found there"))
+      :newcomer(position) => (plan.newcomers[position].name, plan.newcomers[position].email)
+    }
+
+    gains.push(Gain { buyer, name, email, effect: effect_on(db, user, plan, buyer) })
+  }
+
+  gains
+}
+
+fn effect_on(db: State, user: User, plan: Plan, buyer: Buyer) -> Effect {
+  had: List<Piece> = if buyer is :account(id) { access.pieces_of(db, user, id) } else { [] }
+  gained = plan.sales.filter(sale => sale.buyer == buyer).map(sale => sale.grant.piece(plan.today))
+  (before, after) = (Timeline(had, db.all_breaks()), Timeline(had + gained, db.all_breaks()))
+  var used = 0
+  for position in had.size..after.pieces.size { used += after.tally(position, plan.today).used }
+  Effect {
+    before: standing.standing(before, plan.today),
+    after: standing.standing(after, plan.today),
+    used,
+  }
+}
