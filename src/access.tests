@@ -4,11 +4,15 @@ import server/scenarios { TestClient, anonymous }
 import server/two_worlds
 import ../share/piece { Grant }
 import ./account { joined, signed_in }
+import ./import_plan { Plan }
+import ./import_preview { file_with }
+import ./imports { import_file }
 import ./main { play }
 import ./memberships
 import ./people { id_of, invited }
 import ./pieces { Removal, canceling, date, give, grant_of, removing }
 import ./references { selling }
+import ./sales_file { march_file }
 
 // This fails if a user can see or change what's another's, or use what's only for staff. It finds
 // each export by itself, and what's meant for everyone is listed here.
@@ -33,7 +37,7 @@ test "only the blogger can tell what a reader's email address is" with scenarios
       () => admin.post_call(Server.people.invite("Ann", "ann@example.com")),
       () => admin.post_call(Server.people.invite("Ann", "amy@example.com")),
     )
-    try_removing(bo, "ann@example.com", grant_of(:basic, 30, "2027-03-01"))
+    try_guessing(bo, "ann@example.com", grant_of(:basic, 30, "2027-03-01"))
   })
 }
 
@@ -46,7 +50,7 @@ test "a reader can't tell what another has been given" with scenarios {
     _ = worlds.secretly(owner: admin, outsiders: [bo, anonymous()], () => admin.post_call(year))
     give(bo_id, :basic, 30, "2027-03-01")
     expect bo.send(Server.memberships.of_reader(ann_id)) fails e and e.kind is :not_found
-    try_removing(bo, ann_id, secret)
+    try_guessing(bo, ann_id, secret)
   })
 }
 
@@ -61,16 +65,18 @@ test "a reader can't tell that another's piece has been canceled" with scenarios
       outsiders: [bo, anonymous()],
       () => admin.post_call(cancellation),
     )
-    try_removing(bo, ann_id, grant_of(:premium, 30, "2027-03-01"))
+    try_guessing(bo, ann_id, grant_of(:premium, 30, "2027-03-01"))
   })
 }
 
-// two_worlds can't make up a whole piece, so a reader and a visitor each guess one.
-fn try_removing(reader: TestClient, reader_id: Str, guess: Grant) {
+// two_worlds can't make up a whole piece or plan, so a reader and a visitor each guess one.
+fn try_guessing(reader: TestClient, reader_id: Str, guess: Grant) {
   piece = guess.piece(date("2027-03-01").day_number())
   removal = Server.pieces.remove(Seen.of(Removal { reader_id, piece_id: 0, piece }))
-  expect reader.post_call(removal).status() == 403
-    and anonymous().post_call(removal).status() == 401
+  plan = Plan { today: piece.starts, newcomers: [], sales: [] }
+  for call in [removal, Server.imports.confirm(march_file, Seen.of(plan))] {
+    expect reader.post_call(call).status() == 403 and anonymous().post_call(call).status() == 401
+  }
 }
 
 const needs_an_account = """
@@ -91,6 +97,7 @@ fn set_up_users(name: Str) -> Customer {
   admin.send(canceling(id_of(admin, name), 1, 7))
   give(id_of(admin, name), :basic, 5, "2027-03-01")
   admin.send(selling(id_of(admin, name), "Order for {name}"))
+  import_file(file_with(["bought-{name}@example.com,,basic,30,2027-03-01,Sale to {name}"]))
   admin.send(removing(id_of(admin, name), 2))
   Customer {
     people: [user],
@@ -98,7 +105,7 @@ fn set_up_users(name: Str) -> Customer {
     staff_only: [
       "/_calls/people/*", "/_calls/pieces/*", "/_calls/roster/*", "/readers.csv",
       "/_calls/breaks/*", "/_calls/blog/settings", "/_calls/blog/zones", "/_calls/blog/change",
-      "/_calls/references/*", "/_calls/import_preview/*",
+      "/_calls/references/*", "/_calls/import_preview/*", "/_calls/imports/*",
     ],
     refused: [(signed_out, "/_calls/account/my_name"), (leaver, needs_an_account)],
   }

@@ -27,7 +27,7 @@ pub fn column(tab: BrowserTab, header: Str) -> List<Text> {
   tab.texts(css("tbody tr > :nth-child({number})"))
 }
 
-fn sheet() -> List<Text> {
+pub fn sheet() -> List<Text> {
   signed_in("admin").get("/readers.csv").body.replace("\"", "").lines().map(line => Text(line))
 }
 

@@ -6,6 +6,7 @@ import ./account_mail
 import ./blog
 import ./breaks
 import ./import_preview
+import ./imports
 import ./memberships
 import ./people
 import ./pieces
@@ -27,7 +28,6 @@ pub fn add(edit router: backend.Router) {
   account.add_routes(edit router)
   blog.add_routes(edit router)
   breaks.add_routes(edit router)
-  import_preview.add_routes(edit router)
   memberships.add_routes(edit router)
   people.add_routes(edit router)
   pieces.add_routes(edit router)
@@ -35,6 +35,13 @@ pub fn add(edit router: backend.Router) {
   reset.add_routes(edit router)
   roster.add_routes(edit router)
   roster_sheet.add_route(edit router)
+
+  // A confirmation has a file and its plan, and JSON can take six bytes for each byte of both.
+  router.with(http.Options { max_body: 8 << 20 }, group => {
+    import_preview.add_routes(edit group)
+    imports.add_routes(edit group)
+  })
+
   backend.add_sign_out(edit router, database)
   router.background(() => account_mail.send_codes(database))
   router.background(() => account_mail.send_links(database))
