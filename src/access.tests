@@ -69,12 +69,13 @@ test "a reader can't tell that another's piece has been canceled" with scenarios
   })
 }
 
-// two_worlds can't make up a whole piece or plan, so a reader and a visitor each guess one.
+// two_worlds can't make up a whole piece, a plan or an invitee, so a reader and a visitor guess.
 fn try_guessing(reader: TestClient, reader_id: Str, guess: Grant) {
   piece = guess.piece(date("2027-03-01").day_number())
   removal = Server.pieces.remove(Seen.of(Removal { reader_id, piece_id: 0, piece }))
   plan = Plan { today: piece.starts, newcomers: [], sales: [] }
-  for call in [removal, Server.imports.confirm(march_file, Seen.of(plan))] {
+  confirmation = Server.imports.confirm(march_file, Seen.of(plan))
+  for call in [removal, confirmation, Server.people.send_invitations([reader_id])] {
     expect reader.post_call(call).status() == 403 and anonymous().post_call(call).status() == 401
   }
 }

@@ -41,7 +41,18 @@ export mutation join(
   account_mail.check_can_send()
   backend.sign_up_with_code(edit session, email, password, code, database, (draft, user) => {
     draft.state.names.insert(user.id, name)
-  })
+  }) catch calls.CallError(refusal) {
+    // By now they've shown that the address is theirs. The usual refusal says to open their mail.
+    if refusal.code == "invited" and is_uninvited(email) {
+      fail calls.invalid("You already have an account. Ask the blogger to send your invitation.")
+    }
+
+    fail refusal
+  }
+}
+
+fn is_uninvited(email: Str) -> Bool {
+  database.members().by_name(email) is some(member) and database.state().uninvited.has(member.id)
 }
 
 export mutation sign_in(edit session: Session, email: Text, password: Password) by anyone {

@@ -31,7 +31,13 @@ pub fn judge(db: State, user: User, accounts: Members, sheet: Sheet, today: Day)
     terms = terms_of(row, buyers[at])
     if db.piece_with(reference) is some((reader_id, piece_id)) {
       piece = access.piece(db, user, reader_id, piece_id)
-      saved = Terms { buyer: :account(reader_id), tier: piece.tier, days: piece.days, starts: piece.starts }
+      saved = Terms {
+        buyer: :account(reader_id),
+        tier: piece.tier,
+        days: piece.days,
+        starts: piece.starts,
+      }
+
       if terms.difference(saved) is some(what) {
         holder: Text = "one of {account.name_of(db, reader_id)}'s pieces"
         problems.push(clash(row, reference, holder, what))
@@ -57,7 +63,7 @@ fn terms_of(row: Row, buyer: Buyer?) -> Terms {
 // Says how `other` differs, if it does.
 fn Terms.difference(self, other: Terms) -> Text? {
   var parts = List<Text>()
-  if clashes(@buyer, other.buyer) is some(_) { parts.push("is for another reader") }
+  if clashes(@buyer, other.buyer) is not none { parts.push("is for another reader") }
   if clashes(@tier, other.tier) is some(tier) { parts.push("is {tier.label}") }
   if clashes(@days, other.days) is some(days) { parts.push("has {days.with_noun("day", "days")}") }
   if clashes(@starts, other.starts) is some(day) { parts.push("starts on {date_of(day)}") }

@@ -33,6 +33,7 @@ fn add_readers(edit db: State, edit tx: Tx, newcomers: [Newcomer]) -> List<Text>
   for newcomer in newcomers {
     member = members.add_account(edit tx, newcomer.email, members.no_password(), database)
     db.names.insert(member.id, newcomer.name)
+    db.uninvited.put(member.id, ())
     ids.push(member.id)
   }
 

@@ -33,6 +33,7 @@ pub data Person {
   email: Text,
   role: Role,
   is_invited: Bool,
+  is_uninvited: Bool,  // An import added them, and they haven't been sent an invitation.
   is_disabled: Bool,
   may_change: Bool,
 }
@@ -40,12 +41,14 @@ pub data Person {
 pub Person is fields.Fields
 
 export query list(staff: Staff) -> List<Person> {
-  database.members().list().items.map(member => Person {
+  (accounts, db) = (database.members(), database.state())
+  accounts.list().items.map(member => Person {
     id: member.id,
-    name: account.name_of(database.state(), member.id),
+    name: account.name_of(db, member.id),
     email: member.name,
     role: roles.with_rank(member.role),
-    is_invited: member.invited,
+    is_invited: member.invited and not db.uninvited.has(member.id),
+    is_uninvited: db.uninvited.has(member.id),
     is_disabled: member.disabled,
     may_change: member.id != staff.id,
   })
@@ -69,7 +72,31 @@ Invitation is backend.Change {
   fn save(self, staff: Staff, edit db: State, edit tx: Tx) {
     member = password_reset.invite(edit tx, @email, members.as_staff(staff), database)
     db.names.put(member.id, @name)
+    db.uninvited.remove(member.id)
   }
+}
+
+// Invites readers whom an import has added: all of these, or else none.
+export mutation send_invitations(_: Staff, ids: List<Text>) -> After<FirstInvitations, ()> {
+  account_mail.check_can_send()
+  After(FirstInvitations { ids })
+}
+
+data FirstInvitations { ids: List<Text> }
+
+FirstInvitations is backend.Change {
+  fn save(self, staff: Staff, edit db: State, edit tx: Tx) {
+    for id in @ids {
+      member = tx.members.get(id) else fail out_of_date()
+      if member.disabled or not db.uninvited.has(id) { fail out_of_date() }
+      _ = password_reset.invite(edit tx, member.name, members.as_staff(staff), database)
+      db.uninvited.remove(id)
+    }
+  }
+}
+
+fn out_of_date() -> calls.CallError {
+  calls.invalid("Someone has been invited, disabled or removed meanwhile, so nothing was sent.")
 }
 
 // Removes someone who hasn't accepted, which ends their link and frees their address.
@@ -80,8 +107,14 @@ export mutation withdraw(staff: Staff, edit db: State, edit tx: Tx, id: Text) {
     )
   }
 
+  remove_invitee(staff, edit db, edit tx, id)
+}
+
+// Fails if they have ever had a password.
+pub fn remove_invitee(staff: Staff, edit db: State, edit tx: Tx, id: Str) {
   members.withdraw_invitation(edit tx, id, members.as_staff(staff), database)
   db.names.remove(id)
+  db.uninvited.remove(id)
 }
 
 export mutation set_role(staff: Staff, edit _db: State, edit tx: Tx, id: Text, role: Role) {

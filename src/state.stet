@@ -37,6 +37,9 @@ pub type State {
   pub removed_ids: store.Table<Text, PieceId> = store.Table(),
 
   pub references: References = store.Table(),
+
+  // The ids of the readers whom an import has added, until they're sent an invitation.
+  pub uninvited: store.Table<Text, ()> = store.Table(),
 }
 
 pub State is store.Tables
@@ -101,11 +104,14 @@ pub State is saved_state.Stored {
   // This runs after every change, and nothing is saved if a rule is broken. Each `proved require`
   // has `stet prove` show that no mutation can break that rule.
   fn rules(before: State, after: State, edit tx: saved_state.Tx) {
-    State { blog, names, pieces, breaks, removed_ids, references } = after
+    State { blog, names, pieces, breaks, removed_ids, references, uninvited } = after
     is_blogger = tx.role >= Role.blogger.rank()
 
     only_own_name = names.all_changes(before.names, (member_id, _, _) => member_id == tx.user_id)
     tx.guard_rule("only the blogger sets someone else's name", only_own_name or is_blogger)
+
+    invites_as_blogger = uninvited.all_changes(before.uninvited, (_, _, _) => is_blogger)
+    tx.guard_rule("only the blogger adds readers by an import, or invites them", invites_as_blogger)
 
     kept_blog =
       tx.keeps_rule("only the blogger changes the settings", is_blogger or blog == before.blog)

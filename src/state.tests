@@ -49,6 +49,11 @@ test "only the blogger sets someone else's name" {
   expect blogger_may(db => db.names.put("bo", "Bo"))
 }
 
+test "only the blogger adds readers by an import, or invites them" {
+  expect blogger_may(db => db.uninvited.put("ed", ()))
+  expect not ann_may(db => db.uninvited.put("ed", ()))
+}
+
 test "only the blogger changes the pieces" {
   expect blogger_may(db => db.pieces.put(("ann", 1), Private("ann", month)))
   expect not ann_may(db => db.pieces.put(("ann", 1), Private("ann", month)))

@@ -4,6 +4,7 @@ import icons { Icon }
 import extra/data_table { DataTable }
 import widgets/dialog
 import widgets/menus { Menu, MenuItem }
+import widgets/toasts
 import ../../src/people { Person }
 import ./invite_dialog { InviteButton }
 import ./layout { Shell }
@@ -18,6 +19,22 @@ view PeopleScreen() at "/people" in Shell {
     data_table.actions_column("Actions"),
   ]
   live table = data_table.table(@everyone, person => person.id, @columns, default_sort: "name")
+  live waiting = @everyone.filter(can_be_invited).map(person => person.id)
+
+  // This goes to just the readers who were counted, even if more are imported while it's asking.
+  action invite_all(ids: List<Text>) {
+    skip if running
+
+    readers = ids.size.with_noun("reader", "readers")
+    if await dialog.confirm(
+      "Send the invitation to {readers}?",
+      detail: "Each gets a link by email, which works for a week.",
+      accept: "Send",
+    ) {
+      await Server.people.send_invitations(ids)
+      toasts.show("The invitation is on its way to {readers}.", kind: :success)
+    }
+  }
 
   <title>"Accounts"</title>
   <header>
@@ -25,6 +42,11 @@ view PeopleScreen() at "/people" in Shell {
       <h1>"Accounts"</h1>
       <p>"Who can sign in. Disabling an account doesn't stop its clock."</p>
     </hgroup>
+    if not @waiting.is_empty() {
+      <button on.click={invite_all(@waiting)}>
+        <Icon name={icons.mail}/>"Invite all who aren't invited yet"
+      </button>
+    }
     <InviteButton/>
   </header>
   <DataTable table={@table} label="Accounts">
@@ -38,9 +60,13 @@ view PeopleScreen() at "/people" in Shell {
   </DataTable>
 }
 
+fn can_be_invited(person: Person) -> Bool { person.is_uninvited and not person.is_disabled }
+
 view Access(person: Person) {
   if person.is_disabled {
     <span class="status danger">"Disabled"</span>
+  } else if person.is_uninvited {
+    <span class="status">"Not invited yet"</span>
   } else if person.is_invited {
     <span class="status warning">"Invited"</span>
   } else {
@@ -64,6 +90,9 @@ view Actions(person: Person) {
 
   <Menu aria-label="Actions for {person.email}" class="ghost icon small">
     view label() { <Icon name={icons.ellipsis}/> }
+    if can_be_invited(person) {
+      <MenuItem on.click={Server.people.send_invitations([person.id])}>"Send invitation"</MenuItem>
+    }
     if person.role is :reader {
       <MenuItem on.click={promote()}>"Make a blogger"</MenuItem>
     } else {
@@ -74,6 +103,8 @@ view Actions(person: Person) {
     </MenuItem>
     if person.is_invited {
       <MenuItem on.click={Server.people.withdraw(person.id)}>"Withdraw invitation"</MenuItem>
+    } else if person.is_uninvited {
+      <MenuItem on.click={Server.people.withdraw(person.id)}>"Remove account"</MenuItem>
     }
   </Menu>
 }
