@@ -5,6 +5,7 @@ import server/scenarios { checkpoint, kill, start, stored_rows, wait }
 import ../share/piece { Label, Piece }
 import ../share/timeline { Timeline }
 import ./account { signed_in }
+import ./blog { move_to }
 import ./import_preview { counts, file_with, gains_in, problems_in, proposal_for }
 import ./main { play }
 import ./memberships
@@ -190,5 +191,125 @@ test "a file is imported whole and once, even if the server crashes or its disk 
     start([])
     same_call.send(call)
     expect counts(march_file) == (0, 3, 0) and stored_rows("pieces").size == 3
+  })
+}
+
+// The call that the newest import's Undo would make if it were pressed now.
+pub fn undoing() -> calls.ExportCall<()> {
+  Server.imports.undo(Seen.of(signed_in("admin").send(Server.imports.list())[0].undo))
+}
+
+// How many pieces and readers each of today's imports would take with it.
+fn undo_counts() -> List<(Int, Int)> {
+  signed_in("admin").send(Server.imports.list()).map(it => (it.undo.pieces, it.undo.readers))
+}
+
+pub const with_di = "{march_file}\ndi@example.com,,Basic,30,2027-03-01,ORD-1005,4"
+
+test "an undo takes the import's pieces, and its readers who have no other piece or invitation" {
+  play(() => {
+    ((ann, ann_id), blogger, is_di_invited) =
+      (invited("ann"), signed_in("admin"), each(false, true))
+    import_file(with_di)
+    expect sheet()[3].starts_with("di,di@example.com")
+    give(reader_id("bo"), :basic, 7, "2027-03-01")
+    blogger.send(canceling(ann_id, 0, 306))
+    if is_di_invited {
+      blogger.send(Server.people.send_invitations([reader_id("di")]))
+    }
+
+    expect undo_counts() == [(4, if is_di_invited { 0 } else { 1 })]
+
+    blogger.send(undoing())
+    expect sheet()[1..3]
+      == ["ann,ann@example.com,None,,0,0,", "Bo, Jr.,bo@example.com,Basic,2027-03-07,0,7,"]
+    expect sheet()[3..].join("") == if is_di_invited { "di,di@example.com,None,,0,0," } else { "" }
+    expect tallies(ann).is_empty() and pieces_of("bo").size == 1 and undo_counts().is_empty()
+    expect counts(with_di) == (4, 0, if is_di_invited { 0 } else { 1 })
+    import_file(with_di)
+    expect tallies(ann) == [(59, 306, 0)]
+  })
+}
+
+test "an undo is refused once its day is over, or if its numbers are out of date" {
+  play(() => {
+    ((_, ann_id), blogger) = (invited("ann"), signed_in("admin"))
+    import_file(march_file)
+    from_an_old_screen = undoing()
+    change = each(0..6)
+    match change {
+      0 => wait(15h)
+      1 => move_to("Pacific/Kiritimati")
+      2 => blogger.send(undoing())
+      3 => blogger.send(removing(ann_id, 0))
+      4 => give(reader_id("bo"), :basic, 7, "2027-03-01")
+      else => blogger.send(Server.people.send_invitations([reader_id("bo")]))
+    }
+
+    wait(1h)
+    before = stored_rows("pieces")
+    expect blogger.send(from_an_old_screen) fails e and e.kind is :invalid | :not_found
+    expect stored_rows("pieces") == before and undo_counts().is_empty() == (change < 3)
+  })
+}
+
+test "an undo leaves a piece that has taken over a freed reference, and other imports' pieces" {
+  play(() => {
+    ((ann, ann_id), blogger) = (invited("ann"), signed_in("admin"))
+    import_file(with_di)
+    blogger.send(removing(ann_id, 0))
+    blogger.send(selling(ann_id, "ORD-1001"))
+    blogger.send(Server.people.set_disabled(reader_id("di"), true))
+    import_file(file_with(["bo@example.com,,basic,5,2027-03-01,B"]))
+    expect undo_counts() == [(1, 0), (3, 1)]
+    blogger.send(Server.imports.undo(Seen.of(blogger.send(Server.imports.list())[1].undo)))
+    expect references_of(ann_id) == ["ORD-1001"] and references_of(reader_id("bo")) == ["B"]
+    expect tallies(ann) == [(59, 306, 0)] and sheet().size == 3
+  })
+}
+
+test "a reader is refused the preview, the import, the list, the undo and the invitations" {
+  play(() => {
+    (ann, _) = invited("ann")
+    import_file(march_file)
+    for call in [
+      confirming(with_di),
+      undoing(),
+      Server.people.send_invitations([reader_id("bo")]),
+    ] {
+      expect ann.send(call) fails e and e.kind is :forbidden
+    }
+
+    expect ann.send(Server.import_preview.of_file(march_file)) fails e and e.kind is :forbidden
+    expect ann.send(Server.imports.list()) fails e and e.kind is :forbidden
+  })
+}
+
+test "when an undo, a grant and an invitation come at once, no reader loses either" {
+  play(() => {
+    simulate(only: [], () => {
+      import_file(with_di)
+      bloggers = [signed_in("admin"), invited("ed", :blogger).0]
+      sent = [
+        undoing(),
+        selling(reader_id("bo"), "B"),
+        Server.people.send_invitations([reader_id("di")]),
+      ]
+      accepted = tasks.map_index(3, i => bloggers[i % 2].post_call(sent[i]).status() == 200)
+      expect accepted[0] == not (accepted[1] or accepted[2])
+      expect stored_rows("pieces").size == if accepted[0] { 0 } else if accepted[1] { 5 } else { 4 }
+    })
+  })
+}
+
+test "an import is undone whole or not at all, even if the server crashes or its disk fails" {
+  play(() => {
+    _ = invited("ann")
+    import_file(march_file)
+    (same_call, call) = (signed_in("admin").with_header("idempotency-key", "undo"), undoing())
+    _ = simulate(() => same_call.post_call(call))
+    expect counts(march_file) is (3, 0, 1) | (0, 3, 0)
+    same_call.send(call)
+    expect counts(march_file) == (3, 0, 1)
   })
 }

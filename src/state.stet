@@ -24,6 +24,9 @@ pub data Blog { name: BlogName = "Subscriber Time", zone: Text = "UTC", last_mov
 // When the time zone was changed, and which day it was until then.
 pub data Move { at: Moment, day: Day }
 
+// The pieces and the readers that one import added. Some may have been removed since.
+pub data Import { at: Moment, pieces: List<PieceKey>, reader_ids: List<Text> }
+
 pub type State {
   pub blog: Blog = Blog {},
   pub names: store.Table<Text, UserName> = store.Table(),  // by account id
@@ -37,6 +40,7 @@ pub type State {
   pub removed_ids: store.Table<Text, PieceId> = store.Table(),
 
   pub references: References = store.Table(),
+  pub imports: store.Table<(Day, Text), Import> = store.Table(),  // by day and id
 
   // The ids of the readers whom an import has added, until they're sent an invitation.
   pub uninvited: store.Table<Text, ()> = store.Table(),
@@ -104,7 +108,7 @@ pub State is saved_state.Stored {
   // This runs after every change, and nothing is saved if a rule is broken. Each `proved require`
   // has `stet prove` show that no mutation can break that rule.
   fn rules(before: State, after: State, edit tx: saved_state.Tx) {
-    State { blog, names, pieces, breaks, removed_ids, references, uninvited } = after
+    State { blog, names, pieces, breaks, removed_ids, references, imports, uninvited } = after
     is_blogger = tx.role >= Role.blogger.rank()
 
     only_own_name = names.all_changes(before.names, (member_id, _, _) => member_id == tx.user_id)
@@ -196,7 +200,17 @@ pub State is saved_state.Stored {
       tx.keeps_rule("canceling and restoring never reach into the past", not_backdated)
     proved require kept_not_backdated
 
-    cancels_alone = pieces.all_changes(before.pieces, (key, was, now) => {
+    stay_within = imports.all_changes(before.imports, (_, was, now) => match (was, now) {
+      (none, some(added)) => is_blogger and adds_just(before, after, added)
+      (some(undone), none) => is_blogger and removes_just(before, after, undone)
+      else => was == now
+    })
+
+    tx.guard_rule("a blogger's import and its undo change just its own pieces", stay_within)
+
+    is_undo =
+      not imports.all_changes(before.imports, (_, was, now) => was is none or now is not none)
+    cancels_alone = is_undo or pieces.all_changes(before.pieces, (key, was, now) => {
       was is none
         or (now is not none and opened(was)?.canceled_on == opened(now)?.canceled_on)
         or (pieces.all_changes(before.pieces, (other, _, _) => other == key)
@@ -204,7 +218,7 @@ pub State is saved_state.Stored {
     })
 
     kept_alone = tx.keeps_rule(
-      "canceling, restoring or removing a piece changes no other piece, and no break",
+      "canceling, restoring or removing a piece changes no other piece or break, except in an undo",
       cancels_alone,
     )
     proved require kept_alone
@@ -225,6 +239,22 @@ pub State is saved_state.Stored {
 
     tx.guard_rule("breaks don't overlap", are_apart)
   }
+}
+
+fn adds_just(before: State, after: State, added: Import) -> Bool {
+  changes_just(before, after, added.pieces)
+    and added.pieces.all(key => not before.pieces.has(key) and after.pieces.has(key))
+}
+
+fn removes_just(before: State, after: State, undone: Import) -> Bool {
+  changes_just(before, after, undone.pieces) and undone.pieces.all(key => not after.pieces.has(key))
+}
+
+// No other piece has changed, and no break.
+fn changes_just(before: State, after: State, keys: [PieceKey]) -> Bool {
+  listed = Set.of(keys)
+  after.pieces.all_changes(before.pieces, (key, _, _) => listed.has(key))
+    and after.breaks.all_changes(before.breaks, (_, _, _) => false)
 }
 
 fn opened(row: Private<Piece>?) -> Piece? {

@@ -19,8 +19,8 @@ const away = Break { from: today - 5, until: today + 5, reason: "", entered_on: 
 // Whether the rules let someone make this edit, starting from a State in which Ann has one piece,
 // Cy has one that was canceled yesterday, and Di has three, of which the first was canceled today.
 // Cy's has a reference. Those were entered today, and so was a fourth of Di's that's been removed.
-// Ed has none. Flo has one that was entered yesterday, and one from before that was saved. The
-// blogger is in the middle of a break.
+// Her first two were imported together. Ed has none. Flo has one that was entered yesterday, and
+// one from before that was saved. The blogger is in the middle of a break.
 fn is_allowed(user_id: Str, role: Role, make_edit: fn(edit State)) -> Bool {
   var before = State {}
   for id in ["ann", "cy", "di", "ed", "flo"] { before.names.insert(id, "A reader") }
@@ -29,6 +29,7 @@ fn is_allowed(user_id: Str, role: Role, make_edit: fn(edit State)) -> Bool {
   before.references.insert(("cy", 0), "ORD-1")
   before.pieces.insert(("di", 0), Private("di", Piece { ..month, canceled_on: today }))
   for position in 1..3 { before.pieces.insert(("di", position), Private("di", month)) }
+  before.imports.insert((today, "a"), import_of([("di", 0), ("di", 1)]))
   before.removed_ids.insert("di", 3)
   before.pieces.insert(("flo", 1), Private("flo", Piece { ..month, entered_on: none }))
   before.pieces.insert(("flo", 2), Private("flo", Piece { ..month, entered_on: today - 1 }))
@@ -38,6 +39,10 @@ fn is_allowed(user_id: Str, role: Role, make_edit: fn(edit State)) -> Bool {
   make_edit(edit after)
   saved_state.run_rules(before, after, edit tx)
   tx.broken_rule is none
+}
+
+fn import_of(pieces: List<PieceKey>) -> Import {
+  Import { at: Moment.epoch(), pieces, reader_ids: [] }
 }
 
 fn blogger_may(make_edit: fn(edit State)) -> Bool { is_allowed("admin", :blogger, make_edit) }
@@ -91,6 +96,38 @@ test "removing a piece changes no other piece, and no break" {
       0 => erase(edit db, "di", 2)
       1 => put_piece(edit db, 1, month)
       else => db.breaks.put(away.from, Break { ..away, until: today })
+    }
+  })
+}
+
+test "an import has just the pieces that it added, and never changes" {
+  (listed, is_right): (List<PieceKey>, Bool) = each(
+    ([("ann", 1), ("ann", 2)], true),
+    ([("ann", 1)], false),
+    ([("ann", 0), ("ann", 1), ("ann", 2)], false),
+    ([("ann", 1), ("ann", 2), ("ann", 3)], false),
+  )
+  expect is_right == blogger_may(db => {
+    for id in 1..3 { put_piece(edit db, id, month) }
+    db.imports.put((today, "b"), import_of(listed))
+  })
+
+  expect not blogger_may(db => db.imports.put((today, "a"), import_of([("ann", 0)])))
+  expect not ann_may(db => db.imports.put((today, "b"), import_of([])))
+}
+
+test "an undo removes all of its import's pieces, and changes no other piece and no break" {
+  slip = each(0..6)
+  expect (slip == 0) == blogger_may(db => {
+    for id in 0..2 { erase(edit db, "di", id) }
+    db.imports.remove((today, "a"))
+    match slip {
+      1 => erase(edit db, "di", 2)
+      2 => db.pieces.put(("di", 1), Private("di", month))
+      3 => put_piece(edit db, 0, Piece { ..month, canceled_on: today })
+      4 => db.breaks.put(away.from, Break { ..away, until: today })
+      5 => db.imports.put((today, "a"), import_of([("di", 0), ("di", 1)]))
+      else => {}
     }
   })
 }
