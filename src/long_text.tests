@@ -5,6 +5,8 @@ import server/scenarios
 import ./account { signed_in }
 import ./blog { Settings }
 import ./breaks { take_break }
+import ./import_preview { file_with }
+import ./importing { previewing }
 import ./main { play }
 import ./people { invited }
 import ./pieces { grant_of }
@@ -30,8 +32,14 @@ test "every screen and dialog fits a phone and a laptop, whatever has been typed
     var too_wide = List<Text>()
     for width in [360, 1_280] {
       for (client, path) in [
-        (reader, "/"), (reader, "/account"), (blogger, "/readers"), (blogger, "/readers/{id}"),
-        (blogger, "/breaks"), (blogger, "/people"), (blogger, "/settings"),
+        (reader, "/"),
+        (reader, "/account"),
+        (blogger, "/readers"),
+        (blogger, "/readers/{id}"),
+        (blogger, "/breaks"),
+        (blogger, "/people"),
+        (blogger, "/settings"),
+        (blogger, "/readers/import"),
         (scenarios.anonymous(), "/"),
       ] {
         tab = client.open_tab(path)
@@ -50,6 +58,21 @@ test "every screen and dialog fits a phone and a laptop, whatever has been typed
     }
 
     expect too_wide == []
+  })
+}
+
+test "an import's readers and its problems fit too" {
+  set_time_limit(5m)
+  play(() => {
+    long = "W".repeat(100)
+    row: Text = "{"w".repeat(64)}@example.com,{long},basic,30,2027-03-01,{long}"
+    for file in [file_with([row]), file_with([row, row.replace(",30,", ",31,")])] {
+      tab = previewing(file)
+      for width in [360, 1_280] {
+        tab.resize(width, 800)
+        expect tab.has_text(css("table"), long) and fits(tab)
+      }
+    }
   })
 }
 

@@ -6,6 +6,7 @@ import ./layout { Layout }
 import ./account_screen
 import ./breaks_screen
 import ./home_screen
+import ./import_screen
 import ./people_screen
 import ./reader_screen
 import ./reset_screens

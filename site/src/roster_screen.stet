@@ -31,6 +31,7 @@ view RosterScreen(edit show: Group = :everyone) at "/readers" in Shell {
         <Icon name={icons.download}/>"Spreadsheet"
       </a>
     }
+    <a class="button" href="/readers/import"><Icon name={icons.upload}/>"Import"</a>
     <InviteButton/>
   </header>
   if @listed.breaks.first_where(pause => pause.covers(@today)) is some(pause) {
@@ -64,7 +65,7 @@ view FirstSteps() {
     <Icon name={icons.users}/>
     <h2>"No readers yet"</h2>
     <p>
-      "Invite one, or send them this site's address so that they can join. First, "
+      "Invite one, import your sales, or send them this site's address so that they can join. First, "
       <a href="/settings">"name your blog and choose its time zone"</a>
       "."
     </p>

@@ -1,0 +1,134 @@
+// The blogger imports through the page. A scene starts on March 1, 2027.
+import test_tabs { BrowserTab, css, role }
+import server/scenarios { stored_rows, wait }
+import ./account { signed_in }
+import ./imports { bad_file, import_file }
+import ./main { play }
+import ./people { invited }
+import ./roster { column }
+import ./sales_file { file_of, march_file, march_header }
+
+with scenarios, test_tabs
+
+pub fn previewing(file: Str, browser: Str = "") -> BrowserTab {
+  tab = signed_in("admin").open_tab("/readers", browser: browser)
+  tab.click("Import")
+  tab.paste("Or paste it here", file)
+  tab.click("Preview")
+  tab
+}
+
+fn choosing(bytes: [u8]) -> BrowserTab {
+  tab = signed_in("admin").open_tab("/readers/import")
+  tab.add_file("sales.csv", "text/csv", bytes)
+  tab.type(css("input[type=file]"), "sales.csv")
+  wait(1s)
+  tab
+}
+
+// New pieces, skipped rows and new readers.
+fn figures(tab: BrowserTab) -> List<Text> { tab.texts(css(".stats dd")) }
+
+fn can_confirm(tab: BrowserTab) -> Bool { tab.count(css("main .row > button.primary")) > 0 }
+
+test "the blogger previews a pasted or chosen file, confirms it, and the list agrees" {
+  play(() => {
+    _ = invited("ann")
+    from_excel: Text = "\u{feff}{march_file.replace("\n", "\r\n")}\r\n,,,,,,\r\n"
+    tab = if each(true, false) { previewing(march_file) } else { choosing(from_excel) }
+    expect figures(tab) == ["3", "0", "1"] and can_confirm(tab)
+    expect tab.texts(css("tbody b")) == ["ann", "Bo, Jr."]
+    expect column(tab, "Account") == ["Existing", "New"]
+    expect column(tab, "Now") == ["No membership", "No membership"]
+    expect column(tab, "After") == ["Basic Last day Dec 31, 2027", "Premium Last day May 15, 2027"]
+    expect column(tab, "Days used at once") == ["59", "0"] and stored_rows("pieces").is_empty()
+
+    tab.click("Import 3 pieces")
+    expect tab.address() == "/readers" and tab.is_visible("Imported 3 pieces.")
+    expect column(tab, "Today") == ["Basic", "Premium"]
+    expect tab.texts(css("tbody time")) == ["Dec 31, 2027", "May 15, 2027"]
+
+    again = previewing(march_file)
+    expect figures(again) == ["0", "3", "0"] and not can_confirm(again)
+  })
+}
+
+test "problems are listed by row, and the file can then be corrected" {
+  play(() => {
+    _ = invited("ann")
+    import_file(march_file)
+    tab = previewing(bad_file)
+    expect tab.is_visible("This file has 7 problems, so none of it can be imported.")
+    expect column(tab, "Row") == ["4", "5", "6", "7", "8", "9", "10"] and not can_confirm(tab)
+    expect column(tab, "Problem")[1] == "Tier is “Gold”. Enter Basic or Premium."
+    tab.click("Change the file")
+    expect tab.value("Or paste it here") == bad_file
+    tab.type("Or paste it here", "{march_header}\nann@example.com,,premium,5,2027-03-01,A")
+    tab.click("Preview")
+    expect column(tab, "Now") == ["Basic Last day Dec 31, 2027"]
+    expect column(tab, "After") == ["Premium Last day Jan 5, 2028"]
+  })
+}
+
+test "a file that's wrong as a whole gets one message" {
+  play(() => {
+    (file, message): (Text, Text) = each(
+      (march_file.replace("Days", "Length"), "That file has no Days column."),
+      (march_header, "That file has only a header, and no sales."),
+      (file_of(2_001), "That file has over 2,000 rows. Split it, and import each part."),
+      (march_file.pad_end(512_001), "That file is over 500 KB. Split it, and import each part."),
+    )
+    tab = if each(true, false) { previewing(file) } else { choosing(file) }
+    expect tab.is_visible(message) and not can_confirm(tab)
+  })
+}
+
+test "the sample can be imported, and so can Excel's plain CSV" {
+  play(() => {
+    tab = signed_in("admin").open_tab("/readers/import")
+    tab.click("Download a sample")
+    sample = choosing(tab.downloads()[0].body)
+    expect figures(sample) == ["2", "0", "2"] and sample.count(role(:alert)) == 0
+
+    plain =
+      choosing(concat([march_header, "\r\njo@example.com,Jos", [0xe9], ",basic,5,2027-03-01,A"]))
+    expect plain.texts(css("tbody b")) == ["José"] and plain.has_text(role(:alert), "accents")
+  })
+}
+
+test "when two tabs confirm one file, the second is refused and shown a fresh preview" {
+  play(() => {
+    _ = invited("ann")
+    (first, second) = (previewing(march_file), previewing(march_file, browser: "phone"))
+    first.click("Import 3 pieces")
+    wait(3s)
+    second.click("Import 3 pieces")
+    expect second.has_text(role(:alert), "That preview was out of date, so nothing was imported.")
+    expect figures(second) == ["0", "3", "0"] and stored_rows("pieces").size == 3
+  })
+}
+
+test "a preview from before midnight is refused, and the fresh one can be confirmed" {
+  play(() => {
+    _ = invited("ann")
+    wait(14h + 59m)
+    tab = previewing(march_file)
+    wait(2m)
+    expect column(tab, "Days used at once") == ["59", "0"]
+    tab.click("Import 3 pieces")
+    expect column(tab, "Days used at once") == ["60", "1"] and stored_rows("pieces").is_empty()
+    wait(1s)
+    tab.click("Import 3 pieces")
+    expect stored_rows("pieces").size == 3
+  })
+}
+
+test "a file is imported once, whatever the network does" {
+  play(() => {
+    tab = previewing(march_file)
+    tab.set_network(each(:lost_request(1), :lost_reply(1), :repeat(5s)))
+    tab.click("Import 3 pieces")
+    wait(45s)
+    expect stored_rows("pieces").size == 3 and tab.address() == "/readers"
+  })
+}
