@@ -1,10 +1,11 @@
 // The blogger imports through the page. A scene starts on March 1, 2027.
 import test_tabs { BrowserTab, css, role }
-import server/scenarios { stored_rows, wait }
+import server/scenarios { becomes_true, stored_rows, wait }
 import ./account { signed_in }
-import ./imports { bad_file, import_file }
+import ./imports { bad_file, import_file, reader_id, with_di }
 import ./main { play }
 import ./people { invited }
+import ./pieces { canceling, give }
 import ./roster { column }
 import ./sales_file { file_of, march_file, march_header }
 
@@ -130,5 +131,70 @@ test "a file is imported once, whatever the network does" {
     tab.click("Import 3 pieces")
     wait(45s)
     expect stored_rows("pieces").size == 3 and tab.address() == "/readers"
+  })
+}
+
+fn asking_to_undo() -> BrowserTab {
+  tab = signed_in("admin").open_tab("/readers")
+  tab.click("Undo: Imported 4 pieces and 2 readers")
+  tab
+}
+
+test "Undo says how many pieces and readers will go, and the list then agrees" {
+  play(() => {
+    (_, ann_id) = invited("ann")
+    import_file(with_di)
+    give(reader_id("bo"), :basic, 7, "2027-03-01")
+    signed_in("admin").send(canceling(ann_id, 0, 306))
+    tab = asking_to_undo()
+    expect tab.has_text(css("dialog"), "4 pieces and 1 reader will go.")
+    tab.set_network(each(:ok, :lost_reply(1), :repeat(5s)))
+    tab.click("Undo import")
+    expect becomes_true(20s, () => tab.is_visible("The import is undone."))
+    wait(10s)
+    expect tab.texts(css(".row-link")) == ["ann", "Bo, Jr."] and tab.count(css(".imports")) == 0
+    expect tab.texts(css("tbody time")) == ["Mar 7, 2027"]
+  })
+}
+
+test "an Undo that's out of date is refused, and then gives the new numbers" {
+  play(() => {
+    _ = invited("ann")
+    import_file(with_di)
+    tab = asking_to_undo()
+    signed_in("admin").send(Server.people.send_invitations([reader_id("di")]))
+    wait(3s)
+    expect tab.has_text(css("dialog"), "4 pieces and 2 readers will go.")
+    tab.click("Undo import")
+    expect tab.screen().contains("nothing was undone") and stored_rows("pieces").size == 4
+    wait(1s)
+    tab.click("Keep it")
+    tab.click("Undo: Imported 4 pieces and 2 readers")
+    expect tab.has_text(css("dialog"), "4 pieces and 1 reader will go.")
+    tab.click("Undo import")
+    expect tab.texts(css(".row-link")) == ["ann", "di"]
+  })
+}
+
+test "the next day Undo isn't offered, and a dialog that was left open is refused" {
+  play(() => {
+    _ = invited("ann")
+    import_file(with_di)
+    wait(14h + 59m)
+    tab = asking_to_undo()
+    wait(2m)
+    tab.click("Undo import")
+    expect tab.screen().contains("An import can only be undone on the day it's made.")
+    expect tab.count(css(".imports")) == 0 and stored_rows("pieces").size == 4
+  })
+}
+
+test "the Import screen lists today's imports too, and a reader can't open it" {
+  play(() => {
+    (ann, _) = invited("ann")
+    import_file(march_file)
+    tab = signed_in("admin").open_tab("/readers/import")
+    expect tab.texts(css(".imports b")) == ["Imported 3 pieces and 1 reader"]
+    expect ann.open_tab("/readers/import").is_visible("Go to the first page")
   })
 }

@@ -80,7 +80,7 @@ export mutation undo(staff: Staff, edit db: State, edit tx: Tx, seen: Seen<Undo>
   }
 
   (keys, reader_ids) = (pieces_left(db, made), readers_to_go(db, made))
-  seen.check_unchanged(Undo { day, id, pieces: keys.size, readers: reader_ids.size })
+  seen.check_unchanged(Undo { day, id, pieces: keys.size, readers: reader_ids.size }, message: "Those numbers were out of date, so nothing was undone. Close this and look again.")
   for (reader_id, piece_id) in keys {
     piece = access.piece(db, User.of_staff(staff), reader_id, piece_id)
     if not piece.can_remove(today) { panic("an import's pieces are entered on its day") }

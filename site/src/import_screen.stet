@@ -13,6 +13,7 @@ import ../../src/imports
 import ./import_tables { GainTable, ProblemTable }
 import ./layout { Shell }
 import ./sample_file { sample }
+import ./todays_imports { TodaysImports }
 import ./windows_text
 
 const guessed_accents =
@@ -22,6 +23,7 @@ const guessed_accents =
 data Shown { file: Text, preview: Preview, warning: Text = "" }
 
 view ImportScreen() at "/readers/import" in Shell {
+  live imported = await Server.imports.list()
   var pasted = ""
   var shown: Shown? = none
   var refusal = ""
@@ -78,6 +80,7 @@ view ImportScreen() at "/readers/import" in Shell {
     }
     <Verdict preview={current.preview} on.confirm={await confirm(current.file, value)}/>
   } else {
+    <TodaysImports listed={@imported}/>
     <uploads.DropZone class="empty" on.files={if value.first() is some(file) { open(file) }}>
       <Icon name={icons.file_spreadsheet}/>
       <p>"A CSV file of up to 2,000 rows and 500 KB"</p>

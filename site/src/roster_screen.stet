@@ -2,10 +2,12 @@
 import icons { Icon }
 import ../../share/days { Day }
 import ../../share/standing { Standing }
+import ../../src/imports
 import ../../src/roster
 import ./invite_dialog { InviteButton }
 import ./layout { Shell }
 import ./roster_table { RosterTable }
+import ./todays_imports { TodaysImports }
 import ./words { day_text }
 
 const soon = 30
@@ -20,6 +22,7 @@ pub table Group | label: Str {
 
 view RosterScreen(edit show: Group = :everyone) at "/readers" in Shell {
   live listed = await Server.roster.list()
+  live imported = await Server.imports.list()
   live today = @listed.today
   live shown = @listed.readers.filter(reader => is_in(@show, reader.standing, @today))
 
@@ -39,6 +42,7 @@ view RosterScreen(edit show: Group = :everyone) at "/readers" in Shell {
       "You're on a break through {day_text(pause.until - 1)}, so every clock is stopped."
     </p>
   }
+  <TodaysImports listed={@imported}/>
   if @listed.readers.is_empty() {
     <FirstSteps/>
   } else {
