@@ -1,8 +1,10 @@
 #!/usr/bin/env python3
-"""Runs the built server with 2,000 readers, each of whom has three years of monthly pieces.
+"""Runs the built server with the largest imports, and then with 2,000 readers, each of whom has
+three years of monthly pieces.
 
-It fails if a grant to all of them is refused, or if the blogger's list is wrong or slow.
+It fails if an import or a grant to all of them is refused, or if an answer is wrong or slow.
 """
+import contextlib
 import csv
 import datetime
 import http.client
@@ -13,6 +15,7 @@ import time
 import uuid
 
 READERS, MONTHS = 2_000, 36
+EPOCH = datetime.date(1970, 1, 1)
 SETTINGS = {"ADMIN_EMAIL": "admin@example.com", "ADMIN_PASSWORD": "a-long-password", "SMTP": "log"}
 
 
@@ -64,22 +67,100 @@ def check(blogger):
     print(f"Listed {READERS} readers in {seconds:.2f} s.")
     assert seconds < 5
 
-    rows = list(csv.reader(blogger.send("GET", "/readers.csv").splitlines()))[1:]
+    rows = sheet(blogger)
     last_day = datetime.date(2090, 1, 1) + datetime.timedelta(days=30 * MONTHS - 1)
     assert len(rows) == READERS
     assert all(row[3:] == [str(last_day), "360", "720", ""] for row in rows), rows[0]
 
 
-server = subprocess.Popen(
-    [os.environ["PROGRAM"]],
-    env=os.environ | SETTINGS,
-    stdout=subprocess.DEVNULL,
-    stderr=open("server.log", "w"),
-)
-try:
-    blogger = Blogger()
+def timed(blogger, export, **arguments):
+    began = time.monotonic()
+    answer = blogger.call(export, **arguments)
+    seconds = time.monotonic() - began
+    print(f"{export} took {seconds:.2f} s.")
+    assert seconds < 10
+    return answer
+
+
+def import_rows(blogger, rows):
+    file = "\n".join(["Reference,Email,Tier,Days,Starts,Note", *rows])
+    assert len(rows) == READERS and len(file.encode()) <= 512_000
+    proposal = timed(blogger, "import_preview/of_file", file=file)["ready"]
+    timed(blogger, "imports/confirm", file=file, seen=proposal["plan"])
+    return proposal
+
+
+def undo(blogger):
+    timed(blogger, "imports/undo", seen=blogger.call("imports/list")[0]["undo"])
+
+
+def sheet(blogger):
+    return list(csv.reader(blogger.send("GET", "/readers.csv").splitlines()))[1:]
+
+
+def start_at_noon(blogger):
+    """Moves the blog to a zone where today has hours to go, and returns its date."""
+    hours_ahead = 12 - datetime.datetime.now(datetime.timezone.utc).hour
+    was = blogger.call("blog/settings")
+    blogger.call("blog/change", settings={"was": was, "now": was | {"zone": f"Etc/GMT{-hours_ahead:+}"}})
+    return EPOCH + datetime.timedelta(days=blogger.call("breaks/calendar")["today"])
+
+
+def import_new_readers(blogger, today):
+    """Each has 30 days from today, and there's a break of 3 days among them."""
+    first, last, last_day = (today + datetime.timedelta(days=days) for days in (9, 11, 32))
+    blogger.call("people/invite", name="Ann", email="ann@example.com")
+    blogger.call("breaks/add", entered={"first_day": str(first), "last_day": str(last), "reason": ""})
+    rows = [f"R-{number},new{number}@example.com,basic,30,{today}," for number in range(READERS)]
+    gains = import_rows(blogger, rows)["gains"]
+    after = {"active": ["basic", (last_day - EPOCH).days]}
+    assert [gain["effect"]["after"] for gain in gains] == [after] * READERS, gains[0]
+    assert [row[3] for row in sheet(blogger)] == [""] + [str(last_day)] * READERS
+
+
+def import_for_one_reader(blogger, today):
+    """The pieces interrupt each other, and each note is as long as JSON can make it."""
+    rows = []
+    for number in range(READERS):
+        starts = today + datetime.timedelta(days=5 * (number - 1_000))
+        rows.append(f"{number},ann@example.com,{('basic', 'premium')[number % 2]},7,{starts},{chr(1) * 200}")
+    import_rows(blogger, rows)
+    undo(blogger)
+
+
+def invite_everyone(blogger, today):
+    import_rows(blogger, [f"{number},new{number}@example.com,basic,1,{today}," for number in range(READERS)])
+    ids = [person["id"] for person in blogger.call("people/list") if person["is_uninvited"]]
+    assert len(ids) == READERS
+    timed(blogger, "people/send_invitations", ids=ids)
+    assert not any(person["is_uninvited"] for person in blogger.call("people/list"))
+
+
+@contextlib.contextmanager
+def serving(data):
+    server = subprocess.Popen(
+        [os.environ["PROGRAM"]],
+        env=os.environ | SETTINGS | {"DATA": data},
+        stdout=subprocess.DEVNULL,
+        stderr=open("server.log", "w"),
+    )
+    try:
+        yield Blogger()
+    finally:
+        server.terminate()
+        server.wait()
+
+
+with serving("imports") as blogger:
+    today = start_at_noon(blogger)
+    import_new_readers(blogger, today)
+
+with serving("imports") as blogger:
+    undo(blogger)
+    assert [row[0] for row in sheet(blogger)] == ["Ann"]
+    import_for_one_reader(blogger, today)
+    invite_everyone(blogger, today)
+
+with serving("data") as blogger:
     fill(blogger)
     check(blogger)
-finally:
-    server.terminate()
-    server.wait()
