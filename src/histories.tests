@@ -4,22 +4,28 @@ import calls { Seen }
 import server/scenarios { TestClient, kill, start, wait }
 import ../share/blog_break { Break, CallOff }
 import ../share/days { Day, date_of }
-import ../share/piece { Piece, Tier }
+import ../share/piece { Grant, Piece, Tier }
 import ../share/timeline { model, piece_of }
 import ./account { signed_in }
 import ./blog { move_to }
 import ./breaks { Decision, NewBreak }
+import ./import_plan { Plan }
+import ./import_preview { Preview }
+import ./imports { Undo }
 import ./main { play }
 import ./memberships
 import ./people { invited }
 import ./pieces { Removal, canceling, date, grant_of }
+import ./references { references_of }
 import ./roster
 
 // The numbers are small, so that steps often meet.
 type Reader = Size where it < 2
-type Choice = Size where it < 3
+type Choice = Size where it < 4
 type Offset = Int where -4 <= it <= 4
 type FewDays = Int where 1 <= it <= 6
+type Order = Size where it < 5  // A sale's reference, which also decides its terms.
+type Orders = List<Order> where 1 <= it.size <= 4
 
 // How far each zone's date is from UTC's, at the two times of day that a history comes to.
 table Place | zone: Str            | at_nine: Int | at_twenty_one: Int {
@@ -30,6 +36,9 @@ table Place | zone: Str            | at_nine: Int | at_twenty_one: Int {
 
 type Step =
   | grant(Reader, Tier, FewDays, Offset)
+  | sell(Reader, Order)  // It's entered by the form, perhaps for the wrong reader.
+  | import_file(Orders)
+  | undo(Choice)
   | cancel(Reader, Choice)
   | restore(Reader, Choice)
   | remove(Reader, Choice)
@@ -42,9 +51,13 @@ type Step =
 
 type Steps = List<Step> where it.size <= 16
 
+data Imported { id: Text, day: Day, pieces: List<(Size, Size)>, is_undone: Bool = false }
+
 data Books {
   today: Day,
-  entered: List<List<Piece?>>,  // by reader and id. A piece is none once it's removed.
+  entered: List<List<Piece?>>,             // by reader and id. A piece is none once it's removed.
+  sold: Map<Order, (Size, Size)> = Map(),  // the reader and id that each was last given to
+  imports: List<Imported> = [],
   breaks: List<Break> = [],
   place: Place = :greenwich,
   half_days: Int = 0,  // since the scene began, at 09:00 UTC
@@ -56,6 +69,25 @@ fn Books.pieces(self, reader: Size) -> List<Piece> {
 }
 
 fn Books.piece(self, reader: Size, id: Size) -> Piece? { copy try @entered[reader].get(id) }
+
+// The reader whose piece has this reference.
+fn Books.holder(self, order: Order) -> Size? {
+  (reader, id) = try @sold.get(order)
+  if @piece(reader, id) is none { none } else { reader }
+}
+
+fn sale(order: Order) -> Grant {
+  tier: Tier = if order < 2 { :premium } else { :basic }
+  Grant { ..grant_of(tier, order + 1, "2027-02-2{order + 4}"), source: :gift }
+}
+
+fn Books.sell(edit self, reader: Size, order: Order) -> (Size, Size) {
+  Grant { tier, days, starts, .. } = sale(order)
+  key = (reader, @entered[reader].size)
+  @entered[reader].push(Piece { ..piece_of(tier, days, starts.day_number()), entered_on: @today })
+  @sold[order] = key
+  key
+}
 
 // Today is the latest date that the blog's calendar has shown.
 fn Books.turn_calendar(edit self) {
@@ -72,14 +104,17 @@ test "after any history, readers and the blogger see what plain lists say" (step
     ids = readers.map(reader => reader.1)
     var books = Books { today: date("2027-03-01").day_number(), entered: [[], []] }
 
-    // Each reader begins with something to cancel.
-    for step in [Step.grant(0, :basic, 6, -1), :grant(1, :premium, 3, 0)] + steps {
+    // Each reader begins with something to cancel, and there's an import to undo.
+    first = [Step.grant(0, :basic, 6, -1), :grant(1, :premium, 3, 0), :import_file([2, 3])]
+    for step in first + steps {
       take_step(edit books, blogger, ids, step)
       listed = blogger.send(Server.roster.list()).readers
       for i, (reader, id) in readers {
         mine = reader.send(Server.memberships.mine())
         expect (mine.today, mine.pieces, mine.breaks)
           == (books.today, books.pieces(i), books.breaks)
+        held = books.sold.keys().filter(order => books.holder(order) == i)
+        expect references_of(id).sorted() == held.map(order => Text("{order}")).sorted()
         expect_row(books, i, listed.first_where(row => row.id == id) else panic("not listed"))
       }
     }
@@ -97,6 +132,16 @@ fn take_step(edit books: Books, blogger: TestClient, ids: [Text], step: Step) {
         ..piece_of(tier, days, today + offset),
         entered_on: today,
       })
+    }
+    :sell(reader, order) => {
+      is_free = books.holder(order) is none
+      selling = Server.pieces.grant([ids[reader]], sale(order), reference: "{order}")
+      expect is_accepted(blogger, selling) == is_free
+      if is_free { _ = books.sell(reader, order) }
+    }
+    :import_file(orders) => import_orders(edit books, blogger, orders)
+    :undo(choice) => if not books.imports.is_empty() {
+      undo(edit books, blogger, choice % books.imports.size)
     }
     :cancel(reader, id) => {
       // If it has gone, this sends the days of the piece that took its place.
@@ -144,6 +189,54 @@ fn take_step(edit books: Books, blogger: TestClient, ids: [Text], step: Step) {
   }
 
   books.turn_calendar()
+}
+
+// Ann has the even orders, and Bo the odd ones.
+fn import_orders(edit books: Books, blogger: TestClient, orders: [Order]) {
+  var file = "Reference,Email,Tier,Days,Starts,Kind"
+  for order in orders {
+    (name, grant) = (["ann", "bo"][order % 2], sale(order))
+    file.add("\n{order},{name}@example.com,{grant.tier.name},{grant.days},{grant.starts},gift")
+  }
+
+  is_blocked = orders.any(order => books.holder(order) is some(reader) and reader != order % 2)
+  preview = blogger.send(Server.import_preview.of_file(file))
+  expect (preview is :blocked(_)) == is_blocked
+  :ready(proposal) = preview else return
+
+  var pieces = List<(Size, Size)>()
+  for order in orders {
+    if books.holder(order) is none { pieces.push(books.sell(order % 2, order)) }
+  }
+
+  expect (proposal.plan.sales.size, proposal.skipped) == (pieces.size, orders.size - pieces.size)
+  confirming = Server.imports.confirm(file, Seen.of(proposal.plan))
+  expect is_accepted(blogger, confirming) == (pieces.size > 0)
+  if pieces.is_empty() { return }
+
+  // Each reader ends up where the preview said, and the same file adds nothing more.
+  listed = blogger.send(Server.roster.list()).readers
+  for gain in proposal.gains {
+    expect listed.first_where(row => row.email == gain.email)?.standing == gain.effect.after
+  }
+
+  expect not is_accepted(blogger, confirming)
+  id = copy blogger.send(Server.imports.list())[0].undo.id
+  books.imports.push(Imported { id, day: books.today, pieces })
+}
+
+fn undo(edit books: Books, blogger: TestClient, position: Size) {
+  made = copy books.imports[position]
+  left = made.pieces.count(((reader, id)) => books.piece(reader, id) is not none)
+  told = Undo { day: made.day, id: made.id, pieces: left, readers: 0 }
+  is_in_time = made.day == books.today and not made.is_undone
+  expect blogger.send(Server.imports.list()).any(listed => listed.undo == told) == is_in_time
+  expect not is_accepted(blogger, Server.imports.undo(Seen.of(Undo { ..told, pieces: left + 1 })))
+  expect is_accepted(blogger, Server.imports.undo(Seen.of(told))) == is_in_time
+  if not is_in_time { return }
+
+  for (reader, id) in made.pieces { books.entered[reader][id] = none }
+  books.imports[position].is_undone = true
 }
 
 fn add_break(edit books: Books, blogger: TestClient, from: Day, days: FewDays) {
