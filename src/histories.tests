@@ -9,7 +9,6 @@ import ../share/timeline { model, piece_of }
 import ./account { signed_in }
 import ./blog { move_to }
 import ./breaks { Decision, NewBreak }
-import ./import_plan { Plan }
 import ./import_preview { Preview }
 import ./imports { Undo }
 import ./main { play }
@@ -25,7 +24,6 @@ type Choice = Size where it < 4
 type Offset = Int where -4 <= it <= 4
 type FewDays = Int where 1 <= it <= 6
 type Order = Size where it < 5  // A sale's reference, which also decides its terms.
-type Orders = List<Order> where 1 <= it.size <= 4
 
 // How far each zone's date is from UTC's, at the two times of day that a history comes to.
 table Place | zone: Str            | at_nine: Int | at_twenty_one: Int {
@@ -37,7 +35,7 @@ table Place | zone: Str            | at_nine: Int | at_twenty_one: Int {
 type Step =
   | grant(Reader, Tier, FewDays, Offset)
   | sell(Reader, Order)  // It's entered by the form, perhaps for the wrong reader.
-  | import_file(Orders)
+  | import_file([Order; 3])
   | undo(Choice)
   | cancel(Reader, Choice)
   | restore(Reader, Choice)
@@ -105,7 +103,7 @@ test "after any history, readers and the blogger see what plain lists say" (step
     var books = Books { today: date("2027-03-01").day_number(), entered: [[], []] }
 
     // Each reader begins with something to cancel, and there's an import to undo.
-    first = [Step.grant(0, :basic, 6, -1), :grant(1, :premium, 3, 0), :import_file([2, 3])]
+    first = [Step.grant(0, :basic, 6, -1), :grant(1, :premium, 3, 0), :import_file([2, 3, 2])]
     for step in first + steps {
       take_step(edit books, blogger, ids, step)
       listed = blogger.send(Server.roster.list()).readers

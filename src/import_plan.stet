@@ -6,7 +6,9 @@ import ../share/days { Day, date_of }
 import ../share/piece { Grant, Length, Reference, Tier }
 import ./access
 import ./account
+import ./import_rules { are_fresh, is_new, is_plan_for, is_repeat, new_sales }
 import ./sales_file { Problem, Row, Sheet }
+import ./saved_rows { is_free }
 import ./state { State, UserName }
 
 // An account's id, or a position among the new readers.
@@ -24,9 +26,46 @@ pub type Verdict = blocked(List<Problem>) | ready(Plan)
 data Terms { buyer: Buyer?, tier: Tier?, days: Length?, starts: Day? }
 
 pub fn judge(db: State, user: User, accounts: Members, sheet: Sheet, today: Day) -> Verdict {
+  claim if succeeds and result is :ready(plan) {
+    plan.today == today and sheet.problems.is_empty() and is_plan_for(db, sheet.rows, plan)
+  }
+
   (buyers, newcomers) = find_buyers(accounts, sheet.rows)
-  var problems = copy sheet.problems, sales = List<Sale>(), first_rows = Map<Text, Size>()
-  for at, row in sheet.rows {
+  (sales, clashes) = sort_out(db, user, sheet.rows, buyers)
+  problems = sheet.problems + clashes
+  if not problems.is_empty() { return :blocked(problems.sorted_by(problem => problem.row)) }
+  :ready(Plan { today, newcomers, sales })
+}
+
+// Returns the new rows, and the problems with references. Any other row is skipped.
+fn sort_out(db: State, user: User, rows: [Row], buyers: [Buyer?]) -> (List<Sale>, List<Problem>) {
+  require buyers.size == rows.size
+  claim if succeeds {
+    result.0 == new_sales(db, rows, buyers, rows.size) and are_fresh(db, result.0)
+  }
+
+  claim if succeeds and result.1.is_empty() {
+    every i in 0..rows.size { is_new(db, rows, i) or is_repeat(db, rows, buyers, i) }
+  }
+
+  var sales = List<Sale>(), problems = List<Problem>(), first_rows = Map<Text, Size>()
+  for at, row in rows {
+    invariant sales == new_sales(db, rows, buyers, at) and are_fresh(db, sales)
+    invariant every sale in sales { first_rows.has(sale.reference) }
+    invariant every reference, first in first_rows {
+      first < at and rows[first].reference == reference and is_new(db, rows, first)
+    }
+
+    invariant every i in 0..at {
+      if rows[i].reference is some(reference) and is_free(db, reference) {
+        first_rows.has(reference)
+      }
+    }
+
+    invariant if problems.is_empty() {
+      every i in 0..at { is_new(db, rows, i) or is_repeat(db, rows, buyers, i) }
+    }
+
     reference = row.reference else continue
     terms = terms_of(row, buyers[at])
     if db.piece_with(reference) is some((reader_id, piece_id)) {
@@ -43,8 +82,8 @@ pub fn judge(db: State, user: User, accounts: Members, sheet: Sheet, today: Day)
         problems.push(clash(row, reference, holder, what))
       }
     } else if first_rows.get(reference) is some(first) {
-      if terms.difference(terms_of(sheet.rows[first], buyers[first])) is some(what) {
-        problems.push(clash(row, reference, "row {sheet.rows[first].number}", what))
+      if terms.difference(terms_of(rows[first], buyers[first])) is some(what) {
+        problems.push(clash(row, reference, "row {rows[first].number}", what))
       }
     } else {
       first_rows[reference] = at
@@ -52,8 +91,7 @@ pub fn judge(db: State, user: User, accounts: Members, sheet: Sheet, today: Day)
     }
   }
 
-  if not problems.is_empty() { return :blocked(problems.sorted_by(problem => problem.row)) }
-  :ready(Plan { today, newcomers, sales })
+  (sales, problems)
 }
 
 fn terms_of(row: Row, buyer: Buyer?) -> Terms {
@@ -63,15 +101,18 @@ fn terms_of(row: Row, buyer: Buyer?) -> Terms {
 // Says how `other` differs, if it does.
 fn Terms.difference(self, other: Terms) -> Text? {
   var parts = List<Text>()
-  if clashes(@buyer, other.buyer) is not none { parts.push("is for another reader") }
-  if clashes(@tier, other.tier) is some(tier) { parts.push("is {tier.label}") }
-  if clashes(@days, other.days) is some(days) { parts.push("has {days.with_noun("day", "days")}") }
-  if clashes(@starts, other.starts) is some(day) { parts.push("starts on {date_of(day)}") }
+  if differing(@buyer, other.buyer) is not none { parts.push("is for another reader") }
+  if differing(@tier, other.tier) is some(tier) { parts.push("is {tier.label}") }
+  if differing(@days, other.days) is some(days) {
+    parts.push("has {days.with_noun("day", "days")}")
+  }
+
+  if differing(@starts, other.starts) is some(day) { parts.push("starts on {date_of(day)}") }
   if parts.is_empty() { none } else { parts.join(" and ") }
 }
 
 // The other value, if both are known and they differ.
-fn clashes<T: Equal + Copy>(own: T?, other: T?) -> T? {
+fn differing<T: Equal + Copy>(own: T?, other: T?) -> T? {
   if own is none or own == other { none } else { copy other }
 }
 
@@ -93,6 +134,9 @@ fn sale_of(row: Row, buyer: Buyer?) -> Sale? {
 
 // Each row's buyer, and the readers who'd be added for the addresses that have no account.
 fn find_buyers(accounts: Members, rows: [Row]) -> (List<Buyer?>, List<Newcomer>) {
+  claim result.0.size == rows.size
+  claim every i in 0..rows.size { (result.0[i] is none) == (rows[i].email is none) }
+
   var buyers = List<Buyer?>(), positions = Map<Text, Size>(), unknown = List<(Text, UserName?)>()
   for row in rows {
     email = row.email else {

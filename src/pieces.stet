@@ -12,7 +12,7 @@ import ./account
 import ./roles { Role }
 import ./saved_rows
 import ./saved_rows {
-  are_pieces_of, breaks_of, erases_just, ids_of, piece_at, replaces_just, spares_all_but,
+  are_pieces_of, breaks_of, erases_just, ids_of, is_free, piece_at, replaces_just, spares_all_but,
 }
 import ./state { State }
 
@@ -26,7 +26,12 @@ export mutation grant(
   reference: Text = "",
 ) {
   spec day = (old db).today((old tx).now)
-  claim succeeds == (reader_ids.size > 0 and every id in reader_ids { (old db).names.has(id) })
+  spec typed = unicode.trim(reference)
+  claim succeeds
+    == (reader_ids.size > 0
+      and (every id in reader_ids { (old db).names.has(id) })
+      and (typed.is_empty()
+        or (reader_ids.size == 1 and typed.char_count() <= 100 and is_free(old db, typed))))
   claim if succeeds {
     every key: (Text, Int) {
       db.pieces.row(key)
@@ -35,6 +40,16 @@ export mutation grant(
         } else {
           (old db).pieces.row(key)
         }
+    }
+  }
+
+  claim if succeeds {
+    every key: (Text, Int) {
+      if not typed.is_empty() and key == (reader_ids[0], id_to_give(old db, reader_ids[0])) {
+        db.references.row(key) == typed
+      } else {
+        db.references.row(key) == (old db).references.row(key)
+      }
     }
   }
 
@@ -56,6 +71,17 @@ export mutation grant(
         db.pieces.row(key) is some(row) and identical(row, Private(key.0, piece))
       } else {
         identical(db.pieces.row(key), (old db).pieces.row(key))
+      }
+    }
+
+    invariant every key: (Text, Int) {
+      if unused is some(text)
+          and reader_ids.has(key.0)
+          and not _rest.has(key.0)
+          and key.1 == id_to_give(old db, key.0) {
+        db.references.row(key) == text and (old db).references.row(key) is none
+      } else {
+        db.references.row(key) == (old db).references.row(key)
       }
     }
 
@@ -85,6 +111,18 @@ fn unused_reference(db: State, typed: Str) -> Reference? {
 
 // Adds a piece after the reader's others.
 pub fn append(edit db: State, reader_id: Str, piece: Piece, reference: Reference?) -> PieceKey {
+  claim result.0 == reader_id and result.1 == id_to_give(old db, reader_id)
+  claim db.pieces.row(result) is some(row) and identical(row, Private(reader_id, piece))
+  claim db.pieces.differs_only_at((old db).pieces, result)
+  claim match reference {
+    some(text) => db.references.row(result) == text
+      and (old db).references.row(result) is none
+      and db.references.differs_only_at((old db).references, result)
+    none => identical(db.references, (old db).references)
+  }
+
+  claim identical(db, State { ..old db, pieces: db.pieces, references: db.references })
+
   key: PieceKey = (reader_id, next_id(db, reader_id))
   db.pieces.insert(key, Private(reader_id, piece))
   if reference is some(text) { db.references.insert(key, text) }

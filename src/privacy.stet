@@ -1,4 +1,5 @@
-// Proves that nothing a reader is sent depends on another's pieces. Nothing calls this code.
+// Proves that nothing a reader is sent depends on another's pieces, or on any reference or import.
+// Nothing calls this code.
 import calls { CallError, Edit }
 import error
 import server/backend { Now, User }
@@ -12,7 +13,7 @@ import ./memberships
 import ./memberships { Membership }
 import ./roles { Role }
 import ./saved_rows
-import ./state { State }
+import ./state { Import, References, State }
 
 // Each export that's given the State and doesn't take `Staff`. Add a case for any new one.
 pub type Call = mine | of_reader(Text) | blog_name | my_name | rename(Edit<UserName>)
@@ -35,8 +36,9 @@ fn reply_to(call: Call, user: User, take db: State, now: Now) -> Reply {
   }
 }
 
-// Put any other pieces in place of everyone else's, and each reply to a reader stays the same.
-// `fails nothing` makes sure that refusals are compared too.
+// Put any other pieces in place of everyone else's, and any other references and imports in place
+// of all of them, and each reply to a reader stays the same. `fails nothing` makes sure that
+// refusals are compared too.
 pub fn others_pieces_change_no_reply(
   call: Call,
   user: User,
@@ -44,6 +46,9 @@ pub fn others_pieces_change_no_reply(
   now: Now,
   take other_pieces: store.Table<(Text, Int), Private<Piece>>,
   take other_removed_ids: store.Table<Text, Int>,
+  take other_references: References,
+  take other_imports: store.Table<(Int, Text), Import>,
+  take other_uninvited: store.Table<Text, ()>,
 ) -> ProofOnly<Bool> fails nothing {
   claim result
 
@@ -53,6 +58,9 @@ pub fn others_pieces_change_no_reply(
   var other_db = copy db
   other_db.pieces = other_pieces
   other_db.removed_ids = other_removed_ids
+  other_db.references = other_references
+  other_db.imports = other_imports
+  other_db.uninvited = other_uninvited
   (reply, other_reply) =
     (reply_to(call, user, copy db, now), reply_to(call, user, copy other_db, now))
   spec agree = have_same_pieces(db, other_db, user.id)

@@ -42,6 +42,8 @@ data Header { places: Map<Column, Size>, width: Size }
 
 // Fails if something is wrong with the file as a whole.
 pub fn read(file: Str) -> Sheet {
+  claim if succeeds { is_whole_or_blocked(result) }
+
   if file.size > max_bytes { fail calls.invalid(too_large) }
 
   text = file.strip_prefix("\u{feff}") else file
@@ -51,6 +53,8 @@ pub fn read(file: Str) -> Sheet {
   var reader = csv.reader_with_blank_lines(repaired, separator)
   var sheet = Sheet {}, header: Header? = none, number = 0
   loop {
+    invariant is_whole_or_blocked(sheet)
+
     number += 1
     has_row = reader.next() catch e {
       reason: Text = "This row isn't valid CSV, so the rest wasn't read: {e.kind.message()}."
@@ -76,6 +80,22 @@ pub fn read(file: Str) -> Sheet {
   }
 
   sheet
+}
+
+// No row is left out of an import for having a cell that couldn't be read.
+pub spec fn is_whole_or_blocked(sheet: Sheet) -> Bool {
+  sheet.problems.size > 0 or every row in sheet.rows {
+    row is Row {
+      reference: some(_),
+      email: some(_),
+      tier: some(_),
+      days: some(_),
+      starts: some(_),
+      source: some(_),
+      note: some(_),
+      ..,
+    }
+  }
 }
 
 fn are_blank(cells: [Text]) -> Bool { cells.all(cell => unicode.trim(cell).is_empty()) }
@@ -107,6 +127,8 @@ fn Header.cell(self, cells: [Text], column: Column) -> Text {
 }
 
 fn Sheet.add_row(edit self, number: Int, cells: [Text], header: Header) {
+  claim if is_whole_or_blocked(old self) { is_whole_or_blocked(self) }
+
   if Column.all.all(column => header.cell(cells, column).is_empty()) { return }
 
   row = Row {

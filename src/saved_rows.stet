@@ -64,6 +64,21 @@ pub spec fn erases_just(before: State, after: State, key: (Text, Int)) -> Bool {
     })
 }
 
+// No piece has this reference.
+pub spec fn is_free(db: State, reference: Str) -> Bool {
+  every key: (Text, Int) { db.references.row(key) != reference }
+}
+
+pub spec fn has_unique_references(db: State) -> Bool {
+  every key: (Text, Int) {
+    every other: (Text, Int) {
+      key == other
+        or db.references.row(key) is none
+        or db.references.row(key) != db.references.row(other)
+    }
+  }
+}
+
 pub spec fn breaks_of(db: State) -> [Break] { db.breaks.entries().map(entry => entry.1) }
 
 // ## The saved rows leave no choice about a reader's lists

@@ -10,7 +10,7 @@ import ../share/days { Day }
 import ../share/piece { Piece, PieceId, PieceKey, Reference }
 import ./roles { Role }
 import ./saved_rows
-import ./saved_rows { breaks_of, ids_of }
+import ./saved_rows { breaks_of, has_unique_references, ids_of, is_free }
 
 // A form shows the message that follows each `where`.
 pub type UserName = Text
@@ -56,6 +56,11 @@ pub ReferenceIndexes is store.Indexes<PieceKey, Reference> {
 }
 
 pub fn State.piece_with(self, reference: Str) -> PieceKey? {
+  claim match result {
+    some(key) => @references.row(key) == reference
+    none => is_free(self, reference)
+  }
+
   (key, _) = try @references.find(it => it.reference, reference)
   key
 }
@@ -115,7 +120,11 @@ pub State is saved_state.Stored {
     tx.guard_rule("only the blogger sets someone else's name", only_own_name or is_blogger)
 
     invites_as_blogger = uninvited.all_changes(before.uninvited, (_, _, _) => is_blogger)
-    tx.guard_rule("only the blogger adds readers by an import, or invites them", invites_as_blogger)
+    kept_invites = tx.keeps_rule(
+      "only the blogger adds readers by an import, or invites them",
+      invites_as_blogger,
+    )
+    proved require kept_invites
 
     kept_blog =
       tx.keeps_rule("only the blogger changes the settings", is_blogger or blog == before.blog)
@@ -164,7 +173,14 @@ pub State is saved_state.Stored {
         (key, _, now) => now is not none or not references.has(key),
       )
 
-    tx.guard_rule("a reference comes and goes with its piece, and never changes", follow_pieces)
+    kept_references =
+      tx.keeps_rule("a reference comes and goes with its piece, and never changes", follow_pieces)
+    proved require kept_references
+
+    // The index would refuse such a change too.
+    if not tx.skips_proof {
+      proved require if has_unique_references(before) { has_unique_references(after) }
+    }
 
     // Pieces whose reader was gone would be on nobody's timeline.
     have_readers = pieces.all_changes(
@@ -206,7 +222,9 @@ pub State is saved_state.Stored {
       else => was == now
     })
 
-    tx.guard_rule("a blogger's import and its undo change just its own pieces", stay_within)
+    kept_within =
+      tx.keeps_rule("a blogger's import and its undo change just its own pieces", stay_within)
+    proved require kept_within
 
     is_undo =
       not imports.all_changes(before.imports, (_, was, now) => was is none or now is not none)

@@ -152,6 +152,13 @@ test "a reference comes and goes with its piece, and never changes" {
   })
 }
 
+test "the store won't give two pieces the same reference" {
+  var db = State {}
+  db.references.insert(("ann", 0), "ORD-1")
+  expect db.references.has_conflict(("bo", 0), "ORD-1")
+  expect not db.references.has_conflict(("bo", 0), "ord-1")
+}
+
 test "every piece has a reader, who can't be removed" {
   expect blogger_may(db => db.pieces.put(("ed", 0), Private("ed", month)))
   expect not blogger_may(db => db.pieces.put(("bo", 0), Private("bo", month)))

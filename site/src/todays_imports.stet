@@ -18,7 +18,9 @@ pub view TodaysImports(listed: [Listed]) {
             <b>{summary}</b>
             <small>"{locale.date_time(made.at)} · Undo until midnight"</small>
           </div>
-          <button class="small" aria-label="Undo: {summary}" on.click={@asking = made.undo}>"Undo"</button>
+          <button class="small" aria-label="Undo: {summary}" on.click={@asking = made.undo}>
+            "Undo"
+          </button>
         </li>
       }
     </ul>
