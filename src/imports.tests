@@ -93,7 +93,7 @@ test "one problem blocks the whole file, even if it's sent anyway" {
       "4: ORD-1001 is already on one of ann's pieces, which has 365 days.",
       "5: Tier is “Gold”. Enter Basic or Premium.",
       "6: Starts is “2027-02-29”. Enter a real date as YYYY-MM-DD, in 2000 to 2099.",
-      "7: Days is “3661”. Enter from 1 to 3,660 days.",
+      "7: Days is “3661”. Enter from 1 to 3660, in digits alone.",
       "8: Reference is empty. Enter 1 to 100 characters.",
       "9: Email is “nope”. Enter an address such as ann@example.com.",
       "10: ORD-2001 is already on row 2, which is for another reader.",

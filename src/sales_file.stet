@@ -14,7 +14,7 @@ table Column | label: Str  | is_required: Bool | advice: Str {
   reference  | "Reference" | true              | "Enter 1 to 100 characters."
   email      | "Email"     | true              | "Enter an address such as ann@example.com."
   tier       | "Tier"      | true              | "Enter Basic or Premium."
-  days       | "Days"      | true              | "Enter from 1 to 3,660 days."
+  days       | "Days"      | true              | "Enter from 1 to 3660, in digits alone."
   starts     | "Starts"    | true              | "Enter a real date as YYYY-MM-DD, in 2000 to 2099."
   reader     | "Name"      | false             | "Keep it to 100 characters."
   kind       | "Kind"      | false             | "Enter Purchase, Gift or Goodwill."

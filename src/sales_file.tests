@@ -48,6 +48,7 @@ test "a file reads the same however a spreadsheet saved it" {
     march_file.replace(",\"Bo, Jr.\",", ",  \"Bo, Jr.\" ,\u{a0}"),
     march_file.replace(",", ";").replace("Bo; Jr.", "Bo, Jr."),
     march_file.replace(",", "\t").replace("\"Bo\t Jr.\"", "Bo, Jr."),
+    march_file.replace(",", "\t").replace("Bo\t", "Bo,").replace(" Premium ", "\"Premium\""),
     march_file.replace("\n", ",,\n"),
     "{march_file}\n,,,,,,54",
   )
@@ -69,7 +70,7 @@ test "every problem in a row is listed" {
     "2: Reference is empty. Enter 1 to 100 characters.",
     "2: Email is “nope”. Enter an address such as ann@example.com.",
     "2: Tier is “Gold”. Enter Basic or Premium.",
-    "2: Days is “0”. Enter from 1 to 3,660 days.",
+    "2: Days is “0”. Enter from 1 to 3660, in digits alone.",
     "2: Starts is “3/1/2027”. Enter a real date as YYYY-MM-DD, in 2000 to 2099.",
     "2: Name is {shown}. Keep it to 100 characters.",
     "2: Kind is “Loan”. Enter Purchase, Gift or Goodwill.",
