@@ -6,7 +6,7 @@ import ../share/piece { Grant }
 import ./account { joined, signed_in }
 import ./import_plan { Plan }
 import ./import_preview { file_with }
-import ./imports { import_file }
+import ./imports { confirming, import_file }
 import ./main { play }
 import ./memberships
 import ./people { id_of, invited }
@@ -66,6 +66,22 @@ test "a reader can't tell that another's piece has been canceled" with scenarios
       () => admin.post_call(cancellation),
     )
     try_guessing(bo, ann_id, grant_of(:premium, 30, "2027-03-01"))
+  })
+}
+
+test "a reader can't tell what their own piece's reference is, or whether it was imported"
+    with scenarios {
+  set_time_limit(5m)
+  two_worlds.run(play, worlds => {
+    (admin, (ann, ann_id)) = (signed_in("admin"), invited("ann"))
+    importing = confirming(file_with(["ann@example.com,,basic,365,2027-01-01,ORD-1001"]))
+    _ = worlds.secretly_either(
+      owner: admin,
+      outsiders: [ann, anonymous()],
+      () => admin.post_call(importing),
+      () => admin.post_call(selling(ann_id, "ORD-2002")),
+    )
+    try_guessing(ann, ann_id, grant_of(:basic, 365, "2027-01-01"))
   })
 }
 
