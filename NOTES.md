@@ -60,12 +60,12 @@ None.
 - A file is CSV, chosen or pasted, of up to 500 KB (512,000 bytes) and 2,000 rows, not counting the header or empty rows. Commas, semicolons or tabs may separate its cells. A chosen file that isn't UTF-8 is read as Windows-1252, with a warning.
 - The header is the first row that isn't empty, and names the columns in any order. Reference, Email, Tier, Days and Starts (YYYY-MM-DD) are required. Name, Kind (Purchase if empty) and Note are optional. Other columns are ignored, and so is a row that has nothing in any of those eight.
 - Spaces around a cell are ignored. Headers, addresses, tiers and kinds may be in any case.
-- A file that's too large, has no sales, lacks a required column or has one of the eight twice is refused with one message. Otherwise every problem is listed with its row, as the spreadsheet numbers them, and one problem blocks the whole file.
+- A file that's too large, has no sales, lacks a required column or has one of the eight twice is refused with one message. Otherwise every problem is listed with its row, as the spreadsheet numbers them, and one problem blocks the whole file. Nothing is read after a row whose quotes are broken.
 - Each row has to be within the form's limits, even if it would be skipped. An address that mail can't be sent to is a problem, and so is a cell beyond the header's last column, which usually means a comma that should have been in quotes.
 - A row is new unless a piece or an earlier row has its reference. If one does, with the same reader, tier, days and start, the row is skipped, even if that piece is canceled. If any of those four differs, it's a problem.
 - New rows are entered today, in the file's order, after their reader's other pieces.
 - An unknown address adds a reader, with the first name that any row gives for it, or else the part before the @. An existing account is left as it is, and a disabled one still gets its pieces.
 - The preview saves nothing. Confirming is refused if the day has changed, or which rows or readers are new, and a fresh preview is then shown. It isn't refused for a break or another piece that has only moved a last day.
-- An import mails nobody. Its new readers are "Not invited yet", and their time runs, but they can't join or ask for a link until they've been invited. The blogger invites one from their menu or by "Invite a reader", or all of those who were counted when she was asked. Disabled accounts are left out.
-- Until its day ends, an import is listed on Readers, and any blogger can undo it. She's told how many pieces and readers will go, and is refused if either number is out of date.
+- An import mails nobody. Its new readers are "Not invited yet", and their time runs, but they can't join or ask for a link until they've been invited. The blogger invites one from their menu or by "Invite a reader", or all of those who were counted when she was asked. Disabled accounts are left out, and if one of those counted has since been invited, disabled or removed, nothing is sent. She can remove such an account while it has no pieces.
+- Until its day ends, an import is listed on Readers and on Import, and any blogger can undo it. She's told how many pieces and readers will go, and is refused if either number is out of date.
 - Undo removes the import's remaining pieces, canceled or not. The readers that it added go too, unless they've been sent an invitation or have another piece. One who stays isn't removed by undoing a later import.

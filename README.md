@@ -2,13 +2,13 @@
 
 A membership timeline for a blog. The blogger records each plan, gift or goodwill extension as a *piece*: a number of days at the basic or the premium tier. The app lays each reader's pieces end to end. Premium time interrupts basic time, which waits its turn, and the blogger's breaks stop everyone's clock.
 
-Readers see their tier, the day that their membership runs out, and where every day has gone. The blogger sees who is about to run out, previews a piece, a cancellation or a removal before she makes it, gives time to many readers at once, and downloads the list as a spreadsheet. The app takes no payments, and doesn't lock the blog itself. NOTES.md has the rules.
+Readers see their tier, the day that their membership runs out, and where every day has gone. The blogger sees who is about to run out, previews a piece, a cancellation or a removal before she makes it, gives time to many readers at once, and downloads the list as a spreadsheet. She can import her shop's sales from a CSV file, which skips the ones that are already here and mails nobody, and can undo that until midnight. The app takes no payments, and doesn't lock the blog itself. NOTES.md has the rules.
 
 ## Starting it
 
     ADMIN_EMAIL=you@example.com ADMIN_PASSWORD='a long password' stet run --watch
 
-Open http://127.0.0.1:8081 and sign in with those, as the blogger. Choose your time zone in Settings, and then invite readers or let them join. `stet run` prints the mail that it would send. It needs Node 22.15 or later, and some tests need Chromium and Python 3.
+Open http://127.0.0.1:8081 and sign in with those, as the blogger. Choose your time zone in Settings, and then import your sales, invite readers or let them join. `stet run` prints the mail that it would send. It needs Node 22.15 or later, and some tests need Chromium and Python 3.
 
     stet prove --thorough
     stet test --thorough --scripts
@@ -26,25 +26,31 @@ For any pieces and breaks:
 - Unless the pieces or the breaks change, a member is told the same last day on every day up to it, and has no tier on the day after. Until then they have a tier on every day, in a break or not, and are Premium on every day through "Premium until".
 
 For each call that the server has now:
-- A grant adds one piece, on the terms entered, after the others of each reader named, and changes nothing else. It's only refused if it names nobody, or someone who has no account.
+- A grant adds one piece, on the terms entered, after the others of each reader named, and saves any reference with it. It changes nothing else. It's only refused if it names nobody or someone who has no account, or if its reference is too long, is in use or is for several readers.
 - Canceling, restoring, relabeling and removing make just that change, to the piece whose id was sent.
 - A cancellation takes as many days as the blogger was told. Every other piece, of that reader or of another, keeps its used days and has at least as many waiting. It's accepted if the piece has days waiting, isn't canceled yet, and her screen is up to date.
 - A canceled piece can be restored until its day of cancellation is over, and not after.
 - A removal is accepted just when a blogger asks on the piece's day of entry, and it's still as she saw it. Every other piece stays as it was, in the same order.
+- An import is only accepted on the day of its preview, and if the file has no problem. It adds just the pieces and the readers that the preview's reply listed, each piece with its reference, after its reader's others and in the file's order. Every other piece, reference and name stays as it was, and so do the breaks.
+- Those pieces are just the rows whose reference is on no piece and no earlier row. Every other row repeats a sale, with the same reader, tier, days and start. Afterwards every row's reference is on a piece, and such a file is refused. Reading the cells, and finding an address's reader, are only tested.
+- The preview's tier and last day before and after, and its days used at once, come from all of that reader's pieces, all of their new ones and all of the breaks. Everyone who gains a piece has those figures.
+- An undo is only accepted on its import's day. It removes just the import's remaining pieces, and those of its readers who aren't marked as invited and have no other piece. They're as many as the blogger was told.
 - Adding a break saves the dates and the reason entered, and changes nothing else. It's only refused if it's backwards, is over 366 days or overlaps another.
 - Calling a break off does what the blogger was told. It removes the break or ends it, with as many days kept or charged again as her warning said, and changes nothing else. If her screen is up to date, it's accepted for a break that has no day in the past, was entered today, or is under way, even on its last day.
 - The reply from which a timeline is drawn has all of its reader's pieces in order, with their ids, nobody else's, and all of the breaks. Each timeline that the page makes from it keeps them all, and a preview differs only by the grant, the cancellation or the removal.
 - In the blogger's list, each row's tier, last day, "Premium until" and days left come from all of that reader's pieces and all of the breaks. Of the accounts that it's given, it only leaves out bloggers who have no pieces, and anyone who has no name saved, as when they've joined while it was being read.
-- Whatever pieces other people have, a reader gets the same reply, or the same refusal, when they ask for any timeline, the blog's name or their own name, or change their name. src/privacy.stet lists those calls, and a new one isn't covered until it's added there.
+- Whatever pieces other people have, and whatever the references and the imports are, a reader gets the same reply, or the same refusal, when they ask for any timeline, the blog's name or their own name, or change their name. src/privacy.stet lists those calls, and a new one isn't covered until it's added there.
 
 For every change that the server can make, including any that's added later:
-- Only a blogger changes the pieces, the breaks or the settings.
+- Only a blogger changes the pieces, the breaks or the settings, imports or undoes an import.
+- No change gives two pieces the same reference. A reference is only saved with a new piece, never changes, and is freed just when that piece is removed.
+- An import and its undo change no piece but the import's own, and no break. An undo leaves none of them.
 - A piece is never moved to another reader, and its tier, length and start never change.
 - A piece is saved with the day on which it's entered, and can't be erased on any other. One that was saved without that day is never erased.
 - A removed piece's id is never given to another of that reader's pieces.
 - A piece is only given to someone who's on the list of names, and they stay on it while they have any.
 - No change makes today an earlier day, not even a change of time zone.
-- Canceling or restoring a piece never reaches back before today. Neither they nor a removal change another piece or a break.
+- Canceling or restoring a piece never reaches back before today. Neither they nor a removal change another piece or a break, except that an undo removes its import's pieces together.
 - The days that a break has given back stay given, unless it's removed on the day that it was entered.
 
 The functions that hand out saved pieces refuse anyone but their reader or a blogger, and the compiler checks that only they and the store's rules can open one.
@@ -56,19 +62,22 @@ The proofs are about calls that return, so they don't rule out a panic, and they
 
 ## What's only tested
 - Which day is "today" in the blog's time zone, and how long it lasts after the zone is changed.
-- That a reader is refused the blogger's calls, such as her list, and that joining, signing in and changing or resetting a password tell nothing of another's time. Nor is it proved that email addresses stay private.
+- That a reader is refused the blogger's calls, such as her list, her references and her previews, and that joining, signing in and changing or resetting a password tell nothing of another's time. Nor is it proved that email addresses stay private.
 - That a refused change saves nothing, that the settings are saved as entered, and everything about accounts.
 - That the blogger's list is given every account, its small drawings, and the spreadsheet that's made from it.
 - How the page shows the proved answers. Its figures, lists and drawings are compared with answers that were worked out by hand, and its screens are tried with the longest names and notes.
 - That an open menu or dialog sends the id of the piece that was chosen, and that a break's warning sends the number that it showed.
+- Reading a file: its encoding, columns, cells and limits, the wording and row of each problem, which account an address belongs to, and a new reader's name.
+- That a good file or an up-to-date undo is accepted, that the preview counts its skipped rows, that the page confirms the preview that it shows, and that today's imports are listed.
+- That an import mails nobody, and that its readers are marked as invited just when they're sent an invitation.
 - That an invitation can be withdrawn once its reader has no pieces.
-- Whole histories of grants, cancellations, removals, breaks, midnights, time zones and restarts, which are compared with plain lists.
-- Stale screens, two bloggers acting at once, lost replies, crashes, and a blog of 2,000 readers with 36 pieces each.
+- Whole histories of grants, imports, undos, cancellations, removals, breaks, midnights, time zones and restarts, which are compared with plain lists.
+- Stale screens, two bloggers acting at once, lost replies, crashes, files of 2,000 rows, and a blog of 2,000 readers with 36 pieces each.
 
 ## Finding your way
 - share/ is what both sides use. Start with clock_rules.stet, and then read timeline.stet, standing_rules.stet, standing.stet and guarantees.stet.
-- src/ is the server. state.stet has the saved data and its rules, and access.stet says who may see a piece. saved_rows.stet defines the words that the server's claims use.
-- site/ is the page, which starts in site/src/app.stet. It uses Stet's look, data table, dialogs, menus, tabs, toasts, tooltips and combobox. The timeline has three fixed ranges in place of extra/zoomable, which would enlarge its labels along with its days.
+- src/ is the server. state.stet has the saved data and its rules, and access.stet says who may see a piece. saved_rows.stet defines the words that the server's claims use. An import goes through sales_file.stet, import_plan.stet, import_preview.stet and imports.stet, and import_rules.stet says what it has to do.
+- site/ is the page, which starts in site/src/app.stet. It uses Stet's look, data table, dialogs, menus, tabs, toasts, tooltips, combobox, and the file button and drop zone from uploads. It leaves that part's queue, since a file is read in the page and sent as text, as a pasted one is. The timeline has three fixed ranges in place of extra/zoomable, which would enlarge its labels along with its days.
 
 ## Putting it online
 Stet's pages are experimental.
