@@ -1,7 +1,7 @@
 # Notes
 
 ## Open questions
-None.
+- Should correcting an address leave the old password working? The ticket doesn't say. A stranger at the mistyped address may have accepted the invitation, and would go on seeing the reader's timeline. So it ends the password and signs everyone out of the account, even if it was the reader who had signed in.
 
 ## Rules that always hold
 - Every day that I was granted is used, waiting or canceled, and is counted exactly once.
@@ -21,6 +21,9 @@ None.
 - Only the blogger changes the pieces, the breaks and the blog's settings.
 - I see only my own timeline, and nothing that I'm sent depends on anyone else's pieces.
 - Only a blogger imports, undoes an import or sees references, and nothing that I'm sent depends on them.
+- Correcting an address changes no piece, reference or break, and no other account.
+- Only a blogger corrects an address, and no two accounts ever have the same one.
+- Once my address has been corrected, nothing that came from the old one lets anyone into my account: no link, password or session.
 
 ### Who may do what
 | | Visitor | Reader | Blogger |
@@ -32,6 +35,7 @@ None.
 | Import sales, undo an import, and see references | | | yes |
 | Add and call off breaks, and change the settings | | | yes |
 | Invite people, disable them, and make someone a blogger | | | yes |
+| Correct a reader's address | | | yes |
 
 ## Other rules
 - A day begins at midnight in the blog's time zone, which is UTC until the blogger chooses one. If she chooses a zone where it's still yesterday, today lasts until that zone's calendar has passed it. If it's already tomorrow there, today ends at once, and so does her time to undo a piece, a cancellation or a break.
@@ -67,5 +71,14 @@ None.
 - An unknown address adds a reader, with the first name that any row gives for it, or else the part before the @. An existing account is left as it is, and a disabled one still gets its pieces.
 - The preview saves nothing. Confirming is refused if the day has changed, or which rows or readers are new, and a fresh preview is then shown. It isn't refused for a break or another piece that has only moved a last day.
 - An import mails nobody. Its new readers are "Not invited yet", and their time runs, but they can't join or ask for a link until they've been invited. The blogger invites one from their menu or by "Invite a reader", or all of those who were counted when she was asked. Disabled accounts are left out, and if one of those counted has since been invited, disabled or removed, nothing is sent. She can remove such an account while it has no pieces.
-- Until its day ends, an import is listed on Readers and on Import, and any blogger can undo it. She's told how many pieces and readers will go, and is refused if either number is out of date.
+- Until its day ends, an import is listed on Readers and on Import, as in "Imported 3 pieces and 0 new readers", and any blogger can undo it. She's told how many pieces and readers will go, and is refused if either number is out of date.
 - Undo removes the import's remaining pieces, canceled or not. The readers that it added go too, unless they've been sent an invitation or have another piece. One who stays isn't removed by undoing a later import.
+
+### Correcting an address
+- On Accounts, a reader's menu has "Correct address". It shows the present address and says what will be mailed. It isn't offered for a blogger or a disabled account, and is refused for them.
+- It's still the same reader, with the same name, even one that was taken from the old address. Imports find them by the new address, and the old one is free, like any unknown address.
+- A reader who's "Not invited yet" stays so, and isn't mailed. Any other gets one invitation at the new address, whose link works for a week. Nothing is mailed to the old address, not even a link that was waiting to be sent.
+- A reader who had a password loses it, is signed out everywhere, and is "Invited" until they choose another. That invitation can't be withdrawn, since an account that has been used is never removed.
+- Spaces around the new address are dropped. It's refused if an import wouldn't take it, or if any account has it, even this one, whatever its capitals. The refusal says whose it is.
+- It's refused if the address has changed since the dialog was opened, or if a mail is due and the site can't send any. It's also refused if the dialog said that nothing would be mailed, and the reader has since been invited.
+- A refusal gives its reason, changes nothing and mails nobody.
