@@ -136,7 +136,7 @@ test "a file is imported once, whatever the network does" {
 
 fn asking_to_undo() -> BrowserTab {
   tab = signed_in("admin").open_tab("/readers")
-  tab.click("Undo: Imported 4 pieces and 2 readers")
+  tab.click("Undo: Imported 4 pieces and 2 new readers")
   tab
 }
 
@@ -169,7 +169,7 @@ test "an Undo that's out of date is refused, and then gives the new numbers" {
     expect tab.screen().contains("nothing was undone") and stored_rows("pieces").size == 4
     wait(1s)
     tab.click("Keep it")
-    tab.click("Undo: Imported 4 pieces and 2 readers")
+    tab.click("Undo: Imported 4 pieces and 2 new readers")
     expect tab.has_text(css("dialog"), "4 pieces and 1 reader will go.")
     tab.click("Undo import")
     expect tab.texts(css(".row-link")) == ["ann", "di"]
@@ -194,7 +194,16 @@ test "the Import screen lists today's imports too, and a reader can't open it" {
     (ann, _) = invited("ann")
     import_file(march_file)
     tab = signed_in("admin").open_tab("/readers/import")
-    expect tab.texts(css(".imports b")) == ["Imported 3 pieces and 1 reader"]
+    expect tab.texts(css(".imports b")) == ["Imported 3 pieces and 1 new reader"]
     expect ann.open_tab("/readers/import").is_visible("Go to the first page")
+  })
+}
+
+test "an import for readers who are already here says that none of them is new" {
+  play(() => {
+    _ = (invited("ann"), invited("bo"))
+    import_file(march_file)
+    tab = signed_in("admin").open_tab("/readers")
+    expect tab.texts(css(".imports b")) == ["Imported 3 pieces and 0 new readers"]
   })
 }

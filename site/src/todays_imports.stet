@@ -12,7 +12,8 @@ pub view TodaysImports(listed: [Listed]) {
   if not listed.is_empty() {
     <ul class="list imports" aria-label="Today's imports">
       for made in listed key made.undo.id {
-        summary: Text = "Imported {amount(made.pieces, made.new_readers)}"
+        readers = made.new_readers.with_noun("new reader", "new readers")
+        summary: Text = "Imported {made.pieces.with_noun("piece", "pieces")} and {readers}"
         <li>
           <div>
             <b>{summary}</b>
