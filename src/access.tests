@@ -4,6 +4,7 @@ import server/scenarios { TestClient, anonymous }
 import server/two_worlds
 import ../share/piece { Grant }
 import ./account { joined, signed_in }
+import ./addresses { Addressee, correcting }
 import ./import_plan { Plan }
 import ./import_preview { file_with }
 import ./imports { confirming, import_file }
@@ -91,7 +92,9 @@ fn try_guessing(reader: TestClient, reader_id: Str, guess: Grant) {
   removal = Server.pieces.remove(Seen.of(Removal { reader_id, piece_id: 0, piece }))
   plan = Plan { today: piece.starts, newcomers: [], sales: [] }
   confirmation = Server.imports.confirm(march_file, Seen.of(plan))
-  for call in [removal, confirmation, Server.people.send_invitations([reader_id])] {
+  addressee = Addressee { id: reader_id, email: "ann@example.com", is_mailed: true }
+  correction = Server.addresses.correct(Seen.of(addressee), "amy@example.com")
+  for call in [removal, confirmation, correction, Server.people.send_invitations([reader_id])] {
     expect reader.post_call(call).status() == 403 and anonymous().post_call(call).status() == 401
   }
 }
@@ -115,7 +118,12 @@ fn set_up_users(name: Str) -> Customer {
   give(id_of(admin, name), :basic, 5, "2027-03-01")
   admin.send(selling(id_of(admin, name), "Order for {name}"))
   import_file(file_with(["bought-{name}@example.com,,basic,30,2027-03-01,Sale to {name}"]))
-  admin.send(removing(id_of(admin, name), 2))
+
+  // These only work once, so they're sent last.
+  removal = removing(id_of(admin, name), 2)
+  correction = correcting(id_of(admin, "bought-{name}"), "buyer-{name}@example.com")
+  admin.send(removal)
+  admin.send(correction)
   Customer {
     people: [user],
     staff: [copy admin],  // They may see every user's data.
@@ -123,6 +131,7 @@ fn set_up_users(name: Str) -> Customer {
       "/_calls/people/*", "/_calls/pieces/*", "/_calls/roster/*", "/readers.csv",
       "/_calls/breaks/*", "/_calls/blog/settings", "/_calls/blog/zones", "/_calls/blog/change",
       "/_calls/references/*", "/_calls/import_preview/*", "/_calls/imports/*",
+      "/_calls/addresses/*",
     ],
     refused: [(signed_out, "/_calls/account/my_name"), (leaver, needs_an_account)],
   }

@@ -20,12 +20,12 @@ fn import_readers(names: [Str]) {
 }
 
 // How many mails each of these people has been sent.
-fn mails(since: Checkpoint, names: [Str]) -> List<Int> {
+pub fn mails(since: Checkpoint, names: [Str]) -> List<Int> {
   wait(1m)
   names.map(name => Int(since.outgoing_calls("MAIL {name}@example.com").size))
 }
 
-fn open_accounts() -> BrowserTab { signed_in("admin").open_tab("/people") }
+pub fn open_accounts() -> BrowserTab { signed_in("admin").open_tab("/people") }
 
 const invite_all = "Invite all who aren't invited yet"
 

@@ -3,6 +3,7 @@ import server/backend
 import server/http
 import ./account
 import ./account_mail
+import ./addresses
 import ./blog
 import ./breaks
 import ./import_preview
@@ -26,6 +27,7 @@ pub fn config() -> http.Config {
 // A file's add_routes serves its queries and mutations.
 pub fn add(edit router: backend.Router) {
   account.add_routes(edit router)
+  addresses.add_routes(edit router)
   blog.add_routes(edit router)
   breaks.add_routes(edit router)
   memberships.add_routes(edit router)

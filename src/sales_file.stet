@@ -172,7 +172,7 @@ fn Row.has(self, column: Column) -> Bool {
 }
 
 // An address has to do for an account, and for its invitation.
-fn read_email(cell: Str) -> Text? {
+pub fn read_email(cell: Str) -> Text? {
   if is_email(cell) and smtp.Address.parse_international(cell) is not none {
     Text(cell)
   } else {

@@ -1,0 +1,76 @@
+// Correcting a reader's mistyped address. Whoever reads the new address's mail gets the account, so
+// this is the only code that changes one.
+import calls { Seen }
+import unicode
+import server/backend { After, Staff, Tx }
+import server/members
+import server/password_reset
+import ./account
+import ./account_mail
+import ./roles
+import ./sales_file
+import ./state { database, State }
+
+// What the blogger was shown: the present address, and whether correcting it sends a mail.
+pub data Addressee { id: Text, email: Text, is_mailed: Bool }
+
+// A transaction can't read the mail settings. So this trusts `is_mailed`, and `save` then checks
+// it.
+export mutation correct(_: Staff, seen: Seen<Addressee>, email: Text) -> After<Correction, ()> {
+  if seen.value.is_mailed { account_mail.check_can_send() }
+  After(Correction { seen, email: unicode.trim(email) })
+}
+
+data Correction { seen: Seen<Addressee>, email: Text }
+
+Correction is backend.Change {
+  fn save(self, staff: Staff, edit db: State, edit tx: Tx) {
+    id = @seen.value.id
+    member = tx.members.get(id) else fail calls.not_found("There's no such reader.")
+    if roles.with_rank(member.role) is :blogger {
+      fail calls.invalid("A blogger's address can't be corrected.")
+    }
+
+    if member.disabled {
+      fail calls.invalid("A disabled account's address can't be corrected.")
+    }
+
+    is_mailed = not db.uninvited.has(id)
+    change: Text = if member.name == @seen.value.email {
+      "They've been invited meanwhile"
+    } else {
+      "Their address has been changed to {member.name} meanwhile"
+    }
+
+    @seen.check_unchanged(
+      Addressee { id, email: member.name, is_mailed },
+      message: "{change}, so nothing was saved. Close this and look again.",
+    )
+
+    if sales_file.read_email(@email) is none {
+      fail calls.invalid("Enter an address such as ann@example.com.", field: "email")
+    }
+
+    if tx.members.by_name(@email) is some(holder) {
+      fail calls.invalid(
+        "That's already {account.name_of(db, holder.id)}'s address.",
+        field: "email",
+      )
+    }
+
+    // This ends any link to the old address, whether it has been sent or is waiting to be.
+    permission = members.as_staff(staff)
+    members.set_name(edit tx, id, @email, permission, database)
+
+    // An import only finds a reader by a confirmed address.
+    members.confirm_address(edit tx, id, @email, permission, database)
+
+    // A stranger at the old address may have chosen the password. Clearing it also signs them out.
+    // Someone who has none is left alone, since their account couldn't be removed afterwards.
+    if not member.invited {
+      members.set_password(edit tx, id, members.no_password(), permission, database)
+    }
+
+    if is_mailed { password_reset.queue_code(edit tx, id, database) }
+  }
+}

@@ -1,0 +1,204 @@
+// These call the server directly, as anyone could. A scene starts on March 1, 2027.
+import server/scenarios { anonymous, checkpoint, kill, start, stored_rows, wait }
+import ./account { joined, mailed_code, signed_in }
+import ./breaks { take_break }
+import ./import_preview { counts, file_with, gains_in, problems_in, proposal_for }
+import ./imports { confirming, import_file, reader_id }
+import ./inviting { mails }
+import ./main { play }
+import ./people { Person, invited }
+import ./pieces { give }
+import ./roster { sheet }
+import ./reset
+import ./memberships
+
+with scenarios
+
+const mistyped_file = """
+  Reference,Email,Name,Tier,Days,Starts
+  ORD-1002,boo@example.com,Bo,Basic,60,2027-03-01
+  ORD-1003,boo@example.com,Bo,Premium,16,2027-03-01
+  """
+
+// Ann has signed in and has no pieces, and Bo is imported as boo@example.com. Returns his id.
+pub fn import_mistyped() -> Text {
+  _ = joined("ann")
+  import_file(mistyped_file)
+  reader_id("boo")
+}
+
+pub fn everyone() -> List<Person> { signed_in("admin").send(Server.people.list()) }
+
+pub fn person(id: Str) -> Person {
+  copy (everyone().first_where(it => it.id == id) else panic("not listed"))
+}
+
+// The call that this reader's dialog would make if it were opened now.
+pub fn correcting(id: Str, email: Str) -> calls.ExportCall<()> {
+  shown = person(id)
+  seen = Seen.of(Addressee { id, email: shown.email, is_mailed: not shown.is_uninvited })
+  Server.addresses.correct(seen, email)
+}
+
+pub fn correct_to(id: Str, email: Str) { signed_in("admin").send(correcting(id, email)) }
+
+pub fn send_invitation(id: Str) {
+  signed_in("admin").send(Server.people.send_invitations([id]))
+}
+
+// Returns the reason, and makes sure that no account has changed and that nobody is mailed.
+fn refusal_of(call: calls.ExportCall<()>) -> Text {
+  wait(1m)
+  (before, since) = (everyone(), checkpoint())
+  signed_in("admin").send(call) catch refusal {
+    wait(1m)
+    expect everyone() == before and since.outgoing_calls("MAIL").is_empty()
+    return refusal.message
+  }
+
+  panic("it was accepted")
+}
+
+test "a correction changes that address, and no piece, reference, break or other account" {
+  play(() => {
+    bo_id = import_mistyped()
+    give(reader_id("ann"), :basic, 5, "2027-03-01")
+    take_break("2027-03-10", "2027-03-12")
+    if each(false, true) { send_invitation(bo_id) }
+    tables = ["names", "pieces", "references", "breaks", "imports", "uninvited"]
+    (rows, people) = (tables.map(table_name => stored_rows(table_name)), everyone())
+    correct_to(bo_id, "\u{a0} Bo@example.com\t")
+    kill()
+    start([])
+    expect tables.map(table_name => stored_rows(table_name)) == rows
+    expect everyone() == [people[0], people[1], Person { ..people[2], email: "Bo@example.com" }]
+  })
+}
+
+test "imports find a reader by the new address, and the old one is unknown" {
+  play(() => {
+    bo_id = import_mistyped()
+    wait(24h * 10)
+    correct_to(bo_id, "bo@example.com")
+    file: Text =
+      "{mistyped_file.replace("boo@", "bo@")}\nORD-1004,BO@example.com,,Basic,30,2027-03-11"
+    expect counts(file) == (1, 2, 0)
+    expect gains_in(file) == ["Bo: Premium 2027-05-15 > Premium 2027-06-14, 0"]
+    expect problems_in(mistyped_file) == [
+      "2: ORD-1002 is already on one of Bo's pieces, which is for another reader.",
+      "3: ORD-1003 is already on one of Bo's pieces, which is for another reader.",
+    ]
+
+    for_boo = file_with(["boo@example.com,,Basic,30,2027-03-11,ORD-1005"])
+    expect proposal_for(for_boo).plan.newcomers.map(it => it.name) == ["boo"]
+    import_file(for_boo)
+    import_file(file)
+    expect sheet()[2..] == [
+      "Bo,bo@example.com,Premium,2027-06-14,6,90,2027-03-16",
+      "boo,boo@example.com,Basic,2027-04-09,0,30,",
+    ]
+  })
+}
+
+test "a preview from before a correction is refused, for the old address or the new" {
+  play(() => {
+    bo_id = import_mistyped()
+    previewed = confirming(file_with(["{each("boo", "bo")}@example.com,,Basic,30,2027-03-11,A"]))
+    correct_to(bo_id, "bo@example.com")
+    expect refusal_of(previewed) == "That preview was out of date, so nothing was imported."
+  })
+}
+
+test "an address that an import wouldn't take is refused, and so is one that's in use" {
+  play(() => {
+    bo_id = import_mistyped()
+    if each(false, true) { send_invitation(bo_id) }
+    for email in ["nope", "", " ", "b o@example.com", "bo@example..com", "a@b.com,c@d.com"] {
+      expect problems_in(file_with(["\"{email}\",,Basic,1,2027-03-01,A"])).size == 1
+      expect refusal_of(correcting(bo_id, email)) == "Enter an address such as ann@example.com."
+    }
+
+    import_file(file_with(["é@example.com,Émile,Basic,1,2027-03-01,A"]))
+    signed_in("admin").send(Server.people.invite("Cy", "cy@example.com"))
+    signed_in("admin").send(Server.people.set_disabled(invited("di").1, true))
+    for (email, holder) in [
+      ("ANN@example.com", "ann"),
+      ("Boo@example.com", "Bo"),
+      (" boo@example.com ", "Bo"),
+      ("Admin@EXAMPLE.com", "The blogger"),
+      ("E\u{301}@example.com", "Émile"),
+      ("cy@example.com", "Cy"),
+      ("di@example.com", "di"),
+    ] {
+      expect refusal_of(correcting(bo_id, email)) == "That's already {holder}'s address."
+    }
+  })
+}
+
+test "a correction is refused if its reader isn't as the dialog showed them" {
+  play(() => {
+    (bo_id, blogger) = (import_mistyped(), signed_in("admin"))
+    left_open = correcting(bo_id, "bob@example.com")
+    (change, reason) = each(
+      (correcting(bo_id, "bo@example.com"), "Their address has been changed to bo@example.com"),
+      (Server.people.send_invitations([bo_id]), "They've been invited meanwhile"),
+      (Server.people.set_disabled(bo_id, true), "A disabled account's address can't be corrected."),
+      (Server.people.set_role(bo_id, :blogger), "A blogger's address can't be corrected."),
+      (imports.undoing(), "There's no such reader."),
+    )
+    blogger.send(change)
+    expect refusal_of(left_open).starts_with(reason)
+  })
+}
+
+test "a reader or a visitor can't correct an address, and a blogger can't correct her own" {
+  play(() => {
+    (bo_id, ann) = (import_mistyped(), signed_in("ann"))
+    (before, since) = (everyone(), checkpoint())
+    for id in [bo_id, reader_id("ann")] {
+      expect ann.send(correcting(id, "bo@example.com")) fails e and e.kind is :forbidden
+      expect anonymous().send(correcting(id, "bo@example.com")) fails e and e.kind is :signed_out
+    }
+
+    expect refusal_of(correcting(reader_id("admin"), "me@example.com"))
+      == "A blogger's address can't be corrected."
+    expect everyone() == before and since.outgoing_calls("MAIL").is_empty()
+  })
+}
+
+test "a site that can't send mail only corrects a reader who isn't invited yet" {
+  play(() => {
+    (bo_id, ann_id) = (import_mistyped(), reader_id("ann"))
+    start(["MAIL_FROM=nope"])
+    expect refusal_of(correcting(ann_id, "anne@example.com")) == "This site can't send email yet."
+    no_mail = Seen.of(Addressee { id: ann_id, email: "ann@example.com", is_mailed: false })
+    expect refusal_of(Server.addresses.correct(no_mail, "anne@example.com")).contains("nothing was")
+    correct_to(bo_id, "bo@example.com")
+    expect person(bo_id).email == "bo@example.com"
+  })
+}
+
+test "whoever has the old address loses its link, its password and its sessions" {
+  play(() => {
+    (bo_id, since) = (import_mistyped(), checkpoint())
+    send_invitation(bo_id)
+    anonymous().send(Server.reset.set_password(mailed_code("boo", since), "a-password"))
+    (stranger, before_reset) = (signed_in("boo"), checkpoint())
+    anonymous().send(Server.reset.send_link("boo@example.com"))
+    old_code = mailed_code("boo", before_reset)
+
+    before_correction = checkpoint()
+    correct_to(bo_id, "bo@example.com")
+    expect stranger.send(Server.memberships.mine()) fails e and e.kind is :signed_out
+    expect anonymous().send(Server.reset.set_password(old_code, "a-password")) fails _
+    for email in ["boo@example.com", "bo@example.com"] {
+      expect anonymous().send(Server.account.sign_in(email, "a-password")) fails _
+    }
+
+    anonymous().send(Server.reset.send_link("boo@example.com"))
+    expect mails(before_correction, ["boo", "bo"]) == [0, 1] and person(bo_id).is_invited
+    wait(24h * 6)
+    anonymous().send(Server.reset.set_password(mailed_code("bo", before_correction), "a-password"))
+    expect signed_in("bo").send(Server.memberships.mine()).pieces.size == 2
+  })
+}
