@@ -83,5 +83,6 @@ fn dialogs(reader_id: Str) -> List<(Text, List<Text>)> {
     ("/readers/{reader_id}", ["Actions for piece 1", "Cancel the rest"]),
     ("/readers/{reader_id}", ["Actions for piece 1", "Remove"]),
     ("/people", ["Actions for {"w".repeat(64)}@example.com", "Make a blogger"]),
+    ("/people", ["Actions for {"w".repeat(64)}@example.com", "Correct address"]),
   ]
 }

@@ -6,6 +6,7 @@ import widgets/dialog
 import widgets/menus { Menu, MenuItem }
 import widgets/toasts
 import ../../src/people { Person }
+import ./address_dialog { AddressDialog }
 import ./invite_dialog { InviteButton }
 import ./layout { Shell }
 
@@ -20,6 +21,7 @@ view PeopleScreen() at "/people" in Shell {
   ]
   live table = data_table.table(@everyone, person => person.id, @columns, default_sort: "name")
   live waiting = @everyone.filter(can_be_invited).map(person => person.id)
+  var correcting: Person? = none
 
   // This goes to just the readers who were counted, even if more are imported while it's asking.
   action invite_all(ids: List<Text>) {
@@ -53,11 +55,12 @@ view PeopleScreen() at "/people" in Shell {
     view cell(person, field) {
       match field {
         "access" => <Access person={person}/>
-        "actions" => if person.may_change { <Actions person={person}/> }
+        "actions" => if person.may_change { <Actions person={person} on.correct={@correcting = person}/> }
         else => "{@table.cell_text(person, field)}"
       }
     }
   </DataTable>
+  if @correcting is some(person) { <AddressDialog person={person} on.close={@correcting = none}/> }
 }
 
 fn can_be_invited(person: Person) -> Bool { person.is_uninvited and not person.is_disabled }
@@ -74,7 +77,7 @@ view Access(person: Person) {
   }
 }
 
-view Actions(person: Person) {
+view Actions(person: Person, on.correct) {
   action promote() {
     skip if running
 
@@ -92,6 +95,9 @@ view Actions(person: Person) {
     view label() { <Icon name={icons.ellipsis}/> }
     if can_be_invited(person) {
       <MenuItem on.click={Server.people.send_invitations([person.id])}>"Send invitation"</MenuItem>
+    }
+    if person.role is :reader and not person.is_disabled {
+      <MenuItem on.click={on.correct()}>"Correct address"</MenuItem>
     }
     if person.role is :reader {
       <MenuItem on.click={promote()}>"Make a blogger"</MenuItem>
