@@ -1,4 +1,5 @@
 // These call the server directly, as anyone could. A scene starts on March 1, 2027.
+import tasks
 import server/scenarios { anonymous, checkpoint, kill, start, stored_rows, wait }
 import ./account { joined, mailed_code, signed_in }
 import ./breaks { take_break }
@@ -200,5 +201,96 @@ test "whoever has the old address loses its link, its password and its sessions"
     wait(24h * 6)
     anonymous().send(Server.reset.set_password(mailed_code("bo", before_correction), "a-password"))
     expect signed_in("bo").send(Server.memberships.mine()).pieces.size == 2
+  })
+}
+
+test "an invitation to the old address ends, whether it was sent or is still waiting" {
+  play(() => {
+    (bo_id, since, is_relay_down) = (import_mistyped(), checkpoint(), each(false, true))
+    if is_relay_down { scenarios.set_peer("smtp", :down) }
+    send_invitation(bo_id)
+    wait(1m)
+    correct_to(bo_id, "bo@example.com")
+    if not is_relay_down {
+      expect anonymous()
+        .send(Server.reset.set_password(mailed_code("boo", since), "a-password")) fails _
+    }
+
+    scenarios.set_peer("smtp", :ok)
+    wait(2h)
+    expect mails(since, ["boo", "bo"]) == [if is_relay_down { 0 } else { 1 }, 1]
+  })
+}
+
+test "a corrected reader who isn't invited yet gets no link until he is, and can then sign in" {
+  play(() => {
+    (bo_id, since) = (import_mistyped(), checkpoint())
+    correct_to(bo_id, "bo@example.com")
+    anonymous().send(Server.reset.send_link("bo@example.com"))
+    expect mails(since, ["boo", "bo"]) == [0, 0]
+    send_invitation(bo_id)
+    anonymous().send(Server.reset.set_password(mailed_code("bo", since), "a-password"))
+    expect signed_in("bo").send(Server.memberships.mine()).pieces.size == 2
+    expect joined("boo").send(Server.memberships.mine()).pieces.is_empty()
+  })
+}
+
+test "a corrected invitation can be withdrawn, unless the account has been used" {
+  play(() => {
+    ((_, ann_id), blogger) = (invited("ann"), signed_in("admin"))
+    blogger.send(Server.people.invite("Bo", "boo@example.com"))
+    correct_to(reader_id("boo"), "bo@example.com")
+    blogger.send(Server.people.withdraw(reader_id("bo")))
+    correct_to(ann_id, "anne@example.com")
+    expect refusal_of(Server.people.withdraw(ann_id)).contains("may be in use")
+    expect everyone().map(it => it.email) == ["admin@example.com", "anne@example.com"]
+  })
+}
+
+test "of two calls at once for one reader, or for one address, just one is accepted" {
+  play(() => {
+    (bo_id, bloggers) = (import_mistyped(), [signed_in("admin"), invited("ed", :blogger).0])
+    rival = each(
+      correcting(bo_id, "bob@example.com"),
+      correcting(reader_id("ann"), "BO@example.com"),
+      confirming(file_with(["bo@example.com,,Basic,30,2027-03-01,A"])),
+    )
+    (sent, before) = ([correcting(bo_id, "bo@example.com"), rival], everyone())
+    simulate(only: [], () => {
+      statuses = tasks.map_index(2, i => bloggers[i].post_call(sent[i]).status())
+      expect statuses.count(it => it == 200) == 1 and statuses.all(it => it < 500)
+      expect everyone().count(it => not before.has(it)) == 1
+      expect (person(bo_id).email == "bo@example.com") == (statuses[0] == 200)
+    })
+  })
+}
+
+test "an old link that's used during a correction leaves no password" {
+  play(() => {
+    (bo_id, blogger, since) = (import_mistyped(), signed_in("admin"), checkpoint())
+    send_invitation(bo_id)
+    accepting = Server.reset.set_password(mailed_code("boo", since), "a-password")
+    sent = [(blogger, correcting(bo_id, "bo@example.com")), (anonymous(), accepting)]
+    simulate(only: [], () => {
+      expect tasks.map_index(2, i => sent[i].0.post_call(sent[i].1).status())[0] == 200
+      expect anonymous().send(Server.account.sign_in("bo@example.com", "a-password")) fails _
+      expect person(bo_id).is_invited
+    })
+  })
+}
+
+test "a correction is made whole or not at all, even if the server crashes or its disk fails" {
+  play(() => {
+    ((ann, ann_id), since) = (invited("ann"), checkpoint())
+    same_call = signed_in("admin").with_header("idempotency-key", "anne")
+    call = correcting(ann_id, "anne@example.com")
+    _ = simulate(() => same_call.post_call(call))
+    is_signed_in = ann.post_call(Server.memberships.mine()).status() == 200
+    expect person(ann_id).email == if is_signed_in { "ann@example.com" } else { "anne@example.com" }
+    same_call.send(call)
+    wait(1h)
+    anonymous().send(Server.reset.set_password(mailed_code("anne", since), "a-password"))
+    expect signed_in("anne").send(Server.memberships.mine()).reader_id == ann_id
+    expect mails(since, ["ann"]) == [0]
   })
 }
