@@ -1,12 +1,13 @@
 // Plays generated histories on the real server, and on plain lists that follow NOTES.md. The proofs
 // are about one call each, so this covers what joins them: the routes, the clock and the disk.
 import calls { Seen }
-import server/scenarios { TestClient, kill, start, wait }
+import server/scenarios { TestClient, anonymous, checkpoint, kill, start, wait }
 import ../share/blog_break { Break, CallOff }
 import ../share/days { Day, date_of }
 import ../share/piece { Grant, Piece, Tier }
 import ../share/timeline { model, piece_of }
-import ./account { signed_in }
+import ./account { mailed_code, signed_in }
+import ./addresses { correcting }
 import ./blog { move_to }
 import ./breaks { Decision, NewBreak }
 import ./import_preview { Preview }
@@ -16,6 +17,7 @@ import ./memberships
 import ./people { invited }
 import ./pieces { Removal, canceling, date, grant_of }
 import ./references { references_of }
+import ./reset
 import ./roster
 
 // The numbers are small, so that steps often meet.
@@ -24,6 +26,7 @@ type Choice = Size where it < 4
 type Offset = Int where -4 <= it <= 4
 type FewDays = Int where 1 <= it <= 6
 type Order = Size where it < 5  // A sale's reference, which also decides its terms.
+type Mailbox = ann | bo | cy
 
 // How far each zone's date is from UTC's, at the two times of day that a history comes to.
 table Place | zone: Str            | at_nine: Int | at_twenty_one: Int {
@@ -37,6 +40,7 @@ type Step =
   | sell(Reader, Order)  // It's entered by the form, perhaps for the wrong reader.
   | import_file([Order; 3])
   | undo(Choice)
+  | correct(Reader, Mailbox)
   | cancel(Reader, Choice)
   | restore(Reader, Choice)
   | remove(Reader, Choice)
@@ -56,6 +60,7 @@ data Books {
   entered: List<List<Piece?>>,             // by reader and id. A piece is none once it's removed.
   sold: Map<Order, (Size, Size)> = Map(),  // the reader and id that each was last given to
   imports: List<Imported> = [],
+  mailboxes: List<Mailbox> = [:ann, :bo],  // by reader
   breaks: List<Break> = [],
   place: Place = :greenwich,
   half_days: Int = 0,  // since the scene began, at 09:00 UTC
@@ -100,15 +105,16 @@ test "after any history, readers and the blogger see what plain lists say" (step
   play(() => {
     (blogger, readers) = (signed_in("admin"), [invited("ann"), invited("bo")])
     ids = readers.map(reader => reader.1)
+    var clients = readers.map(reader => reader.0)
     var books = Books { today: date("2027-03-01").day_number(), entered: [[], []] }
 
     // Each reader begins with something to cancel, and there's an import to undo.
     first = [Step.grant(0, :basic, 6, -1), :grant(1, :premium, 3, 0), :import_file([2, 3, 2])]
     for step in first + steps {
-      take_step(edit books, blogger, ids, step)
+      take_step(edit books, edit clients, blogger, ids, step)
       listed = blogger.send(Server.roster.list()).readers
-      for i, (reader, id) in readers {
-        mine = reader.send(Server.memberships.mine())
+      for i, id in ids {
+        mine = clients[i].send(Server.memberships.mine())
         expect (mine.today, mine.pieces, mine.breaks)
           == (books.today, books.pieces(i), books.breaks)
         held = books.sold.keys().filter(order => books.holder(order) == i)
@@ -119,7 +125,13 @@ test "after any history, readers and the blogger see what plain lists say" (step
   })
 }
 
-fn take_step(edit books: Books, blogger: TestClient, ids: [Text], step: Step) {
+fn take_step(
+  edit books: Books,
+  edit clients: List<TestClient>,
+  blogger: TestClient,
+  ids: [Text],
+  step: Step,
+) {
   today = books.today
   match step {
     :grant(reader, tier, days, offset) => {
@@ -140,6 +152,16 @@ fn take_step(edit books: Books, blogger: TestClient, ids: [Text], step: Step) {
     :import_file(orders) => import_orders(edit books, blogger, orders)
     :undo(choice) => if not books.imports.is_empty() {
       undo(edit books, blogger, choice % books.imports.size)
+    }
+    :correct(reader, mailbox) => {
+      (is_free, since) = (not books.mailboxes.has(mailbox), checkpoint())
+      expect is_accepted(blogger, correcting(ids[reader], "{mailbox.name}@example.com")) == is_free
+      if not is_free { return }
+
+      books.mailboxes[reader] = mailbox
+      expect clients[reader].send(Server.memberships.mine()) fails e and e.kind is :signed_out
+      anonymous().send(Server.reset.set_password(mailed_code(mailbox.name, since), "a-password"))
+      clients[reader] = signed_in(mailbox.name)
     }
     :cancel(reader, id) => {
       // If it has gone, this sends the days of the piece that took its place.
@@ -193,7 +215,7 @@ fn take_step(edit books: Books, blogger: TestClient, ids: [Text], step: Step) {
 fn import_orders(edit books: Books, blogger: TestClient, orders: [Order]) {
   var file = "Reference,Email,Tier,Days,Starts,Kind"
   for order in orders {
-    (name, grant) = (["ann", "bo"][order % 2], sale(order))
+    (name, grant) = (books.mailboxes[order % 2].name, sale(order))
     file.add("\n{order},{name}@example.com,{grant.tier.name},{grant.days},{grant.starts},gift")
   }
 
@@ -281,7 +303,8 @@ fn is_accepted(blogger: TestClient, call: calls.ExportCall<()>) -> Bool {
   status == 200
 }
 
-// The row's drawing and its counts have each waiting day once, at its tier.
+// The row has its reader's address, and its drawing and counts have each waiting day once, at its
+// tier.
 fn expect_row(books: Books, reader: Size, row: roster.Reader) {
   pieces = books.pieces(reader)
   var waiting = List<(Day, Tier)>(), drawn = List<(Day, Tier)>()
@@ -293,6 +316,7 @@ fn expect_row(books: Books, reader: Size, row: roster.Reader) {
     for day in band.from..band.until { drawn.push((day, band.tier)) }
   }
 
+  expect row.email == "{books.mailboxes[reader].name}@example.com"
   expect drawn == waiting.sorted_by(it => it.0)
   expect row.premium_left == waiting.count(it => it.1 is :premium)
   expect row.basic_left == waiting.count(it => it.1 is :basic)
