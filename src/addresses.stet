@@ -8,6 +8,7 @@ import server/password_reset
 import ./account
 import ./account_mail
 import ./roles
+import ./roles { Role }
 import ./sales_file
 import ./state { database, State }
 
@@ -25,6 +26,37 @@ data Correction { seen: Seen<Addressee>, email: Text }
 
 Correction is backend.Change {
   fn save(self, staff: Staff, edit db: State, edit tx: Tx) {
+    // No piece, reference, break or name changes, and whoever wasn't invited yet still isn't.
+    claim identical(db, old db)
+
+    spec shown = @seen.value
+    claim if succeeds {
+      (old tx).members.get(shown.id) is some(was)
+        and was.name == shown.email
+        and was.role < Role.blogger.rank()
+        and not was.disabled
+        and shown.is_mailed == not db.uninvited.has(shown.id)
+        and (old tx).members.by_name(@email) is none
+    }
+
+    // Each of these is for the chosen reader, and no other account.
+    claim before members.set_name(_, changed, name, _, _) { changed == shown.id and name == @email }
+    claim before members.confirm_address(_, changed, _, _, _) { changed == shown.id }
+    claim before members.set_password(_, changed, _, _, _) { changed == shown.id }
+    claim before password_reset.queue_code(_, mailed, _) {
+      mailed == shown.id and shown.is_mailed and members.set_name returned _
+    }
+
+    claim if succeeds {
+      members.set_name returned _
+        and password_reset.queue_code.calls.size == if shown.is_mailed { 1 } else { 0 }
+    }
+
+    // Whoever chose a password at the old address doesn't keep it.
+    claim if succeeds and (old tx).members.get(shown.id)?.invited == false {
+      members.set_password returned _
+    }
+
     id = @seen.value.id
     member = tx.members.get(id) else fail calls.not_found("There's no such reader.")
     if roles.with_rank(member.role) is :blogger {

@@ -10,9 +10,11 @@ import server/compression
 import server/config
 import server/earlier_pages
 import server/http
+import server/members
 import server/private_rows
 import server/saved_state
 import ./access
+import ./addresses
 import ./people
 import ./privacy
 import ./routes
@@ -20,6 +22,10 @@ import ./state { database }
 
 // No other code can look inside a saved piece.
 claim never uses private_rows.read_as except [access.pieces_of, access.piece, state.State.rules]
+
+// Whoever changes an account's address or password could sign in to it.
+claim never uses members.set_name except [addresses.Correction.save]
+claim never uses members.set_password except [addresses.Correction.save]
 
 fn main() {
   system.private_file_modes()  // so that this machine's other users can't read what it saves

@@ -1,8 +1,8 @@
 // What a blogger does to other people's accounts. Bloggers can demote or disable each other. Nobody
 // can change their own account, so a blogger is always left.
 //
-// Nothing here sets a password. People choose their own, by a link that's mailed to them. Correcting
-// the address that it goes to is in addresses.stet.
+// Nothing here sets a password. People choose their own, by a link that's mailed to them.
+// Correcting the address that it goes to is in addresses.stet.
 import calls
 import fields
 import server/backend { After, Staff, Tx }

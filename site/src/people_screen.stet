@@ -55,12 +55,16 @@ view PeopleScreen() at "/people" in Shell {
     view cell(person, field) {
       match field {
         "access" => <Access person={person}/>
-        "actions" => if person.may_change { <Actions person={person} on.correct={@correcting = person}/> }
+        "actions" => if person.may_change {
+          <Actions person={person} on.correct={@correcting = person}/>
+        }
         else => "{@table.cell_text(person, field)}"
       }
     }
   </DataTable>
-  if @correcting is some(person) { <AddressDialog person={person} on.close={@correcting = none}/> }
+  if @correcting is some(person) {
+    <AddressDialog person={person} on.close={@correcting = none}/>
+  }
 }
 
 fn can_be_invited(person: Person) -> Bool { person.is_uninvited and not person.is_disabled }
