@@ -2,7 +2,8 @@
 """Runs the built server with the largest imports, and then with 2,000 readers, each of whom has
 three years of monthly pieces.
 
-It fails if an import or a grant to all of them is refused, or if an answer is wrong or slow.
+It fails if an import, a grant to all of them or a correction is refused, or if an answer is wrong
+or slow.
 """
 import contextlib
 import csv
@@ -136,6 +137,17 @@ def invite_everyone(blogger, today):
     assert not any(person["is_uninvited"] for person in blogger.call("people/list"))
 
 
+def correct_an_address(blogger):
+    """The new address is as long as one can be."""
+    before = sheet(blogger)
+    person = blogger.call("people/list")[-1]
+    email = f"{'w' * 64}@{'w' * 63}.{'w' * 63}.{'w' * 57}.com"
+    seen = {"id": person["id"], "email": person["email"], "is_mailed": True}
+    timed(blogger, "addresses/correct", seen=seen, email=email)
+    rows = [[email if cell == person["email"] else cell for cell in row] for row in before]
+    assert sheet(blogger) == sorted(rows, key=lambda row: row[1])
+
+
 @contextlib.contextmanager
 def serving(data):
     server = subprocess.Popen(
@@ -164,3 +176,4 @@ with serving("imports") as blogger:
 with serving("data") as blogger:
     fill(blogger)
     check(blogger)
+    correct_an_address(blogger)
