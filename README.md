@@ -2,7 +2,7 @@
 
 A membership timeline for a blog. The blogger records each plan, gift or goodwill extension as a *piece*: a number of days at the basic or the premium tier. The app lays each reader's pieces end to end. Premium time interrupts basic time, which waits its turn, and the blogger's breaks stop everyone's clock.
 
-Readers see their tier, the day that their membership runs out, and where every day has gone. The blogger sees who is about to run out, previews a piece, a cancellation or a removal before she makes it, gives time to many readers at once, and downloads the list as a spreadsheet. She can import her shop's sales from a CSV file, which skips the ones that are already here and mails nobody, and can undo that until midnight. The app takes no payments, and doesn't lock the blog itself. NOTES.md has the rules.
+Readers see their tier, the day that their membership runs out, and where every day has gone. The blogger sees who is about to run out, previews a piece, a cancellation or a removal before she makes it, gives time to many readers at once, and downloads the list as a spreadsheet. She can import her shop's sales from a CSV file, which skips the ones that are already here and mails nobody, and can undo that until midnight. If a buyer mistyped their address, she corrects it on Accounts, and they keep their time. The app takes no payments, and doesn't lock the blog itself. NOTES.md has the rules.
 
 ## Starting it
 
@@ -35,6 +35,8 @@ For each call that the server has now:
 - Those pieces are just the rows whose reference is on no piece and no earlier row. Every other row repeats a sale, with the same reader, tier, days and start. Afterwards every row's reference is on a piece, and such a file is refused. Reading the cells, and finding an address's reader, are only tested.
 - The preview's tier and last day before and after, and its days used at once, come from all of that reader's pieces, all of their new ones and all of the breaks. Everyone who gains a piece has those figures.
 - An undo is only accepted on its import's day. It removes just the import's remaining pieces, and those of its readers who aren't marked as invited and have no other piece. They're as many as the blogger was told.
+- Correcting an address changes no piece, reference, break or name, and leaves a reader who isn't invited yet that way. It's only accepted for a reader who isn't disabled and still has the address that was shown, and if looking up the new one finds no account.
+- A correction asks Stet's accounts to change that reader's address and no other's, and to replace their password if they had one. It then asks for one link to be mailed to them, or for none if they aren't invited yet. What the accounts do when they're asked is only tested.
 - Adding a break saves the dates and the reason entered, and changes nothing else. It's only refused if it's backwards, is over 366 days or overlaps another.
 - Calling a break off does what the blogger was told. It removes the break or ends it, with as many days kept or charged again as her warning said, and changes nothing else. If her screen is up to date, it's accepted for a break that has no day in the past, was entered today, or is under way, even on its last day.
 - The reply from which a timeline is drawn has all of its reader's pieces in order, with their ids, nobody else's, and all of the breaks. Each timeline that the page makes from it keeps them all, and a preview differs only by the grant, the cancellation or the removal.
@@ -53,7 +55,7 @@ For every change that the server can make, including any that's added later:
 - Canceling or restoring a piece never reaches back before today. Neither they nor a removal change another piece or a break, except that an undo removes its import's pieces together.
 - The days that a break has given back stay given, unless it's removed on the day that it was entered.
 
-The functions that hand out saved pieces refuse anyone but their reader or a blogger, and the compiler checks that only they and the store's rules can open one.
+The functions that hand out saved pieces refuse anyone but their reader or a blogger, and the compiler checks that only they and the store's rules can open one. It also checks that only a correction sets another person's address or password.
 
 The proofs are about calls that return, so they don't rule out a panic, and they say nothing of how long a reply takes. They take Stet's word for its store and for who is signed in, and the machine's word for the time.
 
@@ -63,20 +65,21 @@ The proofs are about calls that return, so they don't rule out a panic, and they
 ## What's only tested
 - Which day is "today" in the blog's time zone, and how long it lasts after the zone is changed.
 - That a reader is refused the blogger's calls, such as her list, her references and her previews, and that joining, signing in and changing or resetting a password tell nothing of another's time. Nor is it proved that email addresses stay private.
-- That a refused change saves nothing, that the settings are saved as entered, and everything about accounts.
+- That a refused change saves nothing, that the settings are saved as entered, and everything else about accounts.
 - That the blogger's list is given every account, its small drawings, and the spreadsheet that's made from it.
 - How the page shows the proved answers. Its figures, lists and drawings are compared with answers that were worked out by hand, and its screens are tried with the longest names and notes.
 - That an open menu or dialog sends the id of the piece that was chosen, and that a break's warning sends the number that it showed.
 - Reading a file: its encoding, columns, cells and limits, the wording and row of each problem, which account an address belongs to, and a new reader's name.
 - That a good file or an up-to-date undo is accepted, that the preview counts its skipped rows, that the page confirms the preview that it shows, and that today's imports are listed.
 - That an import mails nobody, and that its readers are marked as invited just when they're sent an invitation.
+- That only a blogger corrects an address, that a good one is accepted and a malformed one isn't, and that no other account changes or has the same one. Also that the old address's links, password and sessions end, and that it gets no more mail.
 - That an invitation can be withdrawn once its reader has no pieces.
-- Whole histories of grants, imports, undos, cancellations, removals, breaks, midnights, time zones and restarts, which are compared with plain lists.
+- Whole histories of grants, imports, undos, corrected addresses, cancellations, removals, breaks, midnights, time zones and restarts, which are compared with plain lists.
 - Stale screens, two bloggers acting at once, lost replies, crashes, files of 2,000 rows, and a blog of 2,000 readers with 36 pieces each.
 
 ## Finding your way
 - share/ is what both sides use. Start with clock_rules.stet, and then read timeline.stet, standing_rules.stet, standing.stet and guarantees.stet.
-- src/ is the server. state.stet has the saved data and its rules, and access.stet says who may see a piece. saved_rows.stet defines the words that the server's claims use. An import goes through sales_file.stet, import_plan.stet, import_preview.stet and imports.stet, and import_rules.stet says what it has to do.
+- src/ is the server. state.stet has the saved data and its rules, and access.stet says who may see a piece. saved_rows.stet defines the words that the server's claims use. An import goes through sales_file.stet, import_plan.stet, import_preview.stet and imports.stet, and import_rules.stet says what it has to do. addresses.stet corrects an address.
 - site/ is the page, which starts in site/src/app.stet. It uses Stet's look, data table, dialogs, menus, tabs, toasts, tooltips, combobox, and the file button and drop zone from uploads. It leaves that part's queue, since a file is read in the page and sent as text, as a pasted one is. The timeline has three fixed ranges in place of extra/zoomable, which would enlarge its labels along with its days.
 
 ## Putting it online
@@ -86,5 +89,5 @@ For a hosting service, run `stet release --verify --target x86_64-linux-gnu` and
 - HOST=0.0.0.0 serves other machines, and PORT is 8080 by default. HOSTS lists the names that people call it by, separated by commas, such as notes.example.com or a router's nas.lan or nas.fritz.box. The server refuses any other, apart from an address or a local name such as localhost.
 - STET_BEHIND_PROXY=https says that a proxy in front of it handles TLS. With no proxy, as on a local network, set it to `none`. Passwords and cookies then travel unencrypted.
 - DATA is the folder that it saves in, which has to be on a disk that lasts. After the first start, set DATA_THERE=1, so that it won't start empty if that disk is missing. Back it up with `out/backup --from FOLDER --to NEW_FOLDER`, and never with cp.
-- ADMIN_EMAIL and ADMIN_PASSWORD add the blogger. Use an address that's yours, since its mail can reset the password. If no blogger can sign in, a new address adds another. A blogger can make someone else one, and they can then demote or disable each other.
-- SMTP is the mail relay's HOST:PORT, and SMTP_LOGIN is user:password@HOST if it needs a login. MAIL_FROM is the sender's address, and SITE_URL is where a mail's links lead. Without these, nobody can join or be invited.
+- ADMIN_EMAIL and ADMIN_PASSWORD add the blogger. Use an address that's yours, since its mail can reset the password. If no blogger can sign in, a new address adds another. A blogger can make someone else one, and they can then demote or disable each other. A blogger could also sign in as any reader, or as a blogger whom she has demoted, by correcting their address to one of her own.
+- SMTP is the mail relay's HOST:PORT, and SMTP_LOGIN is user:password@HOST if it needs a login. MAIL_FROM is the sender's address, and SITE_URL is where a mail's links lead. Without these, nobody can join or be invited, and an address can only be corrected for a reader who isn't invited yet.
