@@ -36,7 +36,7 @@ For each call that the server has now:
 - The preview's tier and last day before and after, and its days used at once, come from all of that reader's pieces, all of their new ones and all of the breaks. Everyone who gains a piece has those figures.
 - An undo is only accepted on its import's day. It removes just the import's remaining pieces, and those of its readers who aren't marked as invited and have no other piece. They're as many as the blogger was told.
 - Correcting an address changes no piece, reference, break or name, and leaves a reader who isn't invited yet that way. It's only accepted for a reader who isn't disabled and still has the address that was shown, and if looking up the new one finds no account.
-- A correction asks Stet's accounts to change that reader's address and no other's, and to replace their password if they had one. It then asks for one link to be mailed to them, or for none if they aren't invited yet. What the accounts do when they're asked is only tested.
+- A correction asks Stet's accounts to change that reader's address and no other's, and to replace their password if they had one. It also asks for one link to be mailed to them, or for none if they aren't invited yet. What the accounts do when they're asked is only tested.
 - Adding a break saves the dates and the reason entered, and changes nothing else. It's only refused if it's backwards, is over 366 days or overlaps another.
 - Calling a break off does what the blogger was told. It removes the break or ends it, with as many days kept or charged again as her warning said, and changes nothing else. If her screen is up to date, it's accepted for a break that has no day in the past, was entered today, or is under way, even on its last day.
 - The reply from which a timeline is drawn has all of its reader's pieces in order, with their ids, nobody else's, and all of the breaks. Each timeline that the page makes from it keeps them all, and a preview differs only by the grant, the cancellation or the removal.
@@ -55,7 +55,7 @@ For every change that the server can make, including any that's added later:
 - Canceling or restoring a piece never reaches back before today. Neither they nor a removal change another piece or a break, except that an undo removes its import's pieces together.
 - The days that a break has given back stay given, unless it's removed on the day that it was entered.
 
-The functions that hand out saved pieces refuse anyone but their reader or a blogger, and the compiler checks that only they and the store's rules can open one. It also checks that only a correction sets another person's address or password.
+The functions that hand out saved pieces refuse anyone but their reader or a blogger, and the compiler checks that only they and the store's rules can open one. It also checks that only a correction changes another person's address or password.
 
 The proofs are about calls that return, so they don't rule out a panic, and they say nothing of how long a reply takes. They take Stet's word for its store and for who is signed in, and the machine's word for the time.
 
