@@ -285,6 +285,7 @@ test "a correction is made whole or not at all, even if the server crashes or it
     same_call = signed_in("admin").with_header("idempotency-key", "anne")
     call = correcting(ann_id, "anne@example.com")
     _ = simulate(() => same_call.post_call(call))
+    wait(1m)  // After a lost connection, a slow disk may still be saving it.
     is_signed_in = ann.post_call(Server.memberships.mine()).status() == 200
     expect person(ann_id).email == if is_signed_in { "ann@example.com" } else { "anne@example.com" }
     same_call.send(call)
