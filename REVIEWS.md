@@ -1,0 +1,42 @@
+# Reviews
+
+## January 9, 2027, at 006bb86
+
+I ran the built server with a stand-in mail relay and Chromium, and used scenes for anything that takes days. I found two bugs.
+
+### Bugs
+
+**1. A reader whose address has an accented letter can never sign in.**
+- Input: import this file, and choose "Send invitation" for each reader. In Chromium, each follows their link, chooses a password, and then signs in with the address in the file.
+
+      Reference,Email,Name,Tier,Days,Starts
+      R1,bo@müller.de,Bo,Premium,30,2027-01-09
+      R2,zoë@example.com,Zoë,Premium,30,2027-01-09
+
+- Right answer: each sees their 30 premium days, as a reader at plain@example.com did. SPEC.md says that readers see their timeline, and the app took these addresses and mailed them.
+- What it did: both were told "Your password has been set". Bo's sign-in then said "Those details don't match an account", and "Forgot your password?" mailed him nothing. Zoë couldn't send either form: "A part followed by '@' should not contain the symbol 'ë'". Both passwords worked when I called the server directly.
+- Bo also ends up with two accounts for one mailbox. "Create an account" with bo@müller.de succeeded, and showed him "No membership yet". The list then had both bo@müller.de and bo@xn--mller-kva.de, and his next imported sale went to the one that he can't open. "Invite a reader", with an imported address of that kind, added a second account too. NOTES.md says that this form invites the imported reader, and that no two accounts have the same address.
+- "Correct address" locks a reader out in the same way. I corrected Ann, who had joined, to ann@müller.de. She chose her new password, and was refused at sign-in.
+
+**2. A file from Excel that's within the size limit is refused as too large.** This one is minor, since splitting the file gets round it.
+- Input: choose a Windows-1252 file of 494,039 bytes. It has the header `Reference,Email,Tier,Days,Starts,Note`, CRLF line ends, and 2,000 rows like `W-0000,w0000@example.com,Basic,30,2027-03-01,NOTE`, in which each note is 10 "é" and 190 "x".
+- Right answer: a preview of 2,000 new pieces. NOTES.md allows 512,000 bytes and 2,000 rows, in that encoding too.
+- What it did: "That file is over 500 KB. Split it, and import each part." A file of just the same size, with 5 "é" in each note, was previewed.
+
+### For the owner to decide
+I saw each of these. They follow NOTES.md or README.md, or neither speaks of them, but they could hurt someone.
+
+1. **Ditto marks lose a sale, and show it to another reader.** I pasted three sales, separated by tabs, in which the last two notes were a lone `"`. The preview had 2 new pieces, no skipped row and no problem. The third buyer got nothing, and their reference, address and terms became the second buyer's note, which readers see. That's valid CSV, but the preview shows no notes, so only the count gives it away.
+2. **An address can't be corrected to the one that its reader has already joined with.** If Bo joins as bo@example.com to look for his membership, correcting boo@example.com to that is refused, as the ticket asks. His empty account can't be removed, so it has to be "corrected" to some other address first.
+3. **A reader who misses the week after a correction is locked out.** Their old password is gone, and after eight days "Forgot your password?" mailed nothing. Accounts still says "Invited", and their menu can't send another link. "Invite a reader" does, but it also replaces their name with whatever is typed. Disabling and enabling an invited reader ends their link too, with no warning and no new one.
+4. **Choosing a wrong time zone for a moment ends the day for everyone.** At 11:00 UTC, I chose Pacific/Auckland and then UTC again. Bo's 16 premium days became 15 at once, though his last day didn't move, and that morning's import could no longer be undone. Settings only warns of a zone where it's still yesterday.
+5. **A backdated break gives nothing back for days that a canceled piece paid for.** Ann had two 30-day pieces, and the first was canceled after 10 days. A break over 5 of those days left her last day at April 9, and raised her canceled days from 20 to 25. The form does warn of it.
+6. **Two of the same item in one order count as one.** Two rows with the same reference, reader, tier, days and start gave one piece and one skipped row. A shop that writes a row for each item would shortchange that buyer.
+7. **A blogger can sign in as a reader,** by correcting their address to her own. README.md says so. Nothing is mailed to the old address, so the reader isn't told.
+
+### What held
+- Accounts: strangers and readers calling the blogger's routes, old links after correcting an address and then correcting it back, and a tab left open through a correction.
+- Files: odd numbers, dates, separators and capitals, a repeated header, and UTF-16.
+- Repeats: eight confirmations of one file at once, a grant sent again after a kill, and replies that were lost for ten minutes.
+- The page: ticks across a change of group, going back to another reader with a dialog open, midnight in Asia/Kathmandu, and 1,600 random steps over four screens.
+- Size: 12,000 readers, and one reader with 2,000 pieces, whose page took under 2 s. I invited all 12,000 with refused and deferred addresses among them, and killed the server partway. Every good address got its mail, and one got it twice.
