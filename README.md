@@ -21,41 +21,43 @@ For any pieces and breaks:
 - While a reader has premium time that has started, each day on their timeline is a premium one or a break.
 - Canceling a piece cancels just its waiting days. Every other piece keeps its used days, has at least as many waiting, and gets none of them later.
 - A reader's tier, last day, "Premium until" and totals match the rules in share/standing_rules.stet.
-- A reader is shown the best tier that they've started and not used up. In a break with a paid day on each side, it's the lower of those two days' tiers if that's better.
+- A reader is shown the best tier that they've started and not used up. In a break with a paid day on each side, they keep at least the lower of those two days' tiers.
 - A reader is told that they have no time left just when no day is waiting.
 - Unless the pieces or the breaks change, a member is told the same last day on every day up to it, and has no tier on the day after. Until then they have a tier on every day, in a break or not, and are Premium on every day through "Premium until".
 
 For each call that the server has now:
-- A grant adds one piece, on the terms entered, after the others of each reader named, and saves any reference with it. It changes nothing else. It's only refused if it names nobody or someone who has no account, or if its reference is too long, is in use or is for several readers.
-- Canceling, restoring, relabeling and removing make just that change, to the piece whose id was sent.
+- A grant gives each reader named one piece, on the terms entered and after their others, and saves any reference with it. It changes nothing else. It's only refused if it names nobody or an unknown reader, or if its reference is too long, is in use or is for several readers.
+- Canceling, restoring, relabeling and removing make just that change, and only to the piece that the page named.
 - A cancellation takes as many days as the blogger was told. Every other piece, of that reader or of another, keeps its used days and has at least as many waiting. It's accepted if the piece has days waiting, isn't canceled yet, and her screen is up to date.
 - A canceled piece can be restored until its day of cancellation is over, and not after.
 - A removal is accepted just when a blogger asks on the piece's day of entry, and it's still as she saw it. Every other piece stays as it was, in the same order.
-- An import is only accepted on the day of its preview, and if the file has no problem. It adds just the pieces and the readers that the preview's reply listed, each piece with its reference, after its reader's others and in the file's order. Every other piece, reference and name stays as it was, and so do the breaks.
-- Those pieces are just the rows whose reference is on no piece and no earlier row. Every other row repeats a sale, with the same reader, tier, days and start. Afterwards every row's reference is on a piece, and such a file is refused. Reading the cells, and finding an address's reader, are only tested.
-- The preview's tier and last day before and after, and its days used at once, come from all of that reader's pieces, all of their new ones and all of the breaks. Everyone who gains a piece has those figures.
-- An undo is only accepted on its import's day. It removes just the import's remaining pieces, and those of its readers who aren't marked as invited and have no other piece. They're as many as the blogger was told.
-- Correcting an address changes no piece, reference, break or name, and leaves a reader who isn't invited yet that way. It's only accepted for a reader who isn't disabled and still has the address that was shown, and if looking up the new one finds no account.
-- A correction asks Stet's accounts to change that reader's address and no other's, and to replace their password if they had one. It also asks for one link to be mailed to them, or for none if they aren't invited yet. What the accounts do when they're asked is only tested.
+- An import is only accepted on the day of its preview, and if no problem was found in the file. It adds just the pieces and the readers that the server previewed. Each piece has its reference, and comes after its reader's others, in the file's order. No other piece, reference or name changes, and no break.
+- Of the rows that were read from the file, an import adds just those whose reference is on no piece and no earlier row. Each of the rest repeats a sale, with the same reader, tier, days and start. Importing the same file straight afterwards is refused. That every row is read, is read correctly and goes to the right reader is only tested.
+- An import's preview gives each reader who gains a piece the right tier and last day, before and after, and the right number of days used at once.
+- An undo is only accepted on its import's day. It removes just the import's remaining pieces, and the readers that it added who are still "Not invited yet" and have no other piece. As many go as the blogger was told.
+- Correcting an address changes no piece, reference, break or name, and a reader who's "Not invited yet" stays so. It's only accepted for a reader who isn't disabled and still has the address that was shown, and only if no account is found at the new one.
+- A correction asks Stet to change that reader's address and nobody else's, and to replace any password that they had. Unless they're "Not invited yet", it also asks for one link to be mailed to them.
 - Adding a break saves the dates and the reason entered, and changes nothing else. It's only refused if it's backwards, is over 366 days or overlaps another.
 - Calling a break off does what the blogger was told. It removes the break or ends it, with as many days kept or charged again as her warning said, and changes nothing else. If her screen is up to date, it's accepted for a break that has no day in the past, was entered today, or is under way, even on its last day.
-- The reply from which a timeline is drawn has all of its reader's pieces in order, with their ids, nobody else's, and all of the breaks. Each timeline that the page makes from it keeps them all, and a preview differs only by the grant, the cancellation or the removal.
-- In the blogger's list, each row's tier, last day, "Premium until" and days left come from all of that reader's pieces and all of the breaks. Of the accounts that it's given, it only leaves out bloggers who have no pieces, and anyone who has no name saved, as when they've joined while it was being read.
-- Whatever pieces other people have, and whatever the references and the imports are, a reader gets the same reply, or the same refusal, when they ask for any timeline, the blog's name or their own name, or change their name. src/privacy.stet lists those calls, and a new one isn't covered until it's added there.
+- A reader's timeline is made from all of their pieces, in order, and all of the breaks, and from nobody else's pieces. A preview of a grant, a cancellation or a removal differs from it only by that change.
+- In the blogger's list, each row has the right tier, last day, "Premium until" and days left. Of the accounts that Stet lists, it leaves out only bloggers who have no pieces, and anyone with no name saved, such as someone who's joining at that moment.
+- When a reader asks for any timeline, the blog's name or their own name, or changes their name, the answer doesn't depend on anyone else's pieces, or on any reference or import. That goes for refusals too. A new call isn't covered until it's added to src/privacy.stet.
 
 For every change that the server can make, including any that's added later:
 - Only a blogger changes the pieces, the breaks or the settings, imports or undoes an import.
 - No change gives two pieces the same reference. A reference is only saved with a new piece, never changes, and is freed just when that piece is removed.
-- An import and its undo change no piece but the import's own, and no break. An undo leaves none of them.
+- An import and its undo change no piece but the import's own, and no break. An undo leaves none of the import's pieces.
 - A piece is never moved to another reader, and its tier, length and start never change.
 - A piece is saved with the day on which it's entered, and can't be erased on any other. One that was saved without that day is never erased.
-- A removed piece's id is never given to another of that reader's pieces.
-- A piece is only given to someone who's on the list of names, and they stay on it while they have any.
+- A new piece never gets the id of one of its reader's removed pieces, so an old screen can't mistake one for the other.
+- A piece is only given to a known reader, who isn't removed while they have any.
 - No change makes today an earlier day, not even a change of time zone.
 - Canceling or restoring a piece never reaches back before today. Neither they nor a removal change another piece or a break, except that an undo removes its import's pieces together.
 - The days that a break has given back stay given, unless it's removed on the day that it was entered.
 
 The functions that hand out saved pieces refuse anyone but their reader or a blogger, and the compiler checks that only they and the store's rules can open one. It also checks that only a correction changes another person's address or password.
+
+Wherever a reader is added, kept or removed above, what's proved is the app's own record of them: their name, their pieces and whether they're "Not invited yet". Their account, with its address, password and mail, is kept by Stet, and what happens to it is only tested. So is the rule that no two accounts have the same address.
 
 The proofs are about calls that return, so they don't rule out a panic, and they say nothing of how long a reply takes. They take Stet's word for its store and for who is signed in, and the machine's word for the time.
 
@@ -69,7 +71,7 @@ The proofs are about calls that return, so they don't rule out a panic, and they
 - That the blogger's list is given every account, its small drawings, and the spreadsheet that's made from it.
 - How the page shows the proved answers. Its figures, lists and drawings are compared with answers that were worked out by hand, and its screens are tried with the longest names and notes.
 - That an open menu or dialog sends the id of the piece that was chosen, and that a break's warning sends the number that it showed.
-- Reading a file: its encoding, columns, cells and limits, the wording and row of each problem, which account an address belongs to, and a new reader's name.
+- Reading a file: its encoding, rows, columns, cells and limits, the wording and row of each problem, which account an address belongs to, and a new reader's name.
 - That a good file or an up-to-date undo is accepted, that the preview counts its skipped rows, that the page confirms the preview that it shows, and that today's imports are listed.
 - That an import mails nobody, and that its readers are marked as invited just when they're sent an invitation.
 - That only a blogger corrects an address, that a good one is accepted and a malformed one isn't, and that no other account changes or has the same one. Also that the old address's links, password and sessions end, and that it gets no more mail.
