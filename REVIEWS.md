@@ -40,3 +40,42 @@ I saw each of these. They follow NOTES.md or README.md, or neither speaks of the
 - Repeats: eight confirmations of one file at once, a grant sent again after a kill, and replies that were lost for ten minutes.
 - The page: ticks across a change of group, going back to another reader with a dialog open, midnight in Asia/Kathmandu, and 1,600 random steps over four screens.
 - Size: 12,000 readers, and one reader with 2,000 pieces, whose page took under 2 s. I invited all 12,000 with refused and deferred addresses among them, and killed the server partway. Every good address got its mail, and one got it twice.
+
+## January 9, 2027, second review, at 31f162e
+
+I looked where the review above didn't, with the built server, a stand-in mail relay, Chromium and scenes. I found one more bug. The code hasn't changed since that review, so its two are still open.
+
+### Bug
+
+**A good file with semicolons or tabs is refused as having no columns, if its cells have line breaks and commas.** Nothing is lost, but the message is false, and gives the blogger nothing to correct.
+- Input: choose this file on Import, or paste it with tabs in place of the semicolons.
+
+      Reference;Email;Name;Tier;Days;Starts;Note
+      R1;bo@example.com;Bo;Premium;30;2027-01-09;"Dear Bo,
+      Happy birthday, and enjoy!
+      Love, Ann"
+
+- Right answer: a preview of 1 new piece and 1 new reader. It's valid CSV, its header has every required column, and NOTES.md says that commas, semicolons or tabs may separate the cells. The same sale was previewed when commas separated its cells, when its note was on one line, and when its note had no commas.
+- What it did: "That file has no Reference or Email or Tier or Days or Starts column."
+- A column that should be ignored does it too. I used the header `Reference;Email;Tier;Days;Starts;Address`, and gave each sale the quoted two-line address `1 Main St, Apt 2` and `Salem, OR`. Every file of 2 to 17 sales was refused in the same words, and those of 1 and of 18 to 21 were previewed.
+
+### For the owner to decide
+I saw each of these. They follow NOTES.md, or it doesn't speak of them, but they could hurt someone.
+
+1. **A sale can be given twice, with no warning.** I imported 365 days as `001042`, and then previewed the same row as `1042`, which is how a spreadsheet would save it again. It was a new piece, and moved the last day by a year. A sale that was entered by hand without a reference was also added again by an import, and a reference can't be put on it afterwards.
+2. **A wrong sale that's noticed the next day blocks the shop's corrected file for good.** ORD-1002 was imported with 60 days in place of 365. The next day I canceled it, and the corrected file was still blocked, with its other sales. That row has to be changed or taken out of every later file that has it.
+3. **A backdated piece cancels days that a reader had already used.** Ann had used 20 of her 30 basic days when the other 10 were canceled. The next day I gave her 30 premium days from the same start. Her basic piece then had 0 used and 30 canceled, so she had 30 days in all where she'd kept 20 and been given 30.
+4. **An invitation that's never delivered still shows as "Invited".** With a relay that refused the mail, and with one that was down for four days, the blogger was told that it was on its way, and it never came. "Invite all who aren't invited yet" was gone, and nothing on Accounts said who had been missed. An outage of two days did no harm.
+5. **An invitation doesn't say which blog it's from.** Its subject is "You're invited", its sender has no name, and its text is a link to choose a password and "If you didn't expect this email, ignore it." Imported buyers aren't expecting it, and it lasts a week.
+6. **Of two files that are dropped on Import together, only the first is read.** There's no message, and the preview doesn't name its file.
+7. **The spreadsheet could mislead a paywall.** A disabled reader is listed as Premium with nothing to mark them, there or on Readers. The address +1555@example.com is written as '+1555@example.com, as are others that begin with - or =.
+
+### What held
+- Timelines in Chromium: after each of 144 rounds of random grants, cancellations, restores, removals and breaks, an open page's pieces and last day matched a day-by-day model of my own, and it showed what a fresh page did.
+- The page: ticks across pages, "Select all", double clicks, sending while offline, dates typed by keyboard, six browser languages, and a phone in dark mode.
+- Accounts: a session that ends with a dialog open, Back after signing out, two bloggers demoting each other at once, and ADMIN_EMAIL after the first blogger's address was corrected. Links still worked late in their week after a correction or a second invitation. Names with markup or formulas did no harm.
+- Files: 6,000 generated ones, of which five were refused in the same words as the bug above and the rest were read correctly. Also old Mac and mixed line ends.
+- Saved data: upgrades from 1bcbb6e and 849fb8c kept the timelines, sessions and links. It refused to start on a log that was cut short or damaged, and on a folder that was in use.
+- Size: with 2,000 readers, 60 pieces each and 312 breaks, the list took under 2 s.
+
+I didn't try `stet release`, the Docker files, out/backup or any browser but Chromium.
