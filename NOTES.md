@@ -1,7 +1,7 @@
 # Notes
 
 ## Open questions
-- Should correcting an address leave the old password working? The ticket doesn't say. A stranger at the mistyped address may have accepted the invitation, and would go on seeing the reader's timeline. So it ends the password and signs everyone out of the account, even if it was the reader who had signed in.
+None.
 
 ## Rules that always hold
 - Every day that I was granted is used, waiting or canceled, and is counted exactly once.
