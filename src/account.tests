@@ -22,7 +22,12 @@ pub fn post_join(name: Str, code: Text?) -> Reply {
 // Returns the code in the newest mail to them, which starts with that or with a link that ends in
 // it.
 pub fn mailed_code(name: Str, since: Checkpoint) -> Text {
-  to_them: Text = "MAIL {name.lower_ascii()}@example.com"
+  code_mailed_to("{name.lower_ascii()}@example.com", since)
+}
+
+// If `email` is empty, this takes the newest mail to anyone.
+pub fn code_mailed_to(email: Str, since: Checkpoint) -> Text {
+  to_them: Text = "MAIL {email}"
   expect becomes_true(20s, () => not since.outgoing_calls(to_them).is_empty())
   line = copy last_as_reply(since.outgoing_calls(to_them)).body.lines()[0]
   Text(line.cut('#').1 else line)
