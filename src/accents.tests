@@ -1,5 +1,7 @@
 // Addresses that have accents, whose domains can also be spelled with xn--. A scene starts on
 // March 1, 2027.
+import calls
+import tasks
 import test_tabs { BrowserTab, css, open_tab }
 import server/members
 import server/rules
@@ -7,8 +9,8 @@ import server/saved_state
 import server/scenarios { anonymous, as_user, checkpoint, start, wait }
 import ./account { code_mailed_to, signed_in }
 import ./addresses { correct_to, correcting, everyone, person }
-import ./import_preview { counts, file_with, gains_in }
-import ./imports { import_file, reader_id }
+import ./import_preview { counts, file_with, gains_in, proposal_for }
+import ./imports { confirming, import_file, reader_id }
 import ./inviting { open_accounts }
 import ./main { play, play_after }
 import ./memberships { standing_on }
@@ -175,4 +177,131 @@ test "where both spellings already have accounts, each is found by its own" {
       expect everyone().size == 5
     },
   )
+}
+
+test "any address that an import takes works in every form, as it's typed" {
+  play(() => {
+    local_part = each("bo", "Zoë", "a..b", "o'n/a", "李")
+    email: Text =
+      "{local_part}@{each("example.com", "Müller.de", "straße.example", "例え.jp", "💩.la")}"
+    expect join_as(" 2{email} ").is_visible("Sign out")
+
+    import_file(file_with(["{email},,Basic,30,2027-03-01,A"]))
+    invite_by_form("Bo", " {email} ")
+    wait(1h)
+    since = checkpoint()
+    ask_for_link(" {email} ")
+    choose_password(code_mailed_to("", since))
+    expect standing_on(sign_in_as(" {email} ")).first() == "Basic"
+    expect everyone().size == 3
+  })
+}
+
+// Each row is one address, and no two rows are the same one. The xn-- spellings are from Python.
+table Mailbox | accented: Str         | ascii: Str                          | odd: Str {
+  bo          | "bo@müller.de"        | "bo@xn--mller-kva.de"               | "BO@MU\u{308}LLER.DE"
+  other_bo    | "bo@muller.de"        | "bo@muller.de"                      | "Bo@Muller.de"
+  zoe         | "zoë@müller.de"       | "zoë@xn--mller-kva.de"              | "ZOE\u{308}@XN--MLLER-KVA.de"
+  two_labels  | "bo@bücher.müller.de" | "bo@xn--bcher-kva.xn--mller-kva.de" | "bo@xn--bcher-kva.müller.de"
+  greek       | "bo@οδός.gr"          | "bo@xn--pxavk3b.gr"                 | "BO@ΟΔΌΣ.GR"
+  turkish     | "bo@İz.example"       | "bo@xn--iz-rub.example"             | "bo@i\u{307}z.example"
+}
+
+type Spelling = accented | ascii | odd
+
+fn Mailbox.spelled(self, spelling: Spelling) -> Text {
+  match spelling {
+    :accented => @accented
+    :ascii => @ascii
+    :odd => @odd
+  }
+}
+
+type Way = imported(Spelling) | invited | joined | corrected
+type Arrivals = List<(Mailbox, Spelling, Way)> where it.size <= 8
+
+test "however addresses are spelled, each has one account, and signs in to it" (
+  arrivals: Arrivals,
+) {
+  set_time_limit(2m)
+  play(() => {
+    blogger = signed_in("admin")
+    var ids = Map<Mailbox, Text>(), with_password = Set<Mailbox>()
+    for number, (mailbox, spelling, way) in arrivals {
+      (email, is_free, had_password) =
+        (mailbox.spelled(spelling), not ids.has(mailbox), with_password.has(mailbox))
+      wait(1h)
+      (before, since) = (everyone().map(it => it.id), checkpoint())
+      match way {
+        :imported(again) => import_file(file_with([
+          "{email},,Basic,1,2027-03-01,A{number}",
+          "{mailbox.spelled(again)},,Basic,1,2027-03-01,B{number}",
+        ]))
+        :invited => {
+          reply = blogger.post_call(Server.people.invite("Bo", email))
+          expect (reply.status() == 200) == not had_password
+          if not had_password { choose_password(code_mailed_to("", since)) }
+          with_password.add(mailbox)
+        }
+        :joined => {
+          expect (anonymous().post_call(joining(email)).status() == 200) == is_free
+          if is_free { with_password.add(mailbox) }
+        }
+        :corrected => {
+          blogger.send(Server.people.invite("Typo", "typo@example.com"))
+          wait(1m)
+          (typo_id, since_typo) = (reader_id("typo"), checkpoint())
+          expect (blogger.post_call(correcting(typo_id, email)).status() == 200) == is_free
+          if is_free {
+            choose_password(code_mailed_to("", since_typo))
+            with_password.add(mailbox)
+          } else {
+            blogger.send(Server.people.withdraw(typo_id))
+          }
+        }
+      }
+
+      added = everyone().filter(it => not before.has(it.id))
+      expect added.map(it => it.email) == if is_free { [email] } else { [] }
+      if is_free { ids[mailbox] = added[0].id }
+      for typed in Spelling.all.map(it => mailbox.spelled(it)) {
+        sales = proposal_for(file_with(["{typed},,Basic,1,2027-03-01,C"])).plan.sales
+        expect sales[0].buyer == :account(ids[mailbox])
+        if with_password.has(mailbox) { expect id_signed_in_by(typed) == ids[mailbox] }
+      }
+    }
+  })
+}
+
+// Asks for a code, and returns the call that brings it.
+fn joining(email: Str) -> calls.ExportCall<()> {
+  since = checkpoint()
+  anonymous().send(Server.account.join("Bo", email, "a-password", none))
+  Server.account.join("Bo", email, "a-password", code_mailed_to("", since))
+}
+
+test "when both spellings arrive at once, there's one account" {
+  play(() => {
+    (blogger, first) = (signed_in("admin"), joining("bo@müller.de"))
+    rival = match each(0..3) {
+      0 => (anonymous(), joining("bo@xn--mller-kva.de"))
+      1 => (blogger, Server.people.invite("Bo", "bo@xn--mller-kva.de"))
+      else => (blogger, confirming(file_with(["bo@xn--mller-kva.de,,Basic,1,2027-03-01,A"])))
+    }
+
+    sent = [(anonymous(), first), rival]
+    simulate(only: [], () => {
+      statuses = tasks.map_index(2, i => sent[i].0.post_call(sent[i].1).status())
+      expect statuses.count(it => it == 200) == 1 and statuses.all(it => it < 500)
+      expect everyone().size == 2
+    })
+  })
+}
+
+test "ADMIN_EMAIL gives no second account to an address" {
+  play(() => {
+    import_file(bo_and_zoe)
+    start(["ADMIN_EMAIL=bo@xn--mller-kva.de"])
+    expect everyone().size == 3
+  })
 }
