@@ -23,6 +23,7 @@ None.
 - Only a blogger imports, undoes an import or sees references, and nothing that I'm sent depends on them.
 - Correcting an address changes no piece, reference or break, and no other account.
 - Only a blogger corrects an address, and no two accounts ever have the same one.
+- If I've been invited at an address, I can sign in by typing it, and its other spelling never gets a second account.
 - Once my address has been corrected, nothing that came from the old one lets anyone into my account: no link, password or session.
 
 ### Who may do what
@@ -56,6 +57,11 @@ None.
 - A blogger is only listed among the readers if she has pieces.
 - Readers see the notes on their pieces and the reason for each break.
 
+### Addresses
+- Any address that an import takes works as typed, for signing in, joining, "Forgot your password?" and "Invite a reader". Spaces around it are dropped.
+- An accented domain and its xn-- spelling are one address, in those forms, in imports and corrections, and as ADMIN_EMAIL. An account keeps the spelling that it was saved with, which is the one that lists show and search.
+- If an earlier release gave both spellings an account, both stay, and each is found by its own spelling.
+
 ### References
 - A reference has 1 to 100 characters. Spaces around it are dropped, in the form as in a file, and it's then compared exactly.
 - Adding time for one reader takes an optional reference, and refuses one that's in use, saying whose it is. Adding time for several takes none.
@@ -79,6 +85,6 @@ None.
 - It's still the same reader, with the same name, even one that was taken from the old address. Imports find them by the new address, and the old one is free, like any unknown address.
 - A reader who's "Not invited yet" stays so, and isn't mailed. Any other gets one invitation at the new address, whose link works for a week. Nothing is mailed to the old address, not even a link that was waiting to be sent.
 - A reader who had a password loses it, is signed out everywhere, and is "Invited" until they choose another. That invitation can't be withdrawn, since an account that has been used is never removed.
-- Spaces around the new address are dropped. It's refused if an import wouldn't take it, or if any account has it, even this one, whatever its capitals. The refusal says whose it is.
+- Spaces around the new address are dropped. It's refused if an import wouldn't take it, or if any account has it, even this one, whatever its capitals or its domain's spelling. The refusal says whose it is.
 - It's refused if the address has changed since the dialog was opened, or if a mail is due and the site can't send any. It's also refused if the dialog said that nothing would be mailed, and the reader has since been invited.
 - A refusal gives its reason, changes nothing and mails nobody.

@@ -62,7 +62,7 @@ Wherever a reader is added, kept or removed above, what's proved is the app's ow
 The proofs are about calls that return, so they don't rule out a panic, and they say nothing of how long a reply takes. They take Stet's word for its store and for who is signed in, and the machine's word for the time.
 
 ## What's checked as it runs
-- That breaks don't overlap, and that the time zone is a real one, are checked on every save.
+- That breaks don't overlap, and that the time zone is a real one, are checked on every save. So is the rule that a new account doesn't have another's address under its other spelling, as bo@xn--mller-kva.de is of bo@müller.de.
 
 ## What's only tested
 - Which day is "today" in the blog's time zone, and how long it lasts after the zone is changed.
@@ -73,6 +73,7 @@ The proofs are about calls that return, so they don't rule out a panic, and they
 - That an open menu or dialog sends the id of the piece that was chosen, and that a break's warning sends the number that it showed.
 - Reading a file: its encoding, rows, columns, cells and limits, the wording and row of each problem, which account an address belongs to, and a new reader's name.
 - That a good file or an up-to-date undo is accepted, that the preview counts its skipped rows, that the page confirms the preview that it shows, and that today's imports are listed.
+- Which spellings are one address, and that any address that an import takes works for signing in, joining, asking for a link and being invited.
 - That an import mails nobody, and that its readers are marked as invited just when they're sent an invitation.
 - That only a blogger corrects an address, that a good one is accepted and a malformed one isn't, and that no other account changes or has the same one. Also that the old address's links, password and sessions end, and that it gets no more mail.
 - That an invitation can be withdrawn once its reader has no pieces.
@@ -81,7 +82,7 @@ The proofs are about calls that return, so they don't rule out a panic, and they
 
 ## Finding your way
 - share/ is what both sides use. Start with clock_rules.stet, and then read timeline.stet, standing_rules.stet, standing.stet and guarantees.stet.
-- src/ is the server. state.stet has the saved data and its rules, and access.stet says who may see a piece. saved_rows.stet defines the words that the server's claims use. An import goes through sales_file.stet, import_plan.stet, import_preview.stet and imports.stet, and import_rules.stet says what it has to do. addresses.stet corrects an address.
+- src/ is the server. state.stet has the saved data and its rules, and access.stet says who may see a piece. saved_rows.stet defines the words that the server's claims use. An import goes through sales_file.stet, import_plan.stet, import_preview.stet and imports.stet, and import_rules.stet says what it has to do. address_book.stet finds the account that has an address, and addresses.stet corrects one.
 - site/ is the page, which starts in site/src/app.stet. It uses Stet's look, data table, dialogs, menus, tabs, toasts, tooltips, combobox, and the file button and drop zone from uploads. It leaves that part's queue, since a file is read in the page and sent as text, as a pasted one is. The timeline has three fixed ranges in place of extra/zoomable, which would enlarge its labels along with its days.
 
 ## Putting it online
@@ -92,4 +93,4 @@ For a hosting service, run `stet release --verify --target x86_64-linux-gnu` and
 - STET_BEHIND_PROXY=https says that a proxy in front of it handles TLS. With no proxy, as on a local network, set it to `none`. Passwords and cookies then travel unencrypted.
 - DATA is the folder that it saves in, which has to be on a disk that lasts. After the first start, set DATA_THERE=1, so that it won't start empty if that disk is missing. Back it up with `out/backup --from FOLDER --to NEW_FOLDER`, and never with cp.
 - ADMIN_EMAIL and ADMIN_PASSWORD add the blogger. Use an address that's yours, since its mail can reset the password. If no blogger can sign in, a new address adds another. A blogger can make someone else one, and they can then demote or disable each other. A blogger could also sign in as any reader, or as a blogger whom she has demoted, by correcting their address to one of her own.
-- SMTP is the mail relay's HOST:PORT, and SMTP_LOGIN is user:password@HOST if it needs a login. MAIL_FROM is the sender's address, and SITE_URL is where a mail's links lead. Without these, nobody can join or be invited, and an address can only be corrected for a reader who isn't invited yet.
+- SMTP is the mail relay's HOST:PORT, and SMTP_LOGIN is user:password@HOST if it needs a login. The relay has to offer SMTPUTF8 to mail an address that has an accent before its @. MAIL_FROM is the sender's address, and SITE_URL is where a mail's links lead. Without these, nobody can join or be invited, and an address can only be corrected for a reader who isn't invited yet.

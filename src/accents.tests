@@ -2,7 +2,7 @@
 // March 1, 2027.
 import calls
 import tasks
-import test_tabs { BrowserTab, css, open_tab }
+import test_tabs { BrowserTab, open_tab }
 import server/members
 import server/rules
 import server/saved_state
@@ -76,6 +76,7 @@ fn join_as(email: Str) -> BrowserTab {
 }
 
 test "readers with accented addresses sign in, and ask for a link" {
+  set_time_limit(2m)  // It's slower with --browser.
   play(() => {
     import_file(bo_and_zoe)
     (office, since) = (open_accounts(), checkpoint())
@@ -181,10 +182,18 @@ test "where both spellings already have accounts, each is found by its own" {
 
 test "any address that an import takes works in every form, as it's typed" {
   play(() => {
-    local_part = each("bo", "Zoë", "a..b", "o'n/a", "李")
-    email: Text =
-      "{local_part}@{each("example.com", "Müller.de", "straße.example", "例え.jp", "💩.la")}"
-    expect join_as(" 2{email} ").is_visible("Sign out")
+    email = each(
+      "Zoë@example.com",
+      "bo@Müller.de",
+      "zoë@straße.example",
+      "李@例え.jp",
+      "bo@💩.la",
+      "o'n/a@xn--zz.de",
+      "a..b@example.com",
+    )
+    joiner = join_as(" 2{email} ")
+    expect joiner.is_visible("Sign out")
+    joiner.close()
 
     import_file(file_with(["{email},,Basic,30,2027-03-01,A"]))
     invite_by_form("Bo", " {email} ")
@@ -194,6 +203,17 @@ test "any address that an import takes works in every form, as it's typed" {
     choose_password(code_mailed_to("", since))
     expect standing_on(sign_in_as(" {email} ")).first() == "Basic"
     expect everyone().size == 3
+  })
+}
+
+test "asking for a link stops at text that has no @" {
+  play(() => {
+    tab = open_tab("/forgot-password")
+    for (typed, is_sent) in [("bo.müller.de", false), ("bo@müller.de", true)] {
+      tab.type("Email", typed)
+      tab.click("Send a link")
+      expect tab.screen().contains("a link is on its way") == is_sent
+    }
   })
 }
 

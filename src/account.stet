@@ -4,6 +4,7 @@ import server/backend { Password, Session, User }
 import ../share/joining { anyone_may_join }
 import ./access
 import ./account_mail
+import ./address_book
 import ./state { database, State }
 
 pub type UserName = state.UserName
@@ -39,11 +40,12 @@ export mutation join(
 
   if not anyone_may_join { fail calls.forbidden("You need an invitation to join.") }
   account_mail.check_can_send()
-  backend.sign_up_with_code(edit session, email, password, code, database, (draft, user) => {
+  address = address_book.as_saved(database.members(), email)
+  backend.sign_up_with_code(edit session, address, password, code, database, (draft, user) => {
     draft.state.names.insert(user.id, name)
   }) catch calls.CallError(refusal) {
     // By now they've shown that the address is theirs. The usual refusal says to open their mail.
-    if refusal.code == "invited" and is_uninvited(email) {
+    if refusal.code == "invited" and is_uninvited(address) {
       fail calls.invalid("You already have an account. Ask the blogger to send your invitation.")
     }
 
@@ -52,13 +54,19 @@ export mutation join(
 }
 
 fn is_uninvited(email: Str) -> Bool {
-  database.members().by_name(email) is some(member) and database.state().uninvited.has(member.id)
+  address_book.find(database.members(), email) is some(member)
+    and database.state().uninvited.has(member.id)
 }
 
 export mutation sign_in(edit session: Session, email: Text, password: Password) by anyone {
   safe to repeat
 
-  backend.sign_in(edit session, email, password, database)
+  backend.sign_in(
+    edit session,
+    address_book.as_saved(database.members(), email),
+    password,
+    database,
+  )
 }
 
 export mutation change_password(

@@ -7,6 +7,7 @@ import server/members
 import server/password_reset
 import ./account
 import ./account_mail
+import ./address_book
 import ./roles
 import ./roles { Role }
 import ./sales_file
@@ -37,6 +38,7 @@ Correction is backend.Change {
         and not was.disabled
         and shown.is_mailed == not db.uninvited.has(shown.id)
         and (old tx).members.by_name(@email) is none
+        and address_book.find((old tx).members, @email) is none
     }
 
     // Each of these is for the chosen reader, and no other account.
@@ -83,7 +85,7 @@ Correction is backend.Change {
       fail calls.invalid("Enter an address such as ann@example.com.", field: "email")
     }
 
-    if tx.members.by_name(@email) is some(holder) {
+    if address_book.find(tx.members, @email) is some(holder) {
       fail calls.invalid(
         "That's already {account.name_of(db, holder.id)}'s address.",
         field: "email",

@@ -1,11 +1,11 @@
 // Works out what importing a file would add. The preview and the import both ask this.
-import unicode
 import server/backend { User }
 import server/members { Members }
 import ../share/days { Day, date_of }
 import ../share/piece { Grant, Length, Reference, Tier }
 import ./access
 import ./account
+import ./address_book
 import ./import_rules { are_fresh, is_new, is_plan_for, is_repeat, new_sales }
 import ./sales_file { Problem, Row, Sheet }
 import ./saved_rows { is_free }
@@ -137,20 +137,20 @@ fn find_buyers(accounts: Members, rows: [Row]) -> (List<Buyer?>, List<Newcomer>)
   claim result.0.size == rows.size
   claim every i in 0..rows.size { (result.0[i] is none) == (rows[i].email is none) }
 
+  holders = address_book.find_each(accounts, rows.map(row => row.email else ""))
   var buyers = List<Buyer?>(), positions = Map<Text, Size>(), unknown = List<(Text, UserName?)>()
-  for row in rows {
+  for at, row in rows {
     email = row.email else {
       buyers.push(none)
       continue
     }
 
-    if accounts.by_name(email) is some(member) {
+    if holders[at] is some(member) {
       buyers.push(:account(member.id))
       continue
     }
 
-    // Accounts tell addresses apart in this way too.
-    position = copy positions.get_or_insert(unicode.fold_simple(unicode.nfc(email)), unknown.size)
+    position = copy positions.get_or_insert(address_book.key(email), unknown.size)
     if position == unknown.size { unknown.push((email, none)) }
     if unknown[position].1 is none { unknown[position].1 = row.name }
     buyers.push(:newcomer(position))

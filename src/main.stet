@@ -14,6 +14,7 @@ import server/members
 import server/private_rows
 import server/saved_state
 import ./access
+import ./address_book
 import ./addresses
 import ./people
 import ./privacy
@@ -26,6 +27,9 @@ claim never uses private_rows.read_as except [access.pieces_of, access.piece, st
 // Whoever changes an account's address or password could sign in to it.
 claim never uses members.set_name except [addresses.Correction.save]
 claim never uses members.set_password except [addresses.Correction.save]
+
+// It misses an account that's saved under the address's other spelling.
+claim never uses members.Members.by_name except [address_book.find_each]
 
 fn main() {
   system.private_file_modes()  // so that this machine's other users can't read what it saves

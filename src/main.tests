@@ -3,7 +3,9 @@ import server/scenarios
 import ./account { joined }  // so that stet eval has it
 
 // Starts the server and runs a scene.
-pub fn play(scene: fn()) { play_after(() => {}, scene) }
+pub fn play(scene: fn()) {
+  play_after(() => {}, scene)
+}
 
 // `prepare` runs each time that the server is about to start.
 pub fn play_after(prepare: concurrent fn(), scene: fn()) {
@@ -15,5 +17,8 @@ pub fn play_after(prepare: concurrent fn(), scene: fn()) {
     "SITE_URL=https://app.example",
   ]
 
-  scenarios.run(() => { prepare(); main() }, settings: settings, scene)
+  scenarios.run(() => {
+    prepare()
+    main()
+  }, settings: settings, scene)
 }

@@ -11,6 +11,7 @@ import server/password_reset
 import ./account
 import ./account { UserName }
 import ./account_mail
+import ./address_book
 import ./roles
 import ./roles { Role }
 import ./state { database, State }
@@ -70,7 +71,8 @@ data Invitation { name: UserName, email: Text }
 
 Invitation is backend.Change {
   fn save(self, staff: Staff, edit db: State, edit tx: Tx) {
-    member = password_reset.invite(edit tx, @email, members.as_staff(staff), database)
+    address = address_book.as_saved(tx.members, @email)
+    member = password_reset.invite(edit tx, address, members.as_staff(staff), database)
     db.names.put(member.id, @name)
     db.uninvited.remove(member.id)
   }

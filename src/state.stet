@@ -8,6 +8,7 @@ import server/store
 import ../share/blog_break { Break }
 import ../share/days { Day }
 import ../share/piece { Piece, PieceId, PieceKey, Reference }
+import ./address_book
 import ./roles { Role }
 import ./saved_rows
 import ./saved_rows { breaks_of, has_unique_references, ids_of, is_free }
@@ -118,6 +119,20 @@ pub State is saved_state.Stored {
 
     only_own_name = names.all_changes(before.names, (member_id, _, _) => member_id == tx.user_id)
     tx.guard_rule("only the blogger sets someone else's name", only_own_name or is_blogger)
+
+    // Every new account is given a name. Joining looks its address up before its change begins,
+    // so an honest request can break this.
+    var new_ids = List<Text>()
+    _ = names.all_changes(before.names, (member_id, was, _) => {
+      if was is none { new_ids.push(member_id) }
+      true
+    })
+
+    tx.guard_rule(
+      "an address's other spelling gets no second account",
+      address_book.are_unshared(tx.members, new_ids),
+      message: "That address already has an account.",
+    )
 
     invites_as_blogger = uninvited.all_changes(before.uninvited, (_, _, _) => is_blogger)
     kept_invites = tx.keeps_rule(

@@ -54,6 +54,17 @@ test "only the blogger sets someone else's name" {
   expect blogger_may(db => db.names.put("bo", "Bo"))
 }
 
+test "an address's other spelling gets no second account" {
+  (email, is_free) = each(("bo@xn--mller-kva.de", false), ("bo@xn--bcher-kva.de", true))
+  var tx = saved_state.fake_tx("admin", Moment.epoch(), Role.blogger.rank())
+  _ = members.add_account(edit tx, "bo@müller.de", members.no_password(), database)
+  before = State {}
+  var after = copy before
+  after.names.insert(members.add_account(edit tx, email, members.no_password(), database).id, "Bo")
+  saved_state.run_rules(before, after, edit tx)
+  expect (tx.broken_rule is none) == is_free
+}
+
 test "only the blogger adds readers by an import, or invites them" {
   expect blogger_may(db => db.uninvited.put("ed", ()))
   expect not ann_may(db => db.uninvited.put("ed", ()))

@@ -4,7 +4,7 @@ import widgets/dialog { Dialog }
 import widgets/toasts
 import ../../src/addresses { Addressee }
 import ../../src/people { Person }
-import ./layout { Field }
+import ./layout { EmailField }
 
 // `person` is as they were when this was opened. The server refuses it if that's out of date.
 pub view AddressDialog(person: Person, on.close) {
@@ -24,16 +24,7 @@ pub view AddressDialog(person: Person, on.close) {
         <h2>"Correct {person.name}'s address"</h2>
         <p>"It's now " <b>{person.email}</b> "."</p>
       </hgroup>
-      // A browser's email field refuses or respells some addresses that an import takes.
-      <Field
-        label="New address"
-        name="email"
-        inputmode="email"
-        autocomplete="off"
-        autocapitalize="none"
-        spellcheck="false"
-        autofocus
-      />
+      <EmailField label="New address" name="email" autocomplete="off" autofocus/>
       <p>
         if @shown.is_mailed {
           "One mail goes to the new address, with a link to choose a password. Nothing is mailed to the old one. Any earlier link or password stops working, and anyone using this account is signed out."

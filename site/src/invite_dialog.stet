@@ -2,7 +2,7 @@
 import icons { Icon }
 import widgets/dialog { Dialog }
 import widgets/toasts
-import ./layout { Field }
+import ./layout { EmailField, Field }
 import ../../src/people
 
 pub view InviteButton() {
@@ -29,7 +29,7 @@ view InviteDialog(on.close) {
         <p>"They get a link by email. You can add their time before they accept."</p>
       </hgroup>
       <Field label="Their name" name="name" required autocomplete="off" autofocus/>
-      <Field label="Their email" name="email" type="email" required autocomplete="off"/>
+      <EmailField label="Their email" name="email" required autocomplete="off"/>
       <footer>
         <button type="button" on.click={on.close()}>"Close"</button>
         <button class="primary">"Invite"</button>

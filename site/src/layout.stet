@@ -75,3 +75,15 @@ view NavLink(section: Str, children: view()) {
 // An input and its label. If what's typed is refused, Stet puts the reason after the label, inside
 // the div.
 pub view Field(label: Str, ...input) {<div><label>{label} <input .../></label></div>}
+
+// A browser's own email field refuses or respells some addresses that an import takes.
+pub view EmailField(label: Str, ...input) {
+  <Field
+    label={label}
+    inputmode="email"
+    autocapitalize="none"
+    autocorrect="off"
+    spellcheck="false"
+    ...
+  />
+}

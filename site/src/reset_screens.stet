@@ -1,7 +1,7 @@
 // A form that asks for a link by email, and the form that a reset link or an invitation opens.
 import router
 import ../../src/reset
-import ./layout { Field, Porch }
+import ./layout { EmailField, Field, Porch }
 
 view ForgotPassword() at "/forgot-password" in Porch {
   var is_sent = false
@@ -16,7 +16,16 @@ view ForgotPassword() at "/forgot-password" in Porch {
       @is_sent = true
     }
   >
-    <Field label="Email" name="email" type="email" required autocomplete="email" autofocus/>
+    // The server gives the same answer for any text, so a slip has to be caught here.
+    <EmailField
+      label="Email"
+      name="email"
+      pattern=".+@.+"
+      title="An address such as ann@example.com"
+      required
+      autocomplete="email"
+      autofocus
+    />
     <button class="primary">"Send a link"</button>
     <p role="status">
       if @is_sent {

@@ -2,7 +2,7 @@
 import calls
 import ../../share/joining { anyone_may_join }
 import ../../src/account
-import ./layout { Field }
+import ./layout { EmailField, Field }
 
 pub view SignInForm() {
   var is_joining = false
@@ -15,7 +15,7 @@ pub view SignInForm() {
       <JoinForm/>
     } else {
       <form on.submit={await Server.account.sign_in(form)}>
-        <Field label="Email" name="email" type="email" required autocomplete="username"/>
+        <EmailField label="Email" name="email" required autocomplete="username"/>
         <Field
           label="Password"
           name="password"
@@ -55,10 +55,9 @@ view JoinForm() {
   }
 
   <form on.submit={join(form)}>
-    <Field
+    <EmailField
       label="Email"
       name="email"
-      type="email"
       required
       readonly={@needs_code}
       autocomplete="username"
