@@ -7,7 +7,7 @@ import ./main { play }
 import ./people { invited }
 import ./pieces { canceling, give }
 import ./roster { column }
-import ./sales_file { file_of, march_file, march_header }
+import ./sales_file { ditto_file, file_of, march_file, march_header }
 
 with scenarios, test_tabs
 
@@ -205,5 +205,15 @@ test "an import for readers who are already here says that none of them is new" 
     import_file(march_file)
     tab = signed_in("admin").open_tab("/readers")
     expect tab.texts(css(".imports b")) == ["Imported 3 pieces and 0 new readers"]
+  })
+}
+
+test "ditto marks that join two rows are a problem, and the file can't be imported" {
+  play(() => {
+    tab = previewing(ditto_file)
+    expect tab.is_visible("This file has 1 problem, so none of it can be imported.")
+    expect column(tab, "Row") == ["3"] and not can_confirm(tab)
+    expect column(tab, "Problem")[0].contains("stray quote may have joined two rows")
+    expect figures(previewing(ditto_file.replace("\"", "Spring offer"))) == ["3", "0", "3"]
   })
 }

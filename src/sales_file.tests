@@ -92,6 +92,34 @@ test "a quote that's never closed is a problem at its row" {
     == ["3: This row isn't valid CSV, so the rest wasn't read: a quote isn't closed."]
 }
 
+pub const ditto_file = """
+  Reference,Email,Name,Tier,Days,Starts,Note
+  D1,ann@example.com,Ann,Basic,30,2027-03-01,Spring offer
+  D2,bo@example.com,Bo,Basic,30,2027-03-01,"
+  D3,cy@example.com,Cy,Basic,30,2027-03-01,"
+  """
+
+const joined_rows =
+  "A stray quote may have joined two rows here. Look for a \" by itself, such as a ditto mark."
+
+test "ditto marks that join two rows are a problem, even in an ignored column" {
+  file = ditto_file.replace(",", each(",", ";", "\t")).replace("Note", each("Note", "Memo"))
+  expect problems_in(file) == ["3: {joined_rows}"]
+  expect read(file.replace("\"", "Spring offer")) is Sheet { rows: [_, _, _], problems: [] }
+}
+
+test "a cell is only taken for two rows if it has a line break, an @ and four separators" {
+  (note, is_problem) = each(
+    ("Dear Bo, dear Cy, dear all,\nfrom ann@example.com", false),
+    ("Dear Bo, dear Cy, dear all,\nfrom, ann@example.com", true),
+    ("Dear Bo, dear Cy, dear all, from, ann@example.com", false),
+    ("Dear Bo, dear Cy, dear all,\nfrom, Ann", false),
+    ("Dear Bo; dear Cy; dear all;\nfrom; ann@example.com", false),
+  )
+  expect problems_in("{required},Note\n{sale},\"{note}\"")
+    == if is_problem { ["2: {joined_rows}"] } else { [] }
+}
+
 test "a file that's wrong as a whole gets one message" {
   (file, message): (Text, Text) = each(
     (march_file.replace("Days", "Length"), "That file has no Days column."),
