@@ -120,6 +120,58 @@ test "a cell is only taken for two rows if it has a line break, an @ and four se
     == if is_problem { ["2: {joined_rows}"] } else { [] }
 }
 
+table Separator | text: Str {
+  comma         | ","
+  semicolon     | ";"
+  tab           | "\t"
+}
+
+table LineEnd | text: Str {
+  unix        | "\n"
+  windows     | "\r\n"
+  old_mac     | "\r"
+}
+
+// An extra column goes before any of the five that are required, or after them all.
+type Place = Size where it <= 5
+
+fn line_of(cells: Str, extra: Str, place: Place, separator: Separator) -> Text {
+  var all = cells.split(',').list().map(cell => Text(cell))
+  all.insert(place, extra)
+  all.join(separator.text)
+}
+
+table Heading | text: Str {
+  note        | "Note"
+  reader      | "Name"
+  ignored     | "Memo"
+  ditto       | "\""
+}
+
+type Line = plain_sale | sale_with_ditto | only_ditto
+
+test "ditto marks in a column never lose a sale, or put it in another's note or name" (
+  lines: List<Line>,
+  heading: Heading,
+  place: Place,
+  separator: Separator,
+  end: LineEnd,
+) {
+  var written: List<Text> = [line_of(required, heading.text, place, separator)]
+  var sold = List<Reference?>()
+  for number, line in lines + [:sale_with_ditto] {
+    cells: Text = if line is :only_ditto { ",,,," } else { "{number}{sale}" }
+    written.push(line_of(cells, if line is :plain_sale { "Hi" } else { "\"" }, place, separator))
+    if line is not :only_ditto { sold.push(Reference.of("{number}A")) }
+  }
+
+  sheet = read(written.join(end.text))
+  if sheet.problems.is_empty() {
+    expect sheet.rows.map(row => row.reference) == sold
+    expect sheet.rows.all(row => not "{row.note else ""}{row.name else ""}".has('@'))
+  }
+}
+
 test "a file that's wrong as a whole gets one message" {
   (file, message): (Text, Text) = each(
     (march_file.replace("Days", "Length"), "That file has no Days column."),
