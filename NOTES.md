@@ -72,6 +72,7 @@ None.
 - Spaces around a cell are ignored. Headers, addresses, tiers and kinds may be in any case.
 - A file that's too large, has no sales, lacks a required column or has one of the eight twice is refused with one message. Otherwise every problem is listed with its row, as the spreadsheet numbers them, and one problem blocks the whole file. Nothing is read after a row whose quotes are broken.
 - Each row has to be within the form's limits, even if it would be skipped. An address that mail can't be sent to is a problem, and so is a cell beyond the header's last column, which usually means a comma that should have been in quotes.
+- A cell that holds a line break, an @ and four or more of the file's separators is a problem, even in an ignored column or the header. Its row is listed once, saying that a stray quote may have joined two rows.
 - A row is new unless a piece or an earlier row has its reference. If one does, with the same reader, tier, days and start, the row is skipped, even if that piece is canceled. If any of those four differs, it's a problem.
 - New rows are entered today, in the file's order, after their reader's other pieces.
 - An unknown address adds a reader, with the first name that any row gives for it, or else the part before the @. An existing account is left as it is, and a disabled one still gets its pieces.

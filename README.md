@@ -4,6 +4,8 @@ A membership timeline for a blog. The blogger records each plan, gift or goodwil
 
 Readers see their tier, the day that their membership runs out, and where every day has gone. The blogger sees who is about to run out, previews a piece, a cancellation or a removal before she makes it, gives time to many readers at once, and downloads the list as a spreadsheet. She can import her shop's sales from a CSV file, which skips the ones that are already here and mails nobody, and can undo that until midnight. If a buyer mistyped their address, she corrects it on Accounts, and they keep their time. The app takes no payments, and doesn't lock the blog itself. NOTES.md has the rules.
 
+Two stray quotes in a file, such as ditto marks, make one cell of everything between them, and a file can't show whether they were meant. So a cell that holds a line break, an @ and four or more of the file's separators is a problem, even in an ignored column, and blocks the import. That rule can miss a stray quote, and it can refuse an honest cell, which then has to be reworded.
+
 ## Starting it
 
     ADMIN_EMAIL=you@example.com ADMIN_PASSWORD='a long password' stet run --watch

@@ -63,10 +63,19 @@ pub fn read(file: Str) -> Sheet {
     }
 
     if not has_row { break }
+    if reader.row.any(cell => may_hold_a_row(cell, separator)) {
+      reason = "A stray quote may have joined two rows here. Look for a \" by itself, such as a ditto mark."
+      sheet.problems.push(Problem { row: number, reason })
+    }
+
     if header is some(columns) {
       sheet.add_row(number, reader.row, columns)
     } else if not are_blank(reader.row) {
-      header = read_header(reader.row)
+      header = read_header(reader.row) catch refusal {
+        // A stray quote may be what hid the columns.
+        if sheet.problems.is_empty() { fail refusal }
+        return sheet
+      }
     }
 
     if sheet.rows.size > max_rows {
@@ -75,7 +84,7 @@ pub fn read(file: Str) -> Sheet {
   }
 
   if header is none { fail calls.invalid("That file is empty.") }
-  if sheet.rows.is_empty() {
+  if sheet.rows.is_empty() and sheet.problems.is_empty() {
     fail calls.invalid("That file has only a header, and no sales.")
   }
 
@@ -96,6 +105,14 @@ pub spec fn is_whole_or_blocked(sheet: Sheet) -> Bool {
       ..,
     }
   }
+}
+
+// Two stray quotes make one cell of all that's between them. If that's a sale, it has an address,
+// and the separators between the five columns that are required.
+fn may_hold_a_row(cell: Str, separator: csv.Separator) -> Bool {
+  (cell.has('\n') or cell.has('\r'))
+    and cell.has('@')
+    and cell.bytes.count(byte => byte == separator) >= 4
 }
 
 fn are_blank(cells: [Text]) -> Bool { cells.all(cell => unicode.trim(cell).is_empty()) }

@@ -108,6 +108,11 @@ test "ditto marks that join two rows are a problem, even in an ignored column" {
   expect read(file.replace("\"", "Spring offer")) is Sheet { rows: [_, _, _], problems: [] }
 }
 
+test "a ditto mark in the header that joins a sale to it is a problem on row 1" {
+  (header, row) = each(("{required},\"", "{sale},\""), ("Reference,Email,\",Tier", "A,a@b.co,,\""))
+  expect problems_in("{header}\n{row}") == ["1: {joined_rows}"]
+}
+
 test "a cell is only taken for two rows if it has a line break, an @ and four separators" {
   (note, is_problem) = each(
     ("Dear Bo, dear Cy, dear all,\nfrom ann@example.com", false),
@@ -165,7 +170,12 @@ test "ditto marks in a column never lose a sale, or put it in another's note or 
     if line is not :only_ditto { sold.push(Reference.of("{number}A")) }
   }
 
-  sheet = read(written.join(end.text))
+  sheet = read(written.join(end.text)) catch refusal {
+    // The header's own ditto mark hides the columns after it.
+    expect heading is :ditto and place < 5 and refusal.message.starts_with("That file has no")
+    return
+  }
+
   if sheet.problems.is_empty() {
     expect sheet.rows.map(row => row.reference) == sold
     expect sheet.rows.all(row => not "{row.note else ""}{row.name else ""}".has('@'))
