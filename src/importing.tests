@@ -2,12 +2,12 @@
 import test_tabs { BrowserTab, css, role }
 import server/scenarios { becomes_true, stored_rows, wait }
 import ./account { signed_in }
-import ./imports { bad_file, import_file, reader_id, with_di }
+import ./imports { bad_file, import_file, pieces_of, reader_id, with_di }
 import ./main { play }
 import ./people { invited }
 import ./pieces { canceling, give }
 import ./roster { column }
-import ./sales_file { ditto_file, file_of, march_file, march_header }
+import ./sales_file { birthday_file, ditto_file, file_of, march_file, march_header }
 
 with scenarios, test_tabs
 
@@ -215,5 +215,14 @@ test "ditto marks that join two rows are a problem, and the file can't be import
     expect column(tab, "Row") == ["3"] and not can_confirm(tab)
     expect column(tab, "Problem")[0].contains("stray quote may have joined two rows")
     expect figures(previewing(ditto_file.replace("\"", "Spring offer"))) == ["3", "0", "3"]
+  })
+}
+
+test "a file with semicolons or tabs is imported, and its note keeps its lines" {
+  play(() => {
+    tab = previewing(birthday_file.replace(";", each(";", "\t", ",")))
+    expect figures(tab) == ["1", "0", "1"]
+    tab.click("Import 1 piece")
+    expect pieces_of("bo")[0].label.note == "Dear Bo,\nHappy birthday, and enjoy!\nLove, Ann"
   })
 }

@@ -55,6 +55,27 @@ test "a file reads the same however a spreadsheet saved it" {
   expect read(saved) == read(march_file)
 }
 
+pub const birthday_file = """
+  Reference;Email;Name;Tier;Days;Starts;Note
+  R1;bo@example.com;Bo;Premium;30;2027-03-01;"Dear Bo,
+  Happy birthday, and enjoy!
+  Love, Ann"
+  """
+
+test "a note of several lines with commas is read, whatever separates the cells" {
+  sheet = read(birthday_file.replace(";", each(";", "\t", ",")))
+  expect sheet.problems.is_empty()
+  expect sheet.rows.map(row => row.note) == ["Dear Bo,\nHappy birthday, and enjoy!\nLove, Ann"]
+}
+
+test "any number of sales may have a postal address of two lines" {
+  var file = "Reference;Email;Tier;Days;Starts;Address"
+  for count in 1..=25 {
+    file.add("\nR{count};bo@example.com;Basic;30;2027-03-01;\"1 Main St, Apt 2\nSalem, OR\"")
+    expect read(file).problems.is_empty() and read(file).rows.size == count
+  }
+}
+
 test "rows are numbered as the spreadsheet does, past empty rows and cells of several lines" {
   file = "\n{required},Note,KIND\n{sale},\"One\ntwo\",GIFT\n\n,,,\n{sale},5\" disc\n{sale}"
   expect read(file).problems.is_empty()
