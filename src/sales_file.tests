@@ -203,6 +203,68 @@ test "ditto marks in a column never lose a sale, or put it in another's note or 
   }
 }
 
+table Bit   | text: Str {
+  comma     | ","
+  semicolon | ";"
+  tab       | "\t"
+  bar       | "|"
+  quote     | "\""
+  line_feed | "\n"
+  verse     | "One, two,\nthree, four,\n"
+  columns   | ",Reference,Email,Tier,Days,Starts,"
+}
+
+type Bits = List<Bit> where it.size <= 5
+
+fn text_of(bits: Bits) -> Text { bits.map(bit => bit.text).join("") }
+
+// A spreadsheet may quote every cell, or just those that need it.
+fn save_as(rows: [List<Text>], separator: Separator, end: LineEnd, quotes_all: Bool) -> Text {
+  var file = ""
+  for cells in rows {
+    written = cells.map(cell => {
+      is_bare = not (quotes_all or cell.contains(separator.text) or cell.has('"') or cell.has('\n'))
+      if is_bare { copy cell } else { Text("\"{cell.replace("\"", "\"\"")}\"") }
+    })
+
+    file.add("{written.join(separator.text)}{end.text}")
+  }
+
+  file
+}
+
+test "a file gives the sales that were saved in it, whatever its separator and its cells" (
+  heading: Bits,
+  cells: List<(Bits, Bits)>,
+  end: LineEnd,
+  quotes_all: Bool,
+  has_gap: Bool,
+) {
+  var rows: List<List<Text>> = if has_gap { [List.filled(7, "")] } else { [] }
+
+  // A header that named the columns twice over, with two separators, would have two meanings.
+  title = text_of(heading).replace(Bit.columns.text, "")
+  rows.push([title, "Reference", "Email", "Tier", "Days", "Starts", "Note"])
+  var sold = List<(Reference?, Note?)>()
+  for number, (ignored, note) in cells + [([], [])] {
+    rows.push([text_of(ignored), "{number}", "a@b.co", "basic", "30", "2027-03-01", text_of(note)])
+    sold.push((Reference.of("{number}"), Note.of(text_of(note).trim())))
+  }
+
+  for separator in Separator.all {
+    sheet = read(save_as(rows, separator, end, quotes_all))
+    expect sheet.problems == [] and sheet.rows.map(row => (row.reference, row.note)) == sold
+  }
+}
+
+test "whatever follows a header, it's read the same" (later: List<Bit>, separator: Separator) {
+  rest = later.map(bit => bit.text).join("")
+  header = required.replace(",", separator.text)
+  expect read("{header.replace("Days", "Length")}\n{rest}") fails e
+    and e.message == "That file has no Days column."
+  expect read("{header}\n{sale.replace(",", separator.text)}\n{rest}").rows[0].days == 30
+}
+
 test "a file that's wrong as a whole gets one message" {
   (file, message): (Text, Text) = each(
     (march_file.replace("Days", "Length"), "That file has no Days column."),
