@@ -14,6 +14,7 @@ None.
 - My timeline is made from all of my pieces and all of the breaks, and I'm never removed while I have a piece.
 - A piece's reader, tier, length and start never change. No piece is ever erased, unless the blogger removes it, or undoes its import, on the day that it was entered.
 - No two pieces ever have the same reference, so importing a file a second time changes nothing. Removing a piece frees its reference, and nothing else frees or changes one.
+- Whether commas, semicolons or tabs separate a file's cells, it gives the same sales, unless a problem blocks it. What the later rows hold never changes how the header is read.
 - An import adds just the pieces that its preview showed, or nothing at all. Neither it nor its undo changes any other piece.
 - A day that's over stays over, even if the time zone changes.
 - A piece is canceled from the day on which the blogger cancels it, and never from an earlier one.
@@ -67,7 +68,7 @@ None.
 - Adding time for one reader takes an optional reference, and refuses one that's in use, saying whose it is. Adding time for several takes none.
 
 ### Importing
-- A file is CSV, chosen or pasted, of up to 500 KB (512,000 bytes) and 2,000 rows, not counting the header or empty rows. Commas, semicolons or tabs may separate its cells. A chosen file that isn't UTF-8 is read as Windows-1252, with a warning.
+- A file is CSV, chosen or pasted, of up to 500 KB (512,000 bytes) and 2,000 rows, not counting the header or empty rows. Commas, semicolons, tabs or bars (|) may separate its cells. The header alone decides which, by the one that finds the most required columns in it. A chosen file that isn't UTF-8 is read as Windows-1252, with a warning.
 - The header is the first row that isn't empty, and names the columns in any order. Reference, Email, Tier, Days and Starts (YYYY-MM-DD) are required. Name, Kind (Purchase if empty) and Note are optional. Other columns are ignored, and so is a row that has nothing in any of those eight.
 - Spaces around a cell are ignored. Headers, addresses, tiers and kinds may be in any case.
 - A file that's too large, has no sales, lacks a required column or has one of the eight twice is refused with one message. Otherwise every problem is listed with its row, as the spreadsheet numbers them, and one problem blocks the whole file. Nothing is read after a row whose quotes are broken.

@@ -73,7 +73,7 @@ The proofs are about calls that return, so they don't rule out a panic, and they
 - That the blogger's list is given every account, its small drawings, and the spreadsheet that's made from it.
 - How the page shows the proved answers. Its figures, lists and drawings are compared with answers that were worked out by hand, and its screens are tried with the longest names and notes.
 - That an open menu or dialog sends the id of the piece that was chosen, and that a break's warning sends the number that it showed.
-- Reading a file: its encoding, rows, columns, cells and limits, the wording and row of each problem, which account an address belongs to, and a new reader's name.
+- Reading a file: its encoding, separator, rows, columns, cells and limits, the wording and row of each problem, which account an address belongs to, and a new reader's name.
 - That a good file or an up-to-date undo is accepted, that the preview counts its skipped rows, that the page confirms the preview that it shows, and that today's imports are listed.
 - Which spellings are one address, and that any address that an import takes works for signing in, joining, asking for a link and being invited.
 - That an import mails nobody, and that its readers are marked as invited just when they're sent an invitation.

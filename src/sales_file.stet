@@ -40,6 +40,9 @@ pub data Sheet { rows: List<Row> = [], problems: List<Problem> = [] }
 // Where each column is, and how many there are, including those that are ignored.
 data Header { places: Map<Column, Size>, width: Size }
 
+const separators: List<csv.Separator> = [',', ';', '\t', '|']
+const leniency = csv.Leniency { quotes: :allow_bare, trim_around_quotes: true }
+
 // Fails if something is wrong with the file as a whole.
 pub fn read(file: Str) -> Sheet {
   claim if succeeds { is_whole_or_blocked(result) }
@@ -47,9 +50,8 @@ pub fn read(file: Str) -> Sheet {
   if file.size > max_bytes { fail calls.invalid(too_large) }
 
   text = file.strip_prefix("\u{feff}") else file
-  separator = csv.guess_separator(text)
-  repaired =
-    csv.repair(text, separator, csv.Leniency { quotes: :allow_bare, trim_around_quotes: true })
+  separator = separator_of(text)
+  repaired = csv.repair(text, separator, leniency)
   var reader = csv.reader_with_blank_lines(repaired, separator)
   var sheet = Sheet {}, header: Header? = none, number = 0
   loop {
@@ -107,6 +109,34 @@ pub spec fn is_whole_or_blocked(sheet: Sheet) -> Bool {
   }
 }
 
+// The header alone decides this. If no separator finds a column in it, it's the commonest on the
+// first line, so that the blogger is still told what's really wrong.
+fn separator_of(text: Str) -> csv.Separator {
+  first_line = text.trim().cut('\n').0.cut('\r').0
+  separators.max_by(it => (header_fit(text, it), first_line.bytes.count(byte => byte == it)))
+    else panic("there are separators")
+}
+
+// How many required columns the header has with this separator, and then how early it ends, since a
+// wrong separator can open a quote that takes in later rows.
+fn header_fit(text: Str, separator: csv.Separator) -> (Int, Int) {
+  repaired = csv.repair(text, separator, leniency)
+  var reader = csv.reader(repaired, separator)
+  while (reader.next() catch _ { false }) {
+    if are_blank(reader.row) { continue }
+    named = reader.row.filter_map(cell => column_named(cell))
+    found = Column.all.count(column => column.is_required and named.has(column))
+    if found == 0 { break }
+    return (found, -reader.row.sum(cell => cell.bytes.count(byte => byte is '\n' | '\r')))
+  }
+
+  (0, 0)
+}
+
+fn column_named(cell: Str) -> Column? {
+  copy Column.all.first_where(it => it.label.equals_no_case_ascii(unicode.trim(cell)))
+}
+
 // Two stray quotes make one cell of all that's between them. If that's a sale, it has an address,
 // and the separators between the five columns that are required.
 fn may_hold_a_row(cell: Str, separator: csv.Separator) -> Bool {
@@ -120,8 +150,7 @@ fn are_blank(cells: [Text]) -> Bool { cells.all(cell => unicode.trim(cell).is_em
 fn read_header(cells: [Text]) -> Header {
   var places = Map<Column, Size>()
   for place, cell in cells {
-    column =
-      Column.all.first_where(it => it.label.equals_no_case_ascii(unicode.trim(cell))) else continue
+    column = column_named(cell) else continue
     if places.has(column) {
       fail calls.invalid("That file has two {column.label} columns.")
     }

@@ -49,6 +49,7 @@ test "a file reads the same however a spreadsheet saved it" {
     march_file.replace(",", ";").replace("Bo; Jr.", "Bo, Jr."),
     march_file.replace(",", "\t").replace("\"Bo\t Jr.\"", "Bo, Jr."),
     march_file.replace(",", "\t").replace("Bo\t", "Bo,").replace(" Premium ", "\"Premium\""),
+    march_file.replace(",", "|").replace("Bo| Jr.", "Bo, Jr."),
     march_file.replace("\n", ",,\n"),
     "{march_file}\n,,,,,,54",
   )
@@ -255,6 +256,20 @@ test "a file gives the sales that were saved in it, whatever its separator and i
     sheet = read(save_as(rows, separator, end, quotes_all))
     expect sheet.problems == [] and sheet.rows.map(row => (row.reference, row.note)) == sold
   }
+}
+
+test "a later row can't pass for the header's end, with another separator" {
+  header: Text = "{required.replace(",", ";")};\",,,,,,\"\"\""
+  sheet = read("{header}\n{sale.replace(",", ";")};5\",{required}")
+  expect sheet.problems == [] and sheet.rows.size == 1
+}
+
+test "a header that's wrong gets the same message with any separator" {
+  separator = each(",", ";", "\t")
+  expect problems_in("{required},\"Note\n{sale}".replace(",", separator))
+    == ["1: This row isn't valid CSV, so the rest wasn't read: a quote isn't closed."]
+  expect read("\"Order\",\"Buyer\"\n1,2".replace(",", separator)) fails e
+    and e.message == "That file has no Reference or Email or Tier or Days or Starts column."
 }
 
 test "whatever follows a header, it's read the same" (later: List<Bit>, separator: Separator) {
