@@ -1,0 +1,92 @@
+// Sending an invitation again. A scene starts on March 1, 2027.
+import test_tabs { BrowserTab }
+import server/scenarios { anonymous, checkpoint, wait }
+import ./account { joined, mailed_code, signed_in }
+import ./addresses { correct_to, person, send_invitation }
+import ./import_preview { file_with }
+import ./imports { import_file, pieces_of, reader_id }
+import ./inviting { mails, open_accounts }
+import ./main { play }
+import ./memberships { standing_on }
+import ./pieces { give }
+import ./reset
+
+with scenarios, test_tabs
+
+const again = "Send invitation again"
+
+// Bo has 30 premium days from March 1, and isn't invited yet. Returns his id.
+fn import_bo() -> Text {
+  import_file(file_with(["bo@example.com,Bo,Premium,30,2027-03-01,R1"]))
+  reader_id("bo")
+}
+
+fn open_menu(name: Str) -> BrowserTab {
+  tab = open_accounts()
+  tab.click("Actions for {name}@example.com")
+  tab
+}
+
+fn is_offered(name: Str) -> Bool {
+  tab = open_menu(name)
+  is_there = tab.is_visible(again)
+  tab.close()
+  is_there
+}
+
+fn choose_password(code: Str) -> Bool {
+  anonymous().post_call(Server.reset.set_password(code, "a-password")).status() == 200
+}
+
+test "a reader whose link has lapsed gets one more, whatever the network does" {
+  play(() => {
+    send_invitation(import_bo())
+    wait(24h * 9)
+    (tab, since) = (open_menu("bo"), checkpoint())
+    tab.set_network(each(:ok, :lost_request(1), :lost_reply(1), :repeat(5s)))
+    tab.click(again)
+    expect scenarios.becomes_true(20s, () => tab.is_visible("The invitation is on its way to Bo."))
+    expect mails(since, ["bo"]) == [1]
+    tab.close()
+
+    wait(24h * 6)
+    expect choose_password(mailed_code("bo", since))
+    expect signed_in("bo").send(Server.account.my_name()) == "Bo"
+    expect standing_on(signed_in("bo").open_tab("/")).last() == "Mar 30, 2027"
+    expect not is_offered("bo")
+  })
+}
+
+test "the new link ends the earlier one, and works for a week" {
+  play(() => {
+    first = checkpoint()
+    send_invitation(import_bo())
+    old_code = mailed_code("bo", first)
+    wait(24h)
+    (tab, second) = (open_menu("bo"), checkpoint())
+    tab.click(again)
+    tab.close()
+    new_code = mailed_code("bo", second)
+    expect not choose_password(old_code)
+
+    is_in_time = each(true, false)
+    wait(if is_in_time { 167h } else { 169h })
+    expect choose_password(new_code) == is_in_time
+  })
+}
+
+test "a reader who missed the week after a correction gets in, with her name and her pieces" {
+  play(() => {
+    _ = joined("ann")
+    ann_id = reader_id("ann")
+    give(ann_id, :basic, 30, "2027-03-01")
+    had = pieces_of("ann")
+    correct_to(ann_id, "anne@example.com")
+    wait(24h * 8)
+    since = checkpoint()
+    open_menu("anne").click(again)
+    expect mails(since, ["ann", "anne"]) == [0, 1] and choose_password(mailed_code("anne", since))
+    expect signed_in("anne").send(Server.memberships.mine()).pieces == had
+    expect person(ann_id).name == "ann"
+  })
+}
