@@ -1,13 +1,14 @@
 // Sending an invitation again. A scene starts on March 1, 2027.
 import test_tabs { BrowserTab }
-import server/scenarios { anonymous, checkpoint, wait }
+import server/scenarios { anonymous, checkpoint, start, stored_rows, wait }
 import ./account { joined, mailed_code, signed_in }
-import ./addresses { correct_to, person, send_invitation }
+import ./addresses { correct_to, everyone, person, send_invitation }
 import ./import_preview { file_with }
 import ./imports { import_file, pieces_of, reader_id }
 import ./inviting { mails, open_accounts }
 import ./main { play }
 import ./memberships { standing_on }
+import ./people { Person }
 import ./pieces { give }
 import ./reset
 
@@ -89,4 +90,64 @@ test "a reader who missed the week after a correction gets in, with her name and
     expect signed_in("anne").send(Server.memberships.mine()).pieces == had
     expect person(ann_id).name == "ann"
   })
+}
+
+type Event = invite | correct | accept | lapse | disable | enable | lose_mail | restart
+type Events = List<Event> where it.size <= 6
+type Status = not_invited | invited | active
+
+test "whatever has happened to a reader, his menu lets him in and changes nothing else" (
+  events: Events,
+) {
+  set_time_limit(2m)
+  play(() => {
+    (_, bo_id) = (joined("ann"), import_bo())
+    var name = "bo", status = Status.not_invited, is_disabled = false
+    for event in events {
+      match event {
+        :invite | :lose_mail | :accept => if not is_disabled and status is not :active {
+          since = checkpoint()
+          if event is :lose_mail { scenarios.set_peer("smtp", :down) }
+          signed_in("admin").send(Server.people.invite("Bo", "{name}@example.com"))
+          if event is :lose_mail { wait(24h * 4) }
+          scenarios.set_peer("smtp", :ok)
+          if event is :accept { expect choose_password(mailed_code(name, since)) }
+          status = if event is :accept { :active } else { :invited }
+        }
+        :correct => if not is_disabled {
+          name.add("o")
+          correct_to(bo_id, "{name}@example.com")
+          if status is :active { status = :invited }
+        }
+        :lapse => wait(24h * 8)
+        :disable | :enable => {
+          is_disabled = event is :disable
+          signed_in("admin").send(Server.people.set_disabled(bo_id, is_disabled))
+        }
+        :restart => start([])
+      }
+
+      wait(1m)
+    }
+
+    expect is_offered(name) == (status is :invited and not is_disabled)
+    signed_in("admin").send(Server.people.set_disabled(bo_id, false))
+    if status is :not_invited { send_invitation(bo_id) }
+    if status is not :active {
+      wait(1m)
+      ann = signed_in("ann")
+      (before, since) = (all_that_is_saved(), checkpoint())
+      open_menu(name).click(again)
+      expect mails(since, [name]) == [1] and since.outgoing_calls("MAIL").size == 1
+      expect all_that_is_saved() == before and choose_password(mailed_code(name, since))
+      expect ann.send(Server.account.my_name()) == "ann"
+    }
+
+    expect signed_in(name).send(Server.memberships.mine()).pieces.size == 1
+  })
+}
+
+fn all_that_is_saved() -> (List<Person>, List<scenarios.StoredRow>) {
+  tables = ["names", "pieces", "references", "breaks", "imports", "uninvited"]
+  (everyone(), tables.flat_map(table_name => stored_rows(table_name)))
 }
