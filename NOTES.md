@@ -25,6 +25,7 @@ None.
 - Correcting an address changes no piece, reference or break, and no other account.
 - Only a blogger corrects an address, and no two accounts ever have the same one.
 - If I've been invited at an address, I can sign in by typing it, and its other spelling never gets a second account.
+- Sending an invitation again changes no name, piece, reference or other account, and never ends a password.
 - Once my address has been corrected, nothing that came from the old one lets anyone into my account: no link, password or session.
 
 ### Who may do what
@@ -36,7 +37,7 @@ None.
 | Add, relabel, cancel, restore and remove pieces | | | yes |
 | Import sales, undo an import, and see references | | | yes |
 | Add and call off breaks, and change the settings | | | yes |
-| Invite people, disable them, and make someone a blogger | | | yes |
+| Invite people, send an invitation again, disable them, and make someone a blogger | | | yes |
 | Correct a reader's address | | | yes |
 
 ## Other rules
@@ -62,6 +63,11 @@ None.
 - Any address that an import takes works as typed, for signing in, joining, "Forgot your password?" and "Invite a reader". Spaces around it are dropped.
 - An accented domain and its xn-- spelling are one address, in those forms, in imports and corrections, and as ADMIN_EMAIL. An account keeps the spelling that it was saved with, which is the one that lists show and search.
 - If an earlier release gave both spellings an account, both stay, and each is found by its own spelling.
+
+### Sending an invitation again
+- On Accounts, the menu of anyone who's "Invited" has "Send invitation again", whether or not their link has lapsed. That includes someone who was made a blogger before accepting.
+- It mails one new link to their present address, even if that has been corrected since the menu was opened. The link works for a week, and ends the earlier one. The blogger is told that it's on its way.
+- It's refused, with a reason and no mail, if they've accepted, are disabled, have been removed or are "Not invited yet", or if the site can't send mail.
 
 ### References
 - A reference has 1 to 100 characters. Spaces around it are dropped, in the form as in a file, and it's then compared exactly.

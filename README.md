@@ -4,6 +4,8 @@ A membership timeline for a blog. The blogger records each plan, gift or goodwil
 
 Readers see their tier, the day that their membership runs out, and where every day has gone. The blogger sees who is about to run out, previews a piece, a cancellation or a removal before she makes it, gives time to many readers at once, and downloads the list as a spreadsheet. She can import her shop's sales from a CSV file, which skips the ones that are already here and mails nobody, and can undo that until midnight. If a buyer mistyped their address, she corrects it on Accounts, and they keep their time. The app takes no payments, and doesn't lock the blog itself. NOTES.md has the rules.
 
+"Invited" on Accounts doesn't mean that the mail arrived, or that its link still works, since a link lasts a week. If a reader has missed theirs, choose "Send invitation again" from their menu.
+
 Two stray quotes in a file, such as ditto marks, make one cell of everything between them, and a file can't show whether they were meant. So a cell that holds a line break, an @ and four or more of the file's separators is a problem, even in an ignored column, and blocks the import. That rule can miss a stray quote, and it can refuse an honest cell, which then has to be reworded.
 
 ## Starting it
@@ -39,6 +41,7 @@ For each call that the server has now:
 - An undo is only accepted on its import's day. It removes just the import's remaining pieces, and the readers that it added who are still "Not invited yet" and have no other piece. As many go as the blogger was told.
 - Correcting an address changes no piece, reference, break or name, and a reader who's "Not invited yet" stays so. It's only accepted for a reader who isn't disabled and still has the address that was shown, and only if no account is found at the new one.
 - A correction asks Stet to change that reader's address and nobody else's, and to replace any password that they had. Unless they're "Not invited yet", it also asks for one link to be mailed to them.
+- Sending an invitation again changes no name, piece, reference or break. It asks Stet to mail one link, to the person chosen, and only if they're "Invited": they have no password, aren't disabled, and aren't "Not invited yet".
 - Adding a break saves the dates and the reason entered, and changes nothing else. It's only refused if it's backwards, is over 366 days or overlaps another.
 - Calling a break off does what the blogger was told. It removes the break or ends it, with as many days kept or charged again as her warning said, and changes nothing else. If her screen is up to date, it's accepted for a break that has no day in the past, was entered today, or is under way, even on its last day.
 - A reader's timeline is made from all of their pieces, in order, and all of the breaks, and from nobody else's pieces. A preview of a grant, a cancellation or a removal differs from it only by that change.
@@ -78,6 +81,7 @@ The proofs are about calls that return, so they don't rule out a panic, and they
 - Which spellings are one address, and that any address that an import takes works for signing in, joining, asking for a link and being invited.
 - That an import mails nobody, and that its readers are marked as invited just when they're sent an invitation.
 - That only a blogger corrects an address, that a good one is accepted and a malformed one isn't, and that no other account changes or has the same one. Also that the old address's links, password and sessions end, and that it gets no more mail.
+- That only a blogger sends an invitation again, that it's accepted for anyone who's "Invited", that its link works for a week and ends the earlier one, and that no other account changes.
 - That an invitation can be withdrawn once its reader has no pieces.
 - Whole histories of grants, imports, undos, corrected addresses, cancellations, removals, breaks, midnights, time zones and restarts, which are compared with plain lists.
 - Stale screens, two bloggers acting at once, lost replies, crashes, files of 2,000 rows, and a blog of 2,000 readers with 36 pieces each.

@@ -94,7 +94,9 @@ fn try_guessing(reader: TestClient, reader_id: Str, guess: Grant) {
   confirmation = Server.imports.confirm(march_file, Seen.of(plan))
   addressee = Addressee { id: reader_id, email: "ann@example.com", is_mailed: true }
   correction = Server.addresses.correct(Seen.of(addressee), "amy@example.com")
-  for call in [removal, confirmation, correction, Server.people.send_invitations([reader_id])] {
+  (first, second) =
+    (Server.people.send_invitations([reader_id]), Server.people.invite_again(reader_id))
+  for call in [removal, confirmation, correction, first, second] {
     expect reader.post_call(call).status() == 403 and anonymous().post_call(call).status() == 401
   }
 }

@@ -48,7 +48,7 @@ pub fn send_invitation(id: Str) {
 }
 
 // Returns the reason, and makes sure that no account has changed and that nobody is mailed.
-fn refusal_of(call: calls.ExportCall<()>) -> Text {
+pub fn refusal_of(call: calls.ExportCall<()>) -> Text {
   wait(1m)
   (before, since) = (everyone(), checkpoint())
   signed_in("admin").send(call) catch refusal {

@@ -1,8 +1,9 @@
 // Sending an invitation again. A scene starts on March 1, 2027.
+import tasks
 import test_tabs { BrowserTab }
 import server/scenarios { anonymous, checkpoint, start, stored_rows, wait }
 import ./account { joined, mailed_code, signed_in }
-import ./addresses { correct_to, everyone, person, send_invitation }
+import ./addresses { correct_to, everyone, person, refusal_of, send_invitation }
 import ./import_preview { file_with }
 import ./imports { import_file, pieces_of, reader_id }
 import ./inviting { mails, open_accounts }
@@ -89,6 +90,75 @@ test "a reader who missed the week after a correction gets in, with her name and
     expect mails(since, ["ann", "anne"]) == [0, 1] and choose_password(mailed_code("anne", since))
     expect signed_in("anne").send(Server.memberships.mine()).pieces == had
     expect person(ann_id).name == "ann"
+  })
+}
+
+test "a menu from before she accepted is refused, and she keeps her session and her password" {
+  play(() => {
+    _ = joined("ann")
+    first = checkpoint()
+    correct_to(reader_id("ann"), "anne@example.com")
+    tab = open_menu("anne")
+    tab.set_network(:late_request(10s))
+    tab.click(again)
+    expect choose_password(mailed_code("anne", first))
+    (ann, since) = (signed_in("anne"), checkpoint())
+    expect scenarios.becomes_true(20s, () => tab.screen().contains("They've already accepted"))
+    expect mails(since, ["anne"]) == [0] and ann.send(Server.account.my_name()) == "ann"
+    expect signed_in("anne").send(Server.account.my_name()) == "ann"
+  })
+}
+
+test "it's refused with a reason and no mail, unless they're invited and mail can be sent" {
+  play(() => {
+    (blogger, bo_id) = (signed_in("admin"), import_bo())
+    blogger.send(Server.people.invite("Cy", "cy@example.com"))
+    cy_id = reader_id("cy")
+    expect refusal_of(Server.people.invite_again(bo_id))
+      == "They haven't had a first invitation, so nothing was sent."
+    expect refusal_of(Server.people.invite_again(reader_id("admin")))
+      == "They've already accepted, so nothing was sent."
+    blogger.send(Server.people.set_disabled(cy_id, true))
+    expect refusal_of(Server.people.invite_again(cy_id))
+      == "Their account is disabled, so nothing was sent."
+    blogger.send(Server.people.withdraw(cy_id))
+    expect refusal_of(Server.people.invite_again(cy_id))
+      == "Their account has been removed, so nothing was sent."
+
+    send_invitation(bo_id)
+    wait(1m)
+    start(["MAIL_FROM=nope"])
+    expect refusal_of(Server.people.invite_again(bo_id)) == "This site can't send email yet."
+  })
+}
+
+test "a reader or a visitor can't send an invitation again" {
+  play(() => {
+    (ann, bo_id) = (joined("ann"), import_bo())
+    send_invitation(bo_id)
+    wait(1m)
+    since = checkpoint()
+    expect ann.send(Server.people.invite_again(bo_id)) fails e and e.kind is :forbidden
+    expect anonymous().send(Server.people.invite_again(bo_id)) fails e and e.kind is :signed_out
+    expect mails(since, ["bo"]) == [0]
+  })
+}
+
+test "if he accepts just as it's sent again, he keeps his password or has the new link" {
+  play(() => {
+    (bo_id, blogger, first) = (import_bo(), signed_in("admin"), checkpoint())
+    send_invitation(bo_id)
+    accepting = Server.reset.set_password(mailed_code("bo", first), "a-password")
+    sent = [(blogger, Server.people.invite_again(bo_id)), (anonymous(), accepting)]
+    since = checkpoint()
+    simulate(only: [], () => {
+      statuses = tasks.map_index(2, i => sent[i].0.post_call(sent[i].1).status())
+      expect statuses.count(it => it == 200) == 1 and statuses.all(it => it < 500)
+      is_sent = statuses[0] == 200
+      expect mails(since, ["bo"]) == [if is_sent { 1 } else { 0 }]
+      if is_sent { expect choose_password(mailed_code("bo", since)) }
+      expect signed_in("bo").send(Server.account.my_name()) == "Bo"
+    })
   })
 }
 

@@ -101,6 +101,38 @@ fn out_of_date() -> calls.CallError {
   calls.invalid("Someone has been invited, disabled or removed meanwhile, so nothing was sent.")
 }
 
+// Mails a new link to someone who's "Invited", at their present address, and ends the earlier one.
+export mutation invite_again(_: Staff, id: Text) -> After<RepeatInvitation, ()> {
+  account_mail.check_can_send()
+  After(RepeatInvitation { id })
+}
+
+data RepeatInvitation { id: Text }
+
+RepeatInvitation is backend.Change {
+  fn save(self, _: Staff, edit db: State, edit tx: Tx) {
+    claim identical(db, old db)
+    claim if succeeds { password_reset.queue_code.calls.size == 1 }
+
+    // Someone who has a password would be sent a link that replaces it.
+    claim before password_reset.queue_code(_, mailed, _) {
+      mailed == @id
+        and (old tx).members.get(@id) is some(was)
+        and was.invited
+        and not was.disabled
+        and not (old db).uninvited.has(@id)
+    }
+
+    member = tx.members.get(@id) else fail not_sent("Their account has been removed")
+    if member.disabled { fail not_sent("Their account is disabled") }
+    if not member.invited { fail not_sent("They've already accepted") }
+    if db.uninvited.has(@id) { fail not_sent("They haven't had a first invitation") }
+    password_reset.queue_code(edit tx, @id, database)
+  }
+}
+
+fn not_sent(reason: Str) -> calls.CallError { calls.invalid("{reason}, so nothing was sent.") }
+
 // Removes someone who hasn't accepted, which ends their link and frees their address.
 export mutation withdraw(staff: Staff, edit db: State, edit tx: Tx, id: Text) {
   if db.pieces.count_under(id) > 0 {

@@ -95,10 +95,19 @@ view Actions(person: Person, on.correct) {
     }
   }
 
+  action invite_again() {
+    skip if running
+
+    await Server.people.invite_again(person.id)
+    toasts.show("The invitation is on its way to {person.name}.", kind: :success)
+  }
+
   <Menu aria-label="Actions for {person.email}" class="ghost icon small">
     view label() { <Icon name={icons.ellipsis}/> }
     if can_be_invited(person) {
       <MenuItem on.click={Server.people.send_invitations([person.id])}>"Send invitation"</MenuItem>
+    } else if person.is_invited and not person.is_disabled {
+      <MenuItem on.click={invite_again()}>"Send invitation again"</MenuItem>
     }
     if person.role is :reader and not person.is_disabled {
       <MenuItem on.click={on.correct()}>"Correct address"</MenuItem>
