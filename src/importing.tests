@@ -226,3 +226,37 @@ test "a file with semicolons or tabs is imported, and its note keeps its lines" 
     expect pieces_of("bo")[0].label.note == "Dear Bo,\nHappy birthday, and enjoy!\nLove, Ann"
   })
 }
+
+// 2,000 rows from Excel, each of which has this note.
+fn excel_file(note: [u8]) -> List<u8> {
+  var file = List<u8>()
+  file.extend("Reference,Email,Tier,Days,Starts,Note\r\n")
+  for i in 0..2_000 {
+    file.extend("W-{i.zero_pad(4)},w{i.zero_pad(4)}@example.com,Basic,30,2027-03-01,")
+    file.extend(note)
+    file.extend("\r\n")
+  }
+
+  file
+}
+
+fn padded(take file: List<u8>, size: Size) -> List<u8> {
+  file.grow_by(size - file.size, ' ')
+  file
+}
+
+test "a Windows-1252 file within the limit is imported, however many accents it has" {
+  set_time_limit(2m)
+  play(() => {
+    accents = each(10, 200)
+    file = excel_file(concat([List.filled(accents, u8(0xe9)), "x".repeat(200 - accents)]))
+    expect file.size == 494_039
+    expect figures(choosing(padded(file, 512_000)))[0] == "2,000"
+    expect choosing(padded(file, 512_001)).has_text(role(:alert), "That file is over 500 KB")
+
+    tab = choosing(file)
+    tab.click("Import 2,000 pieces")
+    expect becomes_true(20s, () => tab.is_visible("Imported 2,000 pieces."))
+    expect pieces_of("w1999")[0].label.note == "{"é".repeat(accents)}{"x".repeat(200 - accents)}"
+  })
+}
