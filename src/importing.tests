@@ -260,3 +260,24 @@ test "a Windows-1252 file within the limit is imported, however many accents it 
     expect pieces_of("w1999")[0].label.note == "{"é".repeat(accents)}{"x".repeat(200 - accents)}"
   })
 }
+
+test "a chosen file is too large just when it's over 512,000 bytes, whatever its letters" {
+  set_time_limit(2m)
+  play(() => {
+    // The first three are Windows-1252, in which 0x81 is no letter at all.
+    letter = each([u8(0xe9)], [0x80], [0x81], concat(["x"]), concat(["é"]), concat(["😀"]))
+    var file = concat([march_header, "\njo@example.com,,basic,5,2027-03-01,A,"])
+    while file.size + letter.size <= 512_000 { file.extend(letter) }
+    expect choosing(padded(file, 512_001)).has_text(role(:alert), "That file is over 500 KB")
+
+    // Its preview goes out of date, so the file is sent for two previews and two confirmations.
+    tab = choosing(padded(file, 512_000))
+    expect figures(tab) == ["1", "0", "1"]
+    _ = invited("jo")
+    tab.click("Import 1 piece")
+    wait(1s)
+    expect figures(tab) == ["1", "0", "0"]
+    tab.click("Import 1 piece")
+    expect pieces_of("jo").size == 1
+  })
+}
