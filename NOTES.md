@@ -74,7 +74,7 @@ None.
 - Adding time for one reader takes an optional reference, and refuses one that's in use, saying whose it is. Adding time for several takes none.
 
 ### Importing
-- A file is CSV, chosen or pasted, of up to 500 KB (512,000 bytes) and 2,000 rows, not counting the header or empty rows. Commas, semicolons, tabs or bars (|) may separate its cells. The header alone decides which, by the one that finds the most required columns in it. A chosen file that isn't UTF-8 is read as Windows-1252, with a warning.
+- A file is CSV, chosen or pasted, of up to 500 KB (512,000 bytes) and 2,000 rows, not counting the header or empty rows. Commas, semicolons, tabs or bars (|) may separate its cells. The header alone decides which, by the one that finds the most required columns in it. A chosen file that isn't UTF-8 is read as Windows-1252, with a warning. A chosen file's size is its size as saved, and a pasted one's is its size in UTF-8.
 - The header is the first row that isn't empty, and names the columns in any order. Reference, Email, Tier, Days and Starts (YYYY-MM-DD) are required. Name, Kind (Purchase if empty) and Note are optional. Other columns are ignored, and so is a row that has nothing in any of those eight.
 - Spaces around a cell are ignored. Headers, addresses, tiers and kinds may be in any case.
 - A file that's too large, has no sales, lacks a required column or has one of the eight twice is refused with one message. Otherwise every problem is listed with its row, as the spreadsheet numbers them, and one problem blocks the whole file. Nothing is read after a row whose quotes are broken.

@@ -2,6 +2,7 @@
 import server/backend { Now, Staff, User }
 import server/members { Members }
 import ../share/days { Day }
+import ../share/import_limits { Encoding }
 import ../share/piece { Piece }
 import ../share/standing { Standing }
 import ../share/standing_rules { days_used, is_standing }
@@ -23,8 +24,8 @@ pub data Gain { buyer: Buyer, name: Text, email: Text, effect: Effect }
 pub data Proposal { plan: Plan, skipped: Int, gains: List<Gain> }
 pub type Preview = blocked(List<Problem>) | ready(Proposal)
 
-export query of_file(staff: Staff, now: Now, file: Text) -> Preview {
-  sheet = sales_file.read(file)
+export query of_file(staff: Staff, now: Now, file: Text, encoding: Encoding = :utf8) -> Preview {
+  sheet = sales_file.read(file, encoding: encoding)
   (user, accounts, db) = (User.of_staff(staff), database.members(), database.state())
   match import_plan.judge(db, user, accounts, sheet, db.today(now)) {
     :blocked(problems) => :blocked(problems)

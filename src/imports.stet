@@ -3,6 +3,7 @@ import calls { Seen }
 import server/backend { Now, Staff, Tx, User }
 import server/members
 import ../share/days { Day }
+import ../share/import_limits { Encoding }
 import ../share/piece { PieceKey }
 import ./access
 import ./import_plan { Newcomer, Plan }
@@ -17,12 +18,19 @@ import ./sales_file
 import ./state { database, Import, State }
 
 // The file is judged again, so nothing is added unless it still comes to what the preview showed.
-export mutation confirm(staff: Staff, edit db: State, edit tx: Tx, file: Text, seen: Seen<Plan>) {
+export mutation confirm(
+  staff: Staff,
+  edit db: State,
+  edit tx: Tx,
+  file: Text,
+  seen: Seen<Plan>,
+  encoding: Encoding = :utf8,
+) {
   spec shown = seen.value
   claim if succeeds {
     shown.today == (old db).today((old tx).now)
-      and sales_file.read(file).problems.is_empty()
-      and is_plan_for(old db, sales_file.read(file).rows, shown)
+      and sales_file.read(file, encoding: encoding).problems.is_empty()
+      and is_plan_for(old db, sales_file.read(file, encoding: encoding).rows, shown)
   }
 
   claim if succeeds {
@@ -39,11 +47,11 @@ export mutation confirm(staff: Staff, edit db: State, edit tx: Tx, file: Text, s
 
   // So the same file is refused a second time.
   claim if succeeds {
-    is_imported(db, sales_file.read(file).rows)
-      and not is_imported(old db, sales_file.read(file).rows)
+    is_imported(db, sales_file.read(file, encoding: encoding).rows)
+      and not is_imported(old db, sales_file.read(file, encoding: encoding).rows)
   }
 
-  sheet = sales_file.read(file)
+  sheet = sales_file.read(file, encoding: encoding)
   :ready(plan) = import_plan.judge(db, User.of_staff(staff), tx.members, sheet, db.today(tx.now))
     else fail calls.invalid("That file has problems, so nothing was imported.")
   seen.check_unchanged(plan, message: "That preview was out of date, so nothing was imported.")

@@ -6,7 +6,7 @@ import time
 import unicode
 import server/account { is_email }
 import ../share/days { EnteredDate }
-import ../share/import_limits { max_bytes, max_rows, too_large }
+import ../share/import_limits { Encoding, max_bytes, max_rows, size_as_saved, too_large }
 import ../share/piece { Length, Note, Reference, Source, Tier }
 import ./state { UserName }
 
@@ -44,10 +44,10 @@ const separators: List<csv.Separator> = [',', ';', '\t', '|']
 const leniency = csv.Leniency { quotes: :allow_bare, trim_around_quotes: true }
 
 // Fails if something is wrong with the file as a whole.
-pub fn read(file: Str) -> Sheet {
+pub fn read(file: Str, encoding: Encoding = :utf8) -> Sheet {
   claim if succeeds { is_whole_or_blocked(result) }
 
-  if file.size > max_bytes { fail calls.invalid(too_large) }
+  if size_as_saved(file, encoding) > max_bytes { fail calls.invalid(too_large) }
 
   text = file.strip_prefix("\u{feff}") else file
   separator = separator_of(text)

@@ -297,6 +297,13 @@ test "a file may be as large as its limits" {
   expect read("{file_of(2_000)}\n\n,,,,,,".pad_end(512_000)).rows.size == 2_000
 }
 
+test "a file's size is counted as it was saved" {
+  (encoding, room) = each((Encoding.utf8, 2), (:windows_1252, 1))
+  file: Text = "{march_file.pad_end(512_000 - room)}é"
+  expect read(file, encoding: encoding).rows.size == 3
+  expect read("{file} ", encoding: encoding) fails e and e.message == too_large
+}
+
 table Scrap | text: Str {
   comma     | ","
   quote     | "\""

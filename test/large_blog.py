@@ -83,11 +83,11 @@ def timed(blogger, export, **arguments):
     return answer
 
 
-def import_rows(blogger, rows):
+def import_rows(blogger, rows, encoding="utf8"):
     file = "\n".join(["Reference,Email,Tier,Days,Starts,Note", *rows])
-    assert len(rows) == READERS and len(file.encode()) <= 512_000
-    proposal = timed(blogger, "import_preview/of_file", file=file)["ready"]
-    timed(blogger, "imports/confirm", file=file, seen=proposal["plan"])
+    assert len(rows) == READERS and len(file.encode(encoding)) <= 512_000
+    proposal = timed(blogger, "import_preview/of_file", file=file, encoding=encoding)["ready"]
+    timed(blogger, "imports/confirm", file=file, seen=proposal["plan"], encoding=encoding)
     return proposal
 
 
@@ -137,6 +137,18 @@ def invite_everyone(blogger, today):
     assert not any(person["is_uninvited"] for person in blogger.call("people/list"))
 
 
+def import_accents(blogger, today):
+    """Each note is three times as long in UTF-8 as it was saved, and each domain has two spellings."""
+    rows = [f"A{number},r{number}@müller.de,basic,1,{today},{'€' * 200}" for number in range(READERS)]
+    assert len(import_rows(blogger, rows, "windows_1252")["plan"]["newcomers"]) == READERS
+    rows = [f"B{number},r{number}@xn--mller-kva.de,basic,1,{today}," for number in range(READERS)]
+    plan = import_rows(blogger, rows)["plan"]
+    assert plan["newcomers"] == []
+    timed(blogger, "people/invite", name="Bo", email="r0@xn--mller-kva.de")
+    timed(blogger, "people/invite_again", id=plan["sales"][0]["buyer"]["account"])
+    timed(blogger, "reset/send_link", email="r0@xn--mller-kva.de")
+
+
 def correct_an_address(blogger):
     """The new address is as long as one can be."""
     before = sheet(blogger)
@@ -172,6 +184,7 @@ with serving("imports") as blogger:
     assert [row[0] for row in sheet(blogger)] == ["Ann"]
     import_for_one_reader(blogger, today)
     invite_everyone(blogger, today)
+    import_accents(blogger, today)
 
 with serving("data") as blogger:
     fill(blogger)
