@@ -47,7 +47,7 @@ test "a reader whose link has lapsed gets one more, whatever the network does" {
     (tab, since) = (open_menu("bo"), checkpoint())
     tab.set_network(each(:ok, :lost_request(1), :lost_reply(1), :repeat(5s)))
     tab.click(again)
-    expect scenarios.becomes_true(20s, () => tab.is_visible("The invitation is on its way to Bo."))
+    expect scenarios.becomes_true(20s, () => tab.is_visible("The invitation is on its way."))
     expect mails(since, ["bo"]) == [1]
     tab.close()
 

@@ -99,7 +99,7 @@ view Actions(person: Person, on.correct) {
     skip if running
 
     await Server.people.invite_again(person.id)
-    toasts.show("The invitation is on its way to {person.name}.", kind: :success)
+    toasts.show("The invitation is on its way.", kind: :success)
   }
 
   <Menu aria-label="Actions for {person.email}" class="ghost icon small">
