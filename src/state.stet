@@ -120,20 +120,6 @@ pub State is saved_state.Stored {
     only_own_name = names.all_changes(before.names, (member_id, _, _) => member_id == tx.user_id)
     tx.guard_rule("only the blogger sets someone else's name", only_own_name or is_blogger)
 
-    // Every new account is given a name. Joining looks its address up before its change begins,
-    // so an honest request can break this.
-    var new_ids = List<Text>()
-    _ = names.all_changes(before.names, (member_id, was, _) => {
-      if was is none { new_ids.push(member_id) }
-      true
-    })
-
-    tx.guard_rule(
-      "an address's other spelling gets no second account",
-      address_book.are_unshared(tx.members, new_ids),
-      message: "That address already has an account.",
-    )
-
     invites_as_blogger = uninvited.all_changes(before.uninvited, (_, _, _) => is_blogger)
     kept_invites = tx.keeps_rule(
       "only the blogger adds readers by an import, or invites them",
@@ -271,7 +257,25 @@ pub State is saved_state.Stored {
     })
 
     tx.guard_rule("breaks don't overlap", are_apart)
+
+    // Joining looks its address up before its change begins, so an honest request can break this.
+    tx.guard_rule(
+      "an address's other spelling gets no second account",
+      address_book.are_unshared(tx.members, new_accounts(before, after)),
+      message: "That address already has an account.",
+    )
   }
+}
+
+// Every account is given a name in the change that adds it.
+fn new_accounts(before: State, after: State) -> List<Text> {
+  var ids = List<Text>()
+  _ = after.names.all_changes(before.names, (id, was, _) => {
+    if was is none { ids.push(id) }
+    true
+  })
+
+  ids
 }
 
 fn adds_just(before: State, after: State, added: Import) -> Bool {
