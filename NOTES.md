@@ -23,7 +23,7 @@ None.
 - I see only my own timeline, and nothing that I'm sent depends on anyone else's pieces.
 - Only a blogger imports, undoes an import or sees references, and nothing that I'm sent depends on them.
 - Correcting an address changes no piece, reference or break, and no other account.
-- Only a blogger corrects an address, and no two accounts ever have the same one.
+- Only a blogger corrects an address, and no two accounts ever have the same one, except that an earlier release may have saved each of its spellings.
 - If I've been invited at an address, I can sign in by typing it, and its other spelling never gets a second account.
 - Sending an invitation again changes no name, piece, reference or other account, and never ends a password.
 - Once my address has been corrected, nothing that came from the old one lets anyone into my account: no link, password or session.
