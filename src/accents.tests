@@ -245,12 +245,12 @@ test "however addresses are spelled, each has one account, and signs in to it" (
 ) {
   set_time_limit(2m)
   play(() => {
-    blogger = signed_in("admin")
     var ids = Map<Mailbox, Text>(), with_password = Set<Mailbox>()
     for number, (mailbox, spelling, way) in arrivals {
       (email, is_free, had_password) =
         (mailbox.spelled(spelling), not ids.has(mailbox), with_password.has(mailbox))
       wait(1h)
+      blogger = signed_in("admin")  // The helpers sign in too, which ends her oldest sessions.
       (before, since) = (everyone().map(it => it.id), checkpoint())
       match way {
         :imported(again) => import_file(file_with([
