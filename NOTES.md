@@ -60,7 +60,7 @@ None.
 - Readers see the notes on their pieces and the reason for each break.
 
 ### Addresses
-- Any address that an import takes works as typed, for signing in, joining, "Forgot your password?" and "Invite a reader". Spaces around it are dropped.
+- Any address that an import takes works as typed, for signing in, joining, "Forgot your password?" and "Invite a reader". Spaces around it are dropped. "Invite a reader" refuses any other.
 - An accented domain and its xn-- spelling are one address, in those forms, in imports and corrections, and as ADMIN_EMAIL. An account keeps the spelling that it was saved with, which is the one that lists show and search.
 - If an earlier release gave both spellings an account, both stay, and each is found by its own spelling.
 

@@ -8,7 +8,7 @@ import server/rules
 import server/saved_state
 import server/scenarios { anonymous, as_user, checkpoint, start, wait }
 import ./account { code_mailed_to, signed_in }
-import ./addresses { correct_to, correcting, everyone, person }
+import ./addresses { correct_to, correcting, everyone, person, refusal_of }
 import ./import_preview { counts, file_with, gains_in, proposal_for }
 import ./imports { confirming, import_file, reader_id }
 import ./inviting { open_accounts }
@@ -213,6 +213,15 @@ test "asking for a link stops at text that has no @" {
       tab.type("Email", typed)
       tab.click("Send a link")
       expect tab.screen().contains("a link is on its way") == is_sent
+    }
+  })
+}
+
+test "nobody is invited at an address that mail can't be sent to" {
+  play(() => {
+    for email in ["nope", "bo@-müller.de", "bo@mail。example.com", "b＠o@example.com"] {
+      expect refusal_of(Server.people.invite("Bo", email))
+        == "Enter an address such as ann@example.com."
     }
   })
 }
