@@ -1,13 +1,13 @@
 // Which account has an address. Stet's accounts take bo@müller.de and bo@xn--mller-kva.de for two
 // addresses, but they're one mailbox, and an account may be saved under either.
-import charset
 import unicode
 import server/members { Member, Members }
+import ./punycode
 
 // This is the same for every spelling of an address. Like accounts, it ignores capitals.
 pub fn key(email: Str) -> Text {
   (local_part, domain) = email.cut('@')
-  accented = unicode.lower(charset.host_to_unicode(domain else ""))
+  accented = punycode.decode(unicode.lower(domain else ""))
   unicode.fold_simple(unicode.nfc("{local_part}@{accented}"))
 }
 
