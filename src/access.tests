@@ -6,7 +6,7 @@ import ../share/piece { Grant }
 import ./account { joined, signed_in }
 import ./addresses { Addressee, correcting }
 import ./import_plan { Plan }
-import ./import_preview { file_with }
+import ./import_preview { file_with, proposal_for }
 import ./imports { confirming, import_file }
 import ./main { play }
 import ./memberships
@@ -124,6 +124,9 @@ fn set_up_users(name: Str) -> Customer {
   // These only work once, so they're sent last.
   removal = removing(id_of(admin, name), 2)
   correction = correcting(id_of(admin, "bought-{name}"), "buyer-{name}@example.com")
+  from_excel = file_with(["{name}@example.com,,basic,30,2027-03-01,Vente à {name}"])
+  plan = Seen.of(proposal_for(from_excel).plan)
+  admin.send(Server.imports.confirm(from_excel, plan, encoding: :windows_1252))
   admin.send(removal)
   admin.send(correction)
   Customer {
