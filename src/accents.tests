@@ -7,17 +7,19 @@ import server/members
 import server/rules
 import server/saved_state
 import server/scenarios { anonymous, as_user, checkpoint, start, wait }
-import ./account { code_mailed_to, signed_in }
-import ./addresses { correct_to, correcting, everyone, person, refusal_of }
+import ./account
+import ./helpers/accounts {
+  choose_password, code_mailed_to, correct_to, correcting, everyone, id_of, person, refusal_of,
+  signed_in,
+}
 import ./import_preview { counts, file_with, gains_in, proposal_for }
-import ./imports { confirming, import_file, reader_id }
+import ./imports { confirming, import_file }
 import ./inviting { open_accounts }
 import ./main { play, play_after }
 import ./memberships { standing_on }
-import ./reset
+import ./people
 import ./roster { column, sheet }
 import ./state { database, store_options }
-import ./people
 
 with scenarios, test_tabs
 
@@ -26,10 +28,6 @@ const bo_and_zoe = """
   R1,bo@müller.de,Bo,Premium,30,2027-03-01
   R2,zoë@example.com,Zoë,Premium,30,2027-03-01
   """
-
-fn choose_password(code: Str) {
-  anonymous().send(Server.reset.set_password(code, "a-password"))
-}
 
 // The id of the account that this address signs in to.
 fn id_signed_in_by(email: Str) -> Text {
@@ -113,7 +111,7 @@ test "an imported address gets no second account by either spelling" {
       expect join_as(email).screen().contains("invitation")
     }
 
-    expect signed_in("admin").send(correcting(reader_id("zoë"), "bo@xn--mller-kva.de")) fails e
+    expect signed_in("admin").send(correcting(id_of("zoë"), "bo@xn--mller-kva.de")) fails e
       and e.message == "That's already Bo's address."
     file = "Reference,Email,Name,Tier,Days,Starts\nR3,bo@xn--mller-kva.de,,Basic,30,2027-03-01"
     expect counts(file) == (1, 0, 0)
@@ -162,7 +160,7 @@ test "where both spellings already have accounts, each is found by its own" {
     () => save_twin(),
     () => {
       import_file("{bo_and_zoe}\nR3,twin@example.com,Twin,Basic,5,2027-03-01")
-      twin_id = reader_id("twin")
+      twin_id = id_of("twin")
       start([])
       for (name, email) in [("Bo", "bo@müller.de"), ("Twin", "bo@xn--mller-kva.de")] {
         since = checkpoint()
@@ -279,7 +277,7 @@ test "however addresses are spelled, each has one account, and signs in to it" (
         :corrected => {
           blogger.send(Server.people.invite("Typo", "typo@example.com"))
           wait(1m)
-          (typo_id, since_typo) = (reader_id("typo"), checkpoint())
+          (typo_id, since_typo) = (id_of("typo"), checkpoint())
           expect (blogger.post_call(correcting(typo_id, email)).status() == 200) == is_free
           if is_free {
             choose_password(code_mailed_to("", since_typo))

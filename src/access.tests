@@ -3,14 +3,14 @@ import server/access_test { Customer }
 import server/scenarios { TestClient, anonymous }
 import server/two_worlds
 import ../share/piece { Grant }
-import ./account { joined, signed_in }
-import ./addresses { Addressee, correcting }
+import ./addresses { Addressee }
+import ./helpers/accounts { correcting, id_of, invited, joined, signed_in }
 import ./import_plan { Plan }
 import ./import_preview { file_with, proposal_for }
 import ./imports { confirming, import_file }
 import ./main { play }
 import ./memberships
-import ./people { id_of, invited }
+import ./people
 import ./pieces { Removal, canceling, date, give, grant_of, removing }
 import ./references { selling }
 import ./sales_file { march_file }
@@ -114,16 +114,17 @@ fn set_up_users(name: Str) -> Customer {
   (leaver, leaver_id) = invited("left-{name}", :blogger)
   admin.send(Server.people.set_disabled(leaver_id, true))
   admin.send(Server.people.invite("Newcomer", "new-{name}@example.com"))
-  give(id_of(admin, name), :basic, 30, "2027-03-01", note: "A plan for {name}")
-  give(id_of(admin, name), :premium, 7, "2027-03-01")
-  admin.send(canceling(id_of(admin, name), 1, 7))
-  give(id_of(admin, name), :basic, 5, "2027-03-01")
-  admin.send(selling(id_of(admin, name), "Order for {name}"))
+  id = id_of(name)
+  give(id, :basic, 30, "2027-03-01", note: "A plan for {name}")
+  give(id, :premium, 7, "2027-03-01")
+  admin.send(canceling(id, 1, 7))
+  give(id, :basic, 5, "2027-03-01")
+  admin.send(selling(id, "Order for {name}"))
   import_file(file_with(["bought-{name}@example.com,,basic,30,2027-03-01,Sale to {name}"]))
 
   // These only work once, so they're sent last.
-  removal = removing(id_of(admin, name), 2)
-  correction = correcting(id_of(admin, "bought-{name}"), "buyer-{name}@example.com")
+  removal = removing(id, 2)
+  correction = correcting(id_of("bought-{name}"), "buyer-{name}@example.com")
   from_excel = file_with(["{name}@example.com,,basic,30,2027-03-01,Vente à {name}"])
   plan = Seen.of(proposal_for(from_excel).plan)
   admin.send(Server.imports.confirm(from_excel, plan, encoding: :windows_1252))

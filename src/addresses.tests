@@ -1,17 +1,19 @@
 // These call the server directly, as anyone could. A scene starts on March 1, 2027.
 import tasks
-import server/scenarios { anonymous, checkpoint, kill, start, stored_rows, wait }
-import ./account { joined, mailed_code, signed_in }
+import server/scenarios { anonymous, checkpoint, kill, start, wait }
 import ./breaks { take_break }
+import ./helpers/accounts {
+  choose_password, choosing_password, correct_to, correcting, everyone, id_of, invited, joined,
+  mailed_code, mails, person, refusal_of, saved_tables, send_invitation, signed_in,
+}
 import ./import_preview { counts, file_with, gains_in, problems_in, proposal_for }
-import ./imports { confirming, import_file, reader_id }
-import ./inviting { mails }
+import ./imports { confirming, import_file }
 import ./main { play }
-import ./people { Person, invited }
-import ./pieces { give }
-import ./roster { sheet }
-import ./reset
 import ./memberships
+import ./people { Person }
+import ./pieces { give }
+import ./reset
+import ./roster { sheet }
 
 with scenarios
 
@@ -25,53 +27,20 @@ const mistyped_file = """
 pub fn import_mistyped() -> Text {
   _ = joined("ann")
   import_file(mistyped_file)
-  reader_id("boo")
-}
-
-pub fn everyone() -> List<Person> { signed_in("admin").send(Server.people.list()) }
-
-pub fn person(id: Str) -> Person {
-  copy (everyone().first_where(it => it.id == id) else panic("not listed"))
-}
-
-// The call that this reader's dialog would make if it were opened now.
-pub fn correcting(id: Str, email: Str) -> calls.ExportCall<()> {
-  shown = person(id)
-  seen = Seen.of(Addressee { id, email: shown.email, is_mailed: not shown.is_uninvited })
-  Server.addresses.correct(seen, email)
-}
-
-pub fn correct_to(id: Str, email: Str) { signed_in("admin").send(correcting(id, email)) }
-
-pub fn send_invitation(id: Str) {
-  signed_in("admin").send(Server.people.send_invitations([id]))
-}
-
-// Returns the reason, and makes sure that no account has changed and that nobody is mailed.
-pub fn refusal_of(call: calls.ExportCall<()>) -> Text {
-  wait(1m)
-  (before, since) = (everyone(), checkpoint())
-  signed_in("admin").send(call) catch refusal {
-    wait(1m)
-    expect everyone() == before and since.outgoing_calls("MAIL").is_empty()
-    return refusal.message
-  }
-
-  panic("it was accepted")
+  id_of("boo")
 }
 
 test "a correction changes that address, and no piece, reference, break or other account" {
   play(() => {
     bo_id = import_mistyped()
-    give(reader_id("ann"), :basic, 5, "2027-03-01")
+    give(id_of("ann"), :basic, 5, "2027-03-01")
     take_break("2027-03-10", "2027-03-12")
     if each(false, true) { send_invitation(bo_id) }
-    tables = ["names", "pieces", "references", "breaks", "imports", "uninvited"]
-    (rows, people) = (tables.map(table_name => stored_rows(table_name)), everyone())
+    (rows, people) = (saved_tables(), everyone())
     correct_to(bo_id, "\u{a0} Bo@example.com\t")
     kill()
     start([])
-    expect tables.map(table_name => stored_rows(table_name)) == rows
+    expect saved_tables() == rows
     expect everyone() == [people[0], people[1], Person { ..people[2], email: "Bo@example.com" }]
   })
 }
@@ -156,12 +125,12 @@ test "a reader or a visitor can't correct an address, and a blogger can't correc
   play(() => {
     (bo_id, ann) = (import_mistyped(), signed_in("ann"))
     (before, since) = (everyone(), checkpoint())
-    for id in [bo_id, reader_id("ann")] {
+    for id in [bo_id, id_of("ann")] {
       expect ann.send(correcting(id, "bo@example.com")) fails e and e.kind is :forbidden
       expect anonymous().send(correcting(id, "bo@example.com")) fails e and e.kind is :signed_out
     }
 
-    expect refusal_of(correcting(reader_id("admin"), "me@example.com"))
+    expect refusal_of(correcting(id_of("admin"), "me@example.com"))
       == "A blogger's address can't be corrected."
     expect everyone() == before and since.outgoing_calls("MAIL").is_empty()
   })
@@ -169,7 +138,7 @@ test "a reader or a visitor can't correct an address, and a blogger can't correc
 
 test "a site that can't send mail only corrects a reader who isn't invited yet" {
   play(() => {
-    (bo_id, ann_id) = (import_mistyped(), reader_id("ann"))
+    (bo_id, ann_id) = (import_mistyped(), id_of("ann"))
     start(["MAIL_FROM=nope"])
     expect refusal_of(correcting(ann_id, "anne@example.com")) == "This site can't send email yet."
     no_mail = Seen.of(Addressee { id: ann_id, email: "ann@example.com", is_mailed: false })
@@ -183,7 +152,7 @@ test "whoever has the old address loses its link, its password and its sessions"
   play(() => {
     (bo_id, since) = (import_mistyped(), checkpoint())
     send_invitation(bo_id)
-    anonymous().send(Server.reset.set_password(mailed_code("boo", since), "a-password"))
+    choose_password(mailed_code("boo", since))
     (stranger, before_reset) = (signed_in("boo"), checkpoint())
     anonymous().send(Server.reset.send_link("boo@example.com"))
     old_code = mailed_code("boo", before_reset)
@@ -191,7 +160,7 @@ test "whoever has the old address loses its link, its password and its sessions"
     before_correction = checkpoint()
     correct_to(bo_id, "bo@example.com")
     expect stranger.send(Server.memberships.mine()) fails e and e.kind is :signed_out
-    expect anonymous().send(Server.reset.set_password(old_code, "a-password")) fails _
+    expect choose_password(old_code) fails _
     for email in ["boo@example.com", "bo@example.com"] {
       expect anonymous().send(Server.account.sign_in(email, "a-password")) fails _
     }
@@ -199,7 +168,7 @@ test "whoever has the old address loses its link, its password and its sessions"
     anonymous().send(Server.reset.send_link("boo@example.com"))
     expect mails(before_correction, ["boo", "bo"]) == [0, 1] and person(bo_id).is_invited
     wait(24h * 6)
-    anonymous().send(Server.reset.set_password(mailed_code("bo", before_correction), "a-password"))
+    choose_password(mailed_code("bo", before_correction))
     expect signed_in("bo").send(Server.memberships.mine()).pieces.size == 2
   })
 }
@@ -211,10 +180,7 @@ test "an invitation to the old address ends, whether it was sent or is still wai
     send_invitation(bo_id)
     wait(1m)
     correct_to(bo_id, "bo@example.com")
-    if not is_relay_down {
-      expect anonymous()
-        .send(Server.reset.set_password(mailed_code("boo", since), "a-password")) fails _
-    }
+    if not is_relay_down { expect choose_password(mailed_code("boo", since)) fails _ }
 
     scenarios.set_peer("smtp", :ok)
     wait(2h)
@@ -229,7 +195,7 @@ test "a corrected reader who isn't invited yet gets no link until he is, and can
     anonymous().send(Server.reset.send_link("bo@example.com"))
     expect mails(since, ["boo", "bo"]) == [0, 0]
     send_invitation(bo_id)
-    anonymous().send(Server.reset.set_password(mailed_code("bo", since), "a-password"))
+    choose_password(mailed_code("bo", since))
     expect signed_in("bo").send(Server.memberships.mine()).pieces.size == 2
     expect joined("boo").send(Server.memberships.mine()).pieces.is_empty()
   })
@@ -239,8 +205,8 @@ test "a corrected invitation can be withdrawn, unless the account has been used"
   play(() => {
     ((_, ann_id), blogger) = (invited("ann"), signed_in("admin"))
     blogger.send(Server.people.invite("Bo", "boo@example.com"))
-    correct_to(reader_id("boo"), "bo@example.com")
-    blogger.send(Server.people.withdraw(reader_id("bo")))
+    correct_to(id_of("boo"), "bo@example.com")
+    blogger.send(Server.people.withdraw(id_of("bo")))
     correct_to(ann_id, "anne@example.com")
     expect refusal_of(Server.people.withdraw(ann_id)).contains("may be in use")
     expect everyone().map(it => it.email) == ["admin@example.com", "anne@example.com"]
@@ -252,7 +218,7 @@ test "of two calls at once for one reader, or for one address, just one is accep
     (bo_id, bloggers) = (import_mistyped(), [signed_in("admin"), invited("ed", :blogger).0])
     rival = each(
       correcting(bo_id, "bob@example.com"),
-      correcting(reader_id("ann"), "BO@example.com"),
+      correcting(id_of("ann"), "BO@example.com"),
       confirming(file_with(["bo@example.com,,Basic,30,2027-03-01,A"])),
     )
     (sent, before) = ([correcting(bo_id, "bo@example.com"), rival], everyone())
@@ -269,7 +235,7 @@ test "an old link that's used during a correction leaves no password" {
   play(() => {
     (bo_id, blogger, since) = (import_mistyped(), signed_in("admin"), checkpoint())
     send_invitation(bo_id)
-    accepting = Server.reset.set_password(mailed_code("boo", since), "a-password")
+    accepting = choosing_password(mailed_code("boo", since))
     sent = [(blogger, correcting(bo_id, "bo@example.com")), (anonymous(), accepting)]
     simulate(only: [], () => {
       expect tasks.map_index(2, i => sent[i].0.post_call(sent[i].1).status())[0] == 200
@@ -290,7 +256,7 @@ test "a correction is made whole or not at all, even if the server crashes or it
     expect person(ann_id).email == if is_signed_in { "ann@example.com" } else { "anne@example.com" }
     same_call.send(call)
     wait(1h)
-    anonymous().send(Server.reset.set_password(mailed_code("anne", since), "a-password"))
+    choose_password(mailed_code("anne", since))
     expect signed_in("anne").send(Server.memberships.mine()).reader_id == ann_id
     expect mails(since, ["ann"]) == [0]
   })

@@ -1,9 +1,8 @@
 import test_tabs { css, open_tab }
 import server/scenarios { wait }
-import ./account { joined, signed_in }
 import ./breaks { calling_off_first, take_break }
+import ./helpers/accounts { invited, joined, signed_in }
 import ./main { play }
-import ./people { invited }
 import ./pieces { canceling, give, tallies }
 
 const untouched = Settings { name: "Subscriber Time", zone: "UTC" }

@@ -2,10 +2,9 @@
 import test_tabs { css }
 import server/scenarios { wait }
 import ../share/blog_break { days_before }
-import ./account { signed_in }
+import ./helpers/accounts { invited, signed_in }
 import ./main { play }
 import ./memberships { standing_on, tangled_reader }
-import ./people { invited }
 import ./pieces { canceling, date, give, tallies }
 
 with scenarios

@@ -1,9 +1,9 @@
 // The blogger changes pieces through the page. A scene starts on March 1, 2027.
 import test_tabs { css }
 import server/scenarios { wait }
+import ./helpers/accounts { invited }
 import ./main { play }
 import ./memberships { open_menu, standing_on, tangled_reader }
-import ./people { invited }
 import ./pieces { canceling, give, tallies }
 
 with scenarios, test_tabs

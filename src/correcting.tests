@@ -1,13 +1,13 @@
 // The blogger corrects an address through the page. A scene starts on March 1, 2027.
 import test_tabs { BrowserTab, css, open_tab }
 import server/scenarios { checkpoint, kill, start, wait }
-import ./account { mailed_code, sign_in_by_form, signed_in }
-import ./addresses { import_mistyped, person, send_invitation }
-import ./inviting { mails, open_accounts }
+import ./account { sign_in_by_form }
+import ./addresses { import_mistyped }
+import ./helpers/accounts { mailed_code, mails, person, send_invitation, signed_in }
 import ./main { play }
 import ./memberships { standing_on }
-import ./roster { column, sheet }
 import ./people
+import ./roster { column, sheet }
 
 with scenarios, test_tabs
 

@@ -1,10 +1,9 @@
 // The blogger adds pieces through the page. A scene starts on March 1, 2027.
 import test_tabs { BrowserTab, css }
 import server/scenarios { wait }
-import ./account { signed_in }
+import ./helpers/accounts { invited, signed_in }
 import ./main { play }
 import ./memberships { places, standing_on, tangled_reader }
-import ./people { invited }
 import ./pieces { tallies }
 import ./roster { column, six_readers }
 

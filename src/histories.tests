@@ -1,23 +1,20 @@
 // Plays generated histories on the real server, and on plain lists that follow NOTES.md. The proofs
 // are about one call each, so this covers what joins them: the routes, the clock and the disk.
 import calls { Seen }
-import server/scenarios { TestClient, anonymous, checkpoint, kill, start, wait }
+import server/scenarios { TestClient, checkpoint, kill, start, wait }
 import ../share/blog_break { Break, CallOff }
 import ../share/days { Day, date_of }
 import ../share/piece { Grant, Piece, Tier }
 import ../share/timeline { model, piece_of }
-import ./account { mailed_code, signed_in }
-import ./addresses { correcting }
 import ./blog { move_to }
 import ./breaks { Decision, NewBreak }
-import ./import_preview { Preview }
+import ./helpers/accounts { choose_password, correcting, invited, mailed_code, signed_in }
+import ./import_preview
 import ./imports { Undo }
 import ./main { play }
 import ./memberships
-import ./people { invited }
 import ./pieces { Removal, canceling, date, grant_of }
 import ./references { references_of }
-import ./reset
 import ./roster
 
 // The numbers are small, so that steps often meet.
@@ -160,7 +157,7 @@ fn take_step(
 
       books.mailboxes[reader] = mailbox
       expect clients[reader].send(Server.memberships.mine()) fails e and e.kind is :signed_out
-      anonymous().send(Server.reset.set_password(mailed_code(mailbox.name, since), "a-password"))
+      choose_password(mailed_code(mailbox.name, since))
       clients[reader] = signed_in(mailbox.name)
     }
     :cancel(reader, id) => {

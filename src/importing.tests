@@ -1,10 +1,10 @@
 // The blogger imports through the page. A scene starts on March 1, 2027.
 import test_tabs { BrowserTab, css, role }
 import server/scenarios { becomes_true, stored_rows, wait }
-import ./account { signed_in }
-import ./imports { bad_file, import_file, pieces_of, reader_id, with_di }
+import ./helpers/accounts { id_of, invited, signed_in }
+import ./imports { bad_file, import_file, pieces_of, with_di }
 import ./main { play }
-import ./people { invited }
+import ./people
 import ./pieces { canceling, give }
 import ./roster { column }
 import ./sales_file { birthday_file, ditto_file, file_of, march_file, march_header }
@@ -144,7 +144,7 @@ test "Undo says how many pieces and readers will go, and the list then agrees" {
   play(() => {
     (_, ann_id) = invited("ann")
     import_file(with_di)
-    give(reader_id("bo"), :basic, 7, "2027-03-01")
+    give(id_of("bo"), :basic, 7, "2027-03-01")
     signed_in("admin").send(canceling(ann_id, 0, 306))
     tab = asking_to_undo()
     expect tab.has_text(css("dialog"), "4 pieces and 1 reader will go.")
@@ -162,7 +162,7 @@ test "an Undo that's out of date is refused, and then gives the new numbers" {
     _ = invited("ann")
     import_file(with_di)
     tab = asking_to_undo()
-    signed_in("admin").send(Server.people.send_invitations([reader_id("di")]))
+    signed_in("admin").send(Server.people.send_invitations([id_of("di")]))
     wait(3s)
     expect tab.has_text(css("dialog"), "4 pieces and 2 readers will go.")
     tab.click("Undo import")

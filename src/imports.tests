@@ -4,12 +4,11 @@ import tasks
 import server/scenarios { checkpoint, kill, start, stored_rows, wait }
 import ../share/piece { Label, Piece }
 import ../share/timeline { Timeline }
-import ./account { signed_in }
 import ./blog { move_to }
-import ./import_preview { counts, file_with, gains_in, problems_in, proposal_for }
+import ./helpers/accounts { id_of, invited, signed_in }
+import ./import_preview { counts, file_with, problems_in, proposal_for }
 import ./main { play }
 import ./memberships
-import ./people { id_of, invited }
 import ./pieces { canceling, give, removing, tallies }
 import ./references { references_of, selling }
 import ./roster { sheet }
@@ -23,10 +22,9 @@ pub fn confirming(file: Str) -> calls.ExportCall<()> {
 }
 
 pub fn import_file(file: Str) { signed_in("admin").send(confirming(file)) }
-pub fn reader_id(name: Str) -> Text { id_of(signed_in("admin"), name) }
 
 pub fn pieces_of(name: Str) -> List<Piece> {
-  signed_in("admin").send(Server.memberships.of_reader(reader_id(name))).pieces
+  signed_in("admin").send(Server.memberships.of_reader(id_of(name))).pieces
 }
 
 test "an import adds what its preview showed, and mails nobody" {
@@ -42,7 +40,7 @@ test "an import adds what its preview showed, and mails nobody" {
       "Bo, Jr.,bo@example.com,Premium,2027-05-15,16,60,2027-03-16",
     ]
     expect (pieces_of("ann") + pieces_of("bo")).map(it => it.label.source) == [:purchase; 3]
-    expect references_of(reader_id("bo")) == ["ORD-1002", "ORD-1003"]
+    expect references_of(id_of("bo")) == ["ORD-1002", "ORD-1003"]
   })
 }
 
@@ -54,7 +52,7 @@ test "a file that overlaps the last adds only its new sales" {
     expect blogger.send(confirming(march_file)) fails e and e.message.contains("already been")
 
     wait(24h * 10)
-    blogger.send(canceling(reader_id("bo"), 1, 6))
+    blogger.send(canceling(id_of("bo"), 1, 6))
     label = Edit.of(Label { source: :purchase, note: "" }, Label { source: :purchase, note: "Hi" })
     _ = blogger.send(Server.pieces.relabel(ann_id, 0, label))
     kill()
@@ -66,7 +64,7 @@ test "a file that overlaps the last adds only its new sales" {
       "ann,ann@example.com,Basic,2028-01-30,0,326,",
       "Bo, Jr.,bo@example.com,Basic,2027-05-09,0,60,",
     ]
-    bo = blogger.send(Server.memberships.of_reader(reader_id("bo")))
+    bo = blogger.send(Server.memberships.of_reader(id_of("bo")))
     premium = Timeline(bo.pieces, bo.breaks).tally(1, bo.today)
     expect (premium.used, premium.canceled) == (10, 6) and pieces_of("ann")[0].label.note == "Hi"
   })
@@ -212,11 +210,9 @@ test "an undo takes the import's pieces, and its readers who have no other piece
       (invited("ann"), signed_in("admin"), each(false, true))
     import_file(with_di)
     expect sheet()[3].starts_with("di,di@example.com")
-    give(reader_id("bo"), :basic, 7, "2027-03-01")
+    give(id_of("bo"), :basic, 7, "2027-03-01")
     blogger.send(canceling(ann_id, 0, 306))
-    if is_di_invited {
-      blogger.send(Server.people.send_invitations([reader_id("di")]))
-    }
+    if is_di_invited { blogger.send(Server.people.send_invitations([id_of("di")])) }
 
     expect undo_counts() == [(4, if is_di_invited { 0 } else { 1 })]
 
@@ -242,8 +238,8 @@ test "an undo is refused once its day is over, or if its numbers are out of date
       1 => move_to("Pacific/Kiritimati")
       2 => blogger.send(undoing())
       3 => blogger.send(removing(ann_id, 0))
-      4 => give(reader_id("bo"), :basic, 7, "2027-03-01")
-      else => blogger.send(Server.people.send_invitations([reader_id("bo")]))
+      4 => give(id_of("bo"), :basic, 7, "2027-03-01")
+      else => blogger.send(Server.people.send_invitations([id_of("bo")]))
     }
 
     wait(1h)
@@ -259,11 +255,11 @@ test "an undo leaves a piece that has taken over a freed reference, and other im
     import_file(with_di)
     blogger.send(removing(ann_id, 0))
     blogger.send(selling(ann_id, "ORD-1001"))
-    blogger.send(Server.people.set_disabled(reader_id("di"), true))
+    blogger.send(Server.people.set_disabled(id_of("di"), true))
     import_file(file_with(["bo@example.com,,basic,5,2027-03-01,B"]))
     expect undo_counts() == [(1, 0), (3, 1)]
     blogger.send(Server.imports.undo(Seen.of(blogger.send(Server.imports.list())[1].undo)))
-    expect references_of(ann_id) == ["ORD-1001"] and references_of(reader_id("bo")) == ["B"]
+    expect references_of(ann_id) == ["ORD-1001"] and references_of(id_of("bo")) == ["B"]
     expect tallies(ann) == [(59, 306, 0)] and sheet().size == 3
   })
 }
@@ -272,11 +268,7 @@ test "a reader is refused the preview, the import, the list, the undo and the in
   play(() => {
     (ann, _) = invited("ann")
     import_file(march_file)
-    for call in [
-      confirming(with_di),
-      undoing(),
-      Server.people.send_invitations([reader_id("bo")]),
-    ] {
+    for call in [confirming(with_di), undoing(), Server.people.send_invitations([id_of("bo")])] {
       expect ann.send(call) fails e and e.kind is :forbidden
     }
 
@@ -290,11 +282,7 @@ test "when an undo, a grant and an invitation come at once, no reader loses eith
     simulate(only: [], () => {
       import_file(with_di)
       bloggers = [signed_in("admin"), invited("ed", :blogger).0]
-      sent = [
-        undoing(),
-        selling(reader_id("bo"), "B"),
-        Server.people.send_invitations([reader_id("di")]),
-      ]
+      sent = [undoing(), selling(id_of("bo"), "B"), Server.people.send_invitations([id_of("di")])]
       accepted = tasks.map_index(3, i => bloggers[i % 2].post_call(sent[i]).status() == 200)
       expect accepted[0] == not (accepted[1] or accepted[2])
       expect stored_rows("pieces").size == if accepted[0] { 0 } else if accepted[1] { 5 } else { 4 }

@@ -1,12 +1,14 @@
 // Inviting the readers whom an import has added. A scene starts on March 1, 2027.
 import test_tabs { BrowserTab, css }
-import server/scenarios { Checkpoint, anonymous, checkpoint, wait }
-import ./account { mailed_code, post_join, signed_in }
+import server/scenarios { anonymous, checkpoint, wait }
+import ./helpers/accounts {
+  choose_password, id_of, invited, mailed_code, mails, post_join, signed_in,
+}
 import ./import_preview { file_with }
-import ./imports { import_file, reader_id }
+import ./imports { import_file }
 import ./main { play }
 import ./memberships { standing_on }
-import ./people { invited }
+import ./people
 import ./pieces { removing }
 import ./reset
 import ./roster { column }
@@ -17,12 +19,6 @@ with scenarios, test_tabs
 fn import_readers(names: [Str]) {
   rows = names.map(name => Text("{name}@example.com,,basic,30,2027-03-01,{name}"))
   import_file(file_with(rows.map(row => row[..])))
-}
-
-// How many mails each of these people has been sent.
-pub fn mails(since: Checkpoint, names: [Str]) -> List<Int> {
-  wait(1m)
-  names.map(name => Int(since.outgoing_calls("MAIL {name}@example.com").size))
 }
 
 pub fn open_accounts() -> BrowserTab { signed_in("admin").open_tab("/people") }
@@ -42,12 +38,12 @@ test "the blogger invites everyone who's waiting, and they see their time but no
     expect column(tab, "Sign-in") == ["Active", "Invited", "Active"]
     expect not tab.is_visible(invite_all)
 
-    anonymous().send(Server.reset.set_password(mailed_code("bo", since), "a-password"))
+    choose_password(mailed_code("bo", since))
     his_tab = signed_in("bo").open_tab("/")
     expect standing_on(his_tab)
       == ["Premium", "Basic takes its turn on Mar 17, 2027.", "May 15, 2027"]
     expect not his_tab.received_text().contains("ORD-")
-    tab.visit("/readers/{reader_id("bo")}")
+    tab.visit("/readers/{id_of("bo")}")
     expect tab.texts(css(".reference")) == ["Ref. ORD-1003", "Ref. ORD-1002"]
   })
 }
@@ -59,7 +55,7 @@ test "one reader is invited from their menu or by the form, and a disabled one i
     tab.click("Actions for bo@example.com")
     tab.click("Send invitation")
     signed_in("admin").send(Server.people.invite("cy", "CY@example.com"))
-    signed_in("admin").send(Server.people.set_disabled(reader_id("di"), true))
+    signed_in("admin").send(Server.people.set_disabled(id_of("di"), true))
     expect mails(since, ["bo", "cy", "di", "ed", "flo"]) == [1, 1, 0, 0, 0]
     expect column(tab, "Sign-in")[..4] == ["Invited", "Invited", "Disabled", "Not invited yet"]
     tab.click(invite_all)
@@ -80,11 +76,11 @@ test "invitations go to just the readers who were counted, or to none" {
         [1, 1, 0]
       }
       1 => {
-        blogger.send(Server.people.send_invitations([reader_id("cy")]))
+        blogger.send(Server.people.send_invitations([id_of("cy")]))
         [0, 1, 0]
       }
       else => {
-        blogger.send(Server.people.set_disabled(reader_id("cy"), true))
+        blogger.send(Server.people.set_disabled(id_of("cy"), true))
         [0, 0, 0]
       }
     }
@@ -123,7 +119,7 @@ test "someone who isn't invited yet gets no link, and is told why they can't joi
 test "an account that isn't invited yet can be removed once it has no pieces" {
   play(() => {
     import_readers(["bo"])
-    signed_in("admin").send(removing(reader_id("bo"), 0))
+    signed_in("admin").send(removing(id_of("bo"), 0))
     tab = open_accounts()
     tab.click("Actions for bo@example.com")
     tab.click("Remove account")

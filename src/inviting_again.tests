@@ -1,17 +1,19 @@
 // Sending an invitation again. A scene starts on March 1, 2027.
 import tasks
 import test_tabs { BrowserTab }
-import server/scenarios { anonymous, checkpoint, start, stored_rows, wait }
-import ./account { joined, mailed_code, signed_in }
-import ./addresses { correct_to, everyone, person, refusal_of, send_invitation }
+import server/scenarios { anonymous, checkpoint, start, wait }
+import ./account
+import ./helpers/accounts {
+  choose_password, choosing_password, correct_to, everyone, id_of, joined, mailed_code, mails,
+  person, refusal_of, saved_tables, send_invitation, signed_in,
+}
 import ./import_preview { file_with }
-import ./imports { import_file, pieces_of, reader_id }
-import ./inviting { mails, open_accounts }
+import ./imports { import_file, pieces_of }
+import ./inviting { open_accounts }
 import ./main { play }
 import ./memberships { standing_on }
-import ./people { Person }
+import ./people
 import ./pieces { give }
-import ./reset
 
 with scenarios, test_tabs
 
@@ -20,7 +22,7 @@ const again = "Send invitation again"
 // Bo has 30 premium days from March 1, and isn't invited yet. Returns his id.
 fn import_bo() -> Text {
   import_file(file_with(["bo@example.com,Bo,Premium,30,2027-03-01,R1"]))
-  reader_id("bo")
+  id_of("bo")
 }
 
 fn open_menu(name: Str) -> BrowserTab {
@@ -36,10 +38,6 @@ fn is_offered(name: Str) -> Bool {
   is_there
 }
 
-fn choose_password(code: Str) -> Bool {
-  anonymous().post_call(Server.reset.set_password(code, "a-password")).status() == 200
-}
-
 test "a reader whose link has lapsed gets one more, whatever the network does" {
   play(() => {
     send_invitation(import_bo())
@@ -52,7 +50,7 @@ test "a reader whose link has lapsed gets one more, whatever the network does" {
     tab.close()
 
     wait(24h * 6)
-    expect choose_password(mailed_code("bo", since))
+    choose_password(mailed_code("bo", since))
     expect signed_in("bo").send(Server.account.my_name()) == "Bo"
     expect standing_on(signed_in("bo").open_tab("/")).last() == "Mar 30, 2027"
     expect not is_offered("bo")
@@ -69,25 +67,26 @@ test "the new link ends the earlier one, and works for a week" {
     tab.click(again)
     tab.close()
     new_code = mailed_code("bo", second)
-    expect not choose_password(old_code)
+    expect choose_password(old_code) fails _
 
     is_in_time = each(true, false)
     wait(if is_in_time { 167h } else { 169h })
-    expect choose_password(new_code) == is_in_time
+    expect (anonymous().post_call(choosing_password(new_code)).status() == 200) == is_in_time
   })
 }
 
 test "a reader who missed the week after a correction gets in, with her name and her pieces" {
   play(() => {
     _ = joined("ann")
-    ann_id = reader_id("ann")
+    ann_id = id_of("ann")
     give(ann_id, :basic, 30, "2027-03-01")
     had = pieces_of("ann")
     correct_to(ann_id, "anne@example.com")
     wait(24h * 8)
     since = checkpoint()
     open_menu("anne").click(again)
-    expect mails(since, ["ann", "anne"]) == [0, 1] and choose_password(mailed_code("anne", since))
+    expect mails(since, ["ann", "anne"]) == [0, 1]
+    choose_password(mailed_code("anne", since))
     expect signed_in("anne").send(Server.memberships.mine()).pieces == had
     expect person(ann_id).name == "ann"
   })
@@ -97,11 +96,11 @@ test "a menu from before she accepted is refused, and she keeps her session and 
   play(() => {
     _ = joined("ann")
     first = checkpoint()
-    correct_to(reader_id("ann"), "anne@example.com")
+    correct_to(id_of("ann"), "anne@example.com")
     tab = open_menu("anne")
     tab.set_network(:late_request(10s))
     tab.click(again)
-    expect choose_password(mailed_code("anne", first))
+    choose_password(mailed_code("anne", first))
     (ann, since) = (signed_in("anne"), checkpoint())
     expect scenarios.becomes_true(20s, () => tab.screen().contains("They've already accepted"))
     expect mails(since, ["anne"]) == [0] and ann.send(Server.account.my_name()) == "ann"
@@ -113,10 +112,10 @@ test "it's refused with a reason and no mail, unless they're invited and mail ca
   play(() => {
     (blogger, bo_id) = (signed_in("admin"), import_bo())
     blogger.send(Server.people.invite("Cy", "cy@example.com"))
-    cy_id = reader_id("cy")
+    cy_id = id_of("cy")
     expect refusal_of(Server.people.invite_again(bo_id))
       == "They haven't had a first invitation, so nothing was sent."
-    expect refusal_of(Server.people.invite_again(reader_id("admin")))
+    expect refusal_of(Server.people.invite_again(id_of("admin")))
       == "They've already accepted, so nothing was sent."
     blogger.send(Server.people.set_disabled(cy_id, true))
     expect refusal_of(Server.people.invite_again(cy_id))
@@ -148,7 +147,7 @@ test "if he accepts just as it's sent again, he keeps his password or has the ne
   play(() => {
     (bo_id, blogger, first) = (import_bo(), signed_in("admin"), checkpoint())
     send_invitation(bo_id)
-    accepting = Server.reset.set_password(mailed_code("bo", first), "a-password")
+    accepting = choosing_password(mailed_code("bo", first))
     sent = [(blogger, Server.people.invite_again(bo_id)), (anonymous(), accepting)]
     since = checkpoint()
     simulate(only: [], () => {
@@ -156,7 +155,7 @@ test "if he accepts just as it's sent again, he keeps his password or has the ne
       expect statuses.count(it => it == 200) == 1 and statuses.all(it => it < 500)
       is_sent = statuses[0] == 200
       expect mails(since, ["bo"]) == [if is_sent { 1 } else { 0 }]
-      if is_sent { expect choose_password(mailed_code("bo", since)) }
+      if is_sent { choose_password(mailed_code("bo", since)) }
       expect signed_in("bo").send(Server.account.my_name()) == "Bo"
     })
   })
@@ -181,7 +180,7 @@ test "whatever has happened to a reader, his menu lets him in and changes nothin
           signed_in("admin").send(Server.people.invite("Bo", "{name}@example.com"))
           if event is :lose_mail { wait(24h * 4) }
           scenarios.set_peer("smtp", :ok)
-          if event is :accept { expect choose_password(mailed_code(name, since)) }
+          if event is :accept { choose_password(mailed_code(name, since)) }
           status = if event is :accept { :active } else { :invited }
         }
         :correct => if not is_disabled {
@@ -206,18 +205,14 @@ test "whatever has happened to a reader, his menu lets him in and changes nothin
     if status is not :active {
       wait(1m)
       ann = signed_in("ann")
-      (before, since) = (all_that_is_saved(), checkpoint())
+      (accounts, rows, since) = (everyone(), saved_tables(), checkpoint())
       open_menu(name).click(again)
       expect mails(since, [name]) == [1] and since.outgoing_calls("MAIL").size == 1
-      expect all_that_is_saved() == before and choose_password(mailed_code(name, since))
+      expect everyone() == accounts and saved_tables() == rows
+      choose_password(mailed_code(name, since))
       expect ann.send(Server.account.my_name()) == "ann"
     }
 
     expect signed_in(name).send(Server.memberships.mine()).pieces.size == 1
   })
-}
-
-fn all_that_is_saved() -> (List<Person>, List<scenarios.StoredRow>) {
-  tables = ["names", "pieces", "references", "breaks", "imports", "uninvited"]
-  (everyone(), tables.flat_map(table_name => stored_rows(table_name)))
 }

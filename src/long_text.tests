@@ -1,14 +1,14 @@
 // Each text that a person can enter is as long as it may be, with no space to wrap at.
 import calls { Edit }
-import test_tabs { BrowserTab, css, open_tab }
+import test_tabs { BrowserTab, css }
 import server/scenarios
-import ./account { signed_in }
+import ./account
 import ./blog { Settings }
 import ./breaks { take_break }
+import ./helpers/accounts { invited, signed_in }
 import ./import_preview { file_with }
 import ./importing { previewing }
 import ./main { play }
-import ./people { invited }
 import ./pieces { grant_of }
 
 with scenarios, test_tabs

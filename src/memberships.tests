@@ -3,10 +3,10 @@ import test_tabs { BrowserTab, css, open_tab }
 import time
 import server/scenarios { TestClient, anonymous, wait }
 import ../share/piece { Tier }
-import ./account { join_by_form, signed_in }
+import ./account { join_by_form }
 import ./breaks { take_break }
+import ./helpers/accounts { invited, signed_in }
 import ./main { play }
-import ./people { invited }
 import ./pieces { canceling, give }
 
 // Ann's basic plan pays for Jan 1 to Feb 9 (40 days), and her premium gift for Feb 10 to 14 and,

@@ -1,25 +1,8 @@
-import test_tabs { open_tab }
-import server/scenarios { TestClient, anonymous, checkpoint }
-import ./account { mailed_code, signed_in }
+import test_tabs
+import server/scenarios { checkpoint }
+import ./helpers/accounts { choose_password, id_of, invited, mailed_code, signed_in }
 import ./main { play }
 import ./people
-import ./reset
-import ./roles { Role }
-
-// Returns someone whom the blogger has invited, and their account's id.
-pub fn invited(name: Str, role: Role = :reader) -> (TestClient, Text) {
-  (blogger, since) = (signed_in("admin"), checkpoint())
-  blogger.send(Server.people.invite(name, "{name}@example.com"))
-  anonymous().send(Server.reset.set_password(mailed_code(name, since), "a-password"))
-  id = id_of(blogger, name)
-  if role is :blogger { blogger.send(Server.people.set_role(id, role)) }
-  (signed_in(name), id)
-}
-
-pub fn id_of(staff: TestClient, name: Str) -> Text {
-  everyone = staff.send(Server.people.list())
-  copy (everyone.first_where(it => it.email == "{name}@example.com") else panic("not listed")).id
-}
 
 test "the blogger invites someone, promotes them, demotes them and disables them"
     with scenarios, test_tabs {
@@ -30,7 +13,7 @@ test "the blogger invites someone, promotes them, demotes them and disables them
     office.type("Their name", "ann")
     office.type("Their email", "ann@example.com")
     office.click("Invite")
-    anonymous().send(Server.reset.set_password(mailed_code("ann", since), "a-password"))
+    choose_password(mailed_code("ann", since))
     ann = signed_in("ann")
 
     office.click("Actions for ann@example.com")
@@ -58,7 +41,7 @@ test "a reader can't invite anyone, take a role or disable anyone" with scenario
 test "a blogger can disable another, even the first, but not themselves" with scenarios {
   play(() => {
     ((ann, ann_id), first) = (invited("ann", :blogger), signed_in("admin"))
-    ann.send(Server.people.set_disabled(id_of(ann, "admin"), true))
+    ann.send(Server.people.set_disabled(id_of("admin"), true))
     expect first.send(Server.people.list()) fails e and e.kind is :signed_out
     expect ann.send(Server.people.set_disabled(ann_id, true)) fails e and e.kind is :forbidden
   })

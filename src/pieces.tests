@@ -4,11 +4,11 @@ import time
 import server/scenarios { TestClient, anonymous, kill, start, wait }
 import ../share/piece { Length, Note, Tier }
 import ../share/timeline { Tally }
-import ./account { signed_in }
 import ./blog { move_to }
+import ./helpers/accounts { id_of, invited, signed_in }
 import ./main { play }
 import ./memberships
-import ./people { id_of, invited }
+import ./people
 
 with scenarios
 
@@ -119,8 +119,9 @@ test "an invitation can't be withdrawn while its reader has a piece" {
   play(() => {
     blogger = signed_in("admin")
     blogger.send(Server.people.invite("Ann", "ann@example.com"))
-    give(id_of(blogger, "ann"), :basic, 10, "2027-03-01")
-    expect blogger.send(Server.people.withdraw(id_of(blogger, "ann"))) fails e
+    ann_id = id_of("ann")
+    give(ann_id, :basic, 10, "2027-03-01")
+    expect blogger.send(Server.people.withdraw(ann_id)) fails e
       and e.message.contains("Disable the account instead.")
   })
 }

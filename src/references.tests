@@ -4,9 +4,8 @@ import tasks
 import test_tabs { css }
 import server/scenarios { kill, start }
 import ../share/piece { Label }
-import ./account { signed_in }
+import ./helpers/accounts { invited, signed_in }
 import ./main { play }
-import ./people { invited }
 import ./pieces { canceling, give, grant_of, removing, tallies }
 
 with scenarios, test_tabs

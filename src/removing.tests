@@ -1,10 +1,10 @@
 // The blogger removes pieces through the page. A scene starts on March 1, 2027.
 import test_tabs { BrowserTab, css }
 import server/scenarios { TestClient, kill, start, wait }
-import ./account { signed_in }
+import ./helpers/accounts { id_of, invited, signed_in }
 import ./main { play }
 import ./memberships { open_menu, standing_on }
-import ./people { id_of, invited }
+import ./people
 import ./pieces { canceling, give, removing, tallies }
 import ./roster
 
@@ -22,7 +22,7 @@ fn wrong_reader() -> (TestClient, Text) {
 fn three_pieces() -> Text {
   blogger = signed_in("admin")
   blogger.send(Server.people.invite("Di", "di@example.com"))
-  di_id = id_of(blogger, "di")
+  di_id = id_of("di")
   for note in ["A", "B", "C"] { give(di_id, :basic, 30, "2027-03-01", note: note) }
   di_id
 }

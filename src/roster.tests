@@ -2,11 +2,10 @@
 import calls { Edit }
 import test_tabs { BrowserTab, css }
 import server/scenarios { wait }
-import ./account { joined, signed_in }
 import ./breaks { take_break }
+import ./helpers/accounts { invited, joined, signed_in }
 import ./main { play }
 import ./memberships { places, reader_across_a_break, standing_on, tangled_reader }
-import ./people { id_of, invited }
 import ./pieces { give }
 
 with scenarios, test_tabs
