@@ -1,19 +1,17 @@
 // These call the server directly, as anyone could. A scene starts on March 1, 2027.
 import tasks
 import server/scenarios { anonymous, checkpoint, kill, start, wait }
-import ./breaks { take_break }
 import ./helpers/accounts {
   choose_password, choosing_password, correct_to, correcting, everyone, id_of, invited, joined,
   mailed_code, mails, person, refusal_of, saved_tables, send_invitation, signed_in,
 }
+import ./helpers/timelines { give, sheet, take_break }
 import ./import_preview { counts, file_with, gains_in, problems_in, proposal_for }
 import ./imports { confirming, import_file }
 import ./main { play }
 import ./memberships
 import ./people { Person }
-import ./pieces { give }
 import ./reset
-import ./roster { sheet }
 
 with scenarios
 

@@ -1,17 +1,10 @@
 import test_tabs { css, open_tab }
 import server/scenarios { wait }
-import ./breaks { calling_off_first, take_break }
 import ./helpers/accounts { invited, joined, signed_in }
+import ./helpers/timelines { calling_off_first, canceling, give, move_to, take_break, tallies }
 import ./main { play }
-import ./pieces { canceling, give, tallies }
 
 const untouched = Settings { name: "Subscriber Time", zone: "UTC" }
-
-pub fn move_to(zone: Str) {
-  blogger = signed_in("admin")
-  was = blogger.send(Server.blog.settings())
-  _ = blogger.send(Server.blog.change(Edit.of(was, Settings { ..was, zone })))
-}
 
 test "the blogger names her blog, and everyone sees that" with scenarios, test_tabs {
   play(() => {

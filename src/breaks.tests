@@ -1,27 +1,14 @@
 // A scene starts on March 1, 2027.
 import test_tabs { css }
 import server/scenarios { wait }
-import ../share/blog_break { days_before }
 import ./helpers/accounts { invited, signed_in }
+import ./helpers/timelines {
+  adding_break, calling_off_first, canceling, give, take_break, tallies, tangled_reader,
+}
 import ./main { play }
-import ./memberships { standing_on, tangled_reader }
-import ./pieces { canceling, date, give, tallies }
+import ./memberships { standing_on }
 
 with scenarios
-
-pub fn take_break(first_day: Str, last_day: Str, reason: Note = "") {
-  signed_in("admin").send(adding(first_day, last_day, reason))
-}
-
-fn adding(first_day: Str, last_day: Str, reason: Note = "") -> calls.ExportCall<()> {
-  Server.breaks.add(NewBreak { first_day: date(first_day), last_day: date(last_day), reason })
-}
-
-pub fn calling_off_first(outcome: CallOff) -> calls.ExportCall<()> {
-  Calendar { today, breaks } = signed_in("admin").send(Server.breaks.calendar())
-  past_days = days_before(breaks[0].from, breaks[0].until, today)
-  Server.breaks.call_off(Seen.of(Decision { pause: breaks[0], outcome, past_days }))
-}
 
 test "a break that's entered afterwards gives everyone's days back, and can be undone that day" {
   play(() => {
@@ -68,7 +55,7 @@ test "a reader can't add a break or call one off" {
   play(() => {
     (ann, _) = invited("ann")
     take_break("2027-04-10", "2027-04-12")
-    expect ann.send(adding("2027-03-01", "2027-03-31")) fails e and e.kind is :forbidden
+    expect ann.send(adding_break("2027-03-01", "2027-03-31")) fails e and e.kind is :forbidden
     expect ann.send(calling_off_first(:remove)) fails e and e.kind is :forbidden
   })
 }

@@ -2,9 +2,9 @@
 import test_tabs { css }
 import server/scenarios { wait }
 import ./helpers/accounts { invited }
+import ./helpers/timelines { canceling, give, tallies, tangled_reader }
 import ./main { play }
-import ./memberships { open_menu, standing_on, tangled_reader }
-import ./pieces { canceling, give, tallies }
+import ./memberships { open_menu, standing_on }
 
 with scenarios, test_tabs
 

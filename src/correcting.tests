@@ -4,10 +4,11 @@ import server/scenarios { checkpoint, kill, start, wait }
 import ./account { sign_in_by_form }
 import ./addresses { import_mistyped }
 import ./helpers/accounts { mailed_code, mails, person, send_invitation, signed_in }
+import ./helpers/timelines { sheet }
 import ./main { play }
 import ./memberships { standing_on }
 import ./people
-import ./roster { column, sheet }
+import ./roster { column }
 
 with scenarios, test_tabs
 

@@ -2,10 +2,10 @@
 import test_tabs { BrowserTab, css }
 import server/scenarios { wait }
 import ./helpers/accounts { invited, signed_in }
+import ./helpers/timelines { six_readers, tallies, tangled_reader }
 import ./main { play }
-import ./memberships { places, standing_on, tangled_reader }
-import ./pieces { tallies }
-import ./roster { column, six_readers }
+import ./memberships { places, standing_on }
+import ./roster { column }
 
 with scenarios, test_tabs
 

@@ -6,15 +6,14 @@ import ../share/blog_break { Break, CallOff }
 import ../share/days { Day, date_of }
 import ../share/piece { Grant, Piece, Tier }
 import ../share/timeline { model, piece_of }
-import ./blog { move_to }
 import ./breaks { Decision, NewBreak }
 import ./helpers/accounts { choose_password, correcting, invited, mailed_code, signed_in }
+import ./helpers/timelines { canceling, date, grant_of, move_to, references_of, take_break }
 import ./import_preview
 import ./imports { Undo }
 import ./main { play }
 import ./memberships
-import ./pieces { Removal, canceling, date, grant_of }
-import ./references { references_of }
+import ./pieces { Removal }
 import ./roster
 
 // The numbers are small, so that steps often meet.

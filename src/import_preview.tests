@@ -1,11 +1,9 @@
 // These ask the server for previews. A scene starts on March 1, 2027.
 import server/scenarios { stored_rows }
 import ../share/days { date_of }
-import ./breaks { take_break }
 import ./helpers/accounts { invited, signed_in }
+import ./helpers/timelines { canceling, give, removing, selling, take_break }
 import ./main { play }
-import ./pieces { canceling, give, removing }
-import ./references { selling }
 import ./sales_file { march_file, march_header }
 
 with scenarios

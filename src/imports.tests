@@ -2,16 +2,15 @@
 import calls { Edit }
 import tasks
 import server/scenarios { checkpoint, kill, start, stored_rows, wait }
-import ../share/piece { Label, Piece }
+import ../share/piece { Label }
 import ../share/timeline { Timeline }
-import ./blog { move_to }
 import ./helpers/accounts { id_of, invited, signed_in }
+import ./helpers/timelines {
+  canceling, give, move_to, pieces_of, references_of, removing, selling, sheet, tallies,
+}
 import ./import_preview { counts, file_with, problems_in, proposal_for }
 import ./main { play }
 import ./memberships
-import ./pieces { canceling, give, removing, tallies }
-import ./references { references_of, selling }
-import ./roster { sheet }
 import ./sales_file { march_file, march_header }
 
 with scenarios
@@ -22,10 +21,6 @@ pub fn confirming(file: Str) -> calls.ExportCall<()> {
 }
 
 pub fn import_file(file: Str) { signed_in("admin").send(confirming(file)) }
-
-pub fn pieces_of(name: Str) -> List<Piece> {
-  signed_in("admin").send(Server.memberships.of_reader(id_of(name))).pieces
-}
 
 test "an import adds what its preview showed, and mails nobody" {
   play(() => {

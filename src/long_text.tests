@@ -4,12 +4,12 @@ import test_tabs { BrowserTab, css }
 import server/scenarios
 import ./account
 import ./blog { Settings }
-import ./breaks { take_break }
 import ./helpers/accounts { invited, signed_in }
+import ./helpers/timelines { grant_of, take_break }
 import ./import_preview { file_with }
 import ./importing { previewing }
 import ./main { play }
-import ./pieces { grant_of }
+import ./pieces
 
 with scenarios, test_tabs
 

@@ -1,26 +1,12 @@
 // What a reader sees. The figures were worked out by hand, and a scene starts on March 1, 2027.
 import test_tabs { BrowserTab, css, open_tab }
 import time
-import server/scenarios { TestClient, anonymous, wait }
+import server/scenarios { anonymous, wait }
 import ../share/piece { Tier }
 import ./account { join_by_form }
-import ./breaks { take_break }
 import ./helpers/accounts { invited, signed_in }
+import ./helpers/timelines { give, reader_across_a_break, take_break, tangled_reader }
 import ./main { play }
-import ./pieces { canceling, give }
-
-// Ann's basic plan pays for Jan 1 to Feb 9 (40 days), and her premium gift for Feb 10 to 14 and,
-// after a break, Feb 20 to Mar 16. The plan then has 60 days left, which run to May 15. A third
-// piece is canceled before its turn.
-pub fn tangled_reader() -> (TestClient, Text) {
-  (ann, ann_id) = invited("ann")
-  give(ann_id, :basic, 100, "2027-01-01", note: "Winter plan")
-  give(ann_id, :premium, 30, "2027-02-10", note: "From Jo")
-  give(ann_id, :basic, 7, "2027-02-25")
-  take_break("2027-02-15", "2027-02-19", reason: "Flu")
-  signed_in("admin").send(canceling(ann_id, 2, 7))
-  (ann, ann_id)
-}
 
 pub fn open_menu(reader_id: Str, number: Int, browser: Str = "") -> BrowserTab {
   tab = signed_in("admin").open_tab("/readers/{reader_id}", browser: browser)
@@ -140,20 +126,6 @@ test "a reader is told of a later start, a break, a gap and the end" with scenar
       else => ["Ended", "There are no days waiting.", "Mar 6, 2027"]
     }
   })
-}
-
-// Ann has 4 days from March 1 and 30 from March 8, and the blogger is away on March 5 to 9.
-pub fn reader_across_a_break(
-  first: Tier,
-  second: Tier,
-  is_split: Bool = false,
-) -> (TestClient, Text) {
-  (ann, ann_id) = invited("ann")
-  give(ann_id, first, 4, "2027-03-01")
-  give(ann_id, second, 30, "2027-03-08")
-  take_break("2027-03-05", if is_split { "2027-03-06" } else { "2027-03-09" })
-  if is_split { take_break("2027-03-07", "2027-03-09") }
-  (ann, ann_id)
 }
 
 test "a premium member stays one through a break between two pieces" with scenarios, test_tabs {

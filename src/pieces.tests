@@ -1,47 +1,13 @@
 // These call the server directly, as anyone could. A scene starts on March 1, 2027.
 import tasks
-import time
-import server/scenarios { TestClient, anonymous, kill, start, wait }
-import ../share/piece { Length, Note, Tier }
-import ../share/timeline { Tally }
-import ./blog { move_to }
+import server/scenarios { anonymous, kill, start, wait }
+import ../share/piece
 import ./helpers/accounts { id_of, invited, signed_in }
+import ./helpers/timelines { canceling, give, grant_of, move_to, removing, tallies }
 import ./main { play }
-import ./memberships
 import ./people
 
 with scenarios
-
-pub fn date(text: Str) -> time.Date { time.Date.parse(text) else panic("that isn't a date") }
-
-pub fn grant_of(tier: Tier, days: Length, starts: Str, note: Note = "") -> Grant {
-  Grant { tier, days, starts: date(starts), source: :purchase, note }
-}
-
-pub fn give(reader_id: Str, tier: Tier, days: Length, starts: Str, note: Note = "") {
-  signed_in("admin").send(Server.pieces.grant([reader_id], grant_of(tier, days, starts, note)))
-}
-
-pub fn canceling(reader_id: Str, piece_id: PieceId, days: Int) -> calls.ExportCall<()> {
-  Server.pieces.cancel(Seen.of(Cancellation { reader_id, piece_id, days }))
-}
-
-// The call that a screen would make if it were opened now.
-pub fn removing(reader_id: Str, piece_id: PieceId) -> calls.ExportCall<()> {
-  shown = signed_in("admin").send(Server.memberships.of_reader(reader_id))
-  piece = shown.pieces[shown.piece_ids.find(piece_id) else panic("there's no such piece")]
-  Server.pieces.remove(Seen.of(Removal { reader_id, piece_id, piece }))
-}
-
-// Each of the reader's pieces, as (used, waiting, canceled).
-pub fn tallies(reader: TestClient) -> List<(Int, Int, Int)> {
-  mine = reader.send(Server.memberships.mine())
-  timeline = Timeline(mine.pieces, mine.breaks)
-  List.filled_by(mine.pieces.size, position => {
-    Tally { used, waiting, canceled } = timeline.tally(position, mine.today)
-    (used, waiting, canceled)
-  })
-}
 
 test "canceling premium time keeps its used days, and leaves the basic time alone" {
   play(() => {

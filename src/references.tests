@@ -5,19 +5,11 @@ import test_tabs { css }
 import server/scenarios { kill, start }
 import ../share/piece { Label }
 import ./helpers/accounts { invited, signed_in }
+import ./helpers/timelines { canceling, give, grant_of, references_of, removing, selling, tallies }
 import ./main { play }
-import ./pieces { canceling, give, grant_of, removing, tallies }
+import ./pieces
 
 with scenarios, test_tabs
-
-// Gives 365 basic days from January 1.
-pub fn selling(reader_id: Str, reference: Str) -> calls.ExportCall<()> {
-  Server.pieces.grant([reader_id], grant_of(:basic, 365, "2027-01-01"), reference: reference)
-}
-
-pub fn references_of(reader_id: Str) -> List<Text> {
-  signed_in("admin").send(Server.references.of_reader(reader_id)).map(it => it.reference)
-}
 
 const field = "Reference, which only you see"
 

@@ -2,10 +2,10 @@
 import test_tabs { BrowserTab, css }
 import server/scenarios { TestClient, kill, start, wait }
 import ./helpers/accounts { id_of, invited, signed_in }
+import ./helpers/timelines { canceling, give, removing, tallies }
 import ./main { play }
 import ./memberships { open_menu, standing_on }
 import ./people
-import ./pieces { canceling, give, removing, tallies }
 import ./roster
 
 with scenarios, test_tabs

@@ -2,32 +2,18 @@
 import calls { Edit }
 import test_tabs { BrowserTab, css }
 import server/scenarios { wait }
-import ./breaks { take_break }
 import ./helpers/accounts { invited, joined, signed_in }
+import ./helpers/timelines {
+  give, reader_across_a_break, sheet, six_readers, take_break, tangled_reader,
+}
 import ./main { play }
-import ./memberships { places, reader_across_a_break, standing_on, tangled_reader }
-import ./pieces { give }
+import ./memberships { places, standing_on }
 
 with scenarios, test_tabs
-
-// Ann is on premium. Bo has just 30 days to go after today and Cy has 31, Di's time has ended, Ed's
-// starts later, and Flo has none.
-pub fn six_readers() {
-  _ = tangled_reader()
-  give(invited("bo").1, :basic, 31, "2027-03-01")
-  give(invited("cy").1, :basic, 32, "2027-03-01")
-  give(invited("di").1, :premium, 28, "2027-01-01")
-  give(invited("ed").1, :premium, 5, "2027-03-10")
-  _ = joined("flo")
-}
 
 pub fn column(tab: BrowserTab, header: Str) -> List<Text> {
   number = (tab.texts(css("thead th")).find(header) else panic("there's no such column")) + 1
   tab.texts(css("tbody tr > :nth-child({number})"))
-}
-
-pub fn sheet() -> List<Text> {
-  signed_in("admin").get("/readers.csv").body.replace("\"", "").lines().map(line => Text(line))
 }
 
 test "the blogger sees where every reader stands, and opens one" {

@@ -1,4 +1,4 @@
-import ./pieces { date }
+import ./helpers/timelines { date }
 
 pub const march_header = "Email,Name,Tier,Days,Starts,Reference,Amount"
 
