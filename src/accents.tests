@@ -12,9 +12,8 @@ import ./helpers/accounts {
   choose_password, code_mailed_to, correct_to, correcting, everyone, id_of, person, refusal_of,
   signed_in,
 }
+import ./helpers/sales { confirming, counts, file_with, gains_in, import_file, proposal_for }
 import ./helpers/timelines { sheet }
-import ./import_preview { counts, file_with, gains_in, proposal_for }
-import ./imports { confirming, import_file }
 import ./inviting { open_accounts }
 import ./main { play, play_after }
 import ./memberships { standing_on }

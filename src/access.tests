@@ -5,15 +5,14 @@ import server/two_worlds
 import ../share/piece { Grant }
 import ./addresses { Addressee }
 import ./helpers/accounts { correcting, id_of, invited, joined, signed_in }
+import ./helpers/sales { confirming, file_with, import_file, march_file, proposal_for }
 import ./helpers/timelines { canceling, date, give, grant_of, removing, selling }
 import ./import_plan { Plan }
-import ./import_preview { file_with, proposal_for }
-import ./imports { confirming, import_file }
 import ./main { play }
 import ./memberships
 import ./people
 import ./pieces { Removal }
-import ./sales_file { march_file }
+import ./imports
 
 // This fails if a user can see or change what's another's, or use what's only for staff. It finds
 // each export by itself, and what's meant for everyone is listed here.

@@ -5,28 +5,17 @@ import ./helpers/accounts {
   choose_password, choosing_password, correct_to, correcting, everyone, id_of, invited, joined,
   mailed_code, mails, person, refusal_of, saved_tables, send_invitation, signed_in,
 }
+import ./helpers/sales {
+  confirming, counts, file_with, gains_in, import_file, import_mistyped, mistyped_file, problems_in,
+  proposal_for, undoing,
+}
 import ./helpers/timelines { give, sheet, take_break }
-import ./import_preview { counts, file_with, gains_in, problems_in, proposal_for }
-import ./imports { confirming, import_file }
 import ./main { play }
 import ./memberships
 import ./people { Person }
 import ./reset
 
 with scenarios
-
-const mistyped_file = """
-  Reference,Email,Name,Tier,Days,Starts
-  ORD-1002,boo@example.com,Bo,Basic,60,2027-03-01
-  ORD-1003,boo@example.com,Bo,Premium,16,2027-03-01
-  """
-
-// Ann has signed in and has no pieces, and Bo is imported as boo@example.com. Returns his id.
-pub fn import_mistyped() -> Text {
-  _ = joined("ann")
-  import_file(mistyped_file)
-  id_of("boo")
-}
 
 test "a correction changes that address, and no piece, reference, break or other account" {
   play(() => {
@@ -112,7 +101,7 @@ test "a correction is refused if its reader isn't as the dialog showed them" {
       (Server.people.send_invitations([bo_id]), "They've been invited meanwhile"),
       (Server.people.set_disabled(bo_id, true), "A disabled account's address can't be corrected."),
       (Server.people.set_role(bo_id, :blogger), "A blogger's address can't be corrected."),
-      (imports.undoing(), "There's no such reader."),
+      (undoing(), "There's no such reader."),
     )
     blogger.send(change)
     expect refusal_of(left_open).starts_with(reason)

@@ -2,8 +2,8 @@
 import test_tabs { BrowserTab, css, open_tab }
 import server/scenarios { checkpoint, kill, start, wait }
 import ./account { sign_in_by_form }
-import ./addresses { import_mistyped }
 import ./helpers/accounts { mailed_code, mails, person, send_invitation, signed_in }
+import ./helpers/sales { import_mistyped }
 import ./helpers/timelines { sheet }
 import ./main { play }
 import ./memberships { standing_on }

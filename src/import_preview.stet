@@ -1,7 +1,6 @@
 // What an import would do to each reader's time, before the blogger confirms it.
 import server/backend { Now, Staff, User }
 import server/members { Members }
-import ../share/days { Day }
 import ../share/import_limits { Encoding }
 import ../share/piece { Piece }
 import ../share/standing { Standing }

@@ -1,43 +1,11 @@
 // These ask the server for previews. A scene starts on March 1, 2027.
 import server/scenarios { stored_rows }
-import ../share/days { date_of }
 import ./helpers/accounts { invited, signed_in }
+import ./helpers/sales { counts, file_with, gains_in, march_file, problems_in, proposal_for }
 import ./helpers/timelines { canceling, give, removing, selling, take_break }
 import ./main { play }
-import ./sales_file { march_file, march_header }
 
 with scenarios
-
-pub fn proposal_for(file: Str) -> Proposal {
-  :ready(proposal) = signed_in("admin").send(Server.import_preview.of_file(file))
-    else panic("that file has problems")
-  proposal
-}
-
-// How many pieces are new, how many rows are skipped, and how many readers are new.
-pub fn counts(file: Str) -> (Int, Int, Int) {
-  proposal = proposal_for(file)
-  (proposal.plan.sales.size, proposal.skipped, proposal.plan.newcomers.size)
-}
-
-pub fn problems_in(file: Str) -> List<Text> {
-  :blocked(problems) = signed_in("admin").send(Server.import_preview.of_file(file)) else return []
-  problems.map(problem => Text("{problem.row}: {problem.reason}"))
-}
-
-pub fn standing_text(now: Standing) -> Text {
-  last_day = now.last_day() else return "None"
-  "{now.tier()?.label else "None"} {date_of(last_day)}"
-}
-
-pub fn gains_in(file: Str) -> List<Text> {
-  proposal_for(file).gains.map(gain => {
-    Effect { before, after, used } = gain.effect
-    Text("{gain.name}: {standing_text(before)} > {standing_text(after)}, {used}")
-  })
-}
-
-pub fn file_with(rows: [Str]) -> Text { "{march_header}\n{rows.join("\n")}" }
 
 test "a preview says what each reader gains, and saves nothing" {
   play(() => {

@@ -2,12 +2,13 @@
 import test_tabs { BrowserTab, css, role }
 import server/scenarios { becomes_true, stored_rows, wait }
 import ./helpers/accounts { id_of, invited, signed_in }
+import ./helpers/sales {
+  bad_file, birthday_file, ditto_file, file_of, import_file, march_file, march_header, with_di,
+}
 import ./helpers/timelines { canceling, give, pieces_of }
-import ./imports { bad_file, import_file, with_di }
 import ./main { play }
 import ./people
 import ./roster { column }
-import ./sales_file { birthday_file, ditto_file, file_of, march_file, march_header }
 
 with scenarios, test_tabs
 

@@ -5,22 +5,18 @@ import server/scenarios { checkpoint, kill, start, stored_rows, wait }
 import ../share/piece { Label }
 import ../share/timeline { Timeline }
 import ./helpers/accounts { id_of, invited, signed_in }
+import ./helpers/sales {
+  bad_file, confirming, counts, file_with, import_file, march_file, march_header, problems_in,
+  proposal_for, undoing, with_di,
+}
 import ./helpers/timelines {
   canceling, give, move_to, pieces_of, references_of, removing, selling, sheet, tallies,
 }
-import ./import_preview { counts, file_with, problems_in, proposal_for }
 import ./main { play }
 import ./memberships
-import ./sales_file { march_file, march_header }
+import ./import_preview
 
 with scenarios
-
-// The call that a screen would make if it previewed the file now.
-pub fn confirming(file: Str) -> calls.ExportCall<()> {
-  Server.imports.confirm(file, Seen.of(proposal_for(file).plan))
-}
-
-pub fn import_file(file: Str) { signed_in("admin").send(confirming(file)) }
 
 test "an import adds what its preview showed, and mails nobody" {
   play(() => {
@@ -64,19 +60,6 @@ test "a file that overlaps the last adds only its new sales" {
     expect (premium.used, premium.canceled) == (10, 6) and pieces_of("ann")[0].label.note == "Hi"
   })
 }
-
-pub const bad_file = """
-  Email,Name,Tier,Days,Starts,Reference,Amount
-  cy@example.com,,Basic,30,2027-03-01,ORD-2001,4
-
-  ann@example.com,,Basic,366,2027-01-01,ORD-1001,4
-  cy@example.com,,Gold,30,2027-03-01,ORD-2002,4
-  cy@example.com,,Basic,30,2027-02-29,ORD-2003,4
-  cy@example.com,,Basic,3661,2027-03-01,ORD-2004,4
-  cy@example.com,,Basic,30,2027-03-01,,4
-  nope,,Basic,30,2027-03-01,ORD-2005,4
-  di@example.com,,Basic,30,2027-03-01,ORD-2001,4
-  """
 
 test "one problem blocks the whole file, even if it's sent anyway" {
   play(() => {
@@ -187,17 +170,10 @@ test "a file is imported whole and once, even if the server crashes or its disk 
   })
 }
 
-// The call that the newest import's Undo would make if it were pressed now.
-pub fn undoing() -> calls.ExportCall<()> {
-  Server.imports.undo(Seen.of(signed_in("admin").send(Server.imports.list())[0].undo))
-}
-
 // How many pieces and readers each of today's imports would take with it.
 fn undo_counts() -> List<(Int, Int)> {
   signed_in("admin").send(Server.imports.list()).map(it => (it.undo.pieces, it.undo.readers))
 }
-
-pub const with_di = "{march_file}\ndi@example.com,,Basic,30,2027-03-01,ORD-1005,4"
 
 test "an undo takes the import's pieces, and its readers who have no other piece or invitation" {
   play(() => {

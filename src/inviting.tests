@@ -4,15 +4,13 @@ import server/scenarios { anonymous, checkpoint, wait }
 import ./helpers/accounts {
   choose_password, id_of, invited, mailed_code, mails, post_join, signed_in,
 }
+import ./helpers/sales { file_with, import_file, march_file }
 import ./helpers/timelines { removing }
-import ./import_preview { file_with }
-import ./imports { import_file }
 import ./main { play }
 import ./memberships { standing_on }
 import ./people
 import ./reset
 import ./roster { column }
-import ./sales_file { march_file }
 
 with scenarios, test_tabs
 

@@ -7,9 +7,8 @@ import ./helpers/accounts {
   choose_password, choosing_password, correct_to, everyone, id_of, joined, mailed_code, mails,
   person, refusal_of, saved_tables, send_invitation, signed_in,
 }
+import ./helpers/sales { file_with, import_file }
 import ./helpers/timelines { give, pieces_of }
-import ./import_preview { file_with }
-import ./imports { import_file }
 import ./inviting { open_accounts }
 import ./main { play }
 import ./memberships { standing_on }

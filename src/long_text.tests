@@ -5,8 +5,8 @@ import server/scenarios
 import ./account
 import ./blog { Settings }
 import ./helpers/accounts { invited, signed_in }
+import ./helpers/sales { file_with }
 import ./helpers/timelines { grant_of, take_break }
-import ./import_preview { file_with }
 import ./importing { previewing }
 import ./main { play }
 import ./pieces

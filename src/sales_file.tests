@@ -1,24 +1,10 @@
+import ./helpers/sales { birthday_file, ditto_file, file_of, march_file, march_header }
 import ./helpers/timelines { date }
-
-pub const march_header = "Email,Name,Tier,Days,Starts,Reference,Amount"
-
-pub const march_file = """
-  Email,Name,Tier,Days,Starts,Reference,Amount
-  ann@example.com,Annie,Basic,365,2027-01-01,ORD-1001,40
-  bo@example.com,"Bo, Jr.",basic,60,2027-03-01,ORD-1002,8
-  BO@example.com,, Premium ,16,2027-03-01,ORD-1003,6
-  """
-
-// Each row has its own address and reference, and 30 basic days from March 1.
-pub fn file_of(count: Size) -> Text {
-  rows = List.filled_by(count, i => Text("r{i}@example.com,,Basic,30,2027-03-01,R-{i},4"))
-  "{march_header}\n{rows.join("\n")}"
-}
 
 const required = "Reference,Email,Tier,Days,Starts"
 const sale = "A,ann@example.com,basic,30,2027-03-01"
 
-fn problems_in(file: Str) -> List<Text> {
+fn problems_read_in(file: Str) -> List<Text> {
   read(file).problems.map(problem => Text("{problem.row}: {problem.reason}"))
 }
 
@@ -56,13 +42,6 @@ test "a file reads the same however a spreadsheet saved it" {
   expect read(saved) == read(march_file)
 }
 
-pub const birthday_file = """
-  Reference;Email;Name;Tier;Days;Starts;Note
-  R1;bo@example.com;Bo;Premium;30;2027-03-01;"Dear Bo,
-  Happy birthday, and enjoy!
-  Love, Ann"
-  """
-
 test "a note of several lines with commas is read, whatever separates the cells" {
   sheet = read(birthday_file.replace(";", each(";", "\t", ",")))
   expect sheet.problems.is_empty()
@@ -87,52 +66,48 @@ test "rows are numbered as the spreadsheet does, past empty rows and cells of se
 test "every problem in a row is listed" {
   long = "x".repeat(201)
   shown: Text = "“{"x".repeat(39)}…”"
-  expect problems_in("{required},Name,Kind,Note\n,nope,Gold,0,3/1/2027,{long},Loan,{long},5") == [
-    "2: This row has more cells than the header. Put quotes around a cell that has a comma.",
-    "2: Reference is empty. Enter 1 to 100 characters.",
-    "2: Email is “nope”. Enter an address such as ann@example.com.",
-    "2: Tier is “Gold”. Enter Basic or Premium.",
-    "2: Days is “0”. Enter from 1 to 3660, in digits alone.",
-    "2: Starts is “3/1/2027”. Enter a real date as YYYY-MM-DD, in 2000 to 2099.",
-    "2: Name is {shown}. Keep it to 100 characters.",
-    "2: Kind is “Loan”. Enter Purchase, Gift or Goodwill.",
-    "2: Note is {shown}. Keep it to 200 characters.",
-  ]
+  expect problems_read_in("{required},Name,Kind,Note\n,nope,Gold,0,3/1/2027,{long},Loan,{long},5")
+    == [
+      "2: This row has more cells than the header. Put quotes around a cell that has a comma.",
+      "2: Reference is empty. Enter 1 to 100 characters.",
+      "2: Email is “nope”. Enter an address such as ann@example.com.",
+      "2: Tier is “Gold”. Enter Basic or Premium.",
+      "2: Days is “0”. Enter from 1 to 3660, in digits alone.",
+      "2: Starts is “3/1/2027”. Enter a real date as YYYY-MM-DD, in 2000 to 2099.",
+      "2: Name is {shown}. Keep it to 100 characters.",
+      "2: Kind is “Loan”. Enter Purchase, Gift or Goodwill.",
+      "2: Note is {shown}. Keep it to 200 characters.",
+    ]
 }
 
 test "a row has the form's limits" {
   header: Text = "{required},Name,Note"
   (hundred, two_hundred) = ("é".repeat(100), "é".repeat(200))
-  expect problems_in("{header}\n{hundred},a@b.co,basic,1,2000-01-01,{hundred},{two_hundred}") == []
-  expect problems_in("{header}\nA,a@b.co,basic,3660,2099-12-31") == []
-  expect problems_in("{header}\n{hundred}x,../a@b.co,basic,3661,1999-12-31,{hundred}x").size == 5
-  expect problems_in("{header}\nA,a@b,basic,1.5,2100-01-01").size == 3
+  expect problems_read_in("{header}\n{hundred},a@b.co,basic,1,2000-01-01,{hundred},{two_hundred}")
+    == []
+  expect problems_read_in("{header}\nA,a@b.co,basic,3660,2099-12-31") == []
+  expect problems_read_in("{header}\n{hundred}x,../a@b.co,basic,3661,1999-12-31,{hundred}x").size
+    == 5
+  expect problems_read_in("{header}\nA,a@b,basic,1.5,2100-01-01").size == 3
 }
 
 test "a quote that's never closed is a problem at its row" {
-  expect problems_in("{required}\n{sale}\n\"{sale}\n{sale}")
+  expect problems_read_in("{required}\n{sale}\n\"{sale}\n{sale}")
     == ["3: This row isn't valid CSV, so the rest wasn't read: a quote isn't closed."]
 }
-
-pub const ditto_file = """
-  Reference,Email,Name,Tier,Days,Starts,Note
-  D1,ann@example.com,Ann,Basic,30,2027-03-01,Spring offer
-  D2,bo@example.com,Bo,Basic,30,2027-03-01,"
-  D3,cy@example.com,Cy,Basic,30,2027-03-01,"
-  """
 
 const joined_rows =
   "A stray quote may have joined two rows here. Look for a \" by itself, such as a ditto mark."
 
 test "ditto marks that join two rows are a problem, even in an ignored column" {
   file = ditto_file.replace(",", each(",", ";", "\t")).replace("Note", each("Note", "Memo"))
-  expect problems_in(file) == ["3: {joined_rows}"]
+  expect problems_read_in(file) == ["3: {joined_rows}"]
   expect read(file.replace("\"", "Spring offer")) is Sheet { rows: [_, _, _], problems: [] }
 }
 
 test "a ditto mark in the header that joins a sale to it is a problem on row 1" {
   (header, row) = each(("{required},\"", "{sale},\""), ("Reference,Email,\",Tier", "A,a@b.co,,\""))
-  expect problems_in("{header}\n{row}") == ["1: {joined_rows}"]
+  expect problems_read_in("{header}\n{row}") == ["1: {joined_rows}"]
 }
 
 test "a cell is only taken for two rows if it has a line break, an @ and four separators" {
@@ -143,7 +118,7 @@ test "a cell is only taken for two rows if it has a line break, an @ and four se
     ("Dear Bo, dear Cy, dear all,\nfrom, Ann", false),
     ("Dear Bo; dear Cy; dear all;\nfrom; ann@example.com", false),
   )
-  expect problems_in("{required},Note\n{sale},\"{note}\"")
+  expect problems_read_in("{required},Note\n{sale},\"{note}\"")
     == if is_problem { ["2: {joined_rows}"] } else { [] }
 }
 
@@ -266,7 +241,7 @@ test "a later row can't pass for the header's end, with another separator" {
 
 test "a header that's wrong gets the same message with any separator" {
   separator = each(",", ";", "\t")
-  expect problems_in("{required},\"Note\n{sale}".replace(",", separator))
+  expect problems_read_in("{required},\"Note\n{sale}".replace(",", separator))
     == ["1: This row isn't valid CSV, so the rest wasn't read: a quote isn't closed."]
   expect read("\"Order\",\"Buyer\"\n1,2".replace(",", separator)) fails e
     and e.message == "That file has no Reference or Email or Tier or Days or Starts column."
