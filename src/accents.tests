@@ -13,13 +13,12 @@ import ./helpers/accounts {
   signed_in,
 }
 import ./helpers/sales { confirming, counts, file_with, gains_in, import_file, proposal_for }
+import ./helpers/screens { column, join_by_form, open_accounts, sign_in_by_form, standing_on }
 import ./helpers/timelines { sheet }
-import ./inviting { open_accounts }
 import ./main { play, play_after }
-import ./memberships { standing_on }
 import ./people
-import ./roster { column }
 import ./state { database, store_options }
+import ./memberships
 
 with scenarios, test_tabs
 
@@ -36,11 +35,16 @@ fn id_signed_in_by(email: Str) -> Text {
   as_user(email).with_login(reply).send(Server.memberships.mine()).reader_id
 }
 
-fn sign_in_as(email: Str) -> BrowserTab {
+// Each address has a browser of its own.
+fn tab_after_signing_in(email: Str) -> BrowserTab {
   tab = open_tab("/", browser: email)
-  tab.type("Email", email)
-  tab.type("Password", "a-password")
-  tab.click("Sign in")
+  sign_in_by_form(tab, email)
+  tab
+}
+
+fn tab_after_joining(email: Str) -> BrowserTab {
+  tab = open_tab("/", browser: "joining as {email}")
+  join_by_form(tab, email)
   tab
 }
 
@@ -61,18 +65,6 @@ fn invite_by_form(name: Str, email: Str) {
   tab.close()
 }
 
-fn join_as(email: Str) -> BrowserTab {
-  (tab, since) = (open_tab("/", browser: "joining as {email}"), checkpoint())
-  tab.click("Create an account")
-  tab.type("Email", email)
-  tab.type("Name", "Someone")
-  tab.type("Password", "a-password")
-  tab.click("Join")
-  tab.type("Code", code_mailed_to("", since))
-  tab.click("Join")
-  tab
-}
-
 test "readers with accented addresses sign in, and ask for a link" {
   set_time_limit(2m)  // It's slower with --browser.
   play(() => {
@@ -89,7 +81,7 @@ test "readers with accented addresses sign in, and ask for a link" {
     }
 
     for email in ["bo@müller.de", "zoë@example.com", "bo@xn--mller-kva.de"] {
-      standing = standing_on(sign_in_as(email))
+      standing = standing_on(tab_after_signing_in(email))
       expect (standing.first(), standing.last()) == ("Premium", "Mar 30, 2027")
     }
 
@@ -104,11 +96,11 @@ test "readers with accented addresses sign in, and ask for a link" {
 test "an imported address gets no second account by either spelling" {
   play(() => {
     import_file(bo_and_zoe)
-    expect join_as("bo@xn--mller-kva.de").screen().contains("Ask the blogger to send")
+    expect tab_after_joining("bo@xn--mller-kva.de").screen().contains("Ask the blogger to send")
     invite_by_form("Bo", "bo@müller.de")
     expect column(open_accounts(), "Sign-in") == ["Invited", "Active", "Not invited yet"]
     for email in ["bo@müller.de", "BO@xn--mller-kva.de"] {
-      expect join_as(email).screen().contains("invitation")
+      expect tab_after_joining(email).screen().contains("invitation")
     }
 
     expect signed_in("admin").send(correcting(id_of("zoë"), "bo@xn--mller-kva.de")) fails e
@@ -134,7 +126,7 @@ test "a reader who's saved with xn-- is found by her accented address, and can b
 
     correct_to(ann_id, "ann@bücher.example")
     choose_password(code_mailed_to("ann@xn--bcher-kva.example", since))
-    expect sign_in_as("ann@bücher.example").is_visible("Sign out")
+    expect tab_after_signing_in("ann@bücher.example").is_visible("Sign out")
   })
 }
 
@@ -189,7 +181,7 @@ test "any address that an import takes works in every form, as it's typed" {
       "o'n/a@xn--zz.de",
       "a..b@example.com",
     )
-    joiner = join_as(" 2{email} ")
+    joiner = tab_after_joining(" 2{email} ")
     expect joiner.is_visible("Sign out")
     joiner.close()
 
@@ -199,7 +191,7 @@ test "any address that an import takes works in every form, as it's typed" {
     since = checkpoint()
     ask_for_link(" {email} ")
     choose_password(code_mailed_to("", since))
-    expect standing_on(sign_in_as(" {email} ")).first() == "Basic"
+    expect standing_on(tab_after_signing_in(" {email} ")).first() == "Basic"
     expect everyone().size == 3
   })
 }

@@ -8,11 +8,11 @@ import ./helpers/accounts { correcting, id_of, invited, joined, signed_in }
 import ./helpers/sales { confirming, file_with, import_file, march_file, proposal_for }
 import ./helpers/timelines { canceling, date, give, grant_of, removing, selling }
 import ./import_plan { Plan }
+import ./imports
 import ./main { play }
 import ./memberships
 import ./people
 import ./pieces { Removal }
-import ./imports
 
 // This fails if a user can see or change what's another's, or use what's only for staff. It finds
 // each export by itself, and what's meant for everyone is listed here.

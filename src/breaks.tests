@@ -2,11 +2,11 @@
 import test_tabs { css }
 import server/scenarios { wait }
 import ./helpers/accounts { invited, signed_in }
+import ./helpers/screens { standing_on }
 import ./helpers/timelines {
   adding_break, calling_off_first, canceling, give, take_break, tallies, tangled_reader,
 }
 import ./main { play }
-import ./memberships { standing_on }
 
 with scenarios
 

@@ -2,16 +2,16 @@
 import test_tabs { css }
 import server/scenarios { wait }
 import ./helpers/accounts { invited }
+import ./helpers/screens { open_piece_menu, standing_on }
 import ./helpers/timelines { canceling, give, tallies, tangled_reader }
 import ./main { play }
-import ./memberships { open_menu, standing_on }
 
 with scenarios, test_tabs
 
 test "canceling a premium gift brings the basic plan forward, and restoring it puts that back" {
   play(() => {
     (ann, ann_id) = tangled_reader()
-    tab = open_menu(ann_id, 2)
+    tab = open_piece_menu(ann_id, 2)
     tab.click("Cancel the rest")
     expect tab.has_text(
       css("dialog"),
@@ -34,7 +34,7 @@ test "a piece that's used up, or was canceled yesterday, can only be relabeled" 
     (_, ann_id) = tangled_reader()
     give(ann_id, :basic, 5, "2026-01-01")
     wait(24h)
-    expect open_menu(ann_id, each(3, 4)).texts(css("[role=menuitem]")) == ["Edit note"]
+    expect open_piece_menu(ann_id, each(3, 4)).texts(css("[role=menuitem]")) == ["Edit note"]
   })
 }
 
@@ -42,7 +42,7 @@ test "a dialog that's open at midnight makes the blogger look again" {
   play(() => {
     (ann, ann_id) = tangled_reader()
     wait(14h + 59m)
-    tab = open_menu(ann_id, 2)
+    tab = open_piece_menu(ann_id, 2)
     tab.click("Cancel the rest")
     wait(70s)
     tab.click("Cancel 15 days")
@@ -55,7 +55,7 @@ test "a dialog that's open at midnight makes the blogger look again" {
 test "a dialog says so if another blogger has canceled the piece meanwhile" {
   play(() => {
     ((_, ann_id), (bo, _)) = (tangled_reader(), invited("bo", :blogger))
-    tab = open_menu(ann_id, 2)
+    tab = open_piece_menu(ann_id, 2)
     tab.click("Cancel the rest")
     bo.send(canceling(ann_id, 1, 16))
     wait(3s)
@@ -66,7 +66,7 @@ test "a dialog says so if another blogger has canceled the piece meanwhile" {
 test "the blogger corrects a note, which changes no days" {
   play(() => {
     (ann, ann_id) = tangled_reader()
-    tab = open_menu(ann_id, 2)
+    tab = open_piece_menu(ann_id, 2)
     tab.click("Edit note")
     tab.type("Note for the reader", "From Aunt Jo")
     tab.type("Kind", "gift")

@@ -1,20 +1,17 @@
 // The blogger corrects an address through the page. A scene starts on March 1, 2027.
 import test_tabs { BrowserTab, css, open_tab }
 import server/scenarios { checkpoint, kill, start, wait }
-import ./account { sign_in_by_form }
 import ./helpers/accounts { mailed_code, mails, person, send_invitation, signed_in }
 import ./helpers/sales { import_mistyped }
+import ./helpers/screens { column, open_account_menu, sign_in_by_form, standing_on }
 import ./helpers/timelines { sheet }
 import ./main { play }
-import ./memberships { standing_on }
 import ./people
-import ./roster { column }
 
 with scenarios, test_tabs
 
-fn open_dialog(email: Str = "boo@example.com", browser: Str = "") -> BrowserTab {
-  tab = signed_in("admin").open_tab("/people", browser: browser)
-  tab.click("Actions for {email}")
+fn open_address_dialog(browser: Str = "") -> BrowserTab {
+  tab = open_account_menu("boo", browser: browser)
   tab.click("Correct address")
   tab
 }
@@ -33,7 +30,7 @@ test "a corrected reader keeps his name and his time, and isn't mailed if he isn
     expect list.is_visible("Imported 2 pieces and 1 new reader")
     list.close()
     wait(24h * 10)
-    tab = open_dialog()
+    tab = open_address_dialog()
     expect dialog_says(tab, "It's now boo@example.com.")
     expect dialog_says(tab, "Nothing will be mailed")
     save(tab, " bo@example.com ")
@@ -62,7 +59,7 @@ test "an invited reader gets one link at the new address, whatever the network d
     (bo_id, since) = (import_mistyped(), checkpoint())
     send_invitation(bo_id)
     wait(24h * 10)
-    tab = open_dialog()
+    tab = open_address_dialog()
     expect dialog_says(tab, "One mail goes to the new address, with a link to choose a password.")
     tab.set_network(each(:ok, :lost_request(1), :lost_reply(1), :repeat(5s)))
     save(tab, "bo@example.com")
@@ -73,7 +70,7 @@ test "an invited reader gets one link at the new address, whatever the network d
     his_tab.type("Password", "a-password")
     his_tab.click("Set password")
     his_tab.click("Sign in with it")
-    sign_in_by_form(his_tab, "bo", "a-password")
+    sign_in_by_form(his_tab, "bo@example.com")
     expect standing_on(his_tab)
       == ["Premium", "Basic takes its turn on Mar 17, 2027.", "May 15, 2027"]
   })
@@ -81,7 +78,7 @@ test "an invited reader gets one link at the new address, whatever the network d
 
 test "the dialog says why an address is refused, and then takes a good one" {
   play(() => {
-    (bo_id, since, tab) = (import_mistyped(), checkpoint(), open_dialog())
+    (bo_id, since, tab) = (import_mistyped(), checkpoint(), open_address_dialog())
     for (email, reason) in [
       ("nope", "Enter an address such as ann@example.com."),
       ("ANN@example.com", "That's already ann's address."),
@@ -102,7 +99,7 @@ test "the dialog says why an address is refused, and then takes a good one" {
 test "when two tabs have one reader's dialog open, the second is refused until it's reopened" {
   play(() => {
     bo_id = import_mistyped()
-    (first, second) = (open_dialog(), open_dialog(browser: "phone"))
+    (first, second) = (open_address_dialog(), open_address_dialog(browser: "phone"))
     save(first, "bo@example.com")
     for _ in 0..2 {
       wait(3s)
@@ -125,7 +122,7 @@ test "an undo takes a corrected reader, unless he's been invited" {
   play(() => {
     (bo_id, is_invited) = (import_mistyped(), each(false, true))
     if is_invited { send_invitation(bo_id) }
-    tab = open_dialog()
+    tab = open_address_dialog()
     save(tab, "bo@example.com")
     tab.click("Readers")
     tab.click("Undo: Imported 2 pieces and 1 new reader")
@@ -141,7 +138,7 @@ test "an undo takes a corrected reader, unless he's been invited" {
 
 test "it isn't offered for a disabled account or a blogger, and an open dialog is refused" {
   play(() => {
-    (bo_id, tab) = (import_mistyped(), open_dialog())
+    (bo_id, tab) = (import_mistyped(), open_address_dialog())
     (change, reason) = each(
       (Server.people.set_disabled(bo_id, true), "A disabled account's address can't be corrected."),
       (Server.people.set_role(bo_id, :blogger), "A blogger's address can't be corrected."),

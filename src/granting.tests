@@ -2,10 +2,9 @@
 import test_tabs { BrowserTab, css }
 import server/scenarios { wait }
 import ./helpers/accounts { invited, signed_in }
+import ./helpers/screens { column, places, standing_on }
 import ./helpers/timelines { six_readers, tallies, tangled_reader }
 import ./main { play }
-import ./memberships { places, standing_on }
-import ./roster { column }
 
 with scenarios, test_tabs
 

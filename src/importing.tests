@@ -5,22 +5,14 @@ import ./helpers/accounts { id_of, invited, signed_in }
 import ./helpers/sales {
   bad_file, birthday_file, ditto_file, file_of, import_file, march_file, march_header, with_di,
 }
+import ./helpers/screens { column, previewing }
 import ./helpers/timelines { canceling, give, pieces_of }
 import ./main { play }
 import ./people
-import ./roster { column }
 
 with scenarios, test_tabs
 
-pub fn previewing(file: Str, browser: Str = "") -> BrowserTab {
-  tab = signed_in("admin").open_tab("/readers", browser: browser)
-  tab.click("Import")
-  tab.paste("Or paste it here", file)
-  tab.click("Preview")
-  tab
-}
-
-fn choosing(bytes: [u8]) -> BrowserTab {
+fn choosing_file(bytes: [u8]) -> BrowserTab {
   tab = signed_in("admin").open_tab("/readers/import")
   tab.add_file("sales.csv", "text/csv", bytes)
   tab.type(css("input[type=file]"), "sales.csv")
@@ -37,7 +29,7 @@ test "the blogger previews a pasted or chosen file, confirms it, and the list ag
   play(() => {
     _ = invited("ann")
     from_excel: Text = "\u{feff}{march_file.replace("\n", "\r\n")}\r\n,,,,,,\r\n"
-    tab = if each(true, false) { previewing(march_file) } else { choosing(from_excel) }
+    tab = if each(true, false) { previewing(march_file) } else { choosing_file(from_excel) }
     expect figures(tab) == ["3", "0", "1"] and can_confirm(tab)
     expect tab.texts(css("tbody b")) == ["ann", "Bo, Jr."]
     expect column(tab, "Account") == ["Existing", "New"]
@@ -80,7 +72,7 @@ test "a file that's wrong as a whole gets one message" {
       (file_of(2_001), "That file has over 2,000 rows. Split it, and import each part."),
       (march_file.pad_end(512_001), "That file is over 500 KB. Split it, and import each part."),
     )
-    tab = if each(true, false) { previewing(file) } else { choosing(file) }
+    tab = if each(true, false) { previewing(file) } else { choosing_file(file) }
     expect tab.is_visible(message) and not can_confirm(tab)
   })
 }
@@ -89,11 +81,15 @@ test "the sample can be imported, and so can Excel's plain CSV" {
   play(() => {
     tab = signed_in("admin").open_tab("/readers/import")
     tab.click("Download a sample")
-    sample = choosing(tab.downloads()[0].body)
+    sample = choosing_file(tab.downloads()[0].body)
     expect figures(sample) == ["2", "0", "2"] and sample.count(role(:alert)) == 0
 
-    plain =
-      choosing(concat([march_header, "\r\njo@example.com,Jos", [0xe9], ",basic,5,2027-03-01,A"]))
+    plain = choosing_file(concat([
+      march_header,
+      "\r\njo@example.com,Jos",
+      [0xe9],
+      ",basic,5,2027-03-01,A",
+    ]))
     expect plain.texts(css("tbody b")) == ["José"] and plain.has_text(role(:alert), "accents")
   })
 }
@@ -252,10 +248,10 @@ test "a Windows-1252 file within the limit is imported, however many accents it 
     accents = each(10, 200)
     file = excel_file(concat([List.filled(accents, u8(0xe9)), "x".repeat(200 - accents)]))
     expect file.size == 494_039
-    expect figures(choosing(padded(file, 512_000)))[0] == "2,000"
-    expect choosing(padded(file, 512_001)).has_text(role(:alert), "That file is over 500 KB")
+    expect figures(choosing_file(padded(file, 512_000)))[0] == "2,000"
+    expect choosing_file(padded(file, 512_001)).has_text(role(:alert), "That file is over 500 KB")
 
-    tab = choosing(file)
+    tab = choosing_file(file)
     tab.click("Import 2,000 pieces")
     expect becomes_true(20s, () => tab.is_visible("Imported 2,000 pieces."))
     expect pieces_of("w1999")[0].label.note == "{"é".repeat(accents)}{"x".repeat(200 - accents)}"
@@ -269,10 +265,10 @@ test "a chosen file is too large just when it's over 512,000 bytes, whatever its
     letter = each([u8(0xe9)], [0x80], [0x81], concat(["x"]), concat(["é"]), concat(["😀"]))
     var file = concat([march_header, "\njo@example.com,,basic,5,2027-03-01,A,"])
     while file.size + letter.size <= 512_000 { file.extend(letter) }
-    expect choosing(padded(file, 512_001)).has_text(role(:alert), "That file is over 500 KB")
+    expect choosing_file(padded(file, 512_001)).has_text(role(:alert), "That file is over 500 KB")
 
     // Its preview goes out of date, so the file is sent for two previews and two confirmations.
-    tab = choosing(padded(file, 512_000))
+    tab = choosing_file(padded(file, 512_000))
     expect figures(tab) == ["1", "0", "1"]
     _ = invited("jo")
     tab.click("Import 1 piece")

@@ -12,9 +12,9 @@ import ./helpers/sales {
 import ./helpers/timelines {
   canceling, give, move_to, pieces_of, references_of, removing, selling, sheet, tallies,
 }
+import ./import_preview
 import ./main { play }
 import ./memberships
-import ./import_preview
 
 with scenarios
 

@@ -1,16 +1,15 @@
 // Inviting the readers whom an import has added. A scene starts on March 1, 2027.
-import test_tabs { BrowserTab, css }
+import test_tabs { css }
 import server/scenarios { anonymous, checkpoint, wait }
 import ./helpers/accounts {
   choose_password, id_of, invited, mailed_code, mails, post_join, signed_in,
 }
 import ./helpers/sales { file_with, import_file, march_file }
+import ./helpers/screens { column, open_accounts, standing_on }
 import ./helpers/timelines { removing }
 import ./main { play }
-import ./memberships { standing_on }
 import ./people
 import ./reset
-import ./roster { column }
 
 with scenarios, test_tabs
 
@@ -18,8 +17,6 @@ fn import_readers(names: [Str]) {
   rows = names.map(name => Text("{name}@example.com,,basic,30,2027-03-01,{name}"))
   import_file(file_with(rows.map(row => row[..])))
 }
-
-pub fn open_accounts() -> BrowserTab { signed_in("admin").open_tab("/people") }
 
 const invite_all = "Invite all who aren't invited yet"
 

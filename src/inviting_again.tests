@@ -1,6 +1,6 @@
 // Sending an invitation again. A scene starts on March 1, 2027.
 import tasks
-import test_tabs { BrowserTab }
+import test_tabs
 import server/scenarios { anonymous, checkpoint, start, wait }
 import ./account
 import ./helpers/accounts {
@@ -8,11 +8,11 @@ import ./helpers/accounts {
   person, refusal_of, saved_tables, send_invitation, signed_in,
 }
 import ./helpers/sales { file_with, import_file }
+import ./helpers/screens { open_account_menu, standing_on }
 import ./helpers/timelines { give, pieces_of }
-import ./inviting { open_accounts }
 import ./main { play }
-import ./memberships { standing_on }
 import ./people
+import ./memberships
 
 with scenarios, test_tabs
 
@@ -24,14 +24,8 @@ fn import_bo() -> Text {
   id_of("bo")
 }
 
-fn open_menu(name: Str) -> BrowserTab {
-  tab = open_accounts()
-  tab.click("Actions for {name}@example.com")
-  tab
-}
-
 fn is_offered(name: Str) -> Bool {
-  tab = open_menu(name)
+  tab = open_account_menu(name)
   is_there = tab.is_visible(again)
   tab.close()
   is_there
@@ -41,7 +35,7 @@ test "a reader whose link has lapsed gets one more, whatever the network does" {
   play(() => {
     send_invitation(import_bo())
     wait(24h * 9)
-    (tab, since) = (open_menu("bo"), checkpoint())
+    (tab, since) = (open_account_menu("bo"), checkpoint())
     tab.set_network(each(:ok, :lost_request(1), :lost_reply(1), :repeat(5s)))
     tab.click(again)
     expect scenarios.becomes_true(20s, () => tab.is_visible("The invitation is on its way."))
@@ -62,7 +56,7 @@ test "the new link ends the earlier one, and works for a week" {
     send_invitation(import_bo())
     old_code = mailed_code("bo", first)
     wait(24h)
-    (tab, second) = (open_menu("bo"), checkpoint())
+    (tab, second) = (open_account_menu("bo"), checkpoint())
     tab.click(again)
     tab.close()
     new_code = mailed_code("bo", second)
@@ -83,7 +77,7 @@ test "a reader who missed the week after a correction gets in, with her name and
     correct_to(ann_id, "anne@example.com")
     wait(24h * 8)
     since = checkpoint()
-    open_menu("anne").click(again)
+    open_account_menu("anne").click(again)
     expect mails(since, ["ann", "anne"]) == [0, 1]
     choose_password(mailed_code("anne", since))
     expect signed_in("anne").send(Server.memberships.mine()).pieces == had
@@ -96,7 +90,7 @@ test "a menu from before she accepted is refused, and she keeps her session and 
     _ = joined("ann")
     first = checkpoint()
     correct_to(id_of("ann"), "anne@example.com")
-    tab = open_menu("anne")
+    tab = open_account_menu("anne")
     tab.set_network(:late_request(10s))
     tab.click(again)
     choose_password(mailed_code("anne", first))
@@ -205,7 +199,7 @@ test "whatever has happened to a reader, his menu lets him in and changes nothin
       wait(1m)
       ann = signed_in("ann")
       (accounts, rows, since) = (everyone(), saved_tables(), checkpoint())
-      open_menu(name).click(again)
+      open_account_menu(name).click(again)
       expect mails(since, [name]) == [1] and since.outgoing_calls("MAIL").size == 1
       expect everyone() == accounts and saved_tables() == rows
       choose_password(mailed_code(name, since))

@@ -6,8 +6,8 @@ import ./account
 import ./blog { Settings }
 import ./helpers/accounts { invited, signed_in }
 import ./helpers/sales { file_with }
+import ./helpers/screens { previewing }
 import ./helpers/timelines { grant_of, take_break }
-import ./importing { previewing }
 import ./main { play }
 import ./pieces
 

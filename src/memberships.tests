@@ -1,22 +1,12 @@
 // What a reader sees. The figures were worked out by hand, and a scene starts on March 1, 2027.
-import test_tabs { BrowserTab, css, open_tab }
+import test_tabs { css, open_tab }
 import time
 import server/scenarios { anonymous, wait }
 import ../share/piece { Tier }
-import ./account { join_by_form }
-import ./helpers/accounts { invited, signed_in }
+import ./helpers/accounts { invited }
+import ./helpers/screens { join_by_form, places, standing_on }
 import ./helpers/timelines { give, reader_across_a_break, take_break, tangled_reader }
 import ./main { play }
-
-pub fn open_menu(reader_id: Str, number: Int, browser: Str = "") -> BrowserTab {
-  tab = signed_in("admin").open_tab("/readers/{reader_id}", browser: browser)
-  tab.click("Actions for piece {number}")
-  tab
-}
-
-pub fn standing_on(tab: BrowserTab) -> List<Text> {
-  tab.texts(css(".standing h2, .outlook, .last-day strong"))
-}
 
 test "a reader sees their tier, their last day and where every day has gone"
     with scenarios, test_tabs {
@@ -32,19 +22,6 @@ test "a reader sees their tier, their last day and where every day has gone"
       "Basic", "Resumes Mar 17, 2027", "100", "40", "60", "0",
     ]
   })
-}
-
-// Where each match begins and ends, in whole percents of `frame`'s width.
-pub fn places(tab: BrowserTab, selector: Str, frame: Str = ".backdrop") -> List<(Int, Int)> {
-  whole = tab.bounding_box(css(frame))
-  tab.bounding_boxes(css(selector)).map(box => {
-    (left, right) = (box.x - whole.x, box.x + box.width - whole.x)
-    (percent(left / whole.width), percent(right / whole.width))
-  })
-}
-
-fn percent(share: F64) -> Int {
-  (share * 100.0).round().to_int() else panic("the frame is empty")
 }
 
 test "the drawing puts each stretch on its days" with scenarios, test_tabs {
@@ -194,7 +171,7 @@ test "an open page moves on at midnight" with scenarios, test_tabs {
 test "a new reader has no time, and a sign-out clears every tab" with scenarios, test_tabs {
   play(() => {
     tab = open_tab("/")
-    join_by_form(tab, "ann")
+    join_by_form(tab, "ann@example.com", mailbox: "ann@example.com")
     expect tab.is_visible("No membership yet")
     open_tab("/").click("Sign out")
     expect tab.is_visible("Sign in") and not tab.is_visible("No membership yet")

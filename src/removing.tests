@@ -2,11 +2,12 @@
 import test_tabs { BrowserTab, css }
 import server/scenarios { TestClient, kill, start, wait }
 import ./helpers/accounts { id_of, invited, signed_in }
+import ./helpers/screens { open_piece_menu, standing_on }
 import ./helpers/timelines { canceling, give, removing, tallies }
 import ./main { play }
-import ./memberships { open_menu, standing_on }
 import ./people
 import ./roster
+import ./memberships
 
 with scenarios, test_tabs
 
@@ -27,8 +28,8 @@ fn three_pieces() -> Text {
   di_id
 }
 
-fn open_dialog(reader_id: Str, number: Int, action: Str, browser: Str = "") -> BrowserTab {
-  tab = open_menu(reader_id, number, browser: browser)
+fn open_piece_dialog(reader_id: Str, number: Int, action: Str, browser: Str = "") -> BrowserTab {
+  tab = open_piece_menu(reader_id, number, browser: browser)
   tab.click(action)
   tab
 }
@@ -51,7 +52,7 @@ test "removing a backdated piece puts everything back, whether or not it was can
   play(() => {
     ((cy, cy_id), is_canceled) = (wrong_reader(), each(true, false))
     if is_canceled { signed_in("admin").send(canceling(cy_id, 1, 165)) }
-    tab = open_dialog(cy_id, 2, "Remove")
+    tab = open_piece_dialog(cy_id, 2, "Remove")
     expect tab.has_text(css("dialog"), "erases its 365 days")
     expect tab.has_text(css("dialog"), "the 200 days already used")
     before = if is_canceled { "Feb 28, 2028" } else { "Aug 11, 2028" }
@@ -74,11 +75,12 @@ test "the next day Remove isn't offered, and a dialog that was left open is refu
     (cy, cy_id) = wrong_reader()
     expect cy.send(removing(cy_id, 1)) fails e and e.kind is :forbidden
     wait(14h + 59m)
-    tab = open_dialog(cy_id, 2, "Remove")
+    tab = open_piece_dialog(cy_id, 2, "Remove")
     wait(2m)
     tab.click("Remove piece")
     expect tab.has_text(css("dialog"), "A piece can only be removed on the day it's entered.")
-    expect open_menu(cy_id, 2).texts(css("[role=menuitem]")) == ["Edit note", "Cancel the rest"]
+    expect open_piece_menu(cy_id, 2).texts(css("[role=menuitem]"))
+      == ["Edit note", "Cancel the rest"]
     expect cy.send(removing(cy_id, 1)) fails e and e.kind is :forbidden
     expect tallies(cy) == [(0, 365, 0), (201, 164, 0)]
   })
@@ -87,13 +89,13 @@ test "the next day Remove isn't offered, and a dialog that was left open is refu
 test "dialogs in other tabs stay with their own pieces, and an invitation can then be withdrawn" {
   play(() => {
     (di_id, has_heard) = (three_pieces(), each(true, false))
-    first = open_dialog(di_id, 2, "Cancel the rest", browser: "laptop")
-    second = open_dialog(di_id, 1, "Remove", browser: "phone")
+    first = open_piece_dialog(di_id, 2, "Cancel the rest", browser: "laptop")
+    second = open_piece_dialog(di_id, 1, "Remove", browser: "phone")
     if not has_heard {
       for tab in [first, second] { tab.set_network(:offline) }
     }
 
-    third = open_dialog(di_id, 1, "Remove")
+    third = open_piece_dialog(di_id, 1, "Remove")
     third.click("Remove piece")
     wait(3s)
     expect third.texts(css(".pieces small"))
@@ -123,7 +125,7 @@ test "an open menu or note stays with its piece when an earlier one is removed" 
   play(() => {
     (di_id, blogger) = (three_pieces(), signed_in("admin"))
     for id in 1..3 { blogger.send(canceling(di_id, id, 30)) }
-    (menu, note) = (open_menu(di_id, 2), open_dialog(di_id, 2, "Edit note"))
+    (menu, note) = (open_piece_menu(di_id, 2), open_piece_dialog(di_id, 2, "Edit note"))
     note.type("Note for the reader", "Was B")
     blogger.send(removing(di_id, 0))
     wait(3s)
@@ -136,7 +138,7 @@ test "an open menu or note stays with its piece when an earlier one is removed" 
 test "one piece is removed, whatever the network does" {
   play(() => {
     di_id = three_pieces()
-    tab = open_dialog(di_id, 2, "Remove")
+    tab = open_piece_dialog(di_id, 2, "Remove")
     tab.set_network(each(:lost_request(1), :lost_reply(1), :repeat(5s)))
     tab.click("Remove piece")
     wait(45s)

@@ -1,8 +1,9 @@
 import test_tabs { open_tab }
 import server/scenarios { anonymous, checkpoint }
-import ./account { sign_in_by_form }
 import ./helpers/accounts { joined, mailed_code }
+import ./helpers/screens { sign_in_by_form }
 import ./main { play }
+import ./account
 
 test "a mailed link replaces a forgotten password, and works once" with scenarios, test_tabs {
   play(() => {
@@ -16,7 +17,7 @@ test "a mailed link replaces a forgotten password, and works once" with scenario
     tab.type("Password", "another-password")
     tab.click("Set password")
     tab.click("Sign in with it")
-    sign_in_by_form(tab, "ann", "another-password")
+    sign_in_by_form(tab, "ann@example.com", password: "another-password")
     expect tab.is_visible("Sign out")
     expect old_session.send(Server.account.my_name()) fails e and e.kind is :signed_out
     expect anonymous().send(Server.reset.set_password(code, "a-third-password")) fails _

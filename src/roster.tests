@@ -1,20 +1,15 @@
 // What the blogger sees. The figures were worked out by hand, and a scene starts on March 1, 2027.
 import calls { Edit }
-import test_tabs { BrowserTab, css }
+import test_tabs { css }
 import server/scenarios { wait }
 import ./helpers/accounts { invited, joined, signed_in }
+import ./helpers/screens { column, places, standing_on }
 import ./helpers/timelines {
   give, reader_across_a_break, sheet, six_readers, take_break, tangled_reader,
 }
 import ./main { play }
-import ./memberships { places, standing_on }
 
 with scenarios, test_tabs
-
-pub fn column(tab: BrowserTab, header: Str) -> List<Text> {
-  number = (tab.texts(css("thead th")).find(header) else panic("there's no such column")) + 1
-  tab.texts(css("tbody tr > :nth-child({number})"))
-}
 
 test "the blogger sees where every reader stands, and opens one" {
   play(() => {
