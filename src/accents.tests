@@ -16,9 +16,9 @@ import ./helpers/sales { confirming, counts, file_with, gains_in, import_file, p
 import ./helpers/screens { column, join_by_form, open_accounts, sign_in_by_form, standing_on }
 import ./helpers/timelines { sheet }
 import ./main { play, play_after }
+import ./memberships
 import ./people
 import ./state { database, store_options }
-import ./memberships
 
 with scenarios, test_tabs
 

@@ -11,8 +11,8 @@ import ./helpers/sales { file_with, import_file }
 import ./helpers/screens { open_account_menu, standing_on }
 import ./helpers/timelines { give, pieces_of }
 import ./main { play }
-import ./people
 import ./memberships
+import ./people
 
 with scenarios, test_tabs
 

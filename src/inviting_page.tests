@@ -1,4 +1,5 @@
-// Inviting the readers whom an import has added. A scene starts on March 1, 2027.
+// The blogger invites, through the page, the readers whom an import has added. A scene starts on
+// March 1, 2027.
 import test_tabs { css }
 import server/scenarios { anonymous, checkpoint, wait }
 import ./helpers/accounts {

@@ -5,9 +5,9 @@ import ./helpers/accounts { id_of, invited, signed_in }
 import ./helpers/screens { open_piece_menu, standing_on }
 import ./helpers/timelines { canceling, give, removing, tallies }
 import ./main { play }
+import ./memberships
 import ./people
 import ./roster
-import ./memberships
 
 with scenarios, test_tabs
 
