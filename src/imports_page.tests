@@ -1,12 +1,13 @@
 // The blogger imports through the page. A scene starts on March 1, 2027.
 import test_tabs { BrowserTab, css, role }
 import server/scenarios { becomes_true, stored_rows, wait }
-import ./helpers/accounts { id_of, invited, signed_in }
+import ./helpers/accounts { id_of, invited, joined, signed_in }
 import ./helpers/sales {
-  bad_file, birthday_file, ditto_file, file_of, import_file, march_file, march_header, with_di,
+  bad_file, birthday_file, ditto_file, file_of, file_with, import_file, march_file, march_header,
+  with_di,
 }
 import ./helpers/screens { column, previewing }
-import ./helpers/timelines { canceling, give, pieces_of }
+import ./helpers/timelines { canceling, give, pieces_of, sheet }
 import ./main { play }
 import ./people
 
@@ -276,5 +277,44 @@ test "a chosen file is too large just when it's over 512,000 bytes, whatever its
     expect figures(tab) == ["1", "0", "0"]
     tab.click("Import 1 piece")
     expect pieces_of("jo").size == 1
+  })
+}
+
+test "a preview shows time that starts later, and time that has already ended" {
+  play(() => {
+    give(invited("di").1, :premium, 28, "2027-01-01")
+    _ = joined("flo")
+    expect column(signed_in("admin").open_tab("/readers"), "Today") == ["Ended", "No time yet"]
+
+    tab = previewing(file_with([
+      "di@example.com,,Basic,30,2027-03-10,A", "flo@example.com,,Basic,10,2027-02-01,B",
+    ]))
+    expect column(tab, "Now") == ["Ended Last day Jan 28, 2027", "No membership"]
+    expect column(tab, "After")
+      == ["Starts Mar 10, 2027 Last day Apr 8, 2027", "Ended Last day Feb 10, 2027"]
+    expect column(tab, "Days used at once") == ["0", "10"]
+    tab.click("Import 2 pieces")
+    expect column(tab, "Today") == ["Starts Mar 10, 2027", "Ended"]
+  })
+}
+
+test "a Windows-1252 file with semicolons keeps its accents, and both spellings are one reader" {
+  play(() => {
+    tab = choosing_file(concat([
+      "Reference;Email;Name;Tier;Days;Starts;Note\r\n",
+      "W1;jo@m",
+      [0xfc],
+      "ller.de;Jos",
+      [0xe9],
+      ";Basic;30;2027-03-01;5,00 ",
+      [0x80],
+      "\r\n",
+      "W2;JO@xn--mller-kva.de;;Premium;7;2027-03-01;\r\n",
+    ]))
+    expect tab.has_text(role(:alert), "accents") and figures(tab) == ["2", "0", "1"]
+    tab.click("Import 2 pieces")
+    expect sheet()[1..] == ["José,jo@müller.de,Premium,2027-04-06,7,30,2027-03-07"]
+    tab.click("José")
+    expect tab.texts(css(".pieces tbody b")) == ["Purchase", "5,00 €"]
   })
 }

@@ -5,7 +5,7 @@ import server/scenarios { anonymous, wait }
 import ../share/piece { Tier }
 import ./helpers/accounts { invited }
 import ./helpers/screens { join_by_form, places, standing_on }
-import ./helpers/timelines { give, reader_across_a_break, take_break, tangled_reader }
+import ./helpers/timelines { give, reader_across_a_break, sheet, take_break, tangled_reader }
 import ./main { play }
 
 test "a reader sees their tier, their last day and where every day has gone"
@@ -187,5 +187,45 @@ test "the key shows used days in each tier's color, as the drawing does" with sc
       expect tab.count(css(".legend .bar.past.tier-{tier}")) == 1
       expect tab.count(css(".whole .bar.past.tier-{tier}")) > 0
     }
+  })
+}
+
+test "premium that starts later takes over from basic, and then hands back"
+    with scenarios, test_tabs {
+  play(() => {
+    (ann, ann_id) = invited("ann")
+    give(ann_id, :basic, 30, "2027-03-01")
+    give(ann_id, :premium, 10, "2027-03-11")
+    tab = ann.open_tab("/")
+    expect standing_on(tab) == ["Basic", "Premium takes over on Mar 11, 2027.", "Apr 9, 2027"]
+    expect sheet()[1] == "ann,ann@example.com,Basic,2027-04-09,10,30,"
+    tab.close()
+
+    wait(24h * 10)
+    expect standing_on(ann.open_tab("/"))
+      == ["Premium", "Basic takes its turn on Mar 21, 2027.", "Apr 9, 2027"]
+    expect sheet()[1] == "ann,ann@example.com,Premium,2027-04-09,10,20,2027-03-20"
+  })
+}
+
+test "the schedule joins breaks that touch, and shows a gap" with scenarios, test_tabs {
+  play(() => {
+    (ann, ann_id) = invited("ann")
+    give(ann_id, :basic, 10, "2027-03-01")
+    give(ann_id, :basic, 5, "2027-03-20")
+    take_break("2027-03-03", "2027-03-04", reason: "Flu")
+    take_break("2027-03-05", "2027-03-06", reason: "Moving")
+    take_break("2027-03-10", "2027-03-10")
+    tab = ann.open_tab("/")
+    expect standing_on(tab).last() == "Mar 15, 2027"
+    expect tab.texts(css(".schedule .what > *, .schedule .length")) == [
+      "Basic", "Purchase", "2 days",
+      "Break", "Flu, Moving", "4 days",
+      "Basic", "Purchase", "3 days",
+      "Break", "The clock is stopped", "1 day",
+      "Basic", "Purchase", "5 days",
+      "No membership", "4 days",
+      "Basic", "Purchase", "5 days",
+    ]
   })
 }

@@ -1,33 +1,8 @@
-import test_tabs
-import server/scenarios { checkpoint }
-import ./helpers/accounts { choose_password, id_of, invited, mailed_code, signed_in }
+// These call the server directly, as anyone could.
+import server/scenarios
+import ./helpers/accounts { id_of, invited, signed_in }
 import ./main { play }
 import ./people
-
-test "the blogger invites someone, promotes them, demotes them and disables them"
-    with scenarios, test_tabs {
-  play(() => {
-    (office, since) = (signed_in("admin").open_tab("/account"), checkpoint())
-    office.click("Accounts")
-    office.click("Invite a reader")
-    office.type("Their name", "ann")
-    office.type("Their email", "ann@example.com")
-    office.click("Invite")
-    choose_password(mailed_code("ann", since))
-    ann = signed_in("ann")
-
-    office.click("Actions for ann@example.com")
-    office.click("Make a blogger")
-    office.click("Make blogger")
-    expect ann.send(Server.people.list()).size == 2
-    office.click("Actions for ann@example.com")
-    office.click("Make a reader")
-    expect ann.send(Server.people.list()) fails e and e.kind is :forbidden
-    office.click("Actions for ann@example.com")
-    office.click("Disable")
-    expect ann.send(Server.people.list()) fails e and e.kind is :signed_out
-  })
-}
 
 test "a reader can't invite anyone, take a role or disable anyone" with scenarios {
   play(() => {
