@@ -1,7 +1,6 @@
 // Joining, signing in, and a user's own account.
 import calls { Edit }
 import server/backend { Password, Session, User }
-import ../share/joining { anyone_may_join }
 import ./access
 import ./account_mail
 import ./address_book
@@ -38,7 +37,6 @@ export mutation join(
 ) by anyone {
   safe to repeat
 
-  if not anyone_may_join { fail calls.forbidden("You need an invitation to join.") }
   account_mail.check_can_send()
   address = address_book.as_saved(database.members(), email)
   backend.sign_up_with_code(edit session, address, password, code, database, (draft, user) => {
