@@ -33,7 +33,7 @@ export mutation grant(
       and (typed.is_empty()
         or (reader_ids.size == 1 and typed.char_count() <= 100 and is_free(old db, typed))))
   claim if succeeds {
-    every key: (Text, Int) {
+    every key: PieceKey {
       db.pieces.row(key)
         == if reader_ids.has(key.0) and key.1 == id_to_give(old db, key.0) {
           some(Private(key.0, grant.piece(day)))
@@ -44,7 +44,7 @@ export mutation grant(
   }
 
   claim if succeeds {
-    every key: (Text, Int) {
+    every key: PieceKey {
       if not typed.is_empty() and key == (reader_ids[0], id_to_give(old db, reader_ids[0])) {
         db.references.row(key) == typed
       } else {
@@ -66,7 +66,7 @@ export mutation grant(
 
   for reader_id in readers {
     // The readers that it has reached have one more piece, and the others have what they had.
-    invariant every key: (Text, Int) {
+    invariant every key: PieceKey {
       if reader_ids.has(key.0) and not _rest.has(key.0) and key.1 == id_to_give(old db, key.0) {
         db.pieces.row(key) is some(row) and identical(row, Private(key.0, piece))
       } else {
@@ -74,7 +74,7 @@ export mutation grant(
       }
     }
 
-    invariant every key: (Text, Int) {
+    invariant every key: PieceKey {
       if unused is some(text)
           and reader_ids.has(key.0)
           and not _rest.has(key.0)
@@ -131,7 +131,7 @@ pub fn append(edit db: State, reader_id: Str, piece: Piece, reference: Reference
 
 // One more than any id that the reader's pieces have had, so a new piece comes after the others.
 spec fn id_to_give(db: State, reader_id: Text) -> Int {
-  claim every key: (Text, Int) {
+  claim every key: PieceKey {
     if key.0 == reader_id and db.pieces.row(key) is not none { key.1 < result }
   }
 

@@ -5,7 +5,8 @@ import error
 import server/backend { Now, User }
 import server/private_rows { Private }
 import server/store
-import ../share/piece { Piece }
+import ../share/days { Day }
+import ../share/piece { Piece, PieceId, PieceKey }
 import ./account
 import ./account { UserName }
 import ./blog
@@ -44,10 +45,10 @@ pub fn others_pieces_change_no_reply(
   user: User,
   db: State,
   now: Now,
-  take other_pieces: store.Table<(Text, Int), Private<Piece>>,
-  take other_removed_ids: store.Table<Text, Int>,
+  take other_pieces: store.Table<PieceKey, Private<Piece>>,
+  take other_removed_ids: store.Table<Text, PieceId>,
   take other_references: References,
-  take other_imports: store.Table<(Int, Text), Import>,
+  take other_imports: store.Table<(Day, Text), Import>,
   take other_uninvited: store.Table<Text, ()>,
 ) -> ProofOnly<Bool> fails nothing {
   claim result

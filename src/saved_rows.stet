@@ -3,7 +3,7 @@ import server/private_rows { Private }
 import ../share/blog_break { Break }
 import ../share/days { Day }
 import ../share/guarantees { is_spared, others_are_spared }
-import ../share/piece { Piece, PieceId }
+import ../share/piece { Piece, PieceId, PieceKey }
 import ./state { State }
 
 // The ids of all of the reader's pieces, in order.
@@ -35,13 +35,13 @@ pub spec fn are_pieces_of(db: State, reader_id: Text, pieces: [Piece]) -> Bool {
   }
 }
 
-pub spec fn piece_at(db: State, key: (Text, Int)) -> Piece? {
+pub spec fn piece_at(db: State, key: PieceKey) -> Piece? {
   row = try db.pieces.row(key)
   row.read(private_rows.read_as(row.owner))
 }
 
 // `after` has this piece under this key, and is otherwise just as `before` was.
-pub spec fn replaces_just(before: State, after: State, key: (Text, Int), piece: Piece) -> Bool {
+pub spec fn replaces_just(before: State, after: State, key: PieceKey, piece: Piece) -> Bool {
   after.pieces.row(key) is some(row)
     and identical(row, Private(key.0, piece))
     and after.pieces.differs_only_at(before.pieces, key)
@@ -50,7 +50,7 @@ pub spec fn replaces_just(before: State, after: State, key: (Text, Int), piece: 
 
 // `after` has no piece or reference under this key, and otherwise differs only in the ids that it
 // won't give out.
-pub spec fn erases_just(before: State, after: State, key: (Text, Int)) -> Bool {
+pub spec fn erases_just(before: State, after: State, key: PieceKey) -> Bool {
   after.pieces.row(key) is none
     and after.pieces.differs_only_at(before.pieces, key)
     and after.references.row(key) is none
@@ -66,12 +66,12 @@ pub spec fn erases_just(before: State, after: State, key: (Text, Int)) -> Bool {
 
 // No piece has this reference.
 pub spec fn is_free(db: State, reference: Str) -> Bool {
-  every key: (Text, Int) { db.references.row(key) != reference }
+  every key: PieceKey { db.references.row(key) != reference }
 }
 
 pub spec fn has_unique_references(db: State) -> Bool {
-  every key: (Text, Int) {
-    every other: (Text, Int) {
+  every key: PieceKey {
+    every other: PieceKey {
       key == other
         or db.references.row(key) is none
         or db.references.row(key) != db.references.row(other)
@@ -138,7 +138,7 @@ proof fn ascend_alike(ids: [PieceId], others: [PieceId], count: Int) {
 // ## Canceling
 
 // The breaks are the same, and every reader's pieces are spared, apart from the one under `key`.
-pub spec fn spares_all_but(before: State, after: State, key: (Text, Int), today: Day) -> Bool {
+pub spec fn spares_all_but(before: State, after: State, key: PieceKey, today: Day) -> Bool {
   breaks_of(after) == breaks_of(before) and every id: Text {
     every had: List<Piece> {
       every has: List<Piece> {
@@ -151,7 +151,7 @@ pub spec fn spares_all_but(before: State, after: State, key: (Text, Int), today:
 }
 
 // Where the piece under `key` comes among this reader's, if it's theirs.
-spec fn position_of(db: State, reader_id: Text, key: (Text, Int)) -> Int? {
+spec fn position_of(db: State, reader_id: Text, key: PieceKey) -> Int? {
   if reader_id == key.0 { ids_of(db, reader_id).find(key.1) } else { none }
 }
 
@@ -160,7 +160,7 @@ pub spec fn spares(had: [Piece], has: [Piece], breaks: [Break], but: Int?, today
     and every i in 0..had.size { but == i or is_spared(had, has, breaks, i, today) }
 }
 
-pub proof fn cancellation_spares(before: State, after: State, key: (Text, Int), today: Day) {
+pub proof fn cancellation_spares(before: State, after: State, key: PieceKey, today: Day) {
   require piece_at(before, key) is some(was)
     and was.canceled_on is none
     and replaces_just(before, after, key, Piece { ..was, canceled_on: today })
@@ -182,7 +182,7 @@ pub proof fn cancellation_spares(before: State, after: State, key: (Text, Int), 
 proof fn reader_is_spared(
   before: State,
   after: State,
-  key: (Text, Int),
+  key: PieceKey,
   today: Day,
   id: Text,
   had: List<Piece>,

@@ -32,9 +32,9 @@ pub type State {
   pub blog: Blog = Blog {},
   pub names: store.Table<Text, UserName> = store.Table(),  // by account id
 
-  // The key is the reader's id and the piece's. Each reader's piece ids start at 0, since a number
-  // that all the readers shared would tell each of them how much the others are given.
-  pub pieces: store.Table<(Text, Int), Private<Piece>> = store.Table(),
+  // Each reader's piece ids start at 0, since a number that all the readers shared would tell each
+  // of them how much the others are given.
+  pub pieces: store.Table<PieceKey, Private<Piece>> = store.Table(),
   pub breaks: store.Table<Int, Break> = store.Table(),  // by first day
 
   // By reader, the highest id of a piece that's been removed. An old screen may still name it.
