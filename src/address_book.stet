@@ -1,8 +1,24 @@
-// Which account has an address. Stet's accounts take bo@müller.de and bo@xn--mller-kva.de for two
-// addresses, but they're one mailbox, and an account may be saved under either.
+// What counts as an address, and which account has one. Stet's accounts take bo@müller.de and
+// bo@xn--mller-kva.de for two addresses, but they're one mailbox, and an account may be saved under
+// either.
+import calls
+import smtp
 import unicode
+import server/account { is_email }
 import server/members { Member, Members }
 import ./punycode
+
+pub const advice = "Enter an address such as ann@example.com."
+
+// An address has to do for an account, and for its invitation.
+pub fn is_address(text: Str) -> Bool {
+  is_email(text) and smtp.Address.parse_international(text) is not none
+}
+
+// Refuses a form whose email field isn't an address.
+pub fn check_is_address(text: Str) {
+  if not is_address(text) { fail calls.invalid(advice, field: "email") }
+}
 
 // This is the same for every spelling of an address. Like accounts, it ignores capitals.
 pub fn key(email: Str) -> Text {

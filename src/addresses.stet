@@ -10,7 +10,6 @@ import ./account_mail
 import ./address_book
 import ./roles
 import ./roles { Role }
-import ./sales_file
 import ./state { database, State }
 
 // What the blogger was shown: the present address, and whether correcting it sends a mail.
@@ -37,7 +36,12 @@ Correction is backend.Change {
         and was.role < Role.blogger.rank()
         and not was.disabled
         and shown.is_mailed == not db.uninvited.has(shown.id)
-        and (old tx).members.by_name(@email) is none
+    }
+
+    // No account has the new address. `find` covers its other spelling, but the code calls that
+    // too, so a slip there would change both. `by_name` is Stet's own lookup, and holds even then.
+    claim if succeeds {
+      (old tx).members.by_name(@email) is none
         and address_book.find((old tx).members, @email) is none
     }
 
@@ -81,10 +85,7 @@ Correction is backend.Change {
       message: "{change}, so nothing was saved. Close this and look again.",
     )
 
-    if sales_file.read_email(@email) is none {
-      fail calls.invalid("Enter an address such as ann@example.com.", field: "email")
-    }
-
+    address_book.check_is_address(@email)
     if address_book.find(tx.members, @email) is some(holder) {
       fail calls.invalid(
         "That's already {account.name_of(db, holder.id)}'s address.",

@@ -14,7 +14,6 @@ import ./account_mail
 import ./address_book
 import ./roles
 import ./roles { Role }
-import ./sales_file
 import ./state { database, State }
 
 // If the role went to whoever joined first, a stranger could take over a new server. If no blogger
@@ -73,10 +72,7 @@ data Invitation { name: UserName, email: Text }
 Invitation is backend.Change {
   fn save(self, staff: Staff, edit db: State, edit tx: Tx) {
     address = address_book.as_saved(tx.members, @email)
-    if sales_file.read_email(address) is none {
-      fail calls.invalid("Enter an address such as ann@example.com.", field: "email")
-    }
-
+    address_book.check_is_address(address)
     member = password_reset.invite(edit tx, address, members.as_staff(staff), database)
     db.names.put(member.id, @name)
     db.uninvited.remove(member.id)

@@ -1,18 +1,17 @@
 // Reads a CSV file of sales, as a spreadsheet saves it. This knows nothing of what's saved.
 import calls
 import csv
-import smtp
 import time
 import unicode
-import server/account { is_email }
 import ../share/days { EnteredDate }
 import ../share/import_limits { Encoding, max_bytes, max_rows, size_as_saved, too_large }
 import ../share/piece { Length, Note, Reference, Source, Tier }
+import ./address_book
 import ./state { UserName }
 
 table Column | label: Str  | is_required: Bool | advice: Str {
   reference  | "Reference" | true              | "Enter 1 to 100 characters."
-  email      | "Email"     | true              | "Enter an address such as ann@example.com."
+  email      | "Email"     | true              | address_book.advice
   tier       | "Tier"      | true              | "Enter Basic or Premium."
   days       | "Days"      | true              | "Enter from 1 to 3660, in digits alone."
   starts     | "Starts"    | true              | "Enter a real date as YYYY-MM-DD, in 2000 to 2099."
@@ -217,13 +216,8 @@ fn Row.has(self, column: Column) -> Bool {
   }
 }
 
-// An address has to do for an account, and for its invitation.
-pub fn read_email(cell: Str) -> Text? {
-  if is_email(cell) and smtp.Address.parse_international(cell) is not none {
-    Text(cell)
-  } else {
-    none
-  }
+fn read_email(cell: Str) -> Text? {
+  if address_book.is_address(cell) { Text(cell) } else { none }
 }
 
 fn read_days(cell: Str) -> Length? { Length.of(try cell.to_int()) }
