@@ -3,7 +3,7 @@ import calls
 import server/backend { User }
 import server/private_rows
 import ../share/piece { Piece, PieceId }
-import ./roles { Role }
+import ../share/roles { Role }
 import ./saved_rows
 import ./saved_rows { are_pieces_of }
 import ./state { State }

@@ -1,6 +1,8 @@
 // Joining, signing in, and a user's own account.
 import calls { Edit }
 import server/backend { Password, Session, User }
+import server/members { Member }
+import ../share/person { Stage, Status, status_at }
 import ./access
 import ./account_mail
 import ./address_book
@@ -9,6 +11,18 @@ import ./state { database, State }
 pub type UserName = state.UserName
 
 pub fn name_of(db: State, user_id: Str) -> Text { db.names.get(user_id) else "" }
+
+// Stet calls anyone who has no password `invited`, whether or not they've been sent an invitation.
+pub fn has_password(member: Member) -> Bool { not member.invited }
+
+pub fn stage_of(db: State, member: Member) -> Stage {
+  if db.uninvited.has(member.id) { return :not_invited }
+  if has_password(member) { :active } else { :invited }
+}
+
+pub fn status_of(db: State, member: Member) -> Status {
+  status_at(stage_of(db, member), member.disabled)
+}
 
 fn own_name(db: State, user: User) -> UserName {
   db.names.get(user.id) else panic("every account is given a name")
@@ -43,17 +57,14 @@ export mutation join(
     draft.state.names.insert(user.id, name)
   }) catch calls.CallError(refusal) {
     // By now they've shown that the address is theirs. The usual refusal says to open their mail.
-    if refusal.code == "invited" and is_uninvited(address) {
+    if refusal.code == "invited"
+        and address_book.find(database.members(), address) is some(member)
+        and stage_of(database.state(), member) is :not_invited {
       fail calls.invalid("You already have an account. Ask the blogger to send your invitation.")
     }
 
     fail refusal
   }
-}
-
-fn is_uninvited(email: Str) -> Bool {
-  address_book.find(database.members(), email) is some(member)
-    and database.state().uninvited.has(member.id)
 }
 
 export mutation sign_in(edit session: Session, email: Text, password: Password) by anyone {

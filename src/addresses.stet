@@ -5,11 +5,11 @@ import unicode
 import server/backend { After, Staff, Tx }
 import server/members
 import server/password_reset
+import ../share/roles
+import ../share/roles { Role }
 import ./account
 import ./account_mail
 import ./address_book
-import ./roles
-import ./roles { Role }
 import ./state { database, State }
 
 // What the blogger was shown: the present address, and whether correcting it sends a mail.
@@ -69,11 +69,12 @@ Correction is backend.Change {
       fail calls.invalid("A blogger's address can't be corrected.")
     }
 
-    if member.disabled {
+    status = account.status_of(db, member)
+    if status is :disabled {
       fail calls.invalid("A disabled account's address can't be corrected.")
     }
 
-    is_mailed = not db.uninvited.has(id)
+    is_mailed = status is not :not_invited
     change: Text = if member.name == @seen.value.email {
       "They've been invited meanwhile"
     } else {
@@ -102,7 +103,7 @@ Correction is backend.Change {
 
     // A stranger at the old address may have chosen the password. Clearing it also signs them out.
     // Someone who has none is left alone, since their account couldn't be removed afterwards.
-    if not member.invited {
+    if account.has_password(member) {
       members.set_password(edit tx, id, members.no_password(), permission, database)
     }
 

@@ -12,7 +12,7 @@ import ./helpers/sales {
 import ./helpers/timelines { give, sheet, take_break }
 import ./main { play }
 import ./memberships
-import ./people { Person }
+import ./people
 import ./reset
 
 with scenarios
@@ -23,12 +23,13 @@ test "a correction changes that address, and no piece, reference, break or other
     give(id_of("ann"), :basic, 5, "2027-03-01")
     take_break("2027-03-10", "2027-03-12")
     if each(false, true) { send_invitation(bo_id) }
-    (rows, people) = (saved_tables(), everyone())
+    rows = saved_tables()
+    var expected = everyone()
+    expected[2].email = "Bo@example.com"
     correct_to(bo_id, "\u{a0} Bo@example.com\t")
     kill()
     start([])
-    expect saved_tables() == rows
-    expect everyone() == [people[0], people[1], Person { ..people[2], email: "Bo@example.com" }]
+    expect saved_tables() == rows and everyone() == expected
   })
 }
 
@@ -153,7 +154,7 @@ test "whoever has the old address loses its link, its password and its sessions"
     }
 
     anonymous().send(Server.reset.send_link("boo@example.com"))
-    expect mails(before_correction, ["boo", "bo"]) == [0, 1] and person(bo_id).is_invited
+    expect mails(before_correction, ["boo", "bo"]) == [0, 1] and person(bo_id).status() is :invited
     wait(24h * 6)
     choose_password(mailed_code("bo", before_correction))
     expect signed_in("bo").send(Server.memberships.mine()).pieces.size == 2
@@ -227,7 +228,7 @@ test "an old link that's used during a correction leaves no password" {
     simulate(only: [], () => {
       expect tasks.map_index(2, i => sent[i].0.post_call(sent[i].1).status())[0] == 200
       expect anonymous().send(Server.account.sign_in("bo@example.com", "a-password")) fails _
-      expect person(bo_id).is_invited
+      expect person(bo_id).status() is :invited
     })
   })
 }

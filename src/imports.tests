@@ -96,7 +96,7 @@ test "new pieces follow a reader's others in the file's order, even if the accou
       """)
     expect pieces_of("ann").map(it => (it.label.note, it.label.source))
       == [("Old", :purchase), ("First", :gift), ("Second", :goodwill)]
-    expect signed_in("admin").send(Server.people.list()).count(it => it.is_disabled) == 1
+    expect signed_in("admin").send(Server.people.list()).count(it => it.status() is :disabled) == 1
   })
 }
 

@@ -4,9 +4,9 @@ import server/backend { Now, User }
 import ../share/blog_break { Break }
 import ../share/days { Day }
 import ../share/piece { Piece, PieceId }
+import ../share/roles { Role }
 import ./access
 import ./account
-import ./roles { Role }
 import ./saved_rows { are_pieces_of, breaks_of, ids_of }
 import ./state { State }
 

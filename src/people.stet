@@ -4,16 +4,16 @@
 // Nothing here sets a password. People choose their own, by a link that's mailed to them.
 // Correcting the address that it goes to is in addresses.stet.
 import calls
-import fields
 import server/backend { After, Staff, Tx }
-import server/members
+import server/members { Member }
 import server/password_reset
+import ../share/person { Person }
+import ../share/roles
+import ../share/roles { Role }
 import ./account
 import ./account { UserName }
 import ./account_mail
 import ./address_book
-import ./roles
-import ./roles { Role }
 import ./state { database, State }
 
 // If the role went to whoever joined first, a stranger could take over a new server. If no blogger
@@ -28,31 +28,21 @@ pub fn add_first_blogger() {
   )
 }
 
-pub data Person {
-  key id: Text,
-  name: Text,
-  email: Text,
-  role: Role,
-  is_invited: Bool,
-  is_uninvited: Bool,  // An import added them, and they haven't been sent an invitation.
-  is_disabled: Bool,
-  may_change: Bool,
-}
-
-pub Person is fields.Fields
-
 export query list(staff: Staff) -> List<Person> {
   (accounts, db) = (database.members(), database.state())
-  accounts.list().items.map(member => Person {
+  accounts.list().items.map(member => as_seen_by(staff, db, member))
+}
+
+fn as_seen_by(staff: Staff, db: State, member: Member) -> Person {
+  Person(
     id: member.id,
     name: account.name_of(db, member.id),
     email: member.name,
     role: roles.with_rank(member.role),
-    is_invited: member.invited and not db.uninvited.has(member.id),
-    is_uninvited: db.uninvited.has(member.id),
+    stage: account.stage_of(db, member),
     is_disabled: member.disabled,
     may_change: member.id != staff.id,
-  })
+  )
 }
 
 export query email_of(_: Staff, id: Text) -> Text {
@@ -91,7 +81,7 @@ FirstInvitations is backend.Change {
   fn save(self, staff: Staff, edit db: State, edit tx: Tx) {
     for id in @ids {
       member = tx.members.get(id) else fail out_of_date()
-      if member.disabled or not db.uninvited.has(id) { fail out_of_date() }
+      if account.status_of(db, member) is not :not_invited { fail out_of_date() }
       _ = password_reset.invite(edit tx, member.name, members.as_staff(staff), database)
       db.uninvited.remove(id)
     }
@@ -125,10 +115,12 @@ RepeatInvitation is backend.Change {
     }
 
     member = tx.members.get(@id) else fail not_sent("Their account has been removed")
-    if member.disabled { fail not_sent("Their account is disabled") }
-    if not member.invited { fail not_sent("They've already accepted") }
-    if db.uninvited.has(@id) { fail not_sent("They haven't had a first invitation") }
-    password_reset.queue_code(edit tx, @id, database)
+    match account.status_of(db, member) {
+      :invited => password_reset.queue_code(edit tx, @id, database)
+      :not_invited => fail not_sent("They haven't had a first invitation")
+      :active => fail not_sent("They've already accepted")
+      :disabled => fail not_sent("Their account is disabled")
+    }
   }
 }
 

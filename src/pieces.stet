@@ -5,11 +5,11 @@ import server/backend { Staff, Tx, User }
 import server/private_rows { Private }
 import ../share/days { Day }
 import ../share/piece { Grant, Label, Piece, PieceId, PieceKey, Reference }
+import ../share/roles { Role }
 import ../share/standing_rules { days_waiting }
 import ../share/timeline { Timeline }
 import ./access
 import ./account
-import ./roles { Role }
 import ./saved_rows
 import ./saved_rows {
   are_pieces_of, breaks_of, erases_just, ids_of, is_free, piece_at, replaces_just, spares_all_but,

@@ -7,12 +7,12 @@ import server/private_rows { Private }
 import server/store
 import ../share/days { Day }
 import ../share/piece { Piece, PieceId, PieceKey }
+import ../share/roles { Role }
 import ./account
 import ./account { UserName }
 import ./blog
 import ./memberships
 import ./memberships { Membership }
-import ./roles { Role }
 import ./saved_rows
 import ./state { Import, References, State }
 

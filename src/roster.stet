@@ -4,13 +4,13 @@ import server/members { Member }
 import ../share/blog_break { Break }
 import ../share/days { Day }
 import ../share/piece { Piece, Tier }
+import ../share/roles
+import ../share/roles { Role }
 import ../share/standing { Standing, premium_until, stretches_from, total }
 import ../share/standing_rules { days_waiting, is_premium_until, is_standing, positions }
 import ../share/timeline { Timeline }
 import ./access
 import ./account
-import ./roles
-import ./roles { Role }
 import ./saved_rows { are_pieces_of, breaks_of, ids_of }
 import ./state { database, State }
 

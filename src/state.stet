@@ -8,8 +8,8 @@ import server/store
 import ../share/blog_break { Break }
 import ../share/days { Day }
 import ../share/piece { Piece, PieceId, PieceKey, Reference }
+import ../share/roles { Role }
 import ./address_book
-import ./roles { Role }
 import ./saved_rows
 import ./saved_rows { breaks_of, has_unique_references, ids_of, is_free }
 

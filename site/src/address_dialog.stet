@@ -2,13 +2,17 @@
 import calls { Seen }
 import widgets/dialog { Dialog }
 import widgets/toasts
+import ../../share/person { Person }
 import ../../src/addresses { Addressee }
-import ../../src/people { Person }
 import ./layout { EmailField }
 
 // `person` is as they were when this was opened. The server refuses it if that's out of date.
 pub view AddressDialog(person: Person, on.close) {
-  live shown = Addressee { id: person.id, email: person.email, is_mailed: not person.is_uninvited }
+  live shown = Addressee {
+    id: person.id,
+    email: person.email,
+    is_mailed: person.stage() is not :not_invited,
+  }
 
   <Dialog aria-label="Address" on.close={on.close()}>
     <form

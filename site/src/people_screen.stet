@@ -5,7 +5,8 @@ import extra/data_table { DataTable }
 import widgets/dialog
 import widgets/menus { Menu, MenuItem }
 import widgets/toasts
-import ../../src/people { Person }
+import ../../share/person { Person, Status }
+import ../../src/people
 import ./address_dialog { AddressDialog }
 import ./invite_dialog { InviteButton }
 import ./layout { Shell }
@@ -20,7 +21,8 @@ view PeopleScreen() at "/people" in Shell {
     data_table.actions_column("Actions"),
   ]
   live table = data_table.table(@everyone, person => person.id, @columns, default_sort: "name")
-  live waiting = @everyone.filter(can_be_invited).map(person => person.id)
+  live waiting =
+    @everyone.filter(person => person.status() is :not_invited).map(person => person.id)
   var correcting: Person? = none
 
   // This goes to just the readers who were counted, even if more are imported while it's asking.
@@ -54,7 +56,7 @@ view PeopleScreen() at "/people" in Shell {
   <DataTable table={@table} label="Accounts">
     view cell(person, field) {
       match field {
-        "access" => <Access person={person}/>
+        "access" => <StatusBadge status={person.status()}/>
         "actions" => if person.may_change {
           <Actions person={person} on.correct={@correcting = person}/>
         }
@@ -67,21 +69,20 @@ view PeopleScreen() at "/people" in Shell {
   }
 }
 
-fn can_be_invited(person: Person) -> Bool { person.is_uninvited and not person.is_disabled }
-
-view Access(person: Person) {
-  if person.is_disabled {
-    <span class="status danger">"Disabled"</span>
-  } else if person.is_uninvited {
-    <span class="status">"Not invited yet"</span>
-  } else if person.is_invited {
-    <span class="status warning">"Invited"</span>
-  } else {
-    <span class="status success">"Active"</span>
-  }
+view StatusBadge(status: Status) {
+  <span
+    class="status"
+    class.warning={status is :invited}
+    class.success={status is :active}
+    class.danger={status is :disabled}
+  >
+    {status.label}
+  </span>
 }
 
 view Actions(person: Person, on.correct) {
+  live is_disabled = person.status() is :disabled
+
   action promote() {
     skip if running
 
@@ -104,12 +105,12 @@ view Actions(person: Person, on.correct) {
 
   <Menu aria-label="Actions for {person.email}" class="ghost icon small">
     view label() { <Icon name={icons.ellipsis}/> }
-    if can_be_invited(person) {
+    if person.status() is :not_invited {
       <MenuItem on.click={Server.people.send_invitations([person.id])}>"Send invitation"</MenuItem>
-    } else if person.is_invited and not person.is_disabled {
+    } else if person.status() is :invited {
       <MenuItem on.click={invite_again()}>"Send invitation again"</MenuItem>
     }
-    if person.role is :reader and not person.is_disabled {
+    if person.role is :reader and not @is_disabled {
       <MenuItem on.click={on.correct()}>"Correct address"</MenuItem>
     }
     if person.role is :reader {
@@ -117,12 +118,12 @@ view Actions(person: Person, on.correct) {
     } else {
       <MenuItem on.click={Server.people.set_role(person.id, :reader)}>"Make a reader"</MenuItem>
     }
-    <MenuItem on.click={Server.people.set_disabled(person.id, not person.is_disabled)}>
-      if person.is_disabled { "Enable" } else { "Disable" }
+    <MenuItem on.click={Server.people.set_disabled(person.id, not @is_disabled)}>
+      if @is_disabled { "Enable" } else { "Disable" }
     </MenuItem>
-    if person.is_invited {
+    if person.stage() is :invited {
       <MenuItem on.click={Server.people.withdraw(person.id)}>"Withdraw invitation"</MenuItem>
-    } else if person.is_uninvited {
+    } else if person.stage() is :not_invited {
       <MenuItem on.click={Server.people.withdraw(person.id)}>"Remove account"</MenuItem>
     }
   </Menu>

@@ -5,11 +5,12 @@ import server/scenarios {
   Checkpoint, Reply, StoredRow, TestClient, anonymous, as_user, becomes_true, checkpoint,
   last_as_reply, stored_rows, wait,
 }
+import ../../share/person { Person }
+import ../../share/roles { Role }
 import ../account
 import ../addresses { Addressee }
-import ../people { Person }
+import ../people
 import ../reset
-import ../roles { Role }
 
 // ## People
 
@@ -69,7 +70,7 @@ pub fn send_invitation(id: Str) {
 // The call that this reader's dialog would make if it were opened now.
 pub fn correcting(id: Str, email: Str) -> ExportCall<()> {
   shown = person(id)
-  seen = Seen.of(Addressee { id, email: shown.email, is_mailed: not shown.is_uninvited })
+  seen = Seen.of(Addressee { id, email: shown.email, is_mailed: shown.stage() is not :not_invited })
   Server.addresses.correct(seen, email)
 }
 
