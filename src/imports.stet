@@ -27,10 +27,11 @@ export mutation confirm(
   encoding: Encoding = :utf8,
 ) {
   spec shown = seen.value
+  spec sent = sales_file.read(file, encoding: encoding)
   claim if succeeds {
     shown.today == (old db).today((old tx).now)
-      and sales_file.read(file, encoding: encoding).problems.is_empty()
-      and is_plan_for(old db, sales_file.read(file, encoding: encoding).rows, shown)
+      and sent.problems.is_empty()
+      and is_plan_for(old db, sent.rows, shown)
   }
 
   claim if succeeds {
@@ -47,8 +48,7 @@ export mutation confirm(
 
   // So the same file is refused a second time.
   claim if succeeds {
-    is_imported(db, sales_file.read(file, encoding: encoding).rows)
-      and not is_imported(old db, sales_file.read(file, encoding: encoding).rows)
+    is_imported(db, sent.rows) and not is_imported(old db, sent.rows)
   }
 
   sheet = sales_file.read(file, encoding: encoding)

@@ -36,9 +36,6 @@ pub data Row {
 pub data Problem { row: Int, reason: Text }
 pub data Sheet { rows: List<Row> = [], problems: List<Problem> = [] }
 
-// Where each column is, and how many there are, including those that are ignored.
-data Header { places: Map<Column, Size>, width: Size }
-
 const separators: List<csv.Separator> = [',', ';', '\t', '|']
 const leniency = csv.Leniency { quotes: :allow_bare, trim_around_quotes: true }
 
@@ -51,40 +48,23 @@ pub fn read(file: Str, encoding: Encoding = :utf8) -> Sheet {
   text = file.strip_prefix("\u{feff}") else file
   separator = separator_of(text)
   repaired = csv.repair(text, separator, leniency)
-  var reader = csv.reader_with_blank_lines(repaired, separator)
-  var sheet = Sheet {}, header: Header? = none, number = 0
-  loop {
+  var cursor = Cursor { reader: csv.reader_with_blank_lines(repaired, separator), separator }
+  var sheet = Sheet {}
+  header = find_header(edit cursor, edit sheet.problems) catch refusal {
+    // A quote may be what hid the header or its columns, so its problem is reported instead.
+    if sheet.problems.is_empty() { fail refusal }
+    return sheet
+  }
+
+  while cursor.next(edit sheet.problems) {
     invariant is_whole_or_blocked(sheet)
 
-    number += 1
-    has_row = reader.next() catch e {
-      reason: Text = "This row isn't valid CSV, so the rest wasn't read: {e.kind.message()}."
-      sheet.problems.push(Problem { row: number, reason })
-      return sheet
-    }
-
-    if not has_row { break }
-    if reader.row.any(cell => may_hold_a_row(cell, separator)) {
-      reason = "A stray quote may have joined two rows here. Look for a \" by itself, such as a ditto mark."
-      sheet.problems.push(Problem { row: number, reason })
-    }
-
-    if header is some(columns) {
-      sheet.add_row(number, reader.row, columns)
-    } else if not are_blank(reader.row) {
-      header = read_header(reader.row) catch refusal {
-        // A stray quote may be what hid the columns.
-        if sheet.problems.is_empty() { fail refusal }
-        return sheet
-      }
-    }
-
+    sheet.add_row(cursor.number, cursor.reader.row, header)
     if sheet.rows.size > max_rows {
       fail calls.invalid("That file has over 2,000 rows. Split it, and import each part.")
     }
   }
 
-  if header is none { fail calls.invalid("That file is empty.") }
   if sheet.rows.is_empty() and sheet.problems.is_empty() {
     fail calls.invalid("That file has only a header, and no sales.")
   }
@@ -108,32 +88,59 @@ pub spec fn is_whole_or_blocked(sheet: Sheet) -> Bool {
   }
 }
 
-// The header alone decides this. If no separator finds a column in it, it's the commonest on the
-// first line, so that the blogger is still told what's really wrong.
+// ## Separators
+
+// The header alone decides this. The best separator finds the most required columns in it, and then
+// ends it soonest, since a wrong one can open a quote that takes in later rows. If none finds a
+// column, it's the commonest on the first line, so that the blogger is told what's really wrong.
 fn separator_of(text: Str) -> csv.Separator {
   first_line = text.trim().cut('\n').0.cut('\r').0
-  separators.max_by(it => (header_fit(text, it), first_line.bytes.count(byte => byte == it)))
-    else panic("there are separators")
+  separators.max_by(separator => {
+    fit = header_fit(text, separator)
+    (fit.required_columns, -fit.line_breaks, first_line.bytes.count(byte => byte == separator))
+  }) else panic("there are separators")
 }
 
-// How many required columns the header has with this separator, and then how early it ends, since a
-// wrong separator can open a quote that takes in later rows.
-fn header_fit(text: Str, separator: csv.Separator) -> (Int, Int) {
+// What the header has in it, if it's read with one separator.
+data HeaderFit { required_columns: Int = 0, line_breaks: Int = 0 }
+
+fn header_fit(text: Str, separator: csv.Separator) -> HeaderFit {
   repaired = csv.repair(text, separator, leniency)
   var reader = csv.reader(repaired, separator)
   while (reader.next() catch _ { false }) {
     if are_blank(reader.row) { continue }
     named = reader.row.filter_map(cell => column_named(cell))
-    found = Column.all.count(column => column.is_required and named.has(column))
-    if found == 0 { break }
-    return (found, -reader.row.sum(cell => cell.bytes.count(byte => byte is '\n' | '\r')))
+    required_columns = Column.all.count(column => column.is_required and named.has(column))
+    if required_columns == 0 { break }
+    line_breaks = reader.row.sum(cell => cell.bytes.count(byte => byte is '\n' | '\r'))
+    return HeaderFit { required_columns, line_breaks }
   }
 
-  (0, 0)
+  HeaderFit {}
 }
 
-fn column_named(cell: Str) -> Column? {
-  copy Column.all.first_where(it => it.label.equals_no_case_ascii(unicode.trim(cell)))
+// ## Quotes
+
+// Goes through a file's rows, blank or not. `number` is the spreadsheet's for the latest.
+data Cursor { reader: csv.Reader, separator: csv.Separator, number: Int = 0 }
+
+// Moves to the next row, and notes any problem with its quotes. Returns false at the end of the
+// file, and at a row whose quotes are broken.
+fn Cursor.next(edit self, edit problems: List<Problem>) -> Bool {
+  @number += 1
+  has_row = @reader.next() catch e {
+    reason: Text = "This row isn't valid CSV, so the rest wasn't read: {e.kind.message()}."
+    problems.push(Problem { row: @number, reason })
+    return false
+  }
+
+  if has_row and @reader.row.any(cell => may_hold_a_row(cell, @separator)) {
+    reason =
+      "A stray quote may have joined two rows here. Look for a \" by itself, such as a ditto mark."
+    problems.push(Problem { row: @number, reason })
+  }
+
+  has_row
 }
 
 // Two stray quotes make one cell of all that's between them. If that's a sale, it has an address,
@@ -144,7 +151,25 @@ fn may_hold_a_row(cell: Str, separator: csv.Separator) -> Bool {
     and cell.bytes.count(byte => byte == separator) >= 4
 }
 
+// ## The header
+
+// Where each column is, and how many there are, including those that are ignored.
+data Header { places: Map<Column, Size>, width: Size }
+
+// It's the first row that isn't blank.
+fn find_header(edit cursor: Cursor, edit problems: List<Problem>) -> Header {
+  while cursor.next(edit problems) {
+    if not are_blank(cursor.reader.row) { return read_header(cursor.reader.row) }
+  }
+
+  fail calls.invalid("That file is empty.")
+}
+
 fn are_blank(cells: [Text]) -> Bool { cells.all(cell => unicode.trim(cell).is_empty()) }
+
+fn column_named(cell: Str) -> Column? {
+  copy Column.all.first_where(it => it.label.equals_no_case_ascii(unicode.trim(cell)))
+}
 
 fn read_header(cells: [Text]) -> Header {
   var places = Map<Column, Size>()
@@ -170,6 +195,8 @@ fn Header.cell(self, cells: [Text], column: Column) -> Text {
   place = @places.get(column) else return ""
   if place < cells.size { unicode.trim(cells[place]) } else { "" }
 }
+
+// ## Sales
 
 fn Sheet.add_row(edit self, number: Int, cells: [Text], header: Header) {
   claim if is_whole_or_blocked(old self) { is_whole_or_blocked(self) }
