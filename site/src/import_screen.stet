@@ -5,22 +5,19 @@ import icons { Icon }
 import router
 import uploads
 import widgets/toasts
-import ../../share/import_limits { Encoding, max_bytes, size_as_saved, too_large }
+import ../../share/import_limits { max_bytes, too_large }
 import ../../src/import_plan { Plan }
 import ../../src/import_preview
 import ../../src/import_preview { Preview }
 import ../../src/imports
+import ./file_text { FileText }
 import ./import_tables { GainTable, ProblemTable }
 import ./layout { Shell }
 import ./sample_file { sample }
 import ./todays_imports { TodaysImports }
-import ./windows_text
-
-const guessed_accents =
-  "That file was read as Western European. If its accents are wrong, save it as “CSV UTF-8”."
 
 // A preview isn't followed live, so that it only changes when the blogger asks or is told.
-data Shown { file: Text, encoding: Encoding, preview: Preview, warning: Text = "" }
+data Shown { file: FileText, preview: Preview, warning: Text }
 
 view ImportScreen() at "/readers/import" in Shell {
   live imported = await Server.imports.list()
@@ -28,10 +25,10 @@ view ImportScreen() at "/readers/import" in Shell {
   var shown: Shown? = none
   var refusal = ""
 
-  fn show(file: Text, encoding: Encoding, warning: Text) {
-    if size_as_saved(file, encoding) > max_bytes { fail calls.invalid(too_large) }
-    preview = await Server.import_preview.of_file(file, encoding: encoding)
-    @shown = Shown { file, encoding, preview, warning }
+  fn show(file: FileText, warning: Text) {
+    if file.is_too_large() { fail calls.invalid(too_large) }
+    preview = await Server.import_preview.of_file(file.text, encoding: file.encoding)
+    @shown = Shown { file, preview, warning }
   }
 
   action open(chosen: File) {
@@ -44,17 +41,15 @@ view ImportScreen() at "/readers/import" in Shell {
   fn read_and_show(chosen: File) {
     if Files.size(chosen) > max_bytes { fail calls.invalid(too_large) }
     bytes = await Files.read_bytes(chosen) else fail calls.invalid("That file couldn't be read.")
-    match bytes.utf8() {
-      some(text) => await show(text, :utf8, "")
-      none => await show(windows_text.decode(bytes), :windows_1252, guessed_accents)
-    }
+    file = file_text.decode(bytes)
+    await show(file, file.warning())
   }
 
-  fn confirm(file: Text, encoding: Encoding, plan: Plan) {
+  fn confirm(file: FileText, plan: Plan) {
     // allow(unchecked-edit): this is the preview on the screen, and no refresh changes it.
-    await Server.imports.confirm(file, Seen.of(plan), encoding: encoding) catch error {
+    await Server.imports.confirm(file.text, Seen.of(plan), encoding: file.encoding) catch error {
       if error.kind is not :invalid { fail error }
-      return await show(file, encoding, "{error.message} Here is a fresh preview.")
+      return await show(file, "{error.message} Here is a fresh preview.")
     }
 
     toasts.show("Imported {plan.sales.size.with_noun("piece", "pieces")}.", kind: :success)
@@ -79,10 +74,7 @@ view ImportScreen() at "/readers/import" in Shell {
     if not current.warning.is_empty() {
       <p class="alert warning" role="alert">{current.warning}</p>
     }
-    <Verdict
-      preview={current.preview}
-      on.confirm={await confirm(current.file, current.encoding, value)}
-    />
+    <Verdict preview={current.preview} on.confirm={await confirm(current.file, value)}/>
   } else {
     <TodaysImports listed={@imported}/>
     <uploads.DropZone class="empty" on.files={if value.first() is some(file) { open(file) }}>
@@ -101,7 +93,7 @@ view ImportScreen() at "/readers/import" in Shell {
       data-never-store=""
       on.submit={
         @refusal = ""
-        await show(@pasted, :utf8, "")
+        await show(FileText { text: @pasted }, "")
       }
     >
       <label>
