@@ -1,13 +1,14 @@
 #!/usr/bin/env python3
 """Follows "Try it" in README.md in Chromium, on a copy of the project.
 
-The start command, the line to wait for and the address are read from README.md, and a link is
-opened just as it's printed.
+The start command, the line to wait for and the address are read from README.md. It then has the
+app print each kind of link, and fails unless every one opens its page just as it's printed.
 """
 import contextlib
 import os
 import pathlib
 import re
+import shlex
 import shutil
 import signal
 import subprocess
@@ -116,19 +117,71 @@ def do_the_six_steps(blogger):
     blogger.expect(FIGURES, ONCE_CANCELED)
 
 
+def open_link(browser, link):
+    window = browser.private_window(link)
+    window.expect("h1", ["Choose a password"])
+    return window
+
+
 def sign_in_by_link(browser, terminal, email, password):
     """Opens the next link that's printed for them, and returns its window."""
-    window = browser.private_window(terminal.link_for(email))
-    window.expect("h1", ["Choose a password"])
+    window = open_link(browser, terminal.link_for(email))
     window.type("Password", password)
     window.click("Set password", "Sign in with it")
     sign_in(window, email, password)
     return window
 
 
-with chromium.started() as browser, started_as_readme_says() as (terminal, address):
-    wait_if_near_midnight()
+def follow_every_link(browser, terminal, address):
     blogger = browser.private_window(address)
     do_the_six_steps(blogger)
     ann = sign_in_by_link(browser, terminal, "ann@example.com", "her first password")
     ann.expect(FIGURES, ONCE_CANCELED)
+
+    blogger.click("Accounts")
+    blogger.expect("h1", ["Accounts"])
+    invite(blogger, "Bo", "bo@example.com")
+    open_link(browser, terminal.link_for("bo@example.com"))
+    blogger.click("Actions for bo@example.com", "Send invitation again")
+    bo = sign_in_by_link(browser, terminal, "bo@example.com", "his first password")
+    bo.expect(FIGURES, ["No membership yet"])
+
+    ann.click("Sign out", "Forgot your password?")
+    ann.expect("h1", ["Forgot your password?"])
+    ann.type("Email", "ann@example.com")
+    ann.click("Send a link")
+    ann = sign_in_by_link(browser, terminal, "ann@example.com", "her second password")
+    ann.expect(FIGURES, ONCE_CANCELED)
+
+    blogger.click("Actions for ann@example.com", "Correct address")
+    blogger.type("New address", "anne@example.com")
+    blogger.click("Save address")
+    ann = sign_in_by_link(browser, terminal, "anne@example.com", "her third password")
+    ann.expect(FIGURES, ONCE_CANCELED)
+
+
+def invite_on_the_built_server(browser):
+    """Its link leads to SITE_URL, though the blogger reaches it at another address."""
+    os.mkdir("built")
+    with running(
+        shlex.quote(os.environ["PROGRAM"]),
+        "built",
+        ADMIN_EMAIL="you@example.com",
+        ADMIN_PASSWORD=PASSWORD,
+        PORT=os.environ["PORT"],
+        SITE_URL="https://blog.example.com",
+        SMTP="log",
+    ) as terminal:
+        terminal.wait_for("^ready ")
+        blogger = browser.private_window(os.environ["URL"])
+        sign_in(blogger, "you@example.com", PASSWORD)
+        invite(blogger, "Ann", "ann@example.com")
+        link = terminal.link_for("ann@example.com")
+        assert link.startswith("https://blog.example.com/reset#"), link
+
+
+with chromium.started() as browser:
+    invite_on_the_built_server(browser)
+    with started_as_readme_says() as (terminal, address):
+        wait_if_near_midnight()
+        follow_every_link(browser, terminal, address)
