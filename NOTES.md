@@ -31,6 +31,8 @@ None.
 - No two accounts ever have the same address, under either spelling, except that an earlier release may have saved both. If I've been invited at an address, I can sign in by typing it.
 - Correcting an address or sending an invitation again changes no name, piece, reference, break or other account. Sending one again never ends a password.
 - Once my address has been corrected, nothing that came from the old one lets anyone into my account: no link, password or session.
+- On a site that's online, a mail's link leads to SITE_URL, whatever address the request came to.
+- When the app is started as README.md shows, all of "Try it" runs in a real browser, and each link opens its page just as it's printed.
 
 ## Other rules
 

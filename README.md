@@ -7,9 +7,9 @@ Readers sign in to see their tier, the day that their membership runs out, and w
 ## Try it
 You need Stet, and Node 22.15 or later. Start the app from this folder:
 
-    ADMIN_EMAIL=you@example.com ADMIN_PASSWORD='a long password' stet run --watch
+    ADMIN_EMAIL=you@example.com ADMIN_PASSWORD='a long password' stet run
 
-The first start makes an empty store in data/. Wait until it prints `Open http://127.0.0.1:8081`, and then open that address. This example gives the same answers on any day, so long as you finish it before midnight UTC.
+The first start can take a couple of minutes to build, and makes an empty store in data/. Wait until it prints `ready 8080`, and then open http://127.0.0.1:8080. This example gives the same answers on any day, so long as you finish it before midnight UTC.
 
 1. **Sign in** as `you@example.com`, with `a long password`. You're the blogger, and the page says "No readers yet".
 2. **Add a reader.** Choose "Invite a reader", enter `Ann` and `ann@example.com`, and choose "Invite". Then choose Ann's name in the list.
@@ -126,6 +126,7 @@ Every save checks that only a blogger sets someone else's name, and that a new a
 - No two accounts have the same address. Any address that an import takes works for signing in, joining, asking for a link and being invited.
 - Only a blogger corrects an address or sends an invitation again. A good request is accepted, a malformed address isn't, and no other account changes.
 - After a correction, the old address's links, password and sessions end, and it gets no more mail, not even one that was waiting to be sent.
+- A mail's link leads to SITE_URL. When the app is started as in "Try it", each link opens in Chromium just as it's printed.
 - An invitation that's sent again works for a week, and ends the earlier one. An imported reader is marked as invited just when they're sent an invitation, which can be withdrawn once they have no pieces.
 
 ### What no proof covers
@@ -138,6 +139,8 @@ Read AGENTS.md first. These two commands run the proofs and the tests, some of w
 
     stet prove --thorough
     stet test --thorough --scripts
+
+To see each edit as you make it, replace `stet run` in the start command with `SMTP=log SITE_URL=http://127.0.0.1:8081 stet run --watch`, which moves the page to that address. Without those two settings, the links that `--watch` prints lead to port 8080 and open a blank page.
 
 - share/ is what both sides use. Start with clock_rules.stet, and then read timeline.stet, standing_rules.stet, standing.stet and guarantees.stet.
 - src/ is the server. state.stet has the saved data, state_rules.stet has its rules, and access.stet says who may see a piece. saved_rows.stet defines the words that the server's claims use. An import goes through sales_file.stet, import_plan.stet, import_preview.stet and imports.stet, and import_rules.stet says what it has to do. address_book.stet says what an address is and whose, and addresses.stet corrects one. The tests' shared helpers are in src/helpers/.

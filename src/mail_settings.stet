@@ -4,7 +4,8 @@
 //   set it to log. `stet run` does that by itself if none of these is set.
 // - SMTP_LOGIN: user:password@HOST, if the relay needs a login.
 // - MAIL_FROM: the sender's address.
-// - SITE_URL: where a mail's links lead, such as https://app.example.com.
+// - SITE_URL: where a mail's links lead, such as https://app.example.com. If mail is printed, the
+//   default is this server's own port, where the page is blank under `stet run --watch`.
 //
 // The server starts without them, and then refuses each call that would have to send a mail.
 import error

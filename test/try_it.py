@@ -11,6 +11,7 @@ import re
 import shlex
 import shutil
 import signal
+import socket
 import subprocess
 import time
 
@@ -70,10 +71,18 @@ def running(command, folder, **settings):
         process.wait()
 
 
+def is_in_use(port):
+    with socket.socket() as probe:
+        return probe.connect_ex(("127.0.0.1", port)) == 0
+
+
 @contextlib.contextmanager
 def started_as_readme_says():
     """Gives the terminal, and the address to open."""
     words = (PROJECT / "README.md").read_text().split("## Try it\n")[1].split("\n## ")[0]
+    if is_in_use(8080):  # by the app itself, if someone is working on it
+        words = words.replace("8080", os.environ["PORT"]).replace("\n    ", f"\n    PORT={os.environ['PORT']} ")
+
     [command] = re.findall(r"^    (.+)", words, re.MULTILINE)
     line = re.search(r"Wait until it prints `(.+?)`", words)[1]
     address = re.search(r"http://[\w.]+:\d+", words)[0]
